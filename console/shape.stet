@@ -1,0 +1,44 @@
+// The pictures that a slot can show.
+
+pub const shape_width = 16
+pub const max_shape_height = 32
+
+pub type Height = Int where 1 <= it <= max_shape_height
+
+// One byte for each pixel, from 0 to 15. A 0 is transparent.
+pub type Row = [u8; shape_width]
+
+pub type Shape { pub readonly height: Height, pub readonly rows: [Row; max_shape_height] }
+
+// Rows and columns are counted from 0.
+pub type ArtError = no_rows | too_tall | too_wide(row: Int) | bad_pixel(row: Int, column: Int)
+
+ArtError is Shown {
+  fn text(self) -> Text {
+    match self {
+      :no_rows => "a shape needs at least one row"
+      :too_tall => "a shape can have at most {max_shape_height} rows"
+      :too_wide(row) => "row {row} has more than {shape_width} pixels"
+      :bad_pixel(row, column) => "pixel {column} of row {row} isn't a dot or a hex digit"
+    }
+  }
+}
+
+// Reads a shape with one row on each line. A pixel is a hex digit, or a dot for 0. A short row is
+// transparent on its right.
+pub fn Shape.parse(art: Str) -> Shape fails ArtError {
+  lines = art.lines()
+  if lines.is_empty() { fail :no_rows }
+  height = Height.of(lines.size) else fail :too_tall
+
+  var rows = [[u8(0); shape_width]; max_shape_height]
+  for row, line in lines {
+    if line.size > shape_width { fail :too_wide(row) }
+    for column, symbol in line.bytes {
+      if symbol == '.' { continue }
+      rows[row][column] = u8(symbol.to_digit(16) else fail :bad_pixel(row, column))
+    }
+  }
+
+  Shape { height, rows }
+}

@@ -1,0 +1,17 @@
+test "art is read a row to a line, and short rows are filled out" {
+  shape = Shape.parse(".1f\n\nA0")
+  expect shape.height == 3
+  expect shape.rows[0] == [0, 1, 15, 0, 0, 0, 0, 0, 0, 0, 0, 0, 0, 0, 0, 0]
+  expect shape.rows[1] == [0; 16]
+  expect shape.rows[2][..2] == [10, 0]
+}
+
+test "the largest shape is accepted, and nothing larger" {
+  full_row = "1".repeat(16) + "\n"
+  expect Shape.parse(full_row.repeat(32)).rows == [[1; 16]; 32]
+  expect Shape.parse(full_row.repeat(33)) fails :too_tall
+  expect Shape.parse("1\n1" + full_row) fails :too_wide(1)
+}
+
+expect Shape.parse("") fails :no_rows
+expect Shape.parse("11\n1.g") fails :bad_pixel(1, 2)
