@@ -1,0 +1,40 @@
+fn set_of(members: [Id]) -> IdSet {
+  var set = IdSet {}
+  for id in members { set.add(id) }
+  set
+}
+
+test "those that were left out go to the front, and keep their order" {
+  var turns = Turns.new()
+  turns.record(drawn: set_of([0, 1]), left_out: set_of([2, 3]))
+  expect turns.queue[..5] == [2, 3, 0, 1, 4]
+  turns.record(drawn: set_of([2, 0]), left_out: set_of([3, 1]))
+  expect turns.queue[..5] == [3, 1, 2, 0, 4]
+  expect turns.waits[..5] == [0, 1, 0, 2, 0]
+}
+
+test "an id keeps its wait while it's away, and can be overtaken" {
+  var turns = Turns.new()
+  turns.record(drawn: IdSet {}, left_out: set_of([5]))
+  turns.record(drawn: IdSet {}, left_out: set_of([2]))
+  expect turns.queue[..3] == [5, 2, 0]
+  turns.record(drawn: IdSet {}, left_out: set_of([2]))
+  expect turns.queue[..3] == [2, 5, 0] and turns.waits[5] == 1
+}
+
+test "it agrees with a stable sort by wait" (frames: [(u64, u64)]) {
+  var turns = Turns.new()
+  var queue = List.filled_by(max_objects, id => Id(id)), waits = [0; max_objects]
+  for (on_screen, chosen) in frames {
+    drawn = IdSet { bits: on_screen & chosen }
+    left_out = IdSet { bits: on_screen & ~chosen }
+    turns.record(drawn, left_out)
+
+    for id in queue {
+      if drawn.has(id) { waits[id] = 0 } else if left_out.has(id) { waits[id] += 1 }
+    }
+
+    queue.sort_by(id => -waits[id])
+    expect turns.queue[..] == queue and turns.waits == waits
+  }
+}
