@@ -1,0 +1,42 @@
+// The planner's clock. A tick is one chance to write a register, and a frame's ticks are numbered
+// in the order that the beam meets them. Counting in ticks hides how lines differ in spare cycles.
+import ../console/hardware { Line, Timing, registers_per_slot, screen_height, slot_count }
+
+// No slot comes free in the middle of a line's spare cycles, so a line has no use for more ticks
+// than would load every slot.
+const max_ticks_per_line = slot_count * registers_per_slot
+const max_ticks = max_ticks_per_line * screen_height
+
+pub type Tick = i16 where 0 <= it <= max_ticks
+
+// first[n] is the first tick of line n's spare cycles, and its last item is the end of the frame.
+pub type Ticks { first: [Tick; screen_height + 1], lines: [Line; max_ticks] }
+
+pub fn Ticks.new(timing: Timing) -> Ticks {
+  var ticks = Ticks { first: [0; screen_height + 1], lines: [0; max_ticks] }
+  for line, cycles in timing.spare_cycles {
+    start = ticks.first[line]
+    end = Tick(start + min(Int(cycles / timing.write_cycles), max_ticks_per_line))
+    ticks.lines[start..end].fill(Line(line))
+    ticks.first[line + 1] = end
+  }
+
+  ticks
+}
+
+// Returns the number of ticks that pass before the beam draws the first row of a shape at y.
+pub fn Ticks.deadline(self, y: Int) -> Tick {
+  require y < screen_height
+
+  @first[max(y, 0) + 1]
+}
+
+// Returns the first tick after the beam has drawn a shape whose last row is just above `bottom`.
+pub fn Ticks.release(self, bottom: Int) -> Tick {
+  require bottom > 0
+
+  @first[min(bottom, screen_height)]
+}
+
+// Returns the line in whose spare cycles a tick falls.
+pub fn Ticks.line(self, tick: Int) -> Line { @lines[tick] }
