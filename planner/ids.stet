@@ -1,4 +1,5 @@
 // Objects are known by small numbers, so that a set of them fits in one word.
+import masks
 
 // The sixty that games want, rounded up to the bits of a word.
 pub const max_objects = 64
@@ -10,3 +11,15 @@ pub data IdSet { bits: u64 = 0 }
 pub fn IdSet.has(self, id: Id) -> Bool { (@bits & (u64(1) << id)) != 0 }
 
 pub fn IdSet.add(edit self, id: Id) { @bits |= u64(1) << id }
+
+// Writes the ids at the start of `out`, from the lowest up, and returns how many there are.
+pub fn IdSet.list_into(self, edit out: [Id; max_objects]) -> Size {
+  count = @bits.count_ones()
+  var rest = @bits
+  for position in 0..count {
+    out[position] = Id(masks.first_set_bit(rest))
+    rest = masks.clear_first_set_bit(rest)
+  }
+
+  count
+}

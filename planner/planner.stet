@@ -1,0 +1,157 @@
+// Turns a frame's objects into register writes.
+import ../console/hardware {
+  Palette, Slot, Timing, Write, registers_per_slot, screen_height, screen_width, slot_count,
+}
+import ../console/shape { Shape, shape_width }
+import ./bookings { Bookings }
+import ./height_order { HeightOrder }
+import ./ids { Id, IdSet, max_objects }
+import ./ticks { Tick, Ticks }
+import ./turns { Turns }
+
+// The id says which object this is from one frame to the next. x and y are of its top left corner,
+// and may be off the screen. `shape` is a position in the list of shapes.
+pub data Object {
+  id: Id,
+  x: i16,
+  y: i16,
+  shape: u8 = 0,
+  palette: Palette = 0,
+  is_essential: Bool = false,
+}
+
+pub type ObjectError = duplicate_id(Id) | unknown_shape(id: Id)
+
+ObjectError is Shown {
+  fn text(self) -> Text {
+    match self {
+      :duplicate_id(id) => "two objects have the id {id}"
+      :unknown_shape(id) => "object {id} has a shape that doesn't exist"
+    }
+  }
+}
+
+// What's known of an object that's on the screen. It has to be loaded by `deadline`, and frees its
+// slot at `release`.
+type Entry {
+  x: i16 = 0,
+  shape: u8 = 0,
+  palette: Palette = 0,
+  deadline: Tick = 0,
+  release: Tick = 0,
+}
+
+const max_writes = max_objects * registers_per_slot
+
+pub type Planner {
+  ticks: Ticks,
+  order: HeightOrder = HeightOrder.new(),
+  turns: Turns = Turns.new(),
+
+  // These are indexed by id. One that's away keeps its last y, and so its place in the order.
+  ys: [i16; max_objects] = [0; max_objects],
+  entries: [Entry; max_objects] = [Entry {}; max_objects],
+
+  write_buffer: [Write; max_writes] = [Write { line: 0, slot: 0, register: :x(0) }; max_writes],
+  write_count: Size = 0,
+  left_out_buffer: [Id; max_objects] = [0; max_objects],
+  left_out_count: Size = 0,
+}
+
+pub fn Planner.new(timing: Timing) -> Planner { Planner { ticks: Ticks.new(timing) } }
+
+// Returns the last plan's writes, in the order that they're made.
+pub fn Planner.writes(self) -> [Write] { @write_buffer[..@write_count] }
+
+// Returns the ids that the last plan left out, from the lowest up.
+pub fn Planner.left_out(self) -> [Id] { @left_out_buffer[..@left_out_count] }
+
+// Plans a frame. One that's refused changes nothing.
+pub fn Planner.plan(edit self, objects: [Object], shapes: [Shape]) fails ObjectError {
+  check(objects, shapes)
+
+  (essential, ordinary) = @enter(objects, shapes)
+  drawn = @choose(essential, ordinary)
+  left_out = IdSet { bits: (essential.bits | ordinary.bits) & ~drawn.bits }
+  _ = @order.update(@ys)
+  @schedule(drawn)
+  @turns.record(drawn, left_out)
+  @left_out_count = left_out.list_into(edit @left_out_buffer)
+}
+
+fn check(objects: [Object], shapes: [Shape]) fails ObjectError {
+  var seen = IdSet {}
+  for object in objects {
+    if seen.has(object.id) { fail :duplicate_id(object.id) }
+    if object.shape >= shapes.size { fail :unknown_shape(object.id) }
+    seen.add(object.id)
+  }
+}
+
+// Records the objects that are on the screen, and returns the essential ones and the others.
+fn Planner.enter(edit self, objects: [Object], shapes: [Shape]) -> (IdSet, IdSet) {
+  var on_screen = IdSet {}, essential = IdSet {}
+  for object in objects {
+    bottom = object.y + shapes[object.shape].height
+    if object.x <= -shape_width or object.x >= screen_width { continue }
+    if bottom <= 0 or object.y >= screen_height { continue }
+
+    on_screen.add(object.id)
+    if object.is_essential { essential.add(object.id) }
+    @ys[object.id] = object.y
+    @entries[object.id] = Entry {
+      x: object.x,
+      shape: object.shape,
+      palette: object.palette,
+      deadline: @ticks.deadline(object.y),
+      release: @ticks.release(bottom),
+    }
+  }
+
+  (essential, IdSet { bits: on_screen.bits & ~essential.bits })
+}
+
+// Offers each object a place, in order of rank, and returns those that got one.
+fn Planner.choose(self, essential: IdSet, ordinary: IdSet) -> IdSet {
+  var bookings = Bookings.new(), drawn = IdSet {}
+  for group in [essential, ordinary] {
+    for id in @turns.queue {
+      entry = @entries[id]
+      if group.has(id) and bookings.try_add(entry.deadline, entry.release) { drawn.add(id) }
+    }
+  }
+
+  drawn
+}
+
+// Lists the writes of the plan that Bookings describes, and so has found to be in time.
+fn Planner.schedule(edit self, drawn: IdSet) {
+  var free_at = [Tick(0); slot_count], now = 0, count: Size = 0
+  for position in 0..max_objects {
+    id = @order.at(position)
+    if not drawn.has(id) { continue }
+
+    entry = @entries[id]
+    slot = first_free(free_at)
+    now = max(now, free_at[slot])
+    free_at[slot] = entry.release
+
+    edit load = @write_buffer[count..count + registers_per_slot]
+    load[0] = Write { line: @ticks.line(now), slot, register: :x(entry.x) }
+    load[1] = Write { line: @ticks.line(now + 1), slot, register: :shape(entry.shape) }
+    load[2] = Write { line: @ticks.line(now + 2), slot, register: :palette(entry.palette) }
+    load[3] = Write { line: @ticks.line(now + 3), slot, register: :y(@ys[id]) }
+    now += registers_per_slot
+    count += registers_per_slot
+  }
+
+  @write_count = count
+}
+
+// Returns the slot that comes free first, or the lowest of several. Each slot's number is packed
+// below its time, so that the search has no branch.
+fn first_free(free_at: [Tick; slot_count]) -> Slot {
+  var least = Int.max_value()
+  for slot, tick in free_at { least = min(least, Int(tick) * slot_count + slot) }
+  Slot(least % slot_count)
+}

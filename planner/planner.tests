@@ -1,0 +1,55 @@
+const shapes = [Shape.parse("1\n".repeat(10))]
+
+// There's time for every slot in the vertical blank, and for two writes on each line after it.
+const timing = Timing.uniform(write_cycles: 8, line_cycles: 20, blank_cycles: 256)
+
+fn objects_at(ys: [i16]) -> List<Object> {
+  List.filled_by(ys.size, id => Object { id: Id(id), x: i16(id), y: ys[id] })
+}
+
+fn planned(objects: [Object]) -> Planner {
+  var planner = Planner.new(timing)
+  planner.plan(objects, shapes)
+  planner
+}
+
+test "a ninth object takes the slot that comes free first, as soon as the beam has passed" {
+  planner = planned(objects_at([21, 22, 23, 20, 24, 25, 26, 27, 31]))
+  expect planner.left_out() == [] and planner.writes().size == 36
+  expect planner.writes()[3] == Write { line: 0, slot: 0, register: :y(20) }
+  expect planner.writes()[32..] == [
+    Write { line: 30, slot: 0, register: :x(8) },
+    Write { line: 30, slot: 0, register: :shape(0) },
+    Write { line: 31, slot: 0, register: :palette(0) },
+    Write { line: 31, slot: 0, register: :y(31) },
+  ]
+}
+
+test "an object is left out if a slot is free but there are too few cycles to load it" {
+  planner = planned(objects_at([21, 22, 23, 20, 24, 25, 26, 27, 30]))
+  expect planner.left_out() == [8] and planner.writes().size == 32
+}
+
+test "an object that's off the screen takes no slot, and isn't reported" {
+  (x, y) =
+    each((i16(-16), i16(0)), (256, 0), (0, -10), (0, 224), (32_767, 32_767), (-32_768, -32_768))
+  planner = planned([Object { id: 0, x, y }])
+  expect planner.left_out() == [] and planner.writes() == []
+}
+
+test "an object with one pixel on the screen is loaded" {
+  (x, y) = each((i16(-15), i16(-9)), (255, 223))
+  expect planned([Object { id: 63, x, y }]).writes().size == 4
+}
+
+test "a frame with a bad object is refused, and changes nothing" {
+  crowd = objects_at([i16(50); 9])
+  var planner = planned(crowd)
+  before = copy planner
+  expect planner.plan(crowd + [Object { id: 3, x: 999, y: 0 }], shapes) fails :duplicate_id(3)
+  expect planner.plan(
+    crowd + [Object { id: 9, x: 0, y: 0, shape: 1 }],
+    shapes,
+  ) fails :unknown_shape(9)
+  expect planner == before
+}
