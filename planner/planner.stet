@@ -43,6 +43,19 @@ type Entry {
 
 const max_writes = max_objects * registers_per_slot
 
+pub type Plan {
+  write_buffer: [Write; max_writes] = [Write { line: 0, slot: 0, register: :x(0) }; max_writes],
+  write_count: Size = 0,
+  left_out_buffer: [Id; max_objects] = [0; max_objects],
+  left_out_count: Size = 0,
+}
+
+pub fn Plan.new() -> Plan { Plan {} }
+
+pub fn Plan.writes(self) -> [Write] { @write_buffer[..@write_count] }
+
+pub fn Plan.left_out(self) -> [Id] { @left_out_buffer[..@left_out_count] }
+
 pub type Planner {
   ticks: Ticks,
   order: HeightOrder = HeightOrder.new(),
@@ -51,32 +64,22 @@ pub type Planner {
   // These are indexed by id. One that's away keeps its last y, and so its place in the order.
   ys: [i16; max_objects] = [0; max_objects],
   entries: [Entry; max_objects] = [Entry {}; max_objects],
-
-  write_buffer: [Write; max_writes] = [Write { line: 0, slot: 0, register: :x(0) }; max_writes],
-  write_count: Size = 0,
-  left_out_buffer: [Id; max_objects] = [0; max_objects],
-  left_out_count: Size = 0,
 }
 
 pub fn Planner.new(timing: Timing) -> Planner { Planner { ticks: Ticks.new(timing) } }
 
-// Returns the last plan's writes, in the order that they're made.
-pub fn Planner.writes(self) -> [Write] { @write_buffer[..@write_count] }
-
-// Returns the ids that the last plan left out, from the lowest up.
-pub fn Planner.left_out(self) -> [Id] { @left_out_buffer[..@left_out_count] }
-
-// Plans a frame. One that's refused changes nothing.
-pub fn Planner.plan(edit self, objects: [Object], shapes: [Shape]) fails ObjectError {
+// Replaces `plan` with the next frame's. A frame that's refused changes nothing.
+pub fn Planner.plan(edit self, objects: [Object], shapes: [Shape], edit plan: Plan)
+    fails ObjectError {
   check(objects, shapes)
 
   (essential, ordinary) = @enter(objects, shapes)
   drawn = @choose(essential, ordinary)
   left_out = IdSet { bits: (essential.bits | ordinary.bits) & ~drawn.bits }
   _ = @order.update(@ys)
-  @schedule(drawn)
+  @schedule(drawn, edit plan)
   @turns.record(drawn, left_out)
-  @left_out_count = left_out.list_into(edit @left_out_buffer)
+  plan.left_out_count = left_out.list_into(edit plan.left_out_buffer)
 }
 
 fn check(objects: [Object], shapes: [Shape]) fails ObjectError {
@@ -125,7 +128,7 @@ fn Planner.choose(self, essential: IdSet, ordinary: IdSet) -> IdSet {
 }
 
 // Lists the writes of the plan that Bookings describes, and so has found to be in time.
-fn Planner.schedule(edit self, drawn: IdSet) {
+fn Planner.schedule(self, drawn: IdSet, edit plan: Plan) {
   var free_at = [Tick(0); slot_count], now = 0, count: Size = 0
   for position in 0..max_objects {
     id = @order.at(position)
@@ -136,7 +139,7 @@ fn Planner.schedule(edit self, drawn: IdSet) {
     now = max(now, free_at[slot])
     free_at[slot] = entry.release
 
-    edit load = @write_buffer[count..count + registers_per_slot]
+    edit load = plan.write_buffer[count..count + registers_per_slot]
     load[0] = Write { line: @ticks.line(now), slot, register: :x(entry.x) }
     load[1] = Write { line: @ticks.line(now + 1), slot, register: :shape(entry.shape) }
     load[2] = Write { line: @ticks.line(now + 2), slot, register: :palette(entry.palette) }
@@ -145,7 +148,7 @@ fn Planner.schedule(edit self, drawn: IdSet) {
     count += registers_per_slot
   }
 
-  @write_count = count
+  plan.write_count = count
 }
 
 // Returns the slot that comes free first, or the lowest of several. Each slot's number is packed

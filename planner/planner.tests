@@ -7,17 +7,17 @@ fn objects_at(ys: [i16]) -> List<Object> {
   List.filled_by(ys.size, id => Object { id: Id(id), x: i16(id), y: ys[id] })
 }
 
-fn planned(objects: [Object]) -> Planner {
-  var planner = Planner.new(timing)
-  planner.plan(objects, shapes)
-  planner
+fn planned(objects: [Object]) -> Plan {
+  var planner = Planner.new(timing), plan = Plan.new()
+  planner.plan(objects, shapes, edit plan)
+  plan
 }
 
 test "a ninth object takes the slot that comes free first, as soon as the beam has passed" {
-  planner = planned(objects_at([21, 22, 23, 20, 24, 25, 26, 27, 31]))
-  expect planner.left_out() == [] and planner.writes().size == 36
-  expect planner.writes()[3] == Write { line: 0, slot: 0, register: :y(20) }
-  expect planner.writes()[32..] == [
+  plan = planned(objects_at([21, 22, 23, 20, 24, 25, 26, 27, 31]))
+  expect plan.left_out() == [] and plan.writes().size == 36
+  expect plan.writes()[3] == Write { line: 0, slot: 0, register: :y(20) }
+  expect plan.writes()[32..] == [
     Write { line: 30, slot: 0, register: :x(8) },
     Write { line: 30, slot: 0, register: :shape(0) },
     Write { line: 31, slot: 0, register: :palette(0) },
@@ -26,15 +26,15 @@ test "a ninth object takes the slot that comes free first, as soon as the beam h
 }
 
 test "an object is left out if a slot is free but there are too few cycles to load it" {
-  planner = planned(objects_at([21, 22, 23, 20, 24, 25, 26, 27, 30]))
-  expect planner.left_out() == [8] and planner.writes().size == 32
+  plan = planned(objects_at([21, 22, 23, 20, 24, 25, 26, 27, 30]))
+  expect plan.left_out() == [8] and plan.writes().size == 32
 }
 
 test "an object that's off the screen takes no slot, and isn't reported" {
   (x, y) =
     each((i16(-16), i16(0)), (256, 0), (0, -10), (0, 224), (32_767, 32_767), (-32_768, -32_768))
-  planner = planned([Object { id: 0, x, y }])
-  expect planner.left_out() == [] and planner.writes() == []
+  plan = planned([Object { id: 0, x, y }])
+  expect plan.left_out() == [] and plan.writes() == []
 }
 
 test "an object with one pixel on the screen is loaded" {
@@ -44,12 +44,13 @@ test "an object with one pixel on the screen is loaded" {
 
 test "a frame with a bad object is refused, and changes nothing" {
   crowd = objects_at([i16(50); 9])
-  var planner = planned(crowd)
-  before = copy planner
-  expect planner.plan(crowd + [Object { id: 3, x: 999, y: 0 }], shapes) fails :duplicate_id(3)
-  expect planner.plan(
-    crowd + [Object { id: 9, x: 0, y: 0, shape: 1 }],
-    shapes,
-  ) fails :unknown_shape(9)
-  expect planner == before
+  var planner = Planner.new(timing), plan = Plan.new()
+  planner.plan(crowd, shapes, edit plan)
+  before = (planner, plan)
+
+  twin = Object { id: 3, x: 999, y: 0 }
+  shapeless = Object { id: 9, x: 0, y: 0, shape: 1 }
+  expect planner.plan(crowd + [twin], shapes, edit plan) fails :duplicate_id(3)
+  expect planner.plan(crowd + [shapeless], shapes, edit plan) fails :unknown_shape(9)
+  expect (planner, plan) == before
 }
