@@ -1,0 +1,196 @@
+// Plays generated games through the package, and compares each frame with a slow, plain model. The
+// model shares no code or numbers with the package, and doesn't schedule anything.
+import random
+import sprites { Frame, Id, Multiplexer, Object, Palette, Picture, Shape, Timing, WriteCycles }
+
+// An object that's on the screen, where it covers the lines top..bottom.
+data Placed { object: Object, top: Int, bottom: Int }
+
+fn place(object: Object, shapes: [Shape]) -> Placed? {
+  top = max(Int(object.y), 0)
+  bottom = min(object.y + shapes[object.shape].height, 224)
+  if top < bottom and -16 < object.x < 256 { Placed { object, top, bottom } } else { none }
+}
+
+// Looks for a reason that no plan at all could load these objects. Before line `first`, loads can
+// only begin in the eight empty slots and in those that have come free. Every other object that
+// starts by line `last` needs its four writes within first..=last.
+fn is_impossible(group: [Placed], writes_before: [Int]) -> Bool {
+  tops = group.map(placed => placed.top).sorted()
+  bottoms = group.map(placed => placed.bottom).sorted()
+  for position, last in tops {
+    started = position + 1
+    if 4 * started > writes_before[last + 1] { return true }
+    for freed, first in bottoms[..max(started - 8, 0)] {
+      if 4 * (started - 8 - freed) > writes_before[last + 1] - writes_before[first] { return true }
+    }
+  }
+
+  false
+}
+
+type Model {
+  queue: List<Int> = List.filled_by(64, id => id),
+  waits: List<Int> = List.filled(64, 0),
+}
+
+// Returns the objects that are drawn, from the top down, and the ids that are left out.
+fn Model.choose(edit self, on_screen: [Placed], timing: Timing) -> (List<Placed>, List<Id>) {
+  var writes_before: List<Int> = [0]
+  for line, cycles in timing.spare_cycles {
+    writes_before.push(writes_before[line] + cycles / timing.write_cycles)
+  }
+
+  ranked = on_screen.sorted_by(placed => {
+    (not placed.object.is_essential, @queue.find(placed.object.id) else panic("every id is queued"))
+  })
+
+  var drawn = List<Placed>(), left_out = List<Id>()
+  for placed in ranked {
+    id = placed.object.id
+    if is_impossible(drawn + [placed], writes_before) {
+      left_out.push(id)
+      @waits[id] += 1
+    } else {
+      drawn.push(placed)
+      @waits[id] = 0
+    }
+  }
+
+  @queue.sort_by(id => -@waits[id])
+  (drawn.sorted_by(placed => (placed.object.y, placed.object.id)), left_out.sorted())
+}
+
+// Paints each object whole, with no slots and no beam.
+fn paint(drawn: [Placed], shapes: [Shape]) -> Picture {
+  var picture = [[u8(0); 256]; 224]
+  for Placed { object, top, bottom } in drawn {
+    for y in top..bottom {
+      for column, pixel in shapes[object.shape].rows[y - object.y] {
+        x = object.x + column
+        if pixel != 0 and 0 <= x < 256 { picture[y][x] = 16 * object.palette + pixel }
+      }
+    }
+  }
+
+  picture
+}
+
+// Checks the write list by the console's rules, without relying on the package's beam.
+fn audit_writes(frame: Frame, drawn: [Placed], timing: Timing) {
+  writes = frame.writes()
+  expect writes.size == 4 * drawn.size
+  expect writes.map(write => write.line).is_sorted()
+
+  var spent = [0; 224], in_use_until = [0; 8]
+  for write in writes { spent[write.line] += timing.write_cycles }
+  for line, cycles in spent { expect cycles <= timing.spare_cycles[line] }
+
+  for position, Placed { object, top, bottom } in drawn {
+    load = writes[4 * position..4 * position + 4]
+    slot = load[0].slot
+    expect load.map(write => write.register)
+      == [:x(object.x), :shape(object.shape), :palette(object.palette), :y(object.y)]
+    expect load.all(write => write.slot == slot and in_use_until[slot] <= write.line <= top)
+    in_use_until[slot] = bottom
+  }
+}
+
+fn any_shape(edit rng: random.Rng, tallest: Int) -> Shape {
+  var art = ""
+  for _ in 0..=rng.below(tallest) {
+    for _ in 0..16 {
+      art.add(if rng.below(3) == 0 { "." } else { rng.below(16).hex(1) })
+    }
+
+    art.add("\n")
+  }
+
+  Shape.parse(art)
+}
+
+// Lines differ in their cycles, and may have too few for even one write.
+fn any_timing(edit rng: random.Rng) -> Timing {
+  write_cycles = 1 + rng.below(8)
+  most = write_cycles * [2, 3, 6, 40][rng.below(4)]
+  var timing = Timing.uniform(WriteCycles(write_cycles), 0, u32(write_cycles * rng.below(60)))
+  for edit cycles in timing.spare_cycles[1..] { cycles = u32(rng.below(most)) }
+  timing
+}
+
+// The objects start in one band of the screen, which may reach past its edges.
+fn any_cast(edit rng: random.Rng, shape_count: Int) -> List<Object> {
+  band = 1 + rng.below(260)
+  top = rng.below(280 - band) - 35
+  essential_share = rng.below(5)
+  List.filled_by(64, id => Object {
+    id: Id(id),
+    x: i16(rng.below(290) - 25),
+    y: i16(top + rng.below(band)),
+    shape: u8(rng.below(shape_count)),
+    palette: Palette(rng.below(16)),
+    is_essential: rng.below(10) < essential_share,
+  })
+}
+
+fn play(seed: u64, frame_count: Int) {
+  var rng = random.new(seed)
+  tallest = 1 + rng.below(32)
+  shapes = List.filled_by(4, _ => any_shape(edit rng, tallest))
+  timing = any_timing(edit rng)
+
+  var cast = any_cast(edit rng, shapes.size), multiplexer = Multiplexer(timing), model = Model {}
+  for _ in 0..frame_count {
+    // Each frame has its objects in a new order, and some are away.
+    rng.shuffle(edit cast)
+    objects = cast[..64 - rng.below(1 + rng.below(65))]
+    frame = multiplexer.draw(objects, shapes)
+
+    on_screen = objects.filter_map(object => place(object, shapes))
+    (drawn, left_out) = model.choose(on_screen, timing)
+    expect frame.left_out() == left_out
+    expect frame.picture == paint(drawn, shapes)
+    audit_writes(frame, drawn, timing)
+
+    for edit object in cast { object.y += i16(rng.below(7) - 3) }
+  }
+}
+
+test "each frame of a game is the model's" (seed: u64) { play(seed, frame_count: 5) }
+
+test "so is each frame of a long game" { play(each(u64(1), 2, 3), frame_count: 60) }
+
+// The last two tests are about harm, and don't use the model.
+
+test "ordinary objects make no difference to the essential ones" (seed: u64) {
+  var rng = random.new(seed)
+  shapes = List.filled_by(4, _ => any_shape(edit rng, 32))
+  timing = any_timing(edit rng)
+  cast = any_cast(edit rng, shapes.size)
+  essential = cast.filter(object => object.is_essential)
+
+  var crowded = Multiplexer(timing), alone = Multiplexer(timing)
+  for _ in 0..4 {
+    expect crowded.draw(cast, shapes).left_out().filter(id => cast[id].is_essential)
+      == alone.draw(essential, shapes).left_out()
+  }
+}
+
+test "in a moving crowd of 64 equals, nobody is hidden for eight frames running" (seed: u64) {
+  var rng = random.new(seed)
+  shapes = List.filled_by(4, _ => any_shape(edit rng, 32))
+  var cast = any_cast(edit rng, shapes.size), waits = [0; 64]
+  var multiplexer = Multiplexer(Timing.uniform(write_cycles: 8, line_cycles: 8, blank_cycles: 256))
+  for _ in 0..12 {
+    for edit object in cast {
+      object = Object { ..object, x: 0, y: i16(rng.below(20)), is_essential: false }
+    }
+
+    left_out = multiplexer.draw(cast, shapes).left_out()
+    for id in 0..64 {
+      waits[id] = if left_out.has(Id(id)) { waits[id] + 1 } else { 0 }
+    }
+
+    expect waits.all(wait => wait < 8)
+  }
+}
