@@ -1,0 +1,51 @@
+// Times one whole frame, from its objects to its picture, in a few kinds of scene.
+import random
+import sprites { Id, Multiplexer, Object, Shape, Timing }
+import extra/timing
+
+const console_timing = Timing.uniform(write_cycles: 8, line_cycles: 20, blank_cycles: 256)
+const shapes = [8, 16, 32].map(height => Shape.parse("..1234..5678abc.\n".repeat(height)))
+
+// There are too many frames for the processor to learn their branches.
+const frame_count = 2000
+
+// The objects wander within the first `band` lines, by up to `speed` lines a frame.
+fn scene(count: Int, shape: u8, band: Int, speed: Int) -> timing.Inputs<List<Object>> {
+  var rng = random.new(1), frames = List<List<Object>>()
+  var objects = List.filled_by(count, id => Object {
+    id: Id(id),
+    x: i16(rng.below(260) - 10),
+    y: i16(rng.below(band)),
+    shape,
+    is_essential: id < 4,
+  })
+
+  for _ in 0..frame_count {
+    for edit object in objects {
+      object.y = i16((object.y + rng.below(2 * speed + 1) - speed).floor_mod(band))
+    }
+
+    frames.push(objects)
+  }
+
+  timing.inputs(frames)
+}
+
+fn main() {
+  scenes = [
+    ("no objects", scene(0, shape: 0, band: 216, speed: 2)),
+    ("60 small, spread out", scene(60, shape: 0, band: 216, speed: 2)),
+    ("60 medium, spread out", scene(60, shape: 1, band: 208, speed: 2)),
+    ("60 medium, in a crowd", scene(60, shape: 1, band: 40, speed: 2)),
+    ("64 tall, jumping about", scene(64, shape: 2, band: 208, speed: 208)),
+  ]
+
+  var multiplexer = Multiplexer(console_timing)
+  report = timing.run((edit bench) => {
+    for (name, frames) in scenes {
+      bench.time(name, frames, objects => multiplexer.draw(objects, shapes).left_out().size)
+    }
+  })
+
+  Console.print(report.text())
+}
