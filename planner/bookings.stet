@@ -8,10 +8,14 @@
 // the objects fit if each item of the first is no later than the same item of the second.
 import ../console/hardware { registers_per_slot, slot_count }
 import ./ids { max_objects }
-import ./ticks { Tick }
+import ./ticks { Tick, max_ticks }
 
 const load_ticks: i16 = registers_per_slot
 const end_of_time = i16.max_value()
+
+// Giving these ranges keeps the overflow guards out of the vector loop.
+type Count = i16 where 0 <= it <= max_objects
+type Start = i16 where 0 <= it <= max_ticks + load_ticks
 
 // Item n of each list is about the nth load, counting from 1. Item 0 is before all the others, so
 // that every load has one before it.
@@ -30,9 +34,10 @@ pub simd fn Bookings.try_add(edit self, deadline: Tick, release: Tick) -> Bool {
   require deadline <= release
 
   // The slot that it frees allows one more load, which goes after those that start before then.
-  var ahead: i16 = 0
-  for n in 0..max_objects { ahead += i16(Int(@earliest[n + 1] < release)) }
-  start = max(release, @earliest[ahead] + load_ticks)
+  var count = 0
+  for n in 0..max_objects { count += Int(@earliest[n + 1] < release) }
+  ahead = Count(count)
+  start = Start(max(release, @earliest[ahead] + load_ticks))
 
   // The loads behind the new one move down the list, and are delayed if they run into it.
   var earliest = [i16(0); max_objects], latest = [i16(0); max_objects], is_late = false

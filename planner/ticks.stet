@@ -5,7 +5,7 @@ import ../console/hardware { Line, Timing, registers_per_slot, screen_height, sl
 // No slot comes free in the middle of a line's spare cycles, so a line has no use for more ticks
 // than would load every slot.
 const max_ticks_per_line = slot_count * registers_per_slot
-const max_ticks = max_ticks_per_line * screen_height
+pub const max_ticks = max_ticks_per_line * screen_height
 
 pub type Tick = i16 where 0 <= it <= max_ticks
 
