@@ -56,10 +56,21 @@ pub fn Multiplexer.new(timing: Timing) -> Multiplexer {
 // frame that's refused changes nothing.
 pub fn Multiplexer.draw(edit self, objects: [Object], shapes: [Shape]) -> edit Frame
     fails ObjectError {
+  @advance(objects, shapes)
+  @frame
+}
+
+// This is apart from `draw` because a function that lends its result can't have claims.
+fn Multiplexer.advance(edit self, objects: [Object], shapes: [Shape]) fails ObjectError {
+  claim fails == not planner.are_valid(objects, shapes)
+  claim if fails { identical(self, old self) }
+
+  // These two hold because the beam checks each write, and not by a proof about the planner.
+  claim if succeeds { beam.keeps_to_spare_cycles(@frame.writes(), old @timing) }
+  claim if succeeds { beam.leaves_slots_in_use_alone(@frame.writes(), shapes) }
+
   @planner.plan(objects, shapes, edit @frame.plan)
   beam.run(@frame.plan.writes(), shapes, @timing, edit @frame.picture) catch _ {
     panic("the beam refused a write that was planned")
   }
-
-  @frame
 }

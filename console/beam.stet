@@ -33,10 +33,33 @@ type Registers { x: i16 = 0, shape: u8 = 0, palette: Palette = 0, bottom: i32 = 
 // fast as the beam in beam.tests, which draws a line at a time.
 pub simd fn run(writes: [Write], shapes: [Shape], timing: Timing, edit picture: Picture)
     fails Fault {
+  claim never panics
+  claim if succeeds { keeps_to_spare_cycles(writes, timing) }
+  claim if succeeds { leaves_slots_in_use_alone(writes, shapes) }
+
   for edit pixels in picture { pixels = [0; screen_width] }
 
   var slots = [Registers {}; slot_count], line: Line = 0, cycles = timing.spare_cycles[0]
   for at, write in writes {
+    invariant cycles == timing.spare_cycles[line] - cycles_spent(writes[..at], line, timing)
+    invariant every later in line + 1..screen_height {
+      cycles_spent(writes[..at], later, timing) == 0
+    }
+
+    invariant keeps_to_spare_cycles(writes[..at], timing)
+    invariant every slot in 0..slot_count { slots[slot].shape == shape_held(writes[..at], slot) }
+    invariant every k in 0..at {
+      in_use_until(writes, k, shapes) <= max(slots[writes[k].slot].bottom, line)
+    }
+
+    invariant every later in 0..at {
+      every k in 0..later {
+        if writes[k].slot == writes[later].slot {
+          in_use_until(writes, k, shapes) <= writes[later].line
+        }
+      }
+    }
+
     if write.line < line { fail Fault { at, violation: :out_of_order } }
     if write.line > line { cycles = timing.spare_cycles[write.line] }
     line = write.line
@@ -83,4 +106,42 @@ inline fn paint(shape: Shape, x: i16, y: i16, palette: Palette, edit picture: Pi
       }
     }
   }
+}
+
+// The claims above are written in terms of these definitions, which are never compiled.
+
+pub spec fn keeps_to_spare_cycles(writes: [Write], timing: Timing) -> Bool {
+  every line in 0..screen_height {
+    cycles_spent(writes, line, timing) <= timing.spare_cycles[line]
+  }
+}
+
+spec fn cycles_spent(writes: [Write], line: Int, timing: Timing) -> Int {
+  writes.sum(write => if write.line == line { Int(timing.write_cycles) } else { 0 })
+}
+
+// After a slot is armed, no write to it comes before the beam has drawn its shape's last row.
+pub spec fn leaves_slots_in_use_alone(writes: [Write], shapes: [Shape]) -> Bool {
+  every later in 0..writes.size {
+    every k in 0..later {
+      if writes[k].slot == writes[later].slot {
+        in_use_until(writes, k, shapes) <= writes[later].line
+      }
+    }
+  }
+}
+
+// The line below the shape that write k arms, or 0 if it arms none.
+spec fn in_use_until(writes: [Write], k: Int, shapes: [Shape]) -> Int {
+  write = writes.get(k) else return 0
+  :y(y) = write.register else return 0
+  shape = shapes.get(shape_held(writes[..k], write.slot)) else return 0
+  y + shape.height
+}
+
+// What a slot's shape register holds after these writes.
+spec fn shape_held(writes: [Write], slot: Int) -> Int {
+  last = writes.last() else return 0
+  if last.slot == slot and last.register is :shape(shape) { return shape }
+  shape_held(writes[..writes.size - 1], slot)
 }

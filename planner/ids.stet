@@ -10,7 +10,11 @@ pub data IdSet { bits: u64 = 0 }
 
 pub fn IdSet.has(self, id: Id) -> Bool { (@bits & (u64(1) << id)) != 0 }
 
-pub fn IdSet.add(edit self, id: Id) { @bits |= u64(1) << id }
+pub fn IdSet.add(edit self, id: Id) {
+  claim every other: Id { @has(other) == (other == id or (old self).has(other)) }
+
+  @bits |= u64(1) << id
+}
 
 // Writes the ids at the start of `out`, from the lowest up, and returns how many there are.
 pub fn IdSet.list_into(self, edit out: [Id; max_objects]) -> Size {

@@ -71,6 +71,9 @@ pub fn Planner.new(timing: Timing) -> Planner { Planner { ticks: Ticks.new(timin
 // Replaces `plan` with the next frame's. A frame that's refused changes nothing.
 pub fn Planner.plan(edit self, objects: [Object], shapes: [Shape], edit plan: Plan)
     fails ObjectError {
+  claim fails == not are_valid(objects, shapes)
+  claim if fails { identical(self, old self) and identical(plan, old plan) }
+
   check(objects, shapes)
 
   (essential, ordinary) = @enter(objects, shapes)
@@ -82,9 +85,23 @@ pub fn Planner.plan(edit self, objects: [Object], shapes: [Shape], edit plan: Pl
   plan.left_out_count = left_out.list_into(edit plan.left_out_buffer)
 }
 
+// Every object has a shape that exists, and an id of its own.
+pub spec fn are_valid(objects: [Object], shapes: [Shape]) -> Bool {
+  every at, object in objects {
+    object.shape < shapes.size and every other in objects[..at] { other.id != object.id }
+  }
+}
+
 fn check(objects: [Object], shapes: [Shape]) fails ObjectError {
+  claim fails == not are_valid(objects, shapes)
+
   var seen = IdSet {}
-  for object in objects {
+  for at, object in objects {
+    invariant are_valid(objects[..at], shapes)
+    invariant every id: Id {
+      seen.has(id) == any other in objects[..at] { other.id == id }
+    }
+
     if seen.has(object.id) { fail :duplicate_id(object.id) }
     if object.shape >= shapes.size { fail :unknown_shape(object.id) }
     seen.add(object.id)

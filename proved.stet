@@ -1,0 +1,26 @@
+// This file is only here for its proofs, which make the calls that a game would.
+import ./sprites { Multiplexer, Object, Shape, Timing }
+
+// Starts a multiplexer, draws a frame, and reads each of its parts.
+pub fn first_frame(timing: Timing, objects: [Object], shapes: [Shape]) -> (Size, Size, u8) {
+  claim never allocates
+  claim never frees
+  claim terminates
+
+  var multiplexer = Multiplexer(timing)
+  next_frame(edit multiplexer, objects, shapes)
+}
+
+// The same, for a multiplexer in any state.
+pub fn next_frame(
+  edit multiplexer: Multiplexer,
+  objects: [Object],
+  shapes: [Shape],
+) -> (Size, Size, u8) {
+  claim never allocates
+  claim never frees
+  claim terminates
+
+  frame = multiplexer.draw(objects, shapes)
+  (frame.writes().size, frame.left_out().size, frame.picture[0][0])
+}
