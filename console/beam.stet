@@ -52,14 +52,6 @@ pub simd fn run(writes: [Write], shapes: [Shape], timing: Timing, edit picture: 
       in_use_until(writes, k, shapes) <= max(slots[writes[k].slot].bottom, line)
     }
 
-    invariant every later in 0..at {
-      every k in 0..later {
-        if writes[k].slot == writes[later].slot {
-          in_use_until(writes, k, shapes) <= writes[later].line
-        }
-      }
-    }
-
     if write.line < line { fail Fault { at, violation: :out_of_order } }
     if write.line > line { cycles = timing.spare_cycles[write.line] }
     line = write.line

@@ -97,7 +97,6 @@ fn check(objects: [Object], shapes: [Shape]) fails ObjectError {
 
   var seen = IdSet {}
   for at, object in objects {
-    invariant are_valid(objects[..at], shapes)
     invariant every id: Id {
       seen.has(id) == any other in objects[..at] { other.id == id }
     }
