@@ -1,29 +1,67 @@
 // Plays a scene of sixty objects, and reports how its flicker was shared.
-import sprites { Multiplexer }
+import cli
+import io
+import sprites { Frame, Id, Multiplexer }
+import ./gif { Gif }
 import ./reef
+import ./view
 
-fn main() {
-  var multiplexer = Multiplexer(reef.timing)
-  var times_hidden = [0; reef.object_count], waits = [0; reef.object_count]
-  var longest_wait = 0, most_drawn = 0, most_left_out = 0
+// Plays a scene of sixty objects in eight slots.
+data Options {
+  gif: cli.File?,  // also save the frames as an animated GIF
+}
 
+Options is cli.Cli
+
+type Tally {
+  waits: [Int; reef.object_count] = [0; reef.object_count],
+  longest_wait: Int = 0,
+  most_drawn: Int = 0,
+  most_left_out: Int = 0,
+  submarine_left_out: Int = 0,
+}
+
+fn Tally.add(edit self, frame: Frame) {
+  left_out = frame.left_out()
+  @most_drawn = max(@most_drawn, frame.writes().count(write => write.register is :y(_)))
+  @most_left_out = max(@most_left_out, left_out.size)
+  @submarine_left_out += left_out.count(id => id < 2)
+  for id, edit wait in @waits {
+    wait = if left_out.has(Id(id)) { wait + 1 } else { 0 }
+    @longest_wait = max(@longest_wait, wait)
+  }
+}
+
+fn Tally.report(self) -> Text {
+  """
+    {reef.frame_count} frames of {reef.object_count} objects in {sprites.slot_count} slots
+    most drawn in a frame: {@most_drawn}
+    most left out of a frame: {@most_left_out}
+    most frames in a row that one was left out: {@longest_wait}
+    times the submarine was left out: {@submarine_left_out}
+    """
+}
+
+// Draws each frame of the scene, and passes it to `show`.
+fn play(show: fn(Frame)) -> Tally {
+  var multiplexer = Multiplexer(reef.timing), tally = Tally {}
   for number in 0..reef.frame_count {
     frame = multiplexer.draw(reef.objects_at(number), reef.shapes)
-
-    most_drawn = max(most_drawn, frame.writes().count(write => write.register is :y(_)))
-    most_left_out = max(most_left_out, frame.left_out().size)
-    for id in frame.left_out() { times_hidden[id] += 1 }
-    for id, edit wait in waits {
-      wait = if frame.left_out().has(sprites.Id(id)) { wait + 1 } else { 0 }
-      longest_wait = max(longest_wait, wait)
-    }
+    tally.add(frame)
+    show(frame)
   }
 
-  Console.print(
-    "{reef.frame_count} frames of {reef.object_count} objects in {sprites.slot_count} slots"
-  )
-  Console.print("most drawn in a frame: {most_drawn}")
-  Console.print("most left out of a frame: {most_left_out}")
-  Console.print("most frames in a row that one was left out: {longest_wait}")
-  Console.print("times the submarine was left out: {times_hidden[..2].sum()}")
+  tally
+}
+
+fn main() -> u8 {
+  options = cli.read<Options>("reef") catch e { return cli.report(e) }
+
+  var film = Gif.new(view.width, view.height, view.colors)
+  tally =
+    play(frame => if options.gif is not none { film.add_frame(view.pixels(frame, reef.shapes)) })
+  if options.gif is some(file) { io.save(file.path(), film.finish()) }
+
+  Console.print(tally.report())
+  0
 }

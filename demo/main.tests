@@ -1,8 +1,10 @@
-import system { FakeLog, FakeStdout }
+import system { FakeDisk, FakeEnv, FakeLog, FakeStdout }
+
+with Fs, Disk, FileInfo, FileControl = FakeDisk.new(), Env = FakeEnv.new(), Log = FakeLog.new()
 
 test "all sixty are drawn at times, and the submarine never flickers" {
   var stdout = FakeStdout.new()
-  code = with Console = edit stdout, Log = FakeLog.new() { main() }
+  code = with Console = edit stdout { main() }
   expect code == 0
   expect stdout.out.utf8_lossy().lines() == [
     "300 frames of 60 objects in 8 slots",
