@@ -1,12 +1,15 @@
 // Keeps the ids sorted from the top of the screen to the bottom, from one frame to the next.
-import arrays
 import ./ids { Id, max_objects }
 
 // Each key is y * max_objects + id, so one comparison orders by y and then by id. That keeps two
 // level objects from swapping which is in front.
 pub type HeightOrder { keys: [i32; max_objects] }
 
-pub fn HeightOrder.new() -> HeightOrder { HeightOrder { keys: arrays.filled_by(id => i32(id)) } }
+pub fn HeightOrder.new() -> HeightOrder {
+  var keys = [i32(0); max_objects]
+  for id, edit key in keys { key = i32(id) }
+  HeightOrder { keys }
+}
 
 // Returns the id at a position, counting from the top.
 pub fn HeightOrder.at(self, position: Int) -> Id { id_of(@keys[position]) }

@@ -12,7 +12,8 @@ test "the order is by y and then by id, whatever came before" (frames: [[i16; ma
 
 test "a frame only pays for the objects that have passed each other since the last" {
   var order = HeightOrder.new()
-  var ys: [i16; max_objects] = arrays.filled_by(id => i16(200 - 3 * id))
+  var ys = [i16(0); max_objects]
+  for id, edit y in ys { y = i16(200 - 3 * id) }
   expect order.update(ys) == 64 * 63 / 2
 
   for edit y in ys { y -= 50 }

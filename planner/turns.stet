@@ -1,5 +1,4 @@
 // Decides whose turn it is, when not every object can be drawn.
-import arrays
 import ./ids { Id, IdSet, max_objects }
 
 pub type Turns {
@@ -12,7 +11,11 @@ pub type Turns {
   pub readonly waits: [Int; max_objects] = [0; max_objects],
 }
 
-pub fn Turns.new() -> Turns { Turns { queue: arrays.filled_by(id => Id(id)) } }
+pub fn Turns.new() -> Turns {
+  var queue = [Id(0); max_objects]
+  for position, edit id in queue { id = Id(position) }
+  Turns { queue }
+}
 
 // Ends a frame. An id that's in neither set wasn't on the screen, and keeps its wait.
 pub fn Turns.record(edit self, drawn: IdSet, left_out: IdSet) {
