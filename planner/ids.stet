@@ -4,7 +4,8 @@ import masks
 // The sixty that games want, rounded up to the bits of a word.
 pub const max_objects = 64
 
-pub type Id = u8 where it < max_objects
+// A list of u8s would count as bytes, which a caller can't print as numbers.
+pub type Id = u16 where it < max_objects
 
 pub data IdSet { bits: u64 = 0 }
 
