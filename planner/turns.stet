@@ -3,7 +3,7 @@ import ./ids { Id, IdSet, max_objects }
 
 pub type Turns {
   // Every id, with the longest wait first. Of two with the same wait, the one that was ahead stays
-  // ahead, so it's the one that was hidden more recently. Breaking ties by id would instead have
+  // ahead, so one that has just had a wait isn't the next to lose. Breaking ties by id would have
   // the last two of nine objects do all of the flickering.
   pub readonly queue: [Id; max_objects],
 
