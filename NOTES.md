@@ -14,3 +14,11 @@
 5. Among equal competitors, the one hidden longest wins, and a crowd shares its flicker evenly.
 6. Nothing flickers needlessly: an object is left out only if it can't be loaded along with the drawn objects that outrank it.
 7. Drawing a frame never allocates.
+
+## Other rules
+- An object that's wholly off the screen takes no slot, and isn't reported as left out. It's judged by its 16-pixel-wide box, whatever part of that is transparent.
+- Of two that have waited equally and have the same history, the lower id wins.
+- A wait belongs to an id, so a new object that reuses one inherits it.
+- Every load writes all four registers, even if the slot already holds some of the values.
+- Objects are loaded from the top down, each as early as it can be, into the slot that came free first. So an object's slot can change from frame to frame.
+- If there are too few cycles above an object for even its own four writes, it's left out of every frame, even if it's essential.
