@@ -46,6 +46,7 @@ pub simd fn run(writes: [Write], shapes: [Shape], timing: Timing, edit picture: 
       cycles_spent(writes[..at], later, timing) == 0
     }
 
+    // The lines that the beam has left behind were within their cycles too.
     invariant keeps_to_spare_cycles(writes[..at], timing)
     invariant every slot in 0..slot_count { slots[slot].shape == shape_held(writes[..at], slot) }
     invariant every k in 0..at {

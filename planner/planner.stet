@@ -97,6 +97,7 @@ fn check(objects: [Object], shapes: [Shape]) fails ObjectError {
 
   var seen = IdSet {}
   for at, object in objects {
+    // The set holds just the ids of the objects before this one.
     invariant every id: Id {
       seen.has(id) == any other in objects[..at] { other.id == id }
     }
