@@ -1,7 +1,9 @@
 // Plays generated games through the package, and compares each frame with a slow, plain model. The
 // model shares no code or numbers with the package, and doesn't schedule anything.
 import random
-import sprites { Frame, Id, Multiplexer, Object, Palette, Picture, Shape, Timing, WriteCycles }
+import sprites {
+  Frame, Id, Multiplexer, Object, ObjectError, Palette, Picture, Shape, Timing, WriteCycles,
+}
 
 // An object that's on the screen, where it covers the lines top..bottom.
 data Placed { object: Object, top: Int, bottom: Int }
@@ -133,14 +135,55 @@ fn any_cast(edit rng: random.Rng, shape_count: Int) -> List<Object> {
   })
 }
 
+// Each field changes by itself now and then, so that one which is kept from an earlier frame shows.
+fn change(edit rng: random.Rng, edit object: Object, shape_count: Int) {
+  if rng.below(2) == 0 { object.y += i16(rng.below(7) - 3) }
+  match rng.below(12) {
+    0 => object.x = i16(rng.below(290) - 25)
+    1 => object.y = i16(rng.below(280) - 35)
+    2 => object.shape = u8(rng.below(shape_count))
+    3 => object.palette = Palette(rng.below(16))
+    4 => object.is_essential = not object.is_essential
+    else => {}
+  }
+}
+
+// Returns a frame that has one bad object among good ones, and the reason to refuse it.
+fn any_bad_frame(edit rng: random.Rng, shape_count: Int) -> (List<Object>, ObjectError) {
+  var objects = any_cast(edit rng, shape_count)
+  rng.shuffle(edit objects)
+  objects.truncate(1 + rng.below(64))
+  at = rng.below(objects.size)
+  id = objects[at].id
+  if rng.below(2) == 0 {
+    objects[at].shape = u8([shape_count, 255][rng.below(2)])
+    (objects, :unknown_shape(id))
+  } else {
+    twin = Object { ..any_cast(edit rng, shape_count)[0], id }
+    objects.insert(rng.below(objects.size + 1), twin)
+    (objects, :duplicate_id(id))
+  }
+}
+
+fn refusal(edit multiplexer: Multiplexer, objects: [Object], shapes: [Shape]) -> ObjectError? {
+  _ = multiplexer.draw(objects, shapes).left_out().size catch problem { return problem }
+  none
+}
+
 fn play(seed: u64, frame_count: Int) {
   var rng = random.new(seed)
   tallest = 1 + rng.below(32)
-  shapes = List.filled_by(4, _ => any_shape(edit rng, tallest))
+  var shapes = List.filled_by(4, _ => any_shape(edit rng, tallest))
   timing = any_timing(edit rng)
 
   var cast = any_cast(edit rng, shapes.size), multiplexer = Multiplexer(timing), model = Model {}
   for _ in 0..frame_count {
+    // The model isn't told of a frame that's refused, so any trace of it shows in the next.
+    if rng.below(3) == 0 {
+      (bad_objects, problem) = any_bad_frame(edit rng, shapes.size)
+      expect refusal(edit multiplexer, bad_objects, shapes) == problem
+    }
+
     // Each frame has its objects in a new order, and some are away.
     rng.shuffle(edit cast)
     objects = cast[..64 - rng.below(1 + rng.below(65))]
@@ -152,7 +195,11 @@ fn play(seed: u64, frame_count: Int) {
     expect frame.picture == paint(drawn, shapes)
     audit_writes(frame, drawn, timing)
 
-    for edit object in cast { object.y += i16(rng.below(7) - 3) }
+    // A game can also redraw a shape, which changes the height of objects that haven't changed.
+    for edit object in cast { change(edit rng, edit object, shapes.size) }
+    if rng.below(3) == 0 {
+      shapes[rng.below(shapes.size)] = any_shape(edit rng, tallest)
+    }
   }
 }
 
