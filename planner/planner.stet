@@ -48,6 +48,9 @@ pub type Plan {
   write_count: Size = 0,
   left_out_buffer: [Id; max_objects] = [0; max_objects],
   left_out_count: Size = 0,
+
+  // The sort's work beyond one pass. Nothing else in a plan shows which order the sort began with.
+  sort_moves: Int = 0,
 }
 
 pub fn Plan.new() -> Plan { Plan {} }
@@ -79,7 +82,7 @@ pub fn Planner.plan(edit self, objects: [Object], shapes: [Shape], edit plan: Pl
   (essential, ordinary) = @enter(objects, shapes)
   drawn = @choose(essential, ordinary)
   left_out = IdSet { bits: (essential.bits | ordinary.bits) & ~drawn.bits }
-  _ = @order.update(@ys)
+  plan.sort_moves = @order.update(@ys)
   @schedule(drawn, edit plan)
   @turns.record(drawn, left_out)
   plan.left_out_count = left_out.list_into(edit plan.left_out_buffer)

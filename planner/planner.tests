@@ -54,3 +54,29 @@ test "a frame with a bad object is refused, and changes nothing" {
   expect planner.plan(crowd + [shapeless], shapes, edit plan) fails :unknown_shape(9)
   expect (planner, plan) == before
 }
+
+test "the sort starts from the last frame's order, however the objects are listed" {
+  var objects = objects_at(List.filled_by(max_objects, id => i16(200 - 3 * id)))
+  var planner = Planner.new(timing), plan = Plan.new()
+  planner.plan(objects, shapes, edit plan)
+  expect plan.sort_moves == 64 * 63 / 2
+
+  for edit object in objects { object.y += 5 }
+  planner.plan(objects.reversed(), shapes, edit plan)
+  expect plan.sort_moves == 0
+
+  objects[10].y += 7
+  planner.plan(objects, shapes, edit plan)
+  expect plan.sort_moves == 2
+}
+
+test "objects that are away or off the screen keep their places in the order" {
+  objects = objects_at(List.filled_by(max_objects, id => i16(200 - 3 * id)))
+  off_screen = objects[20..40].map(object => Object { ..object, y: 300 })
+  var planner = Planner.new(timing), plan = Plan.new()
+  planner.plan(objects, shapes, edit plan)
+  for frame in [objects[..20] + off_screen, objects] {
+    planner.plan(frame, shapes, edit plan)
+    expect plan.sort_moves == 0
+  }
+}
