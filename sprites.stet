@@ -5,6 +5,7 @@ pub module
 
 import ./console/beam
 import ./console/hardware
+import ./console/rules
 import ./console/shape
 import ./planner/ids
 import ./planner/planner { Plan, Planner }
@@ -66,8 +67,8 @@ fn Multiplexer.advance(edit self, objects: [Object], shapes: [Shape]) fails Obje
   claim if fails { identical(self, old self) }
 
   // These two hold because the beam checks each write, and not by a proof about the planner.
-  claim if succeeds { beam.keeps_to_spare_cycles(@frame.writes(), old @timing) }
-  claim if succeeds { beam.leaves_slots_in_use_alone(@frame.writes(), shapes) }
+  claim if succeeds { rules.keeps_to_spare_cycles(@frame.writes(), old @timing) }
+  claim if succeeds { rules.leaves_slots_in_use_alone(@frame.writes(), shapes) }
 
   @planner.plan(objects, shapes, edit @frame.plan)
   beam.run(@frame.plan.writes(), shapes, @timing, edit @frame.picture) catch _ {

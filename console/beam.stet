@@ -1,6 +1,10 @@
 // The simulated beam. It knows nothing of objects or of how the writes were planned, so it's also a
 // check on the planner: it refuses any write that the console couldn't make.
 import ./hardware { Line, Palette, Picture, Timing, Write, screen_height, screen_width, slot_count }
+import ./rules {
+  arms_in_time, cycles_spent, finds_slot_free, held, is_in_order, in_use_until, is_legal,
+  keeps_to_spare_cycles,
+}
 import ./shape { Shape, shape_width }
 
 pub type Violation = out_of_order | out_of_cycles | slot_in_use | too_late | unknown_shape
@@ -34,8 +38,7 @@ type Registers { x: i16 = 0, shape: u8 = 0, palette: Palette = 0, bottom: i32 = 
 pub simd fn run(writes: [Write], shapes: [Shape], timing: Timing, edit picture: Picture)
     fails Fault {
   claim never panics
-  claim if succeeds { keeps_to_spare_cycles(writes, timing) }
-  claim if succeeds { leaves_slots_in_use_alone(writes, shapes) }
+  claim fails == not is_legal(writes, shapes, timing)
 
   for edit pixels in picture { pixels = [0; screen_width] }
 
@@ -48,7 +51,19 @@ pub simd fn run(writes: [Write], shapes: [Shape], timing: Timing, edit picture: 
 
     // The lines that the beam has left behind were within their cycles too.
     invariant keeps_to_spare_cycles(writes[..at], timing)
-    invariant every slot in 0..slot_count { slots[slot].shape == shape_held(writes[..at], slot) }
+    invariant every slot in 0..slot_count { slots[slot].shape == held(writes, at, slot).shape }
+    invariant line == if at == 0 { 0 } else { writes[at - 1].line }
+    invariant every k in 0..at { writes[k].line <= line and arms_in_time(writes, k, shapes) }
+    invariant is_in_order(writes[..at])
+    invariant every later in 0..at { finds_slot_free(writes, later, shapes) }
+
+    // A slot is only thought to be in use if one of the writes so far armed it.
+    invariant every slot in 0..slot_count {
+      slots[slot].bottom <= 0 or any k in 0..at {
+        writes[k].slot == slot and in_use_until(writes, k, shapes) == slots[slot].bottom
+      }
+    }
+
     invariant every k in 0..at {
       in_use_until(writes, k, shapes) <= max(slots[writes[k].slot].bottom, line)
     }
@@ -57,6 +72,7 @@ pub simd fn run(writes: [Write], shapes: [Shape], timing: Timing, edit picture: 
     if write.line > line { cycles = timing.spare_cycles[write.line] }
     line = write.line
 
+    prove cycles_spent(writes[..=at], line, timing) <= cycles_spent(writes, line, timing)
     if cycles < timing.write_cycles { fail Fault { at, violation: :out_of_cycles } }
     cycles -= timing.write_cycles
 
@@ -99,42 +115,4 @@ inline fn paint(shape: Shape, x: i16, y: i16, palette: Palette, edit picture: Pi
       }
     }
   }
-}
-
-// The claims above are written in terms of these definitions, which are never compiled.
-
-pub spec fn keeps_to_spare_cycles(writes: [Write], timing: Timing) -> Bool {
-  every line in 0..screen_height {
-    cycles_spent(writes, line, timing) <= timing.spare_cycles[line]
-  }
-}
-
-spec fn cycles_spent(writes: [Write], line: Int, timing: Timing) -> Int {
-  writes.sum(write => if write.line == line { Int(timing.write_cycles) } else { 0 })
-}
-
-// After a slot is armed, no write to it comes before the beam has drawn its shape's last row.
-pub spec fn leaves_slots_in_use_alone(writes: [Write], shapes: [Shape]) -> Bool {
-  every later in 0..writes.size {
-    every k in 0..later {
-      if writes[k].slot == writes[later].slot {
-        in_use_until(writes, k, shapes) <= writes[later].line
-      }
-    }
-  }
-}
-
-// The line below the shape that write k arms, or 0 if it arms none.
-spec fn in_use_until(writes: [Write], k: Int, shapes: [Shape]) -> Int {
-  write = writes.get(k) else return 0
-  :y(y) = write.register else return 0
-  shape = shapes.get(shape_held(writes[..k], write.slot)) else return 0
-  y + shape.height
-}
-
-// What a slot's shape register holds after these writes.
-spec fn shape_held(writes: [Write], slot: Int) -> Int {
-  last = writes.last() else return 0
-  if last.slot == slot and last.register is :shape(shape) { return shape }
-  shape_held(writes[..writes.size - 1], slot)
 }
