@@ -2,8 +2,8 @@
 // check on the planner: it refuses any write that the console couldn't make.
 import ./hardware { Line, Palette, Picture, Timing, Write, screen_height, screen_width, slot_count }
 import ./rules {
-  arms_in_time, cycles_spent, finds_slot_free, held, is_in_order, in_use_until, is_legal,
-  keeps_to_spare_cycles,
+  Held, arms_in_time, color_after, cycles_spent, finds_slot_free, held, is_in_order, in_use_until,
+  is_legal, keeps_to_spare_cycles,
 }
 import ./shape { Shape, shape_width }
 
@@ -39,6 +39,13 @@ pub simd fn run(writes: [Write], shapes: [Shape], timing: Timing, edit picture: 
     fails Fault {
   claim never panics
   claim fails == not is_legal(writes, shapes, timing)
+  claim if succeeds {
+    every y in 0..screen_height {
+      every x in 0..screen_width {
+        picture[y][x] == color_after(writes, writes.size, shapes, x, y)
+      }
+    }
+  }
 
   for edit pixels in picture { pixels = [0; screen_width] }
 
@@ -51,7 +58,15 @@ pub simd fn run(writes: [Write], shapes: [Shape], timing: Timing, edit picture: 
 
     // The lines that the beam has left behind were within their cycles too.
     invariant keeps_to_spare_cycles(writes[..at], timing)
-    invariant every slot in 0..slot_count { slots[slot].shape == held(writes, at, slot).shape }
+    invariant every slot in 0..slot_count {
+      Held { x: slots[slot].x, shape: slots[slot].shape, palette: slots[slot].palette }
+        == held(writes, at, slot)
+    }
+
+    invariant every y in 0..screen_height {
+      every x in 0..screen_width { picture[y][x] == color_after(writes, at, shapes, x, y) }
+    }
+
     invariant line == if at == 0 { 0 } else { writes[at - 1].line }
     invariant every k in 0..at { writes[k].line <= line and arms_in_time(writes, k, shapes) }
     invariant is_in_order(writes[..at])
@@ -95,10 +110,23 @@ pub simd fn run(writes: [Write], shapes: [Shape], timing: Timing, edit picture: 
 }
 
 inline fn paint(shape: Shape, x: i16, y: i16, palette: Palette, edit picture: Picture) {
+  claim every line in 0..screen_height {
+    is_painted(picture[line], (old picture)[line], shape, palette, line - y, x, shape_width)
+  }
+
   base = palette * 16
   is_within_sides = 0 <= x <= screen_width - shape_width
   for line in max(Int(y), 0)..min(y + shape.height, screen_height) {
+    invariant every other in 0..screen_height {
+      if other < line {
+        is_painted(picture[other], (old picture)[other], shape, palette, other - y, x, shape_width)
+      } else {
+        picture[other] == (old picture)[other]
+      }
+    }
+
     row = shape.rows[line - y]
+    prove every k in 0..shape_width { (base | row[k]) == 16 * palette + row[k] }
     edit pixels = picture[line]
     if is_within_sides {
       // Each of these loops is one or two vector instructions.
@@ -111,8 +139,26 @@ inline fn paint(shape: Shape, x: i16, y: i16, palette: Palette, edit picture: Pi
       for k in 0..shape_width { pixels[x + k] = mixed[k] }
     } else {
       for k in max(0, -Int(x))..min(shape_width, screen_width - Int(x)) {
+        invariant is_painted(pixels, (old picture)[line], shape, palette, line - y, x, k)
+
         if row[k] != 0 { pixels[x + k] = base | row[k] }
       }
     }
+  }
+}
+
+// One row of a shape, as far as column `end`, has been painted at `left` over a line's pixels.
+spec fn is_painted(
+  pixels: [u8; screen_width],
+  behind: [u8; screen_width],
+  shape: Shape,
+  palette: Int,
+  row: Int,
+  left: Int,
+  end: Int,
+) -> Bool {
+  every x in 0..screen_width {
+    color = shape.color(palette, row, x - left)
+    pixels[x] == if color != 0 and x - left < end { color } else { behind[x] }
   }
 }

@@ -69,3 +69,16 @@ pub spec fn held(writes: [Write], count: Int, slot: Int) -> Held {
     :y(_) => before
   }
 }
+
+// The color of a pixel after the first `count` writes. A shape that's armed later is in front.
+pub spec fn color_after(writes: [Write], count: Int, shapes: [Shape], x: Int, y: Int) -> Int {
+  decreases count
+
+  last = writes.get(count - 1) else return 0
+  behind = color_after(writes, count - 1, shapes, x, y)
+  :y(top) = last.register else return behind
+  slot = held(writes, count - 1, last.slot)
+  shape = shapes.get(slot.shape) else return behind
+  color = shape.color(slot.palette, y - top, x - slot.x)
+  if color == 0 { behind } else { color }
+}

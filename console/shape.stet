@@ -9,6 +9,15 @@ pub type Height = Int where 1 <= it <= max_shape_height
 pub type Row = [u8; shape_width]
 
 pub type Shape { pub readonly height: Height, pub readonly rows: [Row; max_shape_height] }
+  claim every row in @rows {
+    every pixel in row { pixel < 16 }
+  }
+
+// The color that a shape gives the picture at one of its own rows and columns, or 0 if none.
+pub spec fn Shape.color(self, palette: Int, row: Int, column: Int) -> Int {
+  if not (0 <= row < @height and 0 <= column < shape_width) { return 0 }
+  if @rows[row][column] == 0 { 0 } else { 16 * palette + @rows[row][column] }
+}
 
 // Rows and columns are counted from 0.
 pub type ArtError = no_rows | too_tall | too_wide(row: Int) | bad_pixel(row: Int, column: Int)
@@ -27,6 +36,8 @@ ArtError is Shown {
 // Reads a shape with one row on each line. A pixel is a hex digit, or a dot for 0. A short row is
 // transparent on its right.
 pub fn Shape.parse(art: Str) -> Shape fails ArtError {
+  claim never panics
+
   lines = art.lines()
   if lines.is_empty() { fail :no_rows }
   height = Height.of(lines.size) else fail :too_tall
