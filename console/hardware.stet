@@ -32,3 +32,10 @@ pub fn Timing.uniform(write_cycles: WriteCycles, line_cycles: u32, blank_cycles:
   spare_cycles[0] = blank_cycles
   Timing { write_cycles, spare_cycles }
 }
+
+// How many writes a line's spare cycles pay for.
+pub spec fn Timing.writes_on(self, line: Int) -> Int {
+  claim result >= 0
+
+  (@spare_cycles.get(line) else 0) / @write_cycles
+}

@@ -1,4 +1,4 @@
-fn HeightOrder.ids(self) -> List<Int> {
+fn HeightOrder.listed(self) -> List<Int> {
   List.filled_by(max_objects, position => Int(@at(position)))
 }
 
@@ -6,7 +6,7 @@ test "the order is by y and then by id, whatever came before" (frames: [[i16; ma
   var order = HeightOrder.new()
   for ys in frames {
     _ = order.update(ys)
-    expect order.ids() == List.filled_by(max_objects, id => id).sorted_by(id => ys[id])
+    expect order.listed() == List.filled_by(max_objects, id => id).sorted_by(id => ys[id])
   }
 }
 

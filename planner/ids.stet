@@ -19,12 +19,34 @@ pub fn IdSet.add(edit self, id: Id) {
 
 // Writes the ids at the start of `out`, from the lowest up, and returns how many there are.
 pub fn IdSet.list_into(self, edit out: [Id; max_objects]) -> Size {
+  claim never panics
+  claim result <= max_objects
+  claim every id: Id { out[..result].has(id) == @has(id) }
+  claim every later in 0..result {
+    every k in 0..later { out[k] < out[later] }
+  }
+
   count = @bits.count_ones()
   var rest = @bits
   for position in 0..count {
+    invariant rest.count_ones() == count - position
+    invariant every id: Id { @has(id) == (has_bit(rest, id) or out[..position].has(id)) }
+    invariant every k in 0..position { out[k] < masks.first_set_bit(rest) }
+    invariant every later in 0..position {
+      every k in 0..later { out[k] < out[later] }
+    }
+
     out[position] = Id(masks.first_set_bit(rest))
     rest = masks.clear_first_set_bit(rest)
   }
 
   count
+}
+
+// A list of 64 different ids has them all.
+pub proof fn none_is_missing(ids: [Id]) {
+  require ids.size == max_objects, ids.all_distinct(id => id)
+  claim every id: Id { ids.has(id) }
+
+  pigeonhole_in_range(ids, id => id, 0, max_objects)
 }

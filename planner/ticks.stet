@@ -10,11 +10,37 @@ pub const max_ticks = max_ticks_per_line * screen_height
 pub type Tick = i16 where 0 <= it <= max_ticks
 
 // first[n] is the first tick of line n's spare cycles, and its last item is the end of the frame.
-pub type Ticks { first: [Tick; screen_height + 1], lines: [Line; max_ticks] }
+pub type Ticks {
+  pub readonly first: [Tick; screen_height + 1],
+  pub readonly lines: [Line; max_ticks],
+}
+
+// Each line has a tick for each write that it can pay for and use, and `lines` agrees with `first`.
+pub spec fn Ticks.is_for(self, timing: Timing) -> Bool { @is_filled_to(screen_height, timing) }
+
+spec fn Ticks.is_filled_to(self, end: Int, timing: Timing) -> Bool {
+  require 0 <= end <= screen_height
+
+  @first[0] == 0
+    and (every line in 0..end {
+      @first[line + 1] == @first[line] + min(timing.writes_on(line), max_ticks_per_line)
+    })
+    and (every later in 0..=end {
+      every line in 0..later { @first[line] <= @first[later] }
+    })
+    and every tick in 0..@first[end] {
+      @lines[tick] < end and @first[@lines[tick]] <= tick < @first[@lines[tick] + 1]
+    }
+}
 
 pub fn Ticks.new(timing: Timing) -> Ticks {
+  claim never panics
+  claim result.is_for(timing)
+
   var ticks = Ticks { first: [0; screen_height + 1], lines: [0; max_ticks] }
   for line, cycles in timing.spare_cycles {
+    invariant ticks.is_filled_to(line, timing) and ticks.first[line] <= line * max_ticks_per_line
+
     start = ticks.first[line]
     end = Tick(start + min(Int(cycles / timing.write_cycles), max_ticks_per_line))
     ticks.lines[start..end].fill(Line(line))

@@ -1,5 +1,5 @@
 // Decides whose turn it is, when not every object can be drawn.
-import ./ids { Id, IdSet, max_objects }
+import ./ids { Id, IdSet, max_objects, none_is_missing }
 
 pub type Turns {
   // Every id, with the longest wait first. Of two with the same wait, the one that was ahead stays
@@ -10,6 +10,21 @@ pub type Turns {
   // For each id, the frames in which it has been left out since it was last drawn.
   pub readonly waits: [Int; max_objects] = [0; max_objects],
 }
+  claim @queue.all_distinct(id => id)
+  claim every wait in @waits { wait >= 0 }
+  claim every later in 0..max_objects {
+    every k in 0..later { @waits[@queue[k]] >= @waits[@queue[later]] }
+  }
+
+// An id's position in a queue.
+pub spec fn place(queue: [Id], id: Id) -> Int {
+  queue.find_where(other => other == id) else queue.size
+}
+
+// A wait once one more frame has ended.
+pub spec fn next_wait(wait: Int, is_drawn: Bool, is_left_out: Bool) -> Int {
+  if is_drawn { 0 } else if is_left_out { wait + 1 } else { wait }
+}
 
 pub fn Turns.new() -> Turns {
   var queue = [Id(0); max_objects]
@@ -19,11 +34,47 @@ pub fn Turns.new() -> Turns {
 
 // Ends a frame. An id that's in neither set wasn't on the screen, and keeps its wait.
 pub fn Turns.record(edit self, drawn: IdSet, left_out: IdSet) {
+  claim never panics except [wait_overflows]
+  claim every id: Id {
+    @waits[id] == next_wait((old @waits)[id], drawn.has(id), left_out.has(id))
+  }
+
+  claim keeps_ties(@queue, @waits, old @queue)
+
+  spec queue = @queue
+  prove every k in 0..max_objects { place(queue, queue[k]) == k }
+  proof none_is_missing(queue)
+  prove every id: Id {
+    place(queue, id) < max_objects and queue[place(queue, id)] == id
+  }
+
   // The queue is split in one pass, into those that are waiting and the rest. That nearly sorts it.
   var rest = [Id(0); max_objects], waiting: Size = 0, rest_count: Size = 0
   for position in 0..max_objects {
+    invariant waiting + rest_count == position
+    invariant every k in position..max_objects { @queue[k] == queue[k] }
+    invariant every id: Id {
+      @waits[id]
+        == if place(queue, id) < position {
+          next_wait((old @waits)[id], drawn.has(id), left_out.has(id))
+        } else {
+          (old @waits)[id]
+        }
+    }
+
+    invariant every k in 0..waiting { @waits[@queue[k]] > 0 and place(queue, @queue[k]) < position }
+    invariant every k in 0..rest_count { @waits[rest[k]] == 0 and place(queue, rest[k]) < position }
+    invariant every later in 0..waiting {
+      every k in 0..later { place(queue, @queue[k]) < place(queue, @queue[later]) }
+    }
+
+    invariant every later in 0..rest_count {
+      every k in 0..later { place(queue, rest[k]) < place(queue, rest[later]) }
+    }
+
     id = @queue[position]
-    wait = (@waits[id] + Int(left_out.has(id))) * Int(not drawn.has(id))
+    longer = @waits[id].checked_add(Int(left_out.has(id))) else wait_overflows()
+    wait = longer * Int(not drawn.has(id))
     @waits[id] = wait
     @queue[waiting] = id
     rest[rest_count] = id
@@ -35,9 +86,24 @@ pub fn Turns.record(edit self, drawn: IdSet, left_out: IdSet) {
 
   // An id that was left out may have overtaken one that was away.
   for position in 1..waiting {
+    invariant keeps_ties(@queue, @waits, queue)
+    invariant every k in waiting..max_objects { @waits[@queue[k]] == 0 }
+    invariant every later in 0..position {
+      every k in 0..later { @waits[@queue[k]] >= @waits[@queue[later]] }
+    }
+
+    spec before = @queue
     id = @queue[position]
     var hole = position
     while hole > 0 and @waits[@queue[hole - 1]] < @waits[id] {
+      invariant every k in 0..max_objects {
+        if k < hole or k > position { @queue[k] == before[k] }
+      }
+
+      invariant every k in hole + 1..position + 1 {
+        @queue[k] == before[k - 1] and @waits[@queue[k]] < @waits[id]
+      }
+
       @queue[hole] = @queue[hole - 1]
       hole -= 1
     }
@@ -45,3 +111,17 @@ pub fn Turns.record(edit self, drawn: IdSet, left_out: IdSet) {
     @queue[hole] = id
   }
 }
+
+// Any two ids that have the same wait are in the order that they had in `earlier`.
+spec fn keeps_ties(queue: [Id], waits: [Int; max_objects], earlier: [Id]) -> Bool {
+  every later in 0..queue.size {
+    every k in 0..later {
+      if waits[queue[k]] == waits[queue[later]] {
+        place(earlier, queue[k]) < place(earlier, queue[later])
+      }
+    }
+  }
+}
+
+// At sixty frames a second, this takes nearly five billion years.
+pub fn wait_overflows() -> never { panic("an object was left out of 2^63 frames running") }
