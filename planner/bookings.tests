@@ -17,9 +17,9 @@ fn all_fit(spans: [(Int, Int)]) -> Bool {
 fn offer(spans: [(Int, Int)]) -> Int {
   var bookings = Bookings.new(), accepted = List<(Int, Int)>()
   for (deadline, release) in spans {
-    fits = all_fit(accepted + [(deadline, release)])
-    expect bookings.try_add(Tick(deadline), Tick(release)) == fits
-    if fits { accepted.push((deadline, release)) }
+    has_room = all_fit(accepted + [(deadline, release)])
+    expect bookings.try_add(Tick(deadline), Tick(release)) == has_room
+    if has_room { accepted.push((deadline, release)) }
   }
 
   accepted.size

@@ -1,4 +1,7 @@
 // Turns a frame's objects into register writes.
+
+part choice_proof
+
 import ../console/hardware {
   Palette, Slot, Timing, Write, registers_per_slot, screen_height, screen_width, slot_count,
 }
@@ -6,8 +9,9 @@ import ../console/shape { Shape, shape_width }
 import ./bookings { Bookings }
 import ./height_order { HeightOrder }
 import ./ids { Id, IdSet, max_objects }
+import ./spans { Span, fits }
 import ./ticks { Tick, Ticks }
-import ./turns { Turns }
+import ./turns { Turns, place, places_match }
 
 // The id says which object this is from one frame to the next. x and y are of its top left corner,
 // and may be off the screen. `shape` is a position in the list of shapes.
@@ -136,13 +140,70 @@ fn Planner.enter(edit self, objects: [Object], shapes: [Shape]) -> (IdSet, IdSet
 
 // Offers each object a place, in order of rank, and returns those that got one.
 fn Planner.choose(self, essential: IdSet, ordinary: IdSet) -> IdSet {
-  var bookings = Bookings.new(), drawn = IdSet {}
-  for group in [essential, ordinary] {
-    for id in @turns.queue {
-      entry = @entries[id]
-      if group.has(id) and bookings.try_add(entry.deadline, entry.release) { drawn.add(id) }
+  proved require every id: Id { not (essential.has(id) and ordinary.has(id)) }
+  claim every id: Id {
+    if result.has(id) { essential.has(id) or ordinary.has(id) }
+  }
+
+  claim @can_load(result)
+  claim every id: Id {
+    if (essential.has(id) or ordinary.has(id)) and not result.has(id) {
+      @is_crowded_out(id, result, essential)
     }
   }
+
+  spec queue = @turns.queue
+  proof places_match(queue)
+
+  var bookings = Bookings.new(), drawn = IdSet {}
+  spec var accepted: List<Id> = []
+  for pass, group in [essential, ordinary] {
+    invariant bookings.accepted == @spans(accepted) and is_list_of(accepted, drawn)
+    invariant every id: Id {
+      is_offered = (pass > 0 and essential.has(id)) or (pass > 1 and ordinary.has(id))
+      if drawn.has(id) {
+        is_offered
+      } else {
+        not is_offered or @is_crowded_out(id, drawn, essential)
+      }
+    }
+
+    for position, id in @turns.queue {
+      invariant bookings.accepted == @spans(accepted) and is_list_of(accepted, drawn)
+      invariant every other: Id {
+        is_offered = (pass > 0 and essential.has(other))
+          or (group.has(other) and place(queue, other) < position)
+        if drawn.has(other) {
+          is_offered
+        } else {
+          not is_offered or @is_crowded_out(other, drawn, essential)
+        }
+      }
+
+      entry = @entries[id]
+      if not group.has(id) { continue }
+
+      spec offered = accepted + [id]
+      spec before = drawn
+      proof pigeonhole_in_range(offered, other => other, 0, max_objects)
+      prove @spans(offered)
+        == @spans(accepted) + [Span { deadline: entry.deadline, release: entry.release }]
+      if bookings.try_add(entry.deadline, entry.release) {
+        drawn.add(id)
+        spec accepted = offered
+        prove every other: Id {
+          if @is_crowded_out(other, before, essential) { @is_crowded_out(other, drawn, essential) }
+        } by {
+          stays_crowded_out(self, other, before, drawn, essential)
+        }
+      } else {
+        prove every rival in accepted { not @outranks(id, rival, essential) }
+        proof is_crowded_out_by(self, id, drawn, essential, accepted)
+      }
+    }
+  }
+
+  proof can_load_list(self, drawn, accepted)
 
   drawn
 }

@@ -21,6 +21,16 @@ pub spec fn place(queue: [Id], id: Id) -> Int {
   queue.find_where(other => other == id) else queue.size
 }
 
+pub proof fn places_match(queue: [Id]) {
+  require queue.size == max_objects, queue.all_distinct(id => id)
+  claim every k in 0..max_objects { place(queue, queue[k]) == k }
+  claim every id: Id {
+    0 <= place(queue, id) < max_objects and queue[place(queue, id)] == id
+  }
+
+  none_is_missing(queue)
+}
+
 // A wait once one more frame has ended.
 pub spec fn next_wait(wait: Int, is_drawn: Bool, is_left_out: Bool) -> Int {
   if is_drawn { 0 } else if is_left_out { wait + 1 } else { wait }
@@ -42,11 +52,7 @@ pub fn Turns.record(edit self, drawn: IdSet, left_out: IdSet) {
   claim keeps_ties(@queue, @waits, old @queue)
 
   spec queue = @queue
-  prove every k in 0..max_objects { place(queue, queue[k]) == k }
-  proof none_is_missing(queue)
-  prove every id: Id {
-    place(queue, id) < max_objects and queue[place(queue, id)] == id
-  }
+  proof places_match(queue)
 
   // The queue is split in one pass, into those that are waiting and the rest. That nearly sorts it.
   var rest = [Id(0); max_objects], waiting: Size = 0, rest_count: Size = 0
