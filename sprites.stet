@@ -8,6 +8,8 @@ import ./console/hardware
 import ./console/rules
 import ./console/shape
 import ./planner/ids
+import ./planner/objects { are_valid }
+import ./planner/turns
 import ./planner/planner { Plan, Planner }
 
 pub type WriteCycles = hardware.WriteCycles
@@ -31,7 +33,7 @@ pub type Register = hardware.Register
 pub type Write = hardware.Write
 pub type Picture = hardware.Picture
 pub type Id = ids.Id
-pub type Object = planner.Object
+pub type Object = objects.Object
 pub type ObjectError = planner.ObjectError
 
 pub type Frame { plan: Plan, pub readonly picture: Picture }
@@ -45,11 +47,11 @@ pub fn Frame.left_out(self) -> [Id] { @plan.left_out() }
 
 // It holds all the memory that a frame needs, and remembers whose turn it is. So keep one for the
 // whole game.
-pub type Multiplexer { timing: Timing, planner: Planner, frame: Frame }
+pub type Multiplexer { planner: Planner, frame: Frame }
 
 pub fn Multiplexer.new(timing: Timing) -> Multiplexer {
   frame = Frame { plan: Plan.new(), picture: [[0; screen_width]; screen_height] }
-  Multiplexer { timing, planner: Planner.new(timing), frame }
+  Multiplexer { planner: Planner.new(timing), frame }
 }
 
 // Draws the next frame, and lends it until the next call. The objects can come in any order. Where
@@ -63,15 +65,14 @@ pub fn Multiplexer.draw(edit self, objects: [Object], shapes: [Shape]) -> edit F
 
 // This is apart from `draw` because a function that lends its result can't have claims.
 fn Multiplexer.advance(edit self, objects: [Object], shapes: [Shape]) fails ObjectError {
-  claim fails == not planner.are_valid(objects, shapes)
+  claim fails == not are_valid(objects, shapes)
   claim if fails { identical(self, old self) }
 
-  // These two hold because the beam checks each write, and not by a proof about the planner.
-  claim if succeeds { rules.keeps_to_spare_cycles(@frame.writes(), old @timing) }
-  claim if succeeds { rules.leaves_slots_in_use_alone(@frame.writes(), shapes) }
+  claim never panics except [turns.wait_overflows]
+  claim if succeeds { rules.is_legal(@frame.writes(), shapes, old @planner.timing) }
 
   @planner.plan(objects, shapes, edit @frame.plan)
-  beam.run(@frame.plan.writes(), shapes, @timing, edit @frame.picture) catch _ {
+  beam.run(@frame.plan.writes(), shapes, @planner.timing, edit @frame.picture) catch _ {
     panic("the beam refused a write that was planned")
   }
 }

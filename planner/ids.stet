@@ -17,6 +17,18 @@ pub fn IdSet.add(edit self, id: Id) {
   @bits |= u64(1) << id
 }
 
+pub fn IdSet.union(self, other: IdSet) -> IdSet {
+  claim every id: Id { result.has(id) == (@has(id) or other.has(id)) }
+
+  IdSet { bits: @bits | other.bits }
+}
+
+pub fn IdSet.without(self, other: IdSet) -> IdSet {
+  claim every id: Id { result.has(id) == (@has(id) and not other.has(id)) }
+
+  IdSet { bits: @bits & ~other.bits }
+}
+
 // Writes the ids at the start of `out`, from the lowest up, and returns how many there are.
 pub fn IdSet.list_into(self, edit out: [Id; max_objects]) -> Size {
   claim never panics

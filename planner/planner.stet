@@ -1,28 +1,20 @@
 // Turns a frame's objects into register writes.
 
-part choice_proof
+part choice_proof, schedule_proof
 
 import ../console/hardware {
   Palette, Slot, Timing, Write, registers_per_slot, screen_height, screen_width, slot_count,
 }
+import ../console/rules { cycles_spent, is_in_order, is_legal, keeps_to_spare_cycles }
 import ../console/shape { Shape, shape_width }
 import ./bookings { Bookings }
-import ./height_order { HeightOrder }
+import ./height_order { HeightOrder, is_above }
 import ./ids { Id, IdSet, max_objects }
-import ./spans { Span, fits }
-import ./ticks { Tick, Ticks }
+import ./loads { is_load, loads, loads_are_legal, loads_one_more }
+import ./objects { Object, are_valid }
+import ./spans { Span, are_proper, counts_grow, due, fits, ready, time_for_the_rest }
+import ./ticks { Tick, Ticks, max_ticks }
 import ./turns { Turns, place, places_match }
-
-// The id says which object this is from one frame to the next. x and y are of its top left corner,
-// and may be off the screen. `shape` is a position in the list of shapes.
-pub data Object {
-  id: Id,
-  x: i16,
-  y: i16,
-  shape: u8 = 0,
-  palette: Palette = 0,
-  is_essential: Bool = false,
-}
 
 pub type ObjectError = duplicate_id(Id) | unknown_shape(id: Id)
 
@@ -44,6 +36,7 @@ type Entry {
   deadline: Tick = 0,
   release: Tick = 0,
 }
+  claim @deadline <= @release
 
 const max_writes = max_objects * registers_per_slot
 
@@ -64,6 +57,7 @@ pub fn Plan.writes(self) -> [Write] { @write_buffer[..@write_count] }
 pub fn Plan.left_out(self) -> [Id] { @left_out_buffer[..@left_out_count] }
 
 pub type Planner {
+  pub readonly timing: Timing,
   ticks: Ticks,
   order: HeightOrder = HeightOrder.new(),
   turns: Turns = Turns.new(),
@@ -72,31 +66,33 @@ pub type Planner {
   ys: [i16; max_objects] = [0; max_objects],
   entries: [Entry; max_objects] = [Entry {}; max_objects],
 }
+  claim @ticks.is_for(@timing)
 
-pub fn Planner.new(timing: Timing) -> Planner { Planner { ticks: Ticks.new(timing) } }
+pub fn Planner.new(timing: Timing) -> Planner { Planner { timing, ticks: Ticks.new(timing) } }
 
 // Replaces `plan` with the next frame's. A frame that's refused changes nothing.
 pub fn Planner.plan(edit self, objects: [Object], shapes: [Shape], edit plan: Plan)
     fails ObjectError {
   claim fails == not are_valid(objects, shapes)
   claim if fails { identical(self, old self) and identical(plan, old plan) }
+  claim never panics except [turns.wait_overflows]
+  claim @timing == old @timing
+  claim if succeeds {
+    plan.write_count <= max_writes and is_legal(plan.writes(), shapes, @timing)
+  }
 
   check(objects, shapes)
 
   (essential, ordinary) = @enter(objects, shapes)
   drawn = @choose(essential, ordinary)
-  left_out = IdSet { bits: (essential.bits | ordinary.bits) & ~drawn.bits }
+  left_out = essential.union(ordinary).without(drawn)
   plan.sort_moves = @order.update(@ys)
-  @schedule(drawn, edit plan)
+  spec loaded = @loaded(drawn, objects)
+  proof ready_to_schedule(self, drawn, objects, shapes)
+  @schedule(drawn, edit plan, proof_only(loaded), proof_only(shapes))
+  proof loads_are_legal(plan.writes(), loaded, shapes, @timing)
   @turns.record(drawn, left_out)
   plan.left_out_count = left_out.list_into(edit plan.left_out_buffer)
-}
-
-// Every object has a shape that exists, and an id of its own.
-pub spec fn are_valid(objects: [Object], shapes: [Shape]) -> Bool {
-  every at, object in objects {
-    object.shape < shapes.size and every other in objects[..at] { other.id != object.id }
-  }
 }
 
 fn check(objects: [Object], shapes: [Shape]) fails ObjectError {
@@ -117,8 +113,41 @@ fn check(objects: [Object], shapes: [Shape]) fails ObjectError {
 
 // Records the objects that are on the screen, and returns the essential ones and the others.
 fn Planner.enter(edit self, objects: [Object], shapes: [Shape]) -> (IdSet, IdSet) {
+  proved require are_valid(objects, shapes)
+  claim never panics
+  claim identical(self, Planner { ..old self, ys: @ys, entries: @entries })
+  claim every object in objects {
+    if object.is_on_screen(shapes) { @holds(object, shapes) }
+  }
+
+  claim every id: Id {
+    (result.0.has(id) or result.1.has(id))
+      == any object in objects { object.id == id and object.is_on_screen(shapes) }
+  }
+
+  claim every object in objects {
+    if object.is_on_screen(shapes) { result.0.has(object.id) == object.is_essential }
+  }
+
+  claim every id: Id { not (result.0.has(id) and result.1.has(id)) }
+
   var on_screen = IdSet {}, essential = IdSet {}
-  for object in objects {
+  for at, object in objects {
+    invariant every other in objects[..at] {
+      if other.is_on_screen(shapes) {
+        @holds(other, shapes) and essential.has(other.id) == other.is_essential
+      }
+    }
+
+    invariant every id: Id {
+      on_screen.has(id)
+        == any other in objects[..at] { other.id == id and other.is_on_screen(shapes) }
+    }
+
+    invariant every id: Id {
+      if essential.has(id) { on_screen.has(id) }
+    }
+
     bottom = object.y + shapes[object.shape].height
     if object.x <= -shape_width or object.x >= screen_width { continue }
     if bottom <= 0 or object.y >= screen_height { continue }
@@ -135,7 +164,7 @@ fn Planner.enter(edit self, objects: [Object], shapes: [Shape]) -> (IdSet, IdSet
     }
   }
 
-  (essential, IdSet { bits: on_screen.bits & ~essential.bits })
+  (essential, on_screen.without(essential))
 }
 
 // Offers each object a place, in order of rank, and returns those that got one.
@@ -209,14 +238,52 @@ fn Planner.choose(self, essential: IdSet, ordinary: IdSet) -> IdSet {
 }
 
 // Lists the writes of the plan that Bookings describes, and so has found to be in time.
-fn Planner.schedule(self, drawn: IdSet, edit plan: Plan) {
+fn Planner.schedule(
+  self,
+  drawn: IdSet,
+  edit plan: Plan,
+  objects: ProofOnly<List<Object>>,
+  shapes: ProofOnly<List<Shape>>,
+) {
+  spec order = @order.ids()
+  spec ids = order.filter(id => drawn.has(id))
+  spec spans = objects.map(object => span_of(object, shapes, @ticks))
+
+  proved require objects.map(object => object.id) == ids
+  proved require every object in objects { @holds(object, shapes) }
+  proved require are_proper(spans) and is_by_deadline(spans) and fits(spans)
+  claim never panics
+  claim plan.write_count <= max_writes and loads(plan.writes(), objects, shapes)
+  claim is_in_order(plan.writes()) and keeps_to_spare_cycles(plan.writes(), @timing)
+
   var free_at = [Tick(0); slot_count], now = 0, count: Size = 0
+  spec var done = 0
+  proof starts_on_time(spans, free_at)
   for position in 0..max_objects {
+    invariant done == order[..position].count(id => drawn.has(id))
+      and 0 <= done <= min(position, objects.size)
+    invariant count == registers_per_slot * done and 0 <= now <= max_ticks
+    invariant is_on_time(spans, done, now) and tracks_slots(free_at, spans[..done])
+    invariant is_paced(plan.write_buffer[..count], @ticks, now)
+    invariant loads(plan.write_buffer[..count], objects[..done], shapes)
+    invariant every n in 0..done {
+      spans[n].release <= free_at[plan.write_buffer[registers_per_slot * n].slot]
+    }
+
     id = @order.at(position)
     if not drawn.has(id) { continue }
 
+    proof nth_kept(order, drawn, position)
+    spec object = objects[done]
+    spec writes = plan.write_buffer[..count]
+    spec was = now
+    prove object.id == id and @holds(object, shapes)
+
     entry = @entries[id]
     slot = first_free(free_at)
+    proof stays_on_time(spans, done, now, free_at, slot)
+    proof tracks_one_more(free_at, spans[..done], slot, spans[done])
+    prove spans[..done + 1] == spans[..done] + [spans[done]]
     now = max(now, free_at[slot])
     free_at[slot] = entry.release
 
@@ -225,16 +292,36 @@ fn Planner.schedule(self, drawn: IdSet, edit plan: Plan) {
     load[1] = Write { line: @ticks.line(now + 1), slot, register: :shape(entry.shape) }
     load[2] = Write { line: @ticks.line(now + 2), slot, register: :palette(entry.palette) }
     load[3] = Write { line: @ticks.line(now + 3), slot, register: :y(@ys[id]) }
+    spec four = load
+    proof {
+      paced_load(writes, @ticks, @timing, was, four, now)
+      prove four[3].line <= object.top()
+      prove every n in 0..done {
+        if writes[registers_per_slot * n].slot == slot { objects[n].bottom(shapes) <= four[0].line }
+      } by {
+        prove @holds(objects[n], shapes) and spans[n].release <= now
+      }
+
+      loads_one_more(writes, objects[..done], shapes, four, object)
+      prove objects[..done + 1] == objects[..done] + [object]
+    }
+
     now += registers_per_slot
     count += registers_per_slot
+    spec done += 1
+    prove plan.write_buffer[..count] == writes + four
   }
 
+  prove objects[..done] == objects
+  proof paced_is_paid_for(plan.write_buffer[..count], @ticks, @timing, now)
   plan.write_count = count
 }
 
 // Returns the slot that comes free first, or the lowest of several. Each slot's number is packed
 // below its time, so that the search has no branch.
 fn first_free(free_at: [Tick; slot_count]) -> Slot {
+  claim every free in free_at { free_at[result] <= free }
+
   var least = Int.max_value()
   for slot, tick in free_at { least = min(least, Int(tick) * slot_count + slot) }
   Slot(least % slot_count)

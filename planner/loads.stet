@@ -1,0 +1,103 @@
+// What it means for a list of writes to load some objects. This is only for proofs.
+import ../console/hardware { Timing, Write, registers_per_slot }
+import ../console/rules {
+  arms_in_time, finds_slot_free, held, in_use_until, is_in_order, is_legal, keeps_to_spare_cycles,
+}
+import ../console/shape { Shape }
+import ./objects { Object }
+
+// The writes load these objects one after another. Each goes into any slot that the beam has
+// finished with, on any lines that are in time for its top row.
+pub spec fn loads(writes: [Write], objects: [Object], shapes: [Shape]) -> Bool {
+  opaque
+
+  writes.size == registers_per_slot * objects.size
+    and (every n in 0..objects.size { is_load(writes, registers_per_slot * n, objects[n]) })
+    and every later in 0..objects.size {
+      every n in 0..later {
+        write = writes[registers_per_slot * later]
+        if writes[registers_per_slot * n].slot == write.slot {
+          objects[n].bottom(shapes) <= write.line
+        }
+      }
+    }
+}
+
+// The four writes from `at` on put an object in a slot.
+pub spec fn is_load(writes: [Write], at: Int, object: Object) -> Bool {
+  0 <= at <= writes.size - registers_per_slot
+    and writes[at].slot == writes[at + 1].slot == writes[at + 2].slot == writes[at + 3].slot
+    and writes[at].register == :x(object.x)
+    and writes[at + 1].register == :shape(object.shape)
+    and writes[at + 2].register == :palette(object.palette)
+    and writes[at + 3].register == :y(object.y)
+    and writes[at + 3].line <= object.top()
+}
+
+pub proof fn loads_one_more(
+  writes: [Write],
+  objects: [Object],
+  shapes: [Shape],
+  load: [Write],
+  object: Object,
+) {
+  require writes.size == registers_per_slot * objects.size, loads(writes, objects, shapes)
+  require load.size == registers_per_slot, is_load(load, 0, object)
+  require every n in 0..objects.size {
+    if writes[registers_per_slot * n].slot == load[0].slot {
+      objects[n].bottom(shapes) <= load[0].line
+    }
+  }
+
+  claim loads(writes + load, objects + [object], shapes)
+
+  unfold loads(writes, objects, shapes)
+  unfold loads(writes + load, objects + [object], shapes)
+}
+
+// When a load arms its slot, the registers hold its object.
+proof fn load_is_held(writes: [Write], at: Int, object: Object) {
+  require is_load(writes, at, object)
+  claim held(writes, at + 3, writes[at].slot)
+    == rules.Held { x: object.x, shape: object.shape, palette: object.palette }
+
+  unfold held(writes, at + 3, writes[at].slot) 3
+}
+
+proof fn one_write(writes: [Write], objects: [Object], shapes: [Shape], k: Int) {
+  spec n = k / registers_per_slot
+
+  require loads(writes, objects, shapes), writes.size == registers_per_slot * objects.size
+  require 0 <= k < writes.size, every object in objects { object.shape < shapes.size }
+
+  claim arms_in_time(writes, k, shapes)
+  claim writes[k].slot == writes[registers_per_slot * n].slot
+  claim in_use_until(writes, k, shapes)
+    == if k % registers_per_slot == 3 { objects[n].bottom(shapes) } else { 0 }
+
+  unfold loads(writes, objects, shapes)
+  load_is_held(writes, registers_per_slot * n, objects[n])
+}
+
+pub proof fn loads_are_legal(writes: [Write], objects: [Object], shapes: [Shape], timing: Timing) {
+  require loads(writes, objects, shapes), every object in objects { object.shape < shapes.size }
+  require is_in_order(writes), keeps_to_spare_cycles(writes, timing)
+  claim is_legal(writes, shapes, timing)
+
+  unfold loads(writes, objects, shapes)
+  prove every k in 0..writes.size { arms_in_time(writes, k, shapes) } by {
+    one_write(writes, objects, shapes, k)
+  }
+
+  prove every later in 0..writes.size {
+    every k in 0..later {
+      if writes[k].slot == writes[later].slot {
+        in_use_until(writes, k, shapes) <= writes[later].line
+      }
+    }
+  } by {
+    one_write(writes, objects, shapes, k)
+    one_write(writes, objects, shapes, later)
+    prove writes[registers_per_slot * (later / registers_per_slot)].line <= writes[later].line
+  }
+}

@@ -1,0 +1,266 @@
+// Why `Planner.schedule` loads each object in time, and within the spare cycles.
+part of planner
+
+spec fn span_of(object: Object, shapes: [Shape], ticks: Ticks) -> Span {
+  Span {
+    deadline: ticks.first.get(object.top() + 1) else 0,
+    release: ticks.first.get(min(object.bottom(shapes), screen_height)) else 0,
+  }
+}
+
+// The object is on the screen, and has been entered under its id.
+spec fn Planner.holds(self, object: Object, shapes: [Shape]) -> Bool {
+  entry = @entries[object.id]
+  object.is_on_screen(shapes)
+    and @ys[object.id] == object.y
+    and (entry.x == object.x and entry.shape == object.shape and entry.palette == object.palette)
+    and Span { deadline: entry.deadline, release: entry.release } == span_of(object, shapes, @ticks)
+}
+
+spec fn is_by_deadline(spans: [Span]) -> Bool {
+  every later in 0..spans.size {
+    every n in 0..later { spans[n].deadline <= spans[later].deadline }
+  }
+}
+
+// From `now`, there's time for all the loads after the first `done`.
+spec fn is_on_time(spans: [Span], done: Int, now: Int) -> Bool {
+  opaque
+
+  every to in 0..=max_ticks {
+    if due(spans, to) > done { now + registers_per_slot * (due(spans, to) - done) <= to }
+  }
+}
+
+// Each time that a slot has come free, it has been used by one of these loads or is in `free_at`.
+spec fn tracks_slots(free_at: [Int], loaded: [Span]) -> Bool {
+  opaque
+
+  every tick in 0..=max_ticks {
+    ready(loaded, tick) <= loaded.size + free_before(free_at, tick)
+  }
+}
+
+spec fn free_before(free_at: [Int], tick: Int) -> Int { free_at.count(free => free < tick) }
+
+proof fn starts_on_time(spans: [Span], free_at: [Int]) {
+  require are_proper(spans),
+    fits(spans),
+    free_at.size == slot_count,
+    every free in free_at { free == 0 }
+  claim is_on_time(spans, 0, 0) and tracks_slots(free_at, spans[..0])
+
+  unfold is_on_time(spans, 0, 0)
+  unfold tracks_slots(free_at, spans[..0])
+  prove every to in 0..=max_ticks {
+    if due(spans, to) > 0 { registers_per_slot * due(spans, to) <= to }
+  } by {
+    time_for_the_rest(spans, 0, to)
+  }
+}
+
+// Waiting for the slot that comes free first never makes a load late.
+proof fn stays_on_time(spans: [Span], done: Int, now: Int, free_at: [Int], slot: Int) {
+  spec end = max(now, free_at[slot]) + registers_per_slot
+
+  require are_proper(spans), fits(spans), is_by_deadline(spans), 0 <= done < spans.size
+  require 0 <= slot < free_at.size, every free in free_at { 0 <= free_at[slot] <= free }
+  require is_on_time(spans, done, now), tracks_slots(free_at, spans[..done])
+
+  claim end <= spans[done].deadline
+  claim is_on_time(spans, done + 1, end)
+
+  unfold is_on_time(spans, done, now)
+  unfold is_on_time(spans, done + 1, end)
+  unfold tracks_slots(free_at, spans[..done])
+  deadline = spans[done].deadline
+  prove due(spans[..=done], deadline) == done + 1
+  prove due(spans, deadline) > done
+
+  // Every slot that came free before then has been used, and no later object ends so soon.
+  from = min(free_at[slot], deadline)
+  prove free_before(free_at, from) == 0
+  prove spans[done..].count(span => span.release < from) == 0
+  prove ready(spans, from) == ready(spans[..done], from) <= done
+  time_for_the_rest(spans, free_at[slot], deadline)
+  prove every to in 0..=max_ticks {
+    if due(spans, to) > done {
+      free_at[slot] + registers_per_slot * (due(spans, to) - done) <= to
+    }
+  } by {
+    counts_grow(spans, min(from, to), from)
+    time_for_the_rest(spans, from, to)
+  }
+}
+
+proof fn tracks_one_more(free_at: [Int], loaded: [Span], slot: Int, span: Span) {
+  require tracks_slots(free_at, loaded), 0 <= slot < free_at.size
+  claim tracks_slots(free_at.with_item_at(slot, span.release), loaded + [span])
+
+  unfold tracks_slots(free_at, loaded)
+  unfold tracks_slots(free_at.with_item_at(slot, span.release), loaded + [span])
+}
+
+// The writes are in order, and each has a tick of its own that's before `now`.
+spec fn is_paced(writes: [Write], ticks: Ticks, now: Int) -> Bool {
+  opaque
+
+  is_in_order(writes)
+    and (every write in writes { ticks.first[write.line] < now })
+    and every line in 0..screen_height {
+      count_on(writes, line) <= max(0, min(now, ticks.first[line + 1]) - ticks.first[line])
+    }
+}
+
+spec fn count_on(writes: [Write], line: Int) -> Int { writes.count(write => write.line == line) }
+
+proof fn paced_one_more(
+  writes: [Write],
+  ticks: Ticks,
+  timing: Timing,
+  now: Int,
+  write: Write,
+  tick: Int,
+) {
+  require ticks.is_for(timing), is_paced(writes, ticks, now)
+  require 0 <= now <= tick < ticks.first[screen_height], write.line == ticks.lines[tick]
+  claim is_paced(writes + [write], ticks, tick + 1)
+
+  unfold is_paced(writes, ticks, now)
+  unfold is_paced(writes + [write], ticks, tick + 1)
+}
+
+proof fn paced_load(
+  writes: [Write],
+  ticks: Ticks,
+  timing: Timing,
+  now: Int,
+  load: [Write],
+  start: Int,
+) {
+  require ticks.is_for(timing), is_paced(writes, ticks, now), load.size == registers_per_slot
+  require 0 <= now <= start <= ticks.first[screen_height] - registers_per_slot
+  require every k in 0..registers_per_slot { load[k].line == ticks.lines[start + k] }
+  claim is_paced(writes + load, ticks, start + registers_per_slot)
+
+  paced_one_more(writes, ticks, timing, now, load[0], start)
+  paced_one_more(writes + [load[0]], ticks, timing, start + 1, load[1], start + 1)
+  paced_one_more(writes + [load[0]] + [load[1]], ticks, timing, start + 2, load[2], start + 2)
+  paced_one_more(
+    writes + [load[0]] + [load[1]] + [load[2]],
+    ticks,
+    timing,
+    start + 3,
+    load[3],
+    start + 3,
+  )
+  prove writes + load == writes + [load[0]] + [load[1]] + [load[2]] + [load[3]]
+}
+
+proof fn paced_is_paid_for(writes: [Write], ticks: Ticks, timing: Timing, now: Int) {
+  require ticks.is_for(timing), is_paced(writes, ticks, now)
+  claim is_in_order(writes) and keeps_to_spare_cycles(writes, timing)
+
+  unfold is_paced(writes, ticks, now)
+  prove every line in 0..screen_height {
+    cycles_spent(writes, line, timing) <= timing.spare_cycles[line]
+  } by {
+    prove count_on(writes, line) <= timing.writes_on(line)
+    paid_for(writes, line, timing)
+  }
+}
+
+proof fn paid_for(writes: [Write], line: Int, timing: Timing) {
+  require 0 <= line < screen_height
+  claim (cycles_spent(writes, line, timing) <= timing.spare_cycles[line])
+    == (count_on(writes, line) <= timing.writes_on(line))
+
+  prove cycles_spent(writes, line, timing) == timing.write_cycles * count_on(writes, line)
+}
+
+proof fn nth_kept(ids: [Id], set: IdSet, position: Int) {
+  spec n = ids[..position].count(id => set.has(id))
+  spec kept = ids.filter(id => set.has(id))
+
+  require 0 <= position < ids.size, set.has(ids[position])
+
+  claim n < kept.size and kept[n] == ids[position]
+
+  prove ids == ids[..position] + [ids[position]] + ids[position + 1..]
+}
+
+spec fn object_with(id: Id, objects: [Object]) -> Object {
+  objects.first_where(object => object.id == id) else Object { id, x: 0, y: 0 }
+}
+
+// The drawn objects, from the top down.
+spec fn Planner.loaded(self, drawn: IdSet, objects: [Object]) -> [Object] {
+  @order.ids().filter(id => drawn.has(id)).map(id => object_with(id, objects))
+}
+
+// Leaving objects out never makes the rest harder to load.
+proof fn some_fit(planner: Planner, some_ids: [Id], ids: [Id]) {
+  require fits(planner.spans(ids)),
+    some_ids.all_distinct(id => id),
+    every id in some_ids { ids.has(id) }
+  claim fits(planner.spans(some_ids))
+
+  unfold fits(planner.spans(ids))
+  unfold fits(planner.spans(some_ids))
+  prove every to in 0..=max_ticks {
+    every from in 0..=to { spans.has_time(planner.spans(some_ids), from, to) }
+  } by {
+    count_of_some(
+      some_ids,
+      ids,
+      id => planner.entries[id].deadline <= to and planner.entries[id].release >= from,
+    )
+    prove spans.has_time(planner.spans(ids), from, to)
+  }
+}
+
+proof fn count_of_some(some_ids: [Id], ids: [Id], test: fn(Id) -> Bool) {
+  require some_ids.all_distinct(id => id), every id in some_ids { ids.has(id) }
+  claim some_ids.count(test) <= ids.count(test)
+
+  filter_is(some_ids, test)
+  filter_is(ids, test)
+  pigeonhole(some_ids.filter(test), id => id, ids.filter(test))
+}
+
+proof fn ready_to_schedule(planner: Planner, drawn: IdSet, objects: [Object], shapes: [Shape]) {
+  spec ids = planner.order.ids().filter(id => drawn.has(id))
+  spec loaded = planner.loaded(drawn, objects)
+  spec spans = loaded.map(object => span_of(object, shapes, planner.ticks))
+
+  require are_valid(objects, shapes), planner.can_load(drawn)
+  require every id: Id {
+    if drawn.has(id) {
+      any object in objects { object.id == id and planner.holds(object, shapes) }
+    }
+  }
+
+  require every later, other in planner.order.ids() {
+    every id in planner.order.ids()[..later] { is_above(planner.ys, id, other) }
+  }
+
+  claim loaded.map(object => object.id) == ids
+  claim every object in loaded { planner.holds(object, shapes) and object.shape < shapes.size }
+  claim are_proper(spans) and is_by_deadline(spans) and fits(spans)
+
+  prove every later in 0..ids.size {
+    every n in 0..later { is_above(planner.ys, ids[n], ids[later]) }
+  }
+
+  prove every id in ids {
+    object_with(id, objects).id == id and planner.holds(object_with(id, objects), shapes)
+  }
+
+  prove spans == planner.spans(ids)
+  unfold planner.can_load(drawn)
+  prove every accepted: List<Id> {
+    if is_list_of(accepted, drawn) and fits(planner.spans(accepted)) { fits(planner.spans(ids)) }
+  } by {
+    some_fit(planner, ids, accepted)
+  }
+}
