@@ -8,7 +8,7 @@ import ./console/hardware
 import ./console/rules
 import ./console/shape
 import ./planner/ids
-import ./planner/objects { are_valid }
+import ./planner/objects { are_valid, drawn_of, is_report_on, shows }
 import ./planner/turns
 import ./planner/planner { Plan, Planner }
 
@@ -70,6 +70,14 @@ fn Multiplexer.advance(edit self, objects: [Object], shapes: [Shape]) fails Obje
 
   claim never panics except [turns.wait_overflows]
   claim if succeeds { rules.is_legal(@frame.writes(), shapes, old @planner.timing) }
+
+  // Each object on the screen is either drawn whole or reported, and only those drawn are loaded.
+  claim if succeeds { is_report_on(@frame.left_out(), objects, shapes) }
+  claim if succeeds {
+    drawn = drawn_of(objects, shapes, @frame.left_out())
+    shows(@frame.picture, drawn, shapes)
+      and @frame.writes().size == hardware.registers_per_slot * drawn.size
+  }
 
   @planner.plan(objects, shapes, edit @frame.plan)
   beam.run(@frame.plan.writes(), shapes, @planner.timing, edit @frame.picture) catch _ {

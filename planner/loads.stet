@@ -1,10 +1,10 @@
 // What it means for a list of writes to load some objects. This is only for proofs.
 import ../console/hardware { Timing, Write, registers_per_slot }
 import ../console/rules {
-  arms_in_time, finds_slot_free, held, in_use_until, is_in_order, is_legal, keeps_to_spare_cycles,
+  arms_in_time, color_after, held, in_use_until, is_in_order, is_legal, keeps_to_spare_cycles,
 }
 import ../console/shape { Shape }
-import ./objects { Object }
+import ./objects { Object, is_color_at }
 
 // The writes load these objects one after another. Each goes into any slot that the beam has
 // finished with, on any lines that are in time for its top row.
@@ -100,4 +100,57 @@ pub proof fn loads_are_legal(writes: [Write], objects: [Object], shapes: [Shape]
     one_write(writes, objects, shapes, later)
     prove writes[registers_per_slot * (later / registers_per_slot)].line <= writes[later].line
   }
+}
+
+pub spec fn is_back_to_front(objects: [Object]) -> Bool {
+  every later in 0..objects.size {
+    every n in 0..later { objects[n].is_behind(objects[later]) }
+  }
+}
+
+// After the first n loads, the picture has the first n objects.
+pub proof fn loads_are_shown(
+  writes: [Write],
+  objects: [Object],
+  shapes: [Shape],
+  n: Int,
+  x: Int,
+  y: Int,
+) {
+  require loads(writes, objects, shapes), is_back_to_front(objects), 0 <= n <= objects.size
+  claim is_color_at(
+    color_after(writes, registers_per_slot * n, shapes, x, y),
+    objects[..n],
+    shapes,
+    x,
+    y,
+  )
+  decreases n
+
+  unfold loads(writes, objects, shapes)
+  if n > 0 {
+    at = registers_per_slot * (n - 1)
+    loads_are_shown(writes, objects, shapes, n - 1, x, y)
+    load_is_painted(writes, at, objects[n - 1], shapes, x, y)
+    prove objects[..n] == objects[..n - 1] + [objects[n - 1]]
+  }
+}
+
+proof fn load_is_painted(
+  writes: [Write],
+  at: Int,
+  object: Object,
+  shapes: [Shape],
+  x: Int,
+  y: Int,
+) {
+  spec color = object.color(shapes, x, y)
+
+  require is_load(writes, at, object)
+
+  claim color_after(writes, at + registers_per_slot, shapes, x, y)
+    == if color == 0 { color_after(writes, at, shapes, x, y) } else { color }
+
+  load_is_held(writes, at, object)
+  unfold color_after(writes, at + registers_per_slot, shapes, x, y) 4
 }

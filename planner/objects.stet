@@ -1,5 +1,5 @@
 // A game's objects, and the terms in which claims speak of them.
-import ../console/hardware { Palette, screen_height, screen_width }
+import ../console/hardware { Palette, Picture, screen_height, screen_width }
 import ../console/shape { Shape, shape_width }
 import ./ids { Id }
 
@@ -33,4 +33,47 @@ pub spec fn Object.bottom(self, shapes: [Shape]) -> Int {
 // Some of its box is on the screen.
 pub spec fn Object.is_on_screen(self, shapes: [Shape]) -> Bool {
   -shape_width < @x < screen_width and @top() < min(@bottom(shapes), screen_height)
+}
+
+// The color that it has at a point of the screen, or 0 if it doesn't cover that point.
+pub spec fn Object.color(self, shapes: [Shape], x: Int, y: Int) -> Int {
+  shape = shapes.get(@shape) else return 0
+  shape.color(@palette, y - @y, x - @x)
+}
+
+pub spec fn Object.is_behind(self, other: Object) -> Bool {
+  @y < other.y or (@y == other.y and @id < other.id)
+}
+
+// The list has only objects that are on the screen, from the lowest id up.
+pub spec fn is_report_on(left_out: [Id], objects: [Object], shapes: [Shape]) -> Bool {
+  every at, id in left_out {
+    (any object in objects { object.id == id and object.is_on_screen(shapes) })
+      and every earlier in left_out[..at] { earlier < id }
+  }
+}
+
+// The objects that a frame has to draw, which are all those on the screen that it doesn't report.
+pub spec fn drawn_of(objects: [Object], shapes: [Shape], left_out: [Id]) -> [Object] {
+  objects.filter(object => object.is_on_screen(shapes) and not left_out.has(object.id))
+}
+
+// The picture has each of these objects whole, and nothing else.
+pub spec fn shows(picture: Picture, objects: [Object], shapes: [Shape]) -> Bool {
+  every y in 0..screen_height {
+    every x in 0..screen_width { is_color_at(picture[y][x], objects, shapes, x, y) }
+  }
+}
+
+// It's the color of the foremost object that covers the point, or 0 if none does.
+pub spec fn is_color_at(color: Int, objects: [Object], shapes: [Shape], x: Int, y: Int) -> Bool {
+  if color == 0 {
+    return every object in objects { object.color(shapes, x, y) == 0 }
+  }
+
+  any front in objects {
+    front.color(shapes, x, y) == color and every other in objects {
+      if front.is_behind(other) { other.color(shapes, x, y) == 0 }
+    }
+  }
 }

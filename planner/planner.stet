@@ -1,17 +1,17 @@
 // Turns a frame's objects into register writes.
 
-part choice_proof, schedule_proof
+part choice_proof, outcome_proof, schedule_proof
 
 import ../console/hardware {
   Palette, Slot, Timing, Write, registers_per_slot, screen_height, screen_width, slot_count,
 }
-import ../console/rules { cycles_spent, is_in_order, is_legal, keeps_to_spare_cycles }
+import ../console/rules { color_after, cycles_spent, is_in_order, is_legal, keeps_to_spare_cycles }
 import ../console/shape { Shape, shape_width }
 import ./bookings { Bookings }
 import ./height_order { HeightOrder, is_above }
-import ./ids { Id, IdSet, max_objects }
-import ./loads { is_load, loads, loads_are_legal, loads_one_more }
-import ./objects { Object, are_valid }
+import ./ids { Id, IdSet, max_objects, none_is_missing }
+import ./loads { is_back_to_front, loads, loads_are_legal, loads_are_shown, loads_one_more }
+import ./objects { Object, are_valid, drawn_of, is_color_at, is_report_on }
 import ./spans { Span, are_proper, counts_grow, due, fits, ready, time_for_the_rest }
 import ./ticks { Tick, Ticks, max_ticks }
 import ./turns { Turns, place, places_match }
@@ -49,6 +49,7 @@ pub type Plan {
   // The sort's work beyond one pass. Nothing else in a plan shows which order the sort began with.
   sort_moves: Int = 0,
 }
+  claim @write_count <= max_writes and @left_out_count <= max_objects
 
 pub fn Plan.new() -> Plan { Plan {} }
 
@@ -77,8 +78,16 @@ pub fn Planner.plan(edit self, objects: [Object], shapes: [Shape], edit plan: Pl
   claim if fails { identical(self, old self) and identical(plan, old plan) }
   claim never panics except [turns.wait_overflows]
   claim @timing == old @timing
+  claim if succeeds { is_legal(plan.writes(), shapes, @timing) }
+  claim if succeeds { is_report_on(plan.left_out(), objects, shapes) }
   claim if succeeds {
-    plan.write_count <= max_writes and is_legal(plan.writes(), shapes, @timing)
+    writes = plan.writes()
+    shown = drawn_of(objects, shapes, plan.left_out())
+    writes.size == registers_per_slot * shown.size and every y in 0..screen_height {
+      every x in 0..screen_width {
+        is_color_at(color_after(writes, writes.size, shapes, x, y), shown, shapes, x, y)
+      }
+    }
   }
 
   check(objects, shapes)
@@ -91,8 +100,9 @@ pub fn Planner.plan(edit self, objects: [Object], shapes: [Shape], edit plan: Pl
   proof ready_to_schedule(self, drawn, objects, shapes)
   @schedule(drawn, edit plan, proof_only(loaded), proof_only(shapes))
   proof loads_are_legal(plan.writes(), loaded, shapes, @timing)
-  @turns.record(drawn, left_out)
   plan.left_out_count = left_out.list_into(edit plan.left_out_buffer)
+  proof shows_the_drawn(self, drawn, objects, shapes, plan.writes(), plan.left_out())
+  @turns.record(drawn, left_out)
 }
 
 fn check(objects: [Object], shapes: [Shape]) fails ObjectError {
@@ -253,7 +263,7 @@ fn Planner.schedule(
   proved require every object in objects { @holds(object, shapes) }
   proved require are_proper(spans) and is_by_deadline(spans) and fits(spans)
   claim never panics
-  claim plan.write_count <= max_writes and loads(plan.writes(), objects, shapes)
+  claim loads(plan.writes(), objects, shapes)
   claim is_in_order(plan.writes()) and keeps_to_spare_cycles(plan.writes(), @timing)
 
   var free_at = [Tick(0); slot_count], now = 0, count: Size = 0

@@ -228,25 +228,30 @@ proof fn count_of_some(some_ids: [Id], ids: [Id], test: fn(Id) -> Bool) {
   pigeonhole(some_ids.filter(test), id => id, ids.filter(test))
 }
 
+// The drawn objects fit, have been entered, and are sorted.
+spec fn Planner.is_ready(self, drawn: IdSet, objects: [Object], shapes: [Shape]) -> Bool {
+  @can_load(drawn)
+    and (every id: Id {
+      if drawn.has(id) {
+        any object in objects { object.id == id and @holds(object, shapes) }
+      }
+    })
+    and every later, other in @order.ids() {
+      every id in @order.ids()[..later] { is_above(@ys, id, other) }
+    }
+}
+
 proof fn ready_to_schedule(planner: Planner, drawn: IdSet, objects: [Object], shapes: [Shape]) {
   spec ids = planner.order.ids().filter(id => drawn.has(id))
   spec loaded = planner.loaded(drawn, objects)
   spec spans = loaded.map(object => span_of(object, shapes, planner.ticks))
 
-  require are_valid(objects, shapes), planner.can_load(drawn)
-  require every id: Id {
-    if drawn.has(id) {
-      any object in objects { object.id == id and planner.holds(object, shapes) }
-    }
-  }
-
-  require every later, other in planner.order.ids() {
-    every id in planner.order.ids()[..later] { is_above(planner.ys, id, other) }
-  }
+  require are_valid(objects, shapes), planner.is_ready(drawn, objects, shapes)
 
   claim loaded.map(object => object.id) == ids
   claim every object in loaded { planner.holds(object, shapes) and object.shape < shapes.size }
   claim are_proper(spans) and is_by_deadline(spans) and fits(spans)
+  claim is_back_to_front(loaded)
 
   prove every later in 0..ids.size {
     every n in 0..later { is_above(planner.ys, ids[n], ids[later]) }
