@@ -8,9 +8,10 @@ import ./console/hardware
 import ./console/rules
 import ./console/shape
 import ./planner/ids
-import ./planner/objects { are_valid, drawn_of, is_report_on, shows }
-import ./planner/turns
+import ./planner/objects { are_valid, drawn_of, is_report_on, shows, takes_turns, with_its_betters }
 import ./planner/planner { Plan, Planner }
+import ./planner/room { has_room }
+import ./planner/turns
 
 pub type WriteCycles = hardware.WriteCycles
 
@@ -50,8 +51,16 @@ pub fn Frame.left_out(self) -> [Id] { @plan.left_out() }
 pub type Multiplexer { planner: Planner, frame: Frame }
 
 pub fn Multiplexer.new(timing: Timing) -> Multiplexer {
+  claim never panics
+  claim result.is_new(timing)
+
   frame = Frame { plan: Plan.new(), picture: [[0; screen_width]; screen_height] }
   Multiplexer { planner: Planner.new(timing), frame }
+}
+
+// It plans for this timing, and nobody has waited yet.
+pub spec fn Multiplexer.is_new(self, timing: Timing) -> Bool {
+  @planner.timing == timing and @planner.turns.is_fresh()
 }
 
 // Draws the next frame, and lends it until the next call. The objects can come in any order. Where
@@ -78,6 +87,27 @@ fn Multiplexer.advance(edit self, objects: [Object], shapes: [Shape]) fails Obje
     shows(@frame.picture, drawn, shapes)
       and @frame.writes().size == hardware.registers_per_slot * drawn.size
   }
+
+  // An object is only left out if there's no room for it beside the drawn ones that outrank it.
+  claim if succeeds {
+    drawn = drawn_of(objects, shapes, @frame.left_out())
+    every loser in objects {
+      if @frame.left_out().has(loser.id) {
+        not has_room(
+          with_its_betters(loser, drawn, old @planner.turns),
+          shapes,
+          old @planner.timing,
+        )
+      }
+    }
+  }
+
+  claim if succeeds {
+    drawn = drawn_of(objects, shapes, @frame.left_out())
+    takes_turns(old @planner.turns, @planner.turns, drawn, @frame.left_out())
+  }
+
+  claim @planner.timing == old @planner.timing
 
   @planner.plan(objects, shapes, edit @frame.plan)
   beam.run(@frame.plan.writes(), shapes, @planner.timing, edit @frame.picture) catch _ {

@@ -13,7 +13,7 @@ spec fn is_list_of(ids: [Id], set: IdSet) -> Bool {
 
 spec fn Planner.outranks(self, id: Id, other: Id, essential: IdSet) -> Bool {
   if essential.has(id) != essential.has(other) { return essential.has(id) }
-  @turns.waits[id] > @turns.waits[other]
+  @turns.is_ahead(id, other)
 }
 
 spec fn Planner.can_load(self, drawn: IdSet) -> Bool {
@@ -22,7 +22,7 @@ spec fn Planner.can_load(self, drawn: IdSet) -> Bool {
   any ids: List<Id> { is_list_of(ids, drawn) and fits(@spans(ids)) }
 }
 
-// The loser doesn't fit beside some of the drawn objects that it doesn't outrank.
+// The loser doesn't fit beside some of the drawn objects that outrank it.
 spec fn Planner.is_crowded_out(self, loser: Id, drawn: IdSet, essential: IdSet) -> Bool {
   opaque
 
@@ -32,7 +32,7 @@ spec fn Planner.is_crowded_out(self, loser: Id, drawn: IdSet, essential: IdSet) 
 spec fn Planner.crowds_out(self, rivals: [Id], loser: Id, drawn: IdSet, essential: IdSet) -> Bool {
   (rivals + [loser]).all_distinct(id => id)
     and not fits(@spans(rivals + [loser]))
-    and every rival in rivals { drawn.has(rival) and not @outranks(loser, rival, essential) }
+    and every rival in rivals { drawn.has(rival) and @outranks(rival, loser, essential) }
 }
 
 proof fn can_load_list(planner: Planner, drawn: IdSet, ids: [Id]) {

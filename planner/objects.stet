@@ -2,6 +2,7 @@
 import ../console/hardware { Palette, Picture, screen_height, screen_width }
 import ../console/shape { Shape, shape_width }
 import ./ids { Id }
+import ./turns { Turns }
 
 // The id says which object this is from one frame to the next. x and y are of its top left corner,
 // and may be off the screen. `shape` is a position in the list of shapes.
@@ -75,5 +76,25 @@ pub spec fn is_color_at(color: Int, objects: [Object], shapes: [Shape], x: Int, 
     front.color(shapes, x, y) == color and every other in objects {
       if front.is_behind(other) { other.color(shapes, x, y) == 0 }
     }
+  }
+}
+
+// Essential objects come first, and then those whose turn it is.
+pub spec fn outranks(object: Object, other: Object, turns: Turns) -> Bool {
+  if object.is_essential != other.is_essential { return object.is_essential }
+  turns.is_ahead(object.id, other.id)
+}
+
+// An object, after the drawn ones that outrank it.
+pub spec fn with_its_betters(object: Object, drawn: [Object], turns: Turns) -> [Object] {
+  drawn.filter(other => outranks(other, object, turns)) + [object]
+}
+
+// A wait is the number of frames that an id has been left out of since it was last drawn. Two ids
+// with the same wait keep their order.
+pub spec fn takes_turns(before: Turns, after: Turns, drawn: [Object], left_out: [Id]) -> Bool {
+  after.keeps_ties_of(before) and every id: Id {
+    is_drawn = any object in drawn { object.id == id }
+    after.waits[id] == if is_drawn { 0 } else { before.waits[id] + Int(left_out.has(id)) }
   }
 }

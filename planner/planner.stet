@@ -1,6 +1,6 @@
 // Turns a frame's objects into register writes.
 
-part choice_proof, outcome_proof, schedule_proof
+part choice_proof, outcome_proof, room_proof, schedule_proof
 
 import ../console/hardware {
   Palette, Slot, Timing, Write, registers_per_slot, screen_height, screen_width, slot_count,
@@ -8,11 +8,16 @@ import ../console/hardware {
 import ../console/rules { color_after, cycles_spent, is_in_order, is_legal, keeps_to_spare_cycles }
 import ../console/shape { Shape, shape_width }
 import ./bookings { Bookings }
-import ./height_order { HeightOrder, is_above }
+import ./height_order { HeightOrder, is_above, pairs_passed }
 import ./ids { Id, IdSet, max_objects, none_is_missing }
 import ./loads { is_back_to_front, loads, loads_are_legal, loads_are_shown, loads_one_more }
-import ./objects { Object, are_valid, drawn_of, is_color_at, is_report_on }
-import ./spans { Span, are_proper, counts_grow, due, fits, ready, time_for_the_rest }
+import ./objects {
+  Object, are_valid, drawn_of, is_color_at, is_report_on, outranks, takes_turns, with_its_betters,
+}
+import ./room { band_has_room, count_in_band, has_room, writes_in_band }
+import ./spans {
+  Span, are_proper, counts_grow, crowd, due, fits, has_time, ready, time_for_the_rest,
+}
 import ./ticks { Tick, Ticks, max_ticks }
 import ./turns { Turns, place, places_match }
 
@@ -61,7 +66,7 @@ pub type Planner {
   pub readonly timing: Timing,
   ticks: Ticks,
   order: HeightOrder = HeightOrder.new(),
-  turns: Turns = Turns.new(),
+  pub readonly turns: Turns = Turns.new(),
 
   // These are indexed by id. One that's away keeps its last y, and so its place in the order.
   ys: [i16; max_objects] = [0; max_objects],
@@ -90,6 +95,18 @@ pub fn Planner.plan(edit self, objects: [Object], shapes: [Shape], edit plan: Pl
     }
   }
 
+  claim if succeeds {
+    shown = drawn_of(objects, shapes, plan.left_out())
+    takes_turns(old @turns, @turns, shown, plan.left_out()) and every loser in objects {
+      if plan.left_out().has(loser.id) {
+        not has_room(with_its_betters(loser, shown, old @turns), shapes, @timing)
+      }
+    }
+  }
+
+  // The sort starts from the last frame's order.
+  claim if succeeds { plan.sort_moves == pairs_passed((old @order).ids(), @ys) }
+
   check(objects, shapes)
 
   (essential, ordinary) = @enter(objects, shapes)
@@ -102,6 +119,20 @@ pub fn Planner.plan(edit self, objects: [Object], shapes: [Shape], edit plan: Pl
   proof loads_are_legal(plan.writes(), loaded, shapes, @timing)
   plan.left_out_count = left_out.list_into(edit plan.left_out_buffer)
   proof shows_the_drawn(self, drawn, objects, shapes, plan.writes(), plan.left_out())
+  spec shown = drawn_of(objects, shapes, plan.left_out())
+  prove every object in objects { shown.has(object) == drawn.has(object.id) }
+  prove every id: Id {
+    drawn.has(id) == any object in shown { object.id == id }
+  }
+
+  prove every loser in objects {
+    if plan.left_out().has(loser.id) {
+      not has_room(with_its_betters(loser, shown, @turns), shapes, @timing)
+    }
+  } by {
+    has_no_room(self, loser, shown, shapes, drawn, essential)
+  }
+
   @turns.record(drawn, left_out)
 }
 
@@ -236,7 +267,7 @@ fn Planner.choose(self, essential: IdSet, ordinary: IdSet) -> IdSet {
           stays_crowded_out(self, other, before, drawn, essential)
         }
       } else {
-        prove every rival in accepted { not @outranks(id, rival, essential) }
+        prove every rival in accepted { @outranks(rival, id, essential) }
         proof is_crowded_out_by(self, id, drawn, essential, accepted)
       }
     }

@@ -208,14 +208,14 @@ proof fn some_fit(planner: Planner, some_ids: [Id], ids: [Id]) {
   unfold fits(planner.spans(ids))
   unfold fits(planner.spans(some_ids))
   prove every to in 0..=max_ticks {
-    every from in 0..=to { spans.has_time(planner.spans(some_ids), from, to) }
+    every from in 0..=to { has_time(planner.spans(some_ids), from, to) }
   } by {
     count_of_some(
       some_ids,
       ids,
       id => planner.entries[id].deadline <= to and planner.entries[id].release >= from,
     )
-    prove spans.has_time(planner.spans(ids), from, to)
+    prove has_time(planner.spans(ids), from, to)
   }
 }
 

@@ -16,6 +16,21 @@ pub type Turns {
     every k in 0..later { @waits[@queue[k]] >= @waits[@queue[later]] }
   }
 
+// One id has waited longer than the other, or as long and is ahead of it in the queue.
+pub spec fn Turns.is_ahead(self, id: Id, other: Id) -> Bool {
+  if @waits[id] != @waits[other] { return @waits[id] > @waits[other] }
+  place(@queue, id) < place(@queue, other)
+}
+
+pub spec fn Turns.keeps_ties_of(self, earlier: Turns) -> Bool {
+  keeps_ties(@queue, @waits, earlier.queue)
+}
+
+// Nobody has waited, and the lowest id is first.
+pub spec fn Turns.is_fresh(self) -> Bool {
+  every id: Id { @waits[id] == 0 and @queue[id] == id }
+}
+
 // An id's position in a queue.
 pub spec fn place(queue: [Id], id: Id) -> Int {
   queue.find_where(other => other == id) else queue.size
@@ -32,7 +47,7 @@ pub proof fn places_match(queue: [Id]) {
 }
 
 // A wait once one more frame has ended.
-pub spec fn next_wait(wait: Int, is_drawn: Bool, is_left_out: Bool) -> Int {
+spec fn next_wait(wait: Int, is_drawn: Bool, is_left_out: Bool) -> Int {
   if is_drawn { 0 } else if is_left_out { wait + 1 } else { wait }
 }
 
@@ -49,7 +64,7 @@ pub fn Turns.record(edit self, drawn: IdSet, left_out: IdSet) {
     @waits[id] == next_wait((old @waits)[id], drawn.has(id), left_out.has(id))
   }
 
-  claim keeps_ties(@queue, @waits, old @queue)
+  claim @keeps_ties_of(old self)
 
   spec queue = @queue
   proof places_match(queue)
