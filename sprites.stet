@@ -7,6 +7,7 @@ import ./console/beam
 import ./console/hardware
 import ./console/rules
 import ./console/shape
+import ./planner/any_plan { is_plan_for }
 import ./planner/ids
 import ./planner/objects { are_valid, drawn_of, is_report_on, shows, takes_turns, with_its_betters }
 import ./planner/planner { Plan, Planner }
@@ -85,6 +86,7 @@ fn Multiplexer.advance(edit self, objects: [Object], shapes: [Shape]) fails Obje
   claim if succeeds {
     drawn = drawn_of(objects, shapes, @frame.left_out())
     shows(@frame.picture, drawn, shapes)
+      and is_plan_for(@frame.writes(), drawn, shapes)
       and @frame.writes().size == hardware.registers_per_slot * drawn.size
   }
 

@@ -26,6 +26,18 @@ pub spec fn cycles_spent(writes: [Write], line: Int, timing: Timing) -> Int {
   writes.sum(write => if write.line == line { Int(timing.write_cycles) } else { 0 })
 }
 
+pub spec fn count_on(writes: [Write], line: Int) -> Int {
+  writes.count(write => write.line == line)
+}
+
+pub proof fn paid_for(writes: [Write], line: Int, timing: Timing) {
+  require 0 <= line < screen_height
+  claim (cycles_spent(writes, line, timing) <= timing.spare_cycles[line])
+    == (count_on(writes, line) <= timing.writes_on(line))
+
+  prove cycles_spent(writes, line, timing) == timing.write_cycles * count_on(writes, line)
+}
+
 // After a slot is armed, no write to it comes before the beam has drawn its shape's last row.
 pub spec fn leaves_slots_in_use_alone(writes: [Write], shapes: [Shape]) -> Bool {
   every later in 0..writes.size { finds_slot_free(writes, later, shapes) }

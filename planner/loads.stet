@@ -4,6 +4,7 @@ import ../console/rules {
   arms_in_time, color_after, held, in_use_until, is_in_order, is_legal, keeps_to_spare_cycles,
 }
 import ../console/shape { Shape }
+import ./any_plan { armed, is_plan_for, pending, rows_of }
 import ./objects { Object, is_color_at }
 
 // The writes load these objects one after another. Each goes into any slot that the beam has
@@ -153,4 +154,43 @@ proof fn load_is_painted(
 
   load_is_held(writes, at, object)
   unfold color_after(writes, at + registers_per_slot, shapes, x, y) 4
+}
+
+pub proof fn loads_are_a_plan(
+  writes: [Write],
+  objects: [Object],
+  group: [Object],
+  shapes: [Shape],
+) {
+  require loads(writes, objects, shapes), every object in objects { object.shape < shapes.size }
+  require is_permutation(objects, group)
+  claim is_plan_for(writes, group, shapes)
+
+  unfold loads(writes, objects, shapes)
+  loads_arm(writes, objects, shapes, objects.size)
+  prove objects[..objects.size] == objects
+  permutation_map(objects, group, object => rows_of(object, shapes))
+  prove every k, write in writes {
+    if write.register is :y(_) { pending(writes, k, write.slot) >= registers_per_slot - 1 }
+  } by {
+    n = k / registers_per_slot
+    prove is_load(writes, registers_per_slot * n, objects[n]) and k == registers_per_slot * n + 3
+    unfold pending(writes, k, write.slot) 3
+  }
+}
+
+proof fn loads_arm(writes: [Write], objects: [Object], shapes: [Shape], n: Int) {
+  require loads(writes, objects, shapes), every object in objects { object.shape < shapes.size }
+  require 0 <= n <= objects.size
+  claim armed(writes, registers_per_slot * n, shapes)
+    == objects[..n].map(object => rows_of(object, shapes))
+  decreases n
+
+  unfold loads(writes, objects, shapes)
+  if n > 0 {
+    loads_arm(writes, objects, shapes, n - 1)
+    load_is_held(writes, registers_per_slot * (n - 1), objects[n - 1])
+    unfold armed(writes, registers_per_slot * n, shapes) 4
+    prove objects[..n] == objects[..n - 1] + [objects[n - 1]]
+  }
 }

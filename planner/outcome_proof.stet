@@ -20,7 +20,7 @@ proof fn shows_the_drawn(
     drawn.has(object.id) == (object.is_on_screen(shapes) and not left_out.has(object.id))
   }
 
-  claim writes.size == registers_per_slot * shown.size
+  claim is_plan_for(writes, shown, shapes) and writes.size == registers_per_slot * shown.size
   claim every y in 0..screen_height {
     every x in 0..screen_width {
       is_color_at(color_after(writes, writes.size, shapes, x, y), shown, shapes, x, y)
@@ -38,8 +38,9 @@ proof fn shows_the_drawn(
   prove every object in loaded { shown.has(object) }
   prove objects.all_distinct(object => object.id)
   prove shown.all_distinct(object => object)
-  pigeonhole(shown, object => object, loaded)
-  pigeonhole(loaded, object => object, shown)
+  prove loaded.all_distinct(object => object)
+  same_objects(loaded, shown)
+  loads_are_a_plan(writes, loaded, shown, shapes)
   unfold loads(writes, loaded, shapes)
   prove every y in 0..screen_height {
     every x in 0..screen_width {
@@ -64,4 +65,23 @@ proof fn order_is_ignored(
     every object in others { objects.has(object) }
   require is_color_at(color, objects, shapes, x, y)
   claim is_color_at(color, others, shapes, x, y)
+}
+
+proof fn same_objects(objects: [Object], others: [Object]) {
+  require objects.all_distinct(object => object), others.all_distinct(object => object)
+  require every object in objects { others.has(object) },
+    every object in others { objects.has(object) }
+  claim is_permutation(objects, others)
+
+  prove every object in objects + others {
+    objects.count_of(object) == others.count_of(object)
+  } by {
+    appears_once(objects, object)
+    appears_once(others, object)
+  }
+}
+
+proof fn appears_once(objects: [Object], object: Object) {
+  require objects.all_distinct(other => other)
+  claim objects.count_of(object) == Int(objects.has(object))
 }

@@ -5,12 +5,17 @@ part choice_proof, outcome_proof, room_proof, schedule_proof
 import ../console/hardware {
   Palette, Slot, Timing, Write, registers_per_slot, screen_height, screen_width, slot_count,
 }
-import ../console/rules { color_after, cycles_spent, is_in_order, is_legal, keeps_to_spare_cycles }
+import ../console/rules {
+  color_after, count_on, cycles_spent, is_in_order, is_legal, keeps_to_spare_cycles, paid_for,
+}
 import ../console/shape { Shape, shape_width }
+import ./any_plan { is_plan_for }
 import ./bookings { Bookings }
 import ./height_order { HeightOrder, is_above, pairs_passed }
 import ./ids { Id, IdSet, max_objects, none_is_missing }
-import ./loads { is_back_to_front, loads, loads_are_legal, loads_are_shown, loads_one_more }
+import ./loads {
+  is_back_to_front, loads, loads_are_legal, loads_are_shown, loads_are_a_plan, loads_one_more,
+}
 import ./objects {
   Object, are_valid, drawn_of, is_color_at, is_report_on, outranks, takes_turns, with_its_betters,
 }
@@ -88,11 +93,13 @@ pub fn Planner.plan(edit self, objects: [Object], shapes: [Shape], edit plan: Pl
   claim if succeeds {
     writes = plan.writes()
     shown = drawn_of(objects, shapes, plan.left_out())
-    writes.size == registers_per_slot * shown.size and every y in 0..screen_height {
-      every x in 0..screen_width {
-        is_color_at(color_after(writes, writes.size, shapes, x, y), shown, shapes, x, y)
+    is_plan_for(writes, shown, shapes)
+      and writes.size == registers_per_slot * shown.size
+      and every y in 0..screen_height {
+        every x in 0..screen_width {
+          is_color_at(color_after(writes, writes.size, shapes, x, y), shown, shapes, x, y)
+        }
       }
-    }
   }
 
   claim if succeeds {

@@ -112,8 +112,6 @@ spec fn is_paced(writes: [Write], ticks: Ticks, now: Int) -> Bool {
     }
 }
 
-spec fn count_on(writes: [Write], line: Int) -> Int { writes.count(write => write.line == line) }
-
 proof fn paced_one_more(
   writes: [Write],
   ticks: Ticks,
@@ -168,14 +166,6 @@ proof fn paced_is_paid_for(writes: [Write], ticks: Ticks, timing: Timing, now: I
     prove count_on(writes, line) <= timing.writes_on(line)
     paid_for(writes, line, timing)
   }
-}
-
-proof fn paid_for(writes: [Write], line: Int, timing: Timing) {
-  require 0 <= line < screen_height
-  claim (cycles_spent(writes, line, timing) <= timing.spare_cycles[line])
-    == (count_on(writes, line) <= timing.writes_on(line))
-
-  prove cycles_spent(writes, line, timing) == timing.write_cycles * count_on(writes, line)
 }
 
 proof fn nth_kept(ids: [Id], set: IdSet, position: Int) {
