@@ -3,16 +3,20 @@
 
 pub module
 
+part harm
+
 import ./console/beam
 import ./console/hardware
 import ./console/rules
 import ./console/shape
-import ./planner/any_plan { is_plan_for }
+import ./planner/any_plan { every_plan_takes_room, is_plan_for, rows_of }
 import ./planner/ids
-import ./planner/objects { are_valid, drawn_of, is_report_on, shows, takes_turns, with_its_betters }
+import ./planner/objects {
+  are_valid, drawn_of, is_report_on, outranks, shows, takes_turns, with_its_betters,
+}
 import ./planner/planner { Plan, Planner }
-import ./planner/room { has_room }
-import ./planner/turns
+import ./planner/room { count_in_band, count_of_some, has_room, has_room_for_fewer }
+import ./planner/turns { Turns }
 
 pub type WriteCycles = hardware.WriteCycles
 

@@ -19,7 +19,7 @@ import ./loads {
 import ./objects {
   Object, are_valid, drawn_of, is_color_at, is_report_on, outranks, takes_turns, with_its_betters,
 }
-import ./room { band_has_room, count_in_band, has_room, writes_in_band }
+import ./room { band_has_room, count_in_band, count_of_some, has_room, writes_in_band }
 import ./spans {
   Span, are_proper, counts_grow, crowd, due, fits, has_time, ready, time_for_the_rest,
 }

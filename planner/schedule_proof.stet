@@ -209,15 +209,6 @@ proof fn some_fit(planner: Planner, some_ids: [Id], ids: [Id]) {
   }
 }
 
-proof fn count_of_some(some_ids: [Id], ids: [Id], test: fn(Id) -> Bool) {
-  require some_ids.all_distinct(id => id), every id in some_ids { ids.has(id) }
-  claim some_ids.count(test) <= ids.count(test)
-
-  filter_is(some_ids, test)
-  filter_is(ids, test)
-  pigeonhole(some_ids.filter(test), id => id, ids.filter(test))
-}
-
 // The drawn objects fit, have been entered, and are sorted.
 spec fn Planner.is_ready(self, drawn: IdSet, objects: [Object], shapes: [Shape]) -> Bool {
   @can_load(drawn)

@@ -1,0 +1,149 @@
+// What must never happen to a game. These claims are about the real `draw`, and are worded without
+// the planner's ranking, so that a mistake in that rule can't hide here too.
+part of sprites
+
+fn Multiplexer.draw_harmlessly(edit self, objects: [Object], shapes: [Shape]) -> List<Id>
+    fails ObjectError {
+  spec waits = (old @planner.turns).waits
+  spec timing = old @planner.timing
+  spec on_screen = objects.filter(object => object.is_on_screen(shapes))
+
+  // Nothing flickers if there's room for everything.
+  claim if succeeds and has_room(on_screen, shapes, timing) { result == [] }
+
+  // However many ordinary objects there are, no essential one flickers if those alone have room.
+  claim if succeeds and has_room(on_screen.filter(object => object.is_essential), shapes, timing) {
+    every object in objects {
+      if object.is_essential { not result.has(object.id) }
+    }
+  }
+
+  // Of two objects on the same lines, an essential one never loses to an ordinary one. If they're
+  // of one kind, neither loses to one that has been hidden for less time.
+  claim if succeeds {
+    every loser in objects {
+      every winner in drawn_of(objects, shapes, result) {
+        if result.has(loser.id) and rows_of(loser, shapes) == rows_of(winner, shapes) {
+          if loser.is_essential == winner.is_essential {
+            waits[loser.id] <= waits[winner.id]
+          } else {
+            winner.is_essential
+          }
+        }
+      }
+    }
+  }
+
+  spec turns = @planner.turns
+  left_out = copy @draw(objects, shapes).left_out()
+  spec drawn = drawn_of(objects, shapes, left_out)
+  proof {
+    every_plan_takes_room(@frame.writes(), drawn, shapes, timing)
+    prove every loser in objects {
+      if left_out.has(loser.id) { loser.is_on_screen(shapes) }
+    }
+
+    prove every loser in objects {
+      if left_out.has(loser.id) { not has_room(on_screen, shapes, timing) }
+    } by {
+      is_among(loser, objects, shapes, left_out, turns, timing, false)
+    }
+
+    prove every loser in objects {
+      if left_out.has(loser.id) and loser.is_essential {
+        not has_room(on_screen.filter(object => object.is_essential), shapes, timing)
+      }
+    } by {
+      is_among(loser, objects, shapes, left_out, turns, timing, true)
+    }
+
+    prove every loser in objects {
+      every winner in drawn {
+        if left_out.has(loser.id) and rows_of(loser, shapes) == rows_of(winner, shapes) {
+          outranks(winner, loser, turns)
+        }
+      }
+    } by {
+      could_swap(loser, winner, drawn, shapes, turns, timing)
+    }
+
+    if left_out.size > 0 { prove left_out.has(left_out[0]) }
+  }
+
+  left_out
+}
+
+// A loser and its betters are among the objects on the screen, and are all essential if it is.
+proof fn is_among(
+  loser: Object,
+  objects: [Object],
+  shapes: [Shape],
+  left_out: [Id],
+  turns: Turns,
+  timing: Timing,
+  only_essential: Bool,
+) {
+  spec on_screen = objects.filter(object => object.is_on_screen(shapes))
+  spec all = if only_essential {
+    on_screen.filter(object => object.is_essential)
+  } else {
+    on_screen
+  }
+
+  spec drawn = drawn_of(objects, shapes, left_out)
+  spec group = with_its_betters(loser, drawn, turns)
+
+  require are_valid(objects, shapes),
+    objects.has(loser),
+    loser.is_on_screen(shapes),
+    left_out.has(loser.id)
+  require loser.is_essential or not only_essential, has_room(all, shapes, timing)
+
+  claim has_room(group, shapes, timing)
+
+  prove objects.all_distinct(object => object)
+  prove drawn.all_distinct(object => object)
+  prove group.all_distinct(object => object)
+  prove every object in group { all.has(object) }
+  prove every end in 0..=screen_height {
+    every first in 0..=end {
+      count_in_band(group, shapes, first, end) <= count_in_band(all, shapes, first, end)
+    }
+  } by {
+    count_of_some(group, all, object => object.top() < end and object.bottom(shapes) >= first)
+  }
+
+  has_room_for_fewer(group, all, shapes, timing)
+}
+
+// A loser could have had the place of a winner on the same lines that isn't one of its betters.
+proof fn could_swap(
+  loser: Object,
+  winner: Object,
+  drawn: [Object],
+  shapes: [Shape],
+  turns: Turns,
+  timing: Timing,
+) {
+  spec group = with_its_betters(loser, drawn, turns)
+
+  require has_room(drawn, shapes, timing), drawn.has(winner), not outranks(winner, loser, turns)
+  require rows_of(loser, shapes) == rows_of(winner, shapes)
+
+  claim has_room(group, shapes, timing)
+
+  betters = drawn.filter(other => outranks(other, loser, turns))
+  others = drawn.filter(other => not outranks(other, loser, turns))
+  prove others.has(winner)
+  prove every end in 0..=screen_height {
+    every first in 0..=end {
+      count_in_band(group, shapes, first, end) <= count_in_band(drawn, shapes, first, end)
+    }
+  } by {
+    prove count_in_band(drawn, shapes, first, end)
+      == count_in_band(betters, shapes, first, end) + count_in_band(others, shapes, first, end)
+    prove count_in_band([loser], shapes, first, end) <= count_in_band(others, shapes, first, end)
+  }
+
+  has_room_for_fewer(group, drawn, shapes, timing)
+}
