@@ -34,6 +34,15 @@ fn Multiplexer.draw_harmlessly(edit self, objects: [Object], shapes: [Shape]) ->
     }
   }
 
+  // Nobody starves. If nothing is essential and the vertical blank can load every slot, each frame
+  // that an object is left out of takes it eight places up the queue. That has only 64 places, so
+  // it can't happen eight frames running.
+  claim if succeeds and all_have_a_chance(objects, timing) {
+    every id in result {
+      place(@planner.turns.queue, id) <= place((old @planner.turns).queue, id) - slot_count
+    }
+  }
+
   spec turns = @planner.turns
   left_out = copy @draw(objects, shapes).left_out()
   spec drawn = drawn_of(objects, shapes, left_out)
@@ -67,10 +76,30 @@ fn Multiplexer.draw_harmlessly(edit self, objects: [Object], shapes: [Shape]) ->
       could_swap(loser, winner, drawn, shapes, turns, timing)
     }
 
+    if all_have_a_chance(objects, timing) {
+      prove every loser in objects {
+        if left_out.has(loser.id) {
+          place(@planner.turns.queue, loser.id) <= place(turns.queue, loser.id) - slot_count
+        }
+      } by {
+        if with_its_betters(loser, drawn, turns).size <= slot_count {
+          eight_have_room(with_its_betters(loser, drawn, turns), shapes, timing)
+        }
+
+        prove objects.all_distinct(object => object.id)
+        moves_up(loser, drawn, left_out, turns, @planner.turns)
+      }
+    }
+
     if left_out.size > 0 { prove left_out.has(left_out[0]) }
   }
 
   left_out
+}
+
+spec fn all_have_a_chance(objects: [Object], timing: Timing) -> Bool {
+  timing.writes_on(0) >= hardware.registers_per_slot * slot_count
+    and every object in objects { not object.is_essential }
 }
 
 // A loser and its betters are among the objects on the screen, and are all essential if it is.
@@ -146,4 +175,52 @@ proof fn could_swap(
   }
 
   has_room_for_fewer(group, drawn, shapes, timing)
+}
+
+proof fn eight_have_room(group: [Object], shapes: [Shape], timing: Timing) {
+  require group.size <= slot_count, timing.writes_on(0) >= hardware.registers_per_slot * slot_count
+  claim has_room(group, shapes, timing)
+
+  unfold has_room(group, shapes, timing)
+  prove every end in 0..=screen_height {
+    every first in 0..=end { room.band_has_room(group, shapes, timing, first, end) }
+  } by {
+    prove room.writes_in_band(timing, first, end) >= 0
+    if first == 0 and end > 0 {
+      prove range_list(0, end) == [0] + range_list(1, end)
+      prove room.writes_in_band(timing, 1, end) >= 0
+    }
+  }
+}
+
+// A loser passes each of its betters, and nobody passes it.
+proof fn moves_up(loser: Object, drawn: [Object], left_out: [Id], before: Turns, after: Turns) {
+  spec betters = drawn.filter(other => outranks(other, loser, before))
+
+  require takes_turns(before, after, drawn, left_out), left_out.has(loser.id)
+  require drawn.all_distinct(object => object.id), not loser.is_essential
+  require every object in drawn { not object.is_essential and object.id != loser.id }
+
+  claim place(after.queue, loser.id) + betters.size <= place(before.queue, loser.id)
+
+  places_match(before.queue)
+  places_match(after.queue)
+  still_ahead = after.queue[..place(after.queue, loser.id)]
+  passed = betters.map(object => object.id)
+  prove after.waits[loser.id] == before.waits[loser.id] + 1
+  prove every id in still_ahead {
+    after.waits[id] > 0 and place(before.queue, id) < place(before.queue, loser.id)
+  }
+
+  prove every id in passed {
+    after.waits[id] == 0 and place(before.queue, id) < place(before.queue, loser.id)
+  }
+
+  prove betters.all_distinct(object => object.id)
+  pigeonhole_in_range(
+    still_ahead + passed,
+    id => place(before.queue, id),
+    0,
+    place(before.queue, loser.id),
+  )
 }

@@ -1,4 +1,5 @@
 // This file is only here for its proofs, which make the calls that a game would.
+import ./planner/turns { wait_overflows }
 import ./sprites { Multiplexer, Object, Shape, Timing }
 
 // Starts a multiplexer, draws a frame, and reads each of its parts.
@@ -6,6 +7,7 @@ pub fn first_frame(timing: Timing, objects: [Object], shapes: [Shape]) -> (Size,
   claim never allocates
   claim never frees
   claim terminates
+  claim never panics except [wait_overflows]
 
   var multiplexer = Multiplexer(timing)
   next_frame(edit multiplexer, objects, shapes)
@@ -20,6 +22,7 @@ pub fn next_frame(
   claim never allocates
   claim never frees
   claim terminates
+  claim never panics except [wait_overflows]
 
   frame = multiplexer.draw(objects, shapes)
   (frame.writes().size, frame.left_out().size, frame.picture[0][0])

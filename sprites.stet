@@ -16,7 +16,7 @@ import ./planner/objects {
 }
 import ./planner/planner { Plan, Planner }
 import ./planner/room { count_in_band, count_of_some, has_room, has_room_for_fewer }
-import ./planner/turns { Turns }
+import ./planner/turns { Turns, place, places_match }
 
 pub type WriteCycles = hardware.WriteCycles
 
