@@ -1,3 +1,5 @@
+import random
+
 test "art is read a row to a line, and short rows are filled out" {
   shape = Shape.parse(".1f\n\nA0")
   expect shape.height == 3
@@ -15,3 +17,21 @@ test "the largest shape is accepted, and nothing larger" {
 
 expect Shape.parse("") fails :no_rows
 expect Shape.parse("11\n1.g") fails :bad_pixel(1, 2)
+
+// The proofs about pictures start from a shape's rows, and so does the model, so neither would see
+// a pixel that was misread.
+test "any art reads back as the pixels that it was written from" (seed: u64) {
+  var rng = random.new(seed), art = "", rows = [[u8(0); 16]; 32]
+  height = 1 + rng.below(32)
+  for edit row in rows[..height] {
+    for edit pixel in row[..rng.below(17)] {
+      pixel = u8(rng.below(16))
+      art.push(["0123456789abcdef", ".123456789ABCDEF"][rng.below(2)][pixel])
+    }
+
+    art.add(["\n", "\r\n"][rng.below(2)])
+  }
+
+  shape = Shape.parse(art)
+  expect shape.height == height and shape.rows == rows
+}

@@ -98,6 +98,20 @@ fn audit_writes(frame: Frame, drawn: [Placed], timing: Timing) {
   }
 }
 
+fn expect_frame(
+  frame: Frame,
+  edit model: Model,
+  objects: [Object],
+  shapes: [Shape],
+  timing: Timing,
+) {
+  on_screen = objects.filter_map(object => place(object, shapes))
+  (drawn, left_out) = model.choose(on_screen, timing)
+  expect frame.left_out() == left_out
+  expect frame.picture == paint(drawn, shapes)
+  audit_writes(frame, drawn, timing)
+}
+
 fn any_shape(edit rng: random.Rng, tallest: Int) -> Shape {
   var art = ""
   for _ in 0..=rng.below(tallest) {
@@ -187,13 +201,7 @@ fn play(seed: u64, frame_count: Int) {
     // Each frame has its objects in a new order, and some are away.
     rng.shuffle(edit cast)
     objects = cast[..64 - rng.below(1 + rng.below(65))]
-    frame = multiplexer.draw(objects, shapes)
-
-    on_screen = objects.filter_map(object => place(object, shapes))
-    (drawn, left_out) = model.choose(on_screen, timing)
-    expect frame.left_out() == left_out
-    expect frame.picture == paint(drawn, shapes)
-    audit_writes(frame, drawn, timing)
+    expect_frame(multiplexer.draw(objects, shapes), edit model, objects, shapes, timing)
 
     // A game can also redraw a shape, which changes the height of objects that haven't changed.
     for edit object in cast { change(edit rng, edit object, shapes.size) }
@@ -206,6 +214,25 @@ fn play(seed: u64, frame_count: Int) {
 test "each frame of a game is the model's" (seed: u64) { play(seed, frame_count: 5) }
 
 test "so is each frame of a long game" { play(each(u64(1), 2, 3), frame_count: 60) }
+
+test "so is a frame whose numbers are at the ends of their ranges" {
+  most = u32.max_value()
+  timing =
+    each(Timing.uniform(1, most, most), Timing.uniform(most, most, most), Timing.uniform(1, 0, 0))
+  var rng = random.new(1), objects = List<Object>()
+  shapes = List.filled(255, Shape.parse("1")) + [Shape.parse("f123456789abcdef\n".repeat(32))]
+  for x in [i16(-32_768), -16, -15, 0, 240, 255, 256, 32_767] {
+    for y in [i16(-32_768), -32, -31, 0, 192, 223, 224, 32_767] {
+      objects.push(Object { id: Id(objects.size), x, y, shape: 255, palette: 15 })
+    }
+  }
+
+  rng.shuffle(edit objects)
+  var multiplexer = Multiplexer(timing), model = Model {}
+  for _ in 0..3 {
+    expect_frame(multiplexer.draw(objects, shapes), edit model, objects, shapes, timing)
+  }
+}
 
 // The last two tests are about harm, and don't use the model.
 
