@@ -48,9 +48,6 @@ fn Multiplexer.draw_harmlessly(edit self, objects: [Object], shapes: [Shape]) ->
   spec drawn = drawn_of(objects, shapes, left_out)
   proof {
     every_plan_takes_room(@frame.writes(), drawn, shapes, timing)
-    prove every loser in objects {
-      if left_out.has(loser.id) { loser.is_on_screen(shapes) }
-    }
 
     prove every loser in objects {
       if left_out.has(loser.id) { not has_room(on_screen, shapes, timing) }
@@ -86,7 +83,6 @@ fn Multiplexer.draw_harmlessly(edit self, objects: [Object], shapes: [Shape]) ->
           eight_have_room(with_its_betters(loser, drawn, turns), shapes, timing)
         }
 
-        prove objects.all_distinct(object => object.id)
         moves_up(loser, drawn, left_out, turns, @planner.turns)
       }
     }
@@ -130,7 +126,6 @@ proof fn is_among(
 
   claim has_room(group, shapes, timing)
 
-  prove objects.all_distinct(object => object)
   prove drawn.all_distinct(object => object)
   prove group.all_distinct(object => object)
   prove every object in group { all.has(object) }
@@ -141,8 +136,6 @@ proof fn is_among(
   } by {
     count_of_some(group, all, object => object.top() < end and object.bottom(shapes) >= first)
   }
-
-  has_room_for_fewer(group, all, shapes, timing)
 }
 
 // A loser could have had the place of a winner on the same lines that isn't one of its betters.
@@ -161,36 +154,17 @@ proof fn could_swap(
 
   claim has_room(group, shapes, timing)
 
-  betters = drawn.filter(other => outranks(other, loser, turns))
-  others = drawn.filter(other => not outranks(other, loser, turns))
-  prove others.has(winner)
+  // In each band, the loser counts just where the winner did.
   prove every end in 0..=screen_height {
     every first in 0..=end {
       count_in_band(group, shapes, first, end) <= count_in_band(drawn, shapes, first, end)
     }
-  } by {
-    prove count_in_band(drawn, shapes, first, end)
-      == count_in_band(betters, shapes, first, end) + count_in_band(others, shapes, first, end)
-    prove count_in_band([loser], shapes, first, end) <= count_in_band(others, shapes, first, end)
   }
-
-  has_room_for_fewer(group, drawn, shapes, timing)
 }
 
 proof fn eight_have_room(group: [Object], shapes: [Shape], timing: Timing) {
   require group.size <= slot_count, timing.writes_on(0) >= hardware.registers_per_slot * slot_count
   claim has_room(group, shapes, timing)
-
-  unfold has_room(group, shapes, timing)
-  prove every end in 0..=screen_height {
-    every first in 0..=end { room.band_has_room(group, shapes, timing, first, end) }
-  } by {
-    prove room.writes_in_band(timing, first, end) >= 0
-    if first == 0 and end > 0 {
-      prove range_list(0, end) == [0] + range_list(1, end)
-      prove room.writes_in_band(timing, 1, end) >= 0
-    }
-  }
 }
 
 // A loser passes each of its betters, and nobody passes it.
@@ -207,16 +181,10 @@ proof fn moves_up(loser: Object, drawn: [Object], left_out: [Id], before: Turns,
   places_match(after.queue)
   still_ahead = after.queue[..place(after.queue, loser.id)]
   passed = betters.map(object => object.id)
-  prove after.waits[loser.id] == before.waits[loser.id] + 1
   prove every id in still_ahead {
     after.waits[id] > 0 and place(before.queue, id) < place(before.queue, loser.id)
   }
 
-  prove every id in passed {
-    after.waits[id] == 0 and place(before.queue, id) < place(before.queue, loser.id)
-  }
-
-  prove betters.all_distinct(object => object.id)
   pigeonhole_in_range(
     still_ahead + passed,
     id => place(before.queue, id),

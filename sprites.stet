@@ -15,7 +15,7 @@ import ./planner/objects {
   are_valid, drawn_of, is_report_on, outranks, shows, takes_turns, with_its_betters,
 }
 import ./planner/planner { Plan, Planner }
-import ./planner/room { count_in_band, count_of_some, has_room, has_room_for_fewer }
+import ./planner/room { count_in_band, count_of_some, has_room }
 import ./planner/turns { Turns, place, places_match }
 
 pub type WriteCycles = hardware.WriteCycles

@@ -2,7 +2,7 @@
 // check on the planner: it refuses any write that the console couldn't make.
 import ./hardware { Line, Palette, Picture, Timing, Write, screen_height, screen_width, slot_count }
 import ./rules {
-  Held, arms_in_time, color_after, cycles_spent, finds_slot_free, held, is_in_order, in_use_until,
+  Held, arms_in_time, color_after, cycles_spent, finds_slot_free, held, in_use_until, is_in_order,
   is_legal, keeps_to_spare_cycles,
 }
 import ./shape { Shape, shape_width }
@@ -87,7 +87,6 @@ pub simd fn run(writes: [Write], shapes: [Shape], timing: Timing, edit picture: 
     if write.line > line { cycles = timing.spare_cycles[write.line] }
     line = write.line
 
-    prove cycles_spent(writes[..=at], line, timing) <= cycles_spent(writes, line, timing)
     if cycles < timing.write_cycles { fail Fault { at, violation: :out_of_cycles } }
     cycles -= timing.write_cycles
 
@@ -126,7 +125,6 @@ inline fn paint(shape: Shape, x: i16, y: i16, palette: Palette, edit picture: Pi
     }
 
     row = shape.rows[line - y]
-    prove every k in 0..shape_width { (base | row[k]) == 16 * palette + row[k] }
     edit pixels = picture[line]
     if is_within_sides {
       // Each of these loops is one or two vector instructions.

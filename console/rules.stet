@@ -34,8 +34,6 @@ pub proof fn paid_for(writes: [Write], line: Int, timing: Timing) {
   require 0 <= line < screen_height
   claim (cycles_spent(writes, line, timing) <= timing.spare_cycles[line])
     == (count_on(writes, line) <= timing.writes_on(line))
-
-  prove cycles_spent(writes, line, timing) == timing.write_cycles * count_on(writes, line)
 }
 
 // After a slot is armed, no write to it comes before the beam has drawn its shape's last row.

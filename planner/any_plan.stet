@@ -1,9 +1,7 @@
 // Why `has_room` is a fair test: if any list of writes can load a group, the group has room. This
 // is only for proofs, and doesn't depend on how the planner works.
 import ../console/hardware { Timing, Write, registers_per_slot, screen_height, slot_count }
-import ../console/rules {
-  cycles_spent, finds_slot_free, held, in_use_until, is_legal, arms_in_time,
-}
+import ../console/rules { in_use_until, is_legal }
 import ../console/shape { Shape }
 import ./objects { Object }
 import ./room { band_has_room, count_in_band, has_room, writes_in_band }
@@ -53,7 +51,6 @@ pub proof fn every_plan_takes_room(
   require is_legal(writes, shapes, timing), is_plan_for(writes, group, shapes)
   claim has_room(group, shapes, timing)
 
-  unfold has_room(group, shapes, timing)
   prove every end in 0..=screen_height {
     every first in 0..=end { band_has_room(group, shapes, timing, first, end) }
   } by {
@@ -68,7 +65,6 @@ pub proof fn every_plan_takes_room(
     slots_add_up(writes, writes.size, shapes, band)
     slots_pay(writes, shapes, timing, band, slot_count)
     band_is_paid_for(writes, timing, first, end)
-    prove writes[..writes.size] == writes
   }
 }
 
@@ -144,11 +140,7 @@ proof fn slot_pays(
 
   decreases count
 
-  if count > 0 {
-    slot_pays(writes, count - 1, shapes, timing, band, slot)
-    prove finds_slot_free(writes, count - 1, shapes) and arms_in_time(writes, count - 1, shapes)
-    if count > 1 { prove writes[count - 2].line <= writes[count - 1].line }
-  }
+  if count > 0 { slot_pays(writes, count - 1, shapes, timing, band, slot) }
 }
 
 proof fn slots_pay(writes: [Write], shapes: [Shape], timing: Timing, band: Band, slot_end: Int) {
@@ -162,9 +154,7 @@ proof fn slots_pay(writes: [Write], shapes: [Shape], timing: Timing, band: Band,
   ) <= made(writes, writes.size, band, slot_end)
   decreases slot_end
 
-  if slot_end == 0 {
-    slots_add_up(writes, writes.size, shapes, band)
-  } else {
+  if slot_end > 0 {
     slots_pay(writes, shapes, timing, band, slot_end - 1)
     slot_pays(writes, writes.size, shapes, timing, band, slot_end - 1)
   }

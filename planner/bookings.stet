@@ -72,19 +72,6 @@ pub simd fn Bookings.try_add(edit self, deadline: Tick, release: Tick) -> Bool {
   // The loads behind the new one move down the list, and are delayed if they run into it.
   var earliest = [i16(0); max_objects], latest = [i16(0); max_objects], is_late = false
   for n in 0..max_objects {
-    invariant every k in 0..n {
-      earliest[k]
-        == if k < ahead {
-          @earliest[k + 1]
-        } else {
-          max(@earliest[k], start + (k - ahead) * load_ticks)
-        }
-    }
-
-    invariant every k in 0..n {
-      latest[k] == max(@latest[k], min(@latest[k + 1], deadline - load_ticks))
-    }
-
     invariant is_late == any k in 0..n { earliest[k] > latest[k] }
 
     delayed = max(@earliest[n], start + (i16(n) - ahead) * load_ticks)
@@ -110,6 +97,5 @@ pub simd fn Bookings.try_add(edit self, deadline: Tick, release: Tick) -> Bool {
   @earliest[1..].copy_from(earliest)
   @latest[1..].copy_from(latest)
   @accepted = proof_only(offered)
-  prove @earliest == next_earliest and @latest == next_latest
   true
 }

@@ -47,27 +47,13 @@ proof fn earliest_are_apart(starts: [Int], spans: [Span], n: Int, later: Int) {
 
   decreases later
 
-  unfold is_earliest(starts, spans)
-  if n < later {
-    earliest_are_apart(starts, spans, n, later - 1)
-    prove is_nth_earliest(starts[later], starts[later - 1], later, spans)
-    if later > 1 {
-      prove is_nth_earliest(starts[later - 1], starts[later - 2], later - 1, spans)
-    }
-  }
+  if n < later { earliest_are_apart(starts, spans, n, later - 1) }
 }
 
 proof fn earliest_rise(starts: [Int], spans: [Span]) {
   require is_earliest(starts, spans)
   claim starts.size == max_objects + 1 and starts[0] == -load_ticks
   claim is_rising(starts)
-
-  unfold is_earliest(starts, spans)
-  prove every later in 0..starts.size {
-    every n in 0..later { starts[n] <= starts[later] }
-  } by {
-    earliest_are_apart(starts, spans, n, later)
-  }
 }
 
 // `ahead` loads start before the new object's release, and the rest make way for one more.
@@ -83,17 +69,9 @@ proof fn earliest_with(was: [Int], now: [Int], spans: [Span], span: Span, ahead:
 
   claim is_earliest(now, spans + [span])
 
-  unfold is_earliest(was, spans)
   unfold is_earliest(now, spans + [span])
-  if ahead > 0 {
-    prove is_nth_earliest(was[ahead], was[ahead - 1], ahead, spans)
-  }
 
   prove every n in 1..=max_objects { is_nth_earliest(now[n], now[n - 1], n, spans + [span]) } by {
-    counts_of_one_more(spans, span, now[n])
-    counts_of_one_more(spans, span, now[n] + 1)
-    prove is_nth_earliest(was[n], was[n - 1], n, spans)
-    if n > 1 { prove is_nth_earliest(was[n - 1], was[n - 2], n - 1, spans) }
     if n > ahead {
       counts_grow(spans, was[n - 1] + 1, now[n] + 1)
       counts_grow(spans, span.release, was[n])
@@ -117,11 +95,7 @@ proof fn latest_with(was: [Int], now: [Int], spans: [Span], span: Span) {
     counts_of_one_more(spans, span, end)
     counts_of_one_more(spans, span, end - 1)
     prove is_nth_latest(was[n], n, spans)
-    if n > 1 { prove is_nth_latest(was[n - 1], n - 1, spans) }
     counts_grow(spans, was[n - 1] + load_ticks, end)
-    if was[n] < was[n - 1] {
-      counts_grow(spans, was[n] + load_ticks, was[n - 1] + load_ticks - 1)
-    }
 
     if now[n] <= was[n] { counts_grow(spans, end - 1, was[n] + load_ticks - 1) }
   }
@@ -134,9 +108,6 @@ proof fn fits_if_none_is_late(earliest: [Int], latest: [Int], spans: [Span]) {
   require every n in 1..=max_objects { earliest[n] <= latest[n] }
   claim fits(spans)
 
-  unfold is_earliest(earliest, spans)
-  unfold is_latest(latest, spans)
-  unfold fits(spans)
   prove every to in 0..=max_ticks {
     every from in 0..=to { has_time(spans, from, to) }
   } by {
@@ -146,7 +117,6 @@ proof fn fits_if_none_is_late(earliest: [Int], latest: [Int], spans: [Span]) {
     if first <= last {
       prove is_nth_earliest(earliest[first], earliest[first - 1], first, spans)
       prove is_nth_latest(latest[last], last, spans)
-      if earliest[first] < from { counts_grow(spans, earliest[first] + 1, from) }
       if to < latest[last] + load_ticks { counts_grow(spans, to, latest[last] + load_ticks - 1) }
       earliest_are_apart(earliest, spans, first, last)
     }
@@ -159,8 +129,6 @@ proof fn none_is_late_if_fits(earliest: [Int], latest: [Int], spans: [Span], n: 
   require are_proper(spans), fits(spans), 1 <= n <= max_objects
   claim earliest[n] <= latest[n]
 
-  unfold is_latest(latest, spans)
-  prove is_nth_latest(latest[n], n, spans)
   if n <= spans.size { leaves_time(earliest, spans, n, latest[n] + load_ticks) }
 }
 
@@ -172,10 +140,7 @@ proof fn leaves_time(earliest: [Int], spans: [Span], n: Int, to: Int) {
   claim earliest[n] + (due(spans, to) - n + 1) * load_ticks <= to
   decreases n
 
-  unfold is_earliest(earliest, spans)
-  prove is_nth_earliest(earliest[n], earliest[n - 1], n, spans)
   if ready(spans, earliest[n]) < n {
-    counts_grow(spans, min(earliest[n], to), earliest[n])
     time_for_the_rest(spans, earliest[n], to)
   } else {
     leaves_time(earliest, spans, n - 1, to)

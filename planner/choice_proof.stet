@@ -38,8 +38,6 @@ spec fn Planner.crowds_out(self, rivals: [Id], loser: Id, drawn: IdSet, essentia
 proof fn can_load_list(planner: Planner, drawn: IdSet, ids: [Id]) {
   require is_list_of(ids, drawn), fits(planner.spans(ids))
   claim planner.can_load(drawn)
-
-  unfold planner.can_load(drawn)
 }
 
 proof fn is_crowded_out_by(
@@ -51,8 +49,6 @@ proof fn is_crowded_out_by(
 ) {
   require rivals.size <= max_objects, planner.crowds_out(rivals, loser, drawn, essential)
   claim planner.is_crowded_out(loser, drawn, essential)
-
-  unfold planner.is_crowded_out(loser, drawn, essential)
 }
 
 proof fn stays_crowded_out(
@@ -68,12 +64,4 @@ proof fn stays_crowded_out(
   }
 
   claim planner.is_crowded_out(loser, more, essential)
-
-  unfold planner.is_crowded_out(loser, drawn, essential)
-  unfold planner.is_crowded_out(loser, more, essential)
-  prove every rivals: List<Id> {
-    if planner.crowds_out(rivals, loser, drawn, essential) {
-      planner.crowds_out(rivals, loser, more, essential)
-    }
-  }
 }

@@ -78,21 +78,12 @@ pub fn HeightOrder.update(edit self, ys: [i16; max_objects]) -> Int {
     @keys[hole] = key
     moves += position - hole
 
-    prove id_of(key) == id and id == ids[position]
-    prove every other: Id {
-      (Int(ys[other]) * max_objects + other > key) == is_above(ys, id, other)
-    }
-
-    prove count_past(before[..position], key) == count_past(fresh[..position], key)
-    prove pairs_passed(ids[..position + 1], ys)
-      == pairs_passed(ids[..position], ys) + ids[..position].count(other => is_above(ys, id, other))
+    // It has moved past just the keys that are greater, and those are the ids that it's above.
     prove @keys[..=position] == before[..hole] + [key] + before[hole..position]
     prove before[..position] == before[..hole] + before[hole..position]
-    prove count_past(before[..hole], key) == 0
-    prove count_past(before[hole..position], key) == position - hole
+    prove count_past(before[..position], key) == position - hole
     prove count_past(fresh[..position], key)
       == ids[..position].count(other => is_above(ys, id, other))
-    prove position - hole == ids[..position].count(other => is_above(ys, id, other))
   }
 
   moves

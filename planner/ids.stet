@@ -44,9 +44,6 @@ pub fn IdSet.list_into(self, edit out: [Id; max_objects]) -> Size {
     invariant rest.count_ones() == count - position
     invariant every id: Id { @has(id) == (has_bit(rest, id) or out[..position].has(id)) }
     invariant every k in 0..position { out[k] < masks.first_set_bit(rest) }
-    invariant every later in 0..position {
-      every k in 0..later { out[k] < out[later] }
-    }
 
     out[position] = Id(masks.first_set_bit(rest))
     rest = masks.clear_first_set_bit(rest)

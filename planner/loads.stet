@@ -1,10 +1,10 @@
 // What it means for a list of writes to load some objects. This is only for proofs.
 import ../console/hardware { Timing, Write, registers_per_slot }
 import ../console/rules {
-  arms_in_time, color_after, held, in_use_until, is_in_order, is_legal, keeps_to_spare_cycles,
+  arms_in_time, color_after, in_use_until, is_in_order, is_legal, keeps_to_spare_cycles,
 }
 import ../console/shape { Shape }
-import ./any_plan { armed, is_plan_for, pending, rows_of }
+import ./any_plan { armed, is_plan_for, rows_of }
 import ./objects { Object, is_color_at }
 
 // The writes load these objects one after another. Each goes into any slot that the beam has
@@ -35,36 +35,6 @@ pub spec fn is_load(writes: [Write], at: Int, object: Object) -> Bool {
     and writes[at + 3].line <= object.top()
 }
 
-pub proof fn loads_one_more(
-  writes: [Write],
-  objects: [Object],
-  shapes: [Shape],
-  load: [Write],
-  object: Object,
-) {
-  require writes.size == registers_per_slot * objects.size, loads(writes, objects, shapes)
-  require load.size == registers_per_slot, is_load(load, 0, object)
-  require every n in 0..objects.size {
-    if writes[registers_per_slot * n].slot == load[0].slot {
-      objects[n].bottom(shapes) <= load[0].line
-    }
-  }
-
-  claim loads(writes + load, objects + [object], shapes)
-
-  unfold loads(writes, objects, shapes)
-  unfold loads(writes + load, objects + [object], shapes)
-}
-
-// When a load arms its slot, the registers hold its object.
-proof fn load_is_held(writes: [Write], at: Int, object: Object) {
-  require is_load(writes, at, object)
-  claim held(writes, at + 3, writes[at].slot)
-    == rules.Held { x: object.x, shape: object.shape, palette: object.palette }
-
-  unfold held(writes, at + 3, writes[at].slot) 3
-}
-
 proof fn one_write(writes: [Write], objects: [Object], shapes: [Shape], k: Int) {
   spec n = k / registers_per_slot
 
@@ -75,9 +45,6 @@ proof fn one_write(writes: [Write], objects: [Object], shapes: [Shape], k: Int) 
   claim writes[k].slot == writes[registers_per_slot * n].slot
   claim in_use_until(writes, k, shapes)
     == if k % registers_per_slot == 3 { objects[n].bottom(shapes) } else { 0 }
-
-  unfold loads(writes, objects, shapes)
-  load_is_held(writes, registers_per_slot * n, objects[n])
 }
 
 pub proof fn loads_are_legal(writes: [Write], objects: [Object], shapes: [Shape], timing: Timing) {
@@ -85,10 +52,7 @@ pub proof fn loads_are_legal(writes: [Write], objects: [Object], shapes: [Shape]
   require is_in_order(writes), keeps_to_spare_cycles(writes, timing)
   claim is_legal(writes, shapes, timing)
 
-  unfold loads(writes, objects, shapes)
-  prove every k in 0..writes.size { arms_in_time(writes, k, shapes) } by {
-    one_write(writes, objects, shapes, k)
-  }
+  prove every k in 0..writes.size { arms_in_time(writes, k, shapes) }
 
   prove every later in 0..writes.size {
     every k in 0..later {
@@ -98,8 +62,6 @@ pub proof fn loads_are_legal(writes: [Write], objects: [Object], shapes: [Shape]
     }
   } by {
     one_write(writes, objects, shapes, k)
-    one_write(writes, objects, shapes, later)
-    prove writes[registers_per_slot * (later / registers_per_slot)].line <= writes[later].line
   }
 }
 
@@ -128,32 +90,7 @@ pub proof fn loads_are_shown(
   )
   decreases n
 
-  unfold loads(writes, objects, shapes)
-  if n > 0 {
-    at = registers_per_slot * (n - 1)
-    loads_are_shown(writes, objects, shapes, n - 1, x, y)
-    load_is_painted(writes, at, objects[n - 1], shapes, x, y)
-    prove objects[..n] == objects[..n - 1] + [objects[n - 1]]
-  }
-}
-
-proof fn load_is_painted(
-  writes: [Write],
-  at: Int,
-  object: Object,
-  shapes: [Shape],
-  x: Int,
-  y: Int,
-) {
-  spec color = object.color(shapes, x, y)
-
-  require is_load(writes, at, object)
-
-  claim color_after(writes, at + registers_per_slot, shapes, x, y)
-    == if color == 0 { color_after(writes, at, shapes, x, y) } else { color }
-
-  load_is_held(writes, at, object)
-  unfold color_after(writes, at + registers_per_slot, shapes, x, y) 4
+  if n > 0 { loads_are_shown(writes, objects, shapes, n - 1, x, y) }
 }
 
 pub proof fn loads_are_a_plan(
@@ -168,15 +105,6 @@ pub proof fn loads_are_a_plan(
 
   unfold loads(writes, objects, shapes)
   loads_arm(writes, objects, shapes, objects.size)
-  prove objects[..objects.size] == objects
-  permutation_map(objects, group, object => rows_of(object, shapes))
-  prove every k, write in writes {
-    if write.register is :y(_) { pending(writes, k, write.slot) >= registers_per_slot - 1 }
-  } by {
-    n = k / registers_per_slot
-    prove is_load(writes, registers_per_slot * n, objects[n]) and k == registers_per_slot * n + 3
-    unfold pending(writes, k, write.slot) 3
-  }
 }
 
 proof fn loads_arm(writes: [Write], objects: [Object], shapes: [Shape], n: Int) {
@@ -186,11 +114,5 @@ proof fn loads_arm(writes: [Write], objects: [Object], shapes: [Shape], n: Int) 
     == objects[..n].map(object => rows_of(object, shapes))
   decreases n
 
-  unfold loads(writes, objects, shapes)
-  if n > 0 {
-    loads_arm(writes, objects, shapes, n - 1)
-    load_is_held(writes, registers_per_slot * (n - 1), objects[n - 1])
-    unfold armed(writes, registers_per_slot * n, shapes) 4
-    prove objects[..n] == objects[..n - 1] + [objects[n - 1]]
-  }
+  if n > 0 { loads_arm(writes, objects, shapes, n - 1) }
 }

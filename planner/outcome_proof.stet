@@ -31,40 +31,18 @@ proof fn shows_the_drawn(
   none_is_missing(planner.order.ids())
   ids = planner.order.ids().filter(id => drawn.has(id))
   filter_is(planner.order.ids(), id => drawn.has(id))
-  prove every object in objects { object_with(object.id, objects) == object }
   prove every object in shown { ids.has(object.id) }
   prove every object in shown { loaded.has(object) }
   prove every id in ids { shown.has(object_with(id, objects)) }
-  prove every object in loaded { shown.has(object) }
-  prove objects.all_distinct(object => object.id)
-  prove shown.all_distinct(object => object)
-  prove loaded.all_distinct(object => object)
   same_objects(loaded, shown)
   loads_are_a_plan(writes, loaded, shown, shapes)
-  unfold loads(writes, loaded, shapes)
   prove every y in 0..screen_height {
     every x in 0..screen_width {
       is_color_at(color_after(writes, writes.size, shapes, x, y), shown, shapes, x, y)
     }
   } by {
     loads_are_shown(writes, loaded, shapes, loaded.size, x, y)
-    prove loaded[..loaded.size] == loaded
-    order_is_ignored(color_after(writes, writes.size, shapes, x, y), loaded, shown, shapes, x, y)
   }
-}
-
-proof fn order_is_ignored(
-  color: Int,
-  objects: [Object],
-  others: [Object],
-  shapes: [Shape],
-  x: Int,
-  y: Int,
-) {
-  require every object in objects { others.has(object) },
-    every object in others { objects.has(object) }
-  require is_color_at(color, objects, shapes, x, y)
-  claim is_color_at(color, others, shapes, x, y)
 }
 
 proof fn same_objects(objects: [Object], others: [Object]) {
@@ -72,16 +50,4 @@ proof fn same_objects(objects: [Object], others: [Object]) {
   require every object in objects { others.has(object) },
     every object in others { objects.has(object) }
   claim is_permutation(objects, others)
-
-  prove every object in objects + others {
-    objects.count_of(object) == others.count_of(object)
-  } by {
-    appears_once(objects, object)
-    appears_once(others, object)
-  }
-}
-
-proof fn appears_once(objects: [Object], object: Object) {
-  require objects.all_distinct(other => other)
-  claim objects.count_of(object) == Int(objects.has(object))
 }

@@ -6,23 +6,19 @@ import ../console/hardware {
   Palette, Slot, Timing, Write, registers_per_slot, screen_height, screen_width, slot_count,
 }
 import ../console/rules {
-  color_after, count_on, cycles_spent, is_in_order, is_legal, keeps_to_spare_cycles, paid_for,
+  color_after, count_on, cycles_spent, is_in_order, is_legal, keeps_to_spare_cycles,
 }
 import ../console/shape { Shape, shape_width }
 import ./any_plan { is_plan_for }
 import ./bookings { Bookings }
 import ./height_order { HeightOrder, is_above, pairs_passed }
 import ./ids { Id, IdSet, max_objects, none_is_missing }
-import ./loads {
-  is_back_to_front, loads, loads_are_legal, loads_are_shown, loads_are_a_plan, loads_one_more,
-}
+import ./loads { is_back_to_front, loads, loads_are_a_plan, loads_are_legal, loads_are_shown }
 import ./objects {
-  Object, are_valid, drawn_of, is_color_at, is_report_on, outranks, takes_turns, with_its_betters,
+  Object, are_valid, drawn_of, is_color_at, is_report_on, takes_turns, with_its_betters,
 }
 import ./room { band_has_room, count_in_band, count_of_some, has_room, writes_in_band }
-import ./spans {
-  Span, are_proper, counts_grow, crowd, due, fits, has_time, ready, time_for_the_rest,
-}
+import ./spans { Span, are_proper, crowd, due, fits, has_time, ready, time_for_the_rest }
 import ./ticks { Tick, Ticks, max_ticks }
 import ./turns { Turns, place, places_match }
 
@@ -127,7 +123,6 @@ pub fn Planner.plan(edit self, objects: [Object], shapes: [Shape], edit plan: Pl
   plan.left_out_count = left_out.list_into(edit plan.left_out_buffer)
   proof shows_the_drawn(self, drawn, objects, shapes, plan.writes(), plan.left_out())
   spec shown = drawn_of(objects, shapes, plan.left_out())
-  prove every object in objects { shown.has(object) == drawn.has(object.id) }
   prove every id: Id {
     drawn.has(id) == any object in shown { object.id == id }
   }
@@ -181,12 +176,6 @@ fn Planner.enter(edit self, objects: [Object], shapes: [Shape]) -> (IdSet, IdSet
 
   var on_screen = IdSet {}, essential = IdSet {}
   for at, object in objects {
-    invariant every other in objects[..at] {
-      if other.is_on_screen(shapes) {
-        @holds(other, shapes) and essential.has(other.id) == other.is_essential
-      }
-    }
-
     invariant every id: Id {
       on_screen.has(id)
         == any other in objects[..at] { other.id == id and other.is_on_screen(shapes) }
@@ -236,6 +225,8 @@ fn Planner.choose(self, essential: IdSet, ordinary: IdSet) -> IdSet {
   spec var accepted: List<Id> = []
   for pass, group in [essential, ordinary] {
     invariant bookings.accepted == @spans(accepted) and is_list_of(accepted, drawn)
+
+    // Each id that has been offered a place was either drawn or crowded out.
     invariant every id: Id {
       is_offered = (pass > 0 and essential.has(id)) or (pass > 1 and ordinary.has(id))
       if drawn.has(id) {
@@ -285,7 +276,8 @@ fn Planner.choose(self, essential: IdSet, ordinary: IdSet) -> IdSet {
   drawn
 }
 
-// Lists the writes of the plan that Bookings describes, and so has found to be in time.
+// Lists the writes of the plan that Bookings describes, and so has found to be in time. `objects`
+// are the drawn ones, from the top down.
 fn Planner.schedule(
   self,
   drawn: IdSet,
@@ -314,6 +306,8 @@ fn Planner.schedule(
     invariant is_on_time(spans, done, now) and tracks_slots(free_at, spans[..done])
     invariant is_paced(plan.write_buffer[..count], @ticks, now)
     invariant loads(plan.write_buffer[..count], objects[..done], shapes)
+
+    // No slot is thought to be free before an object that was loaded into it has ended.
     invariant every n in 0..done {
       spans[n].release <= free_at[plan.write_buffer[registers_per_slot * n].slot]
     }
@@ -330,8 +324,6 @@ fn Planner.schedule(
     entry = @entries[id]
     slot = first_free(free_at)
     proof stays_on_time(spans, done, now, free_at, slot)
-    proof tracks_one_more(free_at, spans[..done], slot, spans[done])
-    prove spans[..done + 1] == spans[..done] + [spans[done]]
     now = max(now, free_at[slot])
     free_at[slot] = entry.release
 
@@ -340,27 +332,13 @@ fn Planner.schedule(
     load[1] = Write { line: @ticks.line(now + 1), slot, register: :shape(entry.shape) }
     load[2] = Write { line: @ticks.line(now + 2), slot, register: :palette(entry.palette) }
     load[3] = Write { line: @ticks.line(now + 3), slot, register: :y(@ys[id]) }
-    spec four = load
-    proof {
-      paced_load(writes, @ticks, @timing, was, four, now)
-      prove four[3].line <= object.top()
-      prove every n in 0..done {
-        if writes[registers_per_slot * n].slot == slot { objects[n].bottom(shapes) <= four[0].line }
-      } by {
-        prove @holds(objects[n], shapes) and spans[n].release <= now
-      }
-
-      loads_one_more(writes, objects[..done], shapes, four, object)
-      prove objects[..done + 1] == objects[..done] + [object]
-    }
+    proof paced_load(writes, @ticks, @timing, was, load, now)
 
     now += registers_per_slot
     count += registers_per_slot
     spec done += 1
-    prove plan.write_buffer[..count] == writes + four
   }
 
-  prove objects[..done] == objects
   proof paced_is_paid_for(plan.write_buffer[..count], @ticks, @timing, now)
   plan.write_count = count
 }

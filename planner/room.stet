@@ -34,25 +34,9 @@ pub spec fn writes_in_band(timing: Timing, first: Int, end: Int) -> Int {
   range_list(first, end).sum(line => timing.writes_on(line))
 }
 
-pub proof fn has_room_for_fewer(fewer: [Object], group: [Object], shapes: [Shape], timing: Timing) {
-  require has_room(group, shapes, timing)
-  require every end in 0..=screen_height {
-    every first in 0..=end {
-      count_in_band(fewer, shapes, first, end) <= count_in_band(group, shapes, first, end)
-    }
-  }
-
-  claim has_room(fewer, shapes, timing)
-
-  unfold has_room(group, shapes, timing)
-  unfold has_room(fewer, shapes, timing)
-}
-
 pub proof fn count_of_some<T: Exact>(some_items: [T], items: [T], test: fn(T) -> Bool) {
   require some_items.all_distinct(item => item), every item in some_items { items.has(item) }
   claim some_items.count(test) <= items.count(test)
 
-  filter_is(some_items, test)
-  filter_is(items, test)
   pigeonhole(some_items.filter(test), item => item, items.filter(test))
 }

@@ -21,8 +21,8 @@ proof fn band_has_ticks(
     <= ticks.first[end] - ticks.first[first]
   decreases whole_from
 
-  unfold has_room(group, shapes, timing)
   prove band_has_room(group, shapes, timing, whole_from, end)
+
   if whole_from > first {
     line = whole_from - 1
     if ticks.first[line + 1] - ticks.first[line] == timing.writes_on(line) {
@@ -49,13 +49,11 @@ proof fn fits_if_has_room(group: [Object], shapes: [Shape], timing: Timing, tick
 
   claim fits(spans)
 
-  unfold fits(spans)
   prove every to in 0..=max_ticks {
     every from in 0..=to { has_time(spans, from, to) }
   } by {
     end = line_from(ticks, to + 1) - 1
     first = min(line_from(ticks, from), end)
-    prove 0 <= first <= end <= screen_height
     band_has_ticks(group, shapes, timing, ticks, first, end, end)
     prove every object in group {
       span = span_of(object, shapes, ticks)
@@ -63,9 +61,6 @@ proof fn fits_if_has_room(group: [Object], shapes: [Shape], timing: Timing, tick
         object.top() < end and object.bottom(shapes) >= first
       }
     }
-
-    prove crowd(spans, from, to) <= count_in_band(group, shapes, first, end)
-    prove ticks.first[end] - ticks.first[first] <= to - from
   }
 }
 
@@ -96,13 +91,8 @@ proof fn has_no_room(
     ids = group.map(object => object.id)
     prove every object in group { planner.holds(object, shapes) }
     fits_if_has_room(group, shapes, planner.timing, planner.ticks)
-    prove planner.spans(ids) == group.map(object => span_of(object, shapes, planner.ticks))
-    prove every object in shown {
-      if outranks(object, loser, planner.turns) { group.has(object) }
-    }
 
     prove every object in group { ids.has(object.id) }
-    unfold planner.is_crowded_out(loser.id, drawn, essential)
     prove every rivals: List<Id> { not planner.crowds_out(rivals, loser.id, drawn, essential) } by {
       some_fit(planner, rivals + [loser.id], ids)
     }

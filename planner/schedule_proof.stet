@@ -50,8 +50,6 @@ proof fn starts_on_time(spans: [Span], free_at: [Int]) {
     every free in free_at { free == 0 }
   claim is_on_time(spans, 0, 0) and tracks_slots(free_at, spans[..0])
 
-  unfold is_on_time(spans, 0, 0)
-  unfold tracks_slots(free_at, spans[..0])
   prove every to in 0..=max_ticks {
     if due(spans, to) > 0 { registers_per_slot * due(spans, to) <= to }
   } by {
@@ -70,35 +68,19 @@ proof fn stays_on_time(spans: [Span], done: Int, now: Int, free_at: [Int], slot:
   claim end <= spans[done].deadline
   claim is_on_time(spans, done + 1, end)
 
-  unfold is_on_time(spans, done, now)
-  unfold is_on_time(spans, done + 1, end)
-  unfold tracks_slots(free_at, spans[..done])
   deadline = spans[done].deadline
-  prove due(spans[..=done], deadline) == done + 1
   prove due(spans, deadline) > done
 
   // Every slot that came free before then has been used, and no later object ends so soon.
   from = min(free_at[slot], deadline)
-  prove free_before(free_at, from) == 0
-  prove spans[done..].count(span => span.release < from) == 0
   prove ready(spans, from) == ready(spans[..done], from) <= done
-  time_for_the_rest(spans, free_at[slot], deadline)
   prove every to in 0..=max_ticks {
     if due(spans, to) > done {
       free_at[slot] + registers_per_slot * (due(spans, to) - done) <= to
     }
   } by {
-    counts_grow(spans, min(from, to), from)
     time_for_the_rest(spans, from, to)
   }
-}
-
-proof fn tracks_one_more(free_at: [Int], loaded: [Span], slot: Int, span: Span) {
-  require tracks_slots(free_at, loaded), 0 <= slot < free_at.size
-  claim tracks_slots(free_at.with_item_at(slot, span.release), loaded + [span])
-
-  unfold tracks_slots(free_at, loaded)
-  unfold tracks_slots(free_at.with_item_at(slot, span.release), loaded + [span])
 }
 
 // The writes are in order, and each has a tick of its own that's before `now`.
@@ -123,9 +105,6 @@ proof fn paced_one_more(
   require ticks.is_for(timing), is_paced(writes, ticks, now)
   require 0 <= now <= tick < ticks.first[screen_height], write.line == ticks.lines[tick]
   claim is_paced(writes + [write], ticks, tick + 1)
-
-  unfold is_paced(writes, ticks, now)
-  unfold is_paced(writes + [write], ticks, tick + 1)
 }
 
 proof fn paced_load(
@@ -141,30 +120,19 @@ proof fn paced_load(
   require every k in 0..registers_per_slot { load[k].line == ticks.lines[start + k] }
   claim is_paced(writes + load, ticks, start + registers_per_slot)
 
+  // Each of the four writes takes the next tick.
   paced_one_more(writes, ticks, timing, now, load[0], start)
-  paced_one_more(writes + [load[0]], ticks, timing, start + 1, load[1], start + 1)
-  paced_one_more(writes + [load[0]] + [load[1]], ticks, timing, start + 2, load[2], start + 2)
-  paced_one_more(
-    writes + [load[0]] + [load[1]] + [load[2]],
-    ticks,
-    timing,
-    start + 3,
-    load[3],
-    start + 3,
-  )
-  prove writes + load == writes + [load[0]] + [load[1]] + [load[2]] + [load[3]]
+  paced_one_more(writes + load[..1], ticks, timing, start + 1, load[1], start + 1)
+  paced_one_more(writes + load[..2], ticks, timing, start + 2, load[2], start + 2)
+  paced_one_more(writes + load[..3], ticks, timing, start + 3, load[3], start + 3)
 }
 
 proof fn paced_is_paid_for(writes: [Write], ticks: Ticks, timing: Timing, now: Int) {
   require ticks.is_for(timing), is_paced(writes, ticks, now)
   claim is_in_order(writes) and keeps_to_spare_cycles(writes, timing)
 
-  unfold is_paced(writes, ticks, now)
   prove every line in 0..screen_height {
     cycles_spent(writes, line, timing) <= timing.spare_cycles[line]
-  } by {
-    prove count_on(writes, line) <= timing.writes_on(line)
-    paid_for(writes, line, timing)
   }
 }
 
@@ -195,8 +163,6 @@ proof fn some_fit(planner: Planner, some_ids: [Id], ids: [Id]) {
     every id in some_ids { ids.has(id) }
   claim fits(planner.spans(some_ids))
 
-  unfold fits(planner.spans(ids))
-  unfold fits(planner.spans(some_ids))
   prove every to in 0..=max_ticks {
     every from in 0..=to { has_time(planner.spans(some_ids), from, to) }
   } by {
@@ -243,7 +209,6 @@ proof fn ready_to_schedule(planner: Planner, drawn: IdSet, objects: [Object], sh
   }
 
   prove spans == planner.spans(ids)
-  unfold planner.can_load(drawn)
   prove every accepted: List<Id> {
     if is_list_of(accepted, drawn) and fits(planner.spans(accepted)) { fits(planner.spans(ids)) }
   } by {

@@ -61,6 +61,5 @@ pub proof fn time_for_the_rest(spans: [Span], from: Int, to: Int) {
   require ready(spans, min(from, to)) < due(spans, to)
   claim from + registers_per_slot * (due(spans, to) - ready(spans, from)) <= to
 
-  unfold fits(spans)
   has_time_by_counts(spans, min(from, to), to)
 }
