@@ -1,5 +1,5 @@
 // What must never happen to a game. These claims are about the real `draw`, and are worded without
-// the planner's ranking, so that a mistake in that rule can't hide here too.
+// `outranks`, so that a mistake in that rule can't hide here too.
 part of sprites
 
 fn Multiplexer.draw_harmlessly(edit self, objects: [Object], shapes: [Shape]) -> List<Id>

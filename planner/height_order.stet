@@ -13,6 +13,12 @@ pub spec fn is_above(ys: [i16; max_objects], id: Id, other: Id) -> Bool {
   ys[id] < ys[other] or (ys[id] == ys[other] and id < other)
 }
 
+pub spec fn HeightOrder.is_sorted_by(self, ys: [i16; max_objects]) -> Bool {
+  every later, other in @ids() {
+    every id in @ids()[..later] { is_above(ys, id, other) }
+  }
+}
+
 // The number of pairs of these ids that are in the wrong order.
 pub spec fn pairs_passed(ids: [Id], ys: [i16; max_objects]) -> Int {
   last = ids.last() else return 0
@@ -34,10 +40,7 @@ pub fn HeightOrder.at(self, position: Int) -> Id { id_of(@keys[position]) }
 // pairs that have passed each other.
 pub fn HeightOrder.update(edit self, ys: [i16; max_objects]) -> Int {
   claim never panics
-  claim every later, other in @ids() {
-    every id in @ids()[..later] { is_above(ys, id, other) }
-  }
-
+  claim @is_sorted_by(ys)
   claim result == pairs_passed((old self).ids(), ys)
 
   spec ids = @ids()

@@ -107,8 +107,9 @@ pub fn Planner.plan(edit self, objects: [Object], shapes: [Shape], edit plan: Pl
     }
   }
 
-  // The sort starts from the last frame's order.
+  // The sort starts from the last frame's order, and leaves this frame's for the next.
   claim if succeeds { plan.sort_moves == pairs_passed((old @order).ids(), @ys) }
+  claim if succeeds { @order.is_sorted_by(@ys) }
 
   check(objects, shapes)
 

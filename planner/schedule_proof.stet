@@ -183,9 +183,7 @@ spec fn Planner.is_ready(self, drawn: IdSet, objects: [Object], shapes: [Shape])
         any object in objects { object.id == id and @holds(object, shapes) }
       }
     })
-    and every later, other in @order.ids() {
-      every id in @order.ids()[..later] { is_above(@ys, id, other) }
-    }
+    and @order.is_sorted_by(@ys)
 }
 
 proof fn ready_to_schedule(planner: Planner, drawn: IdSet, objects: [Object], shapes: [Shape]) {
