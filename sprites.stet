@@ -85,6 +85,16 @@ fn Multiplexer.advance(edit self, objects: [Object], shapes: [Shape]) fails Obje
   claim never panics except [turns.wait_overflows]
   claim if succeeds { rules.is_legal(@frame.writes(), shapes, old @planner.timing) }
 
+  // The picture is what those writes draw.
+  claim if succeeds {
+    writes = @frame.writes()
+    every y in 0..screen_height {
+      every x in 0..screen_width {
+        @frame.picture[y][x] == rules.color_after(writes, writes.size, shapes, x, y)
+      }
+    }
+  }
+
   // Each object on the screen is either drawn whole or reported, and only those drawn are loaded.
   claim if succeeds { is_report_on(@frame.left_out(), objects, shapes) }
   claim if succeeds {
