@@ -49,20 +49,30 @@ Essential objects are offered a place first. Within each kind, the next is the o
 So a row of n equal objects, with time to load eight, shows each in 8 of every n frames. If nothing is essential and the vertical blank can load eight slots, no object is left out more than seven frames running.
 
 ## What's proved, and what's tested
-**Proved**
-- Making a multiplexer, drawing a frame and reading it never allocate or free memory, and never loop forever.
+**Proved,** for every timing, every frame and whatever frames came before:
+- Making a multiplexer, drawing a frame and reading it never allocate or free memory, and never loop forever. They never panic either, unless an object's count of frames left out overflows, at 2^63.
 - A frame is refused exactly when two objects share an id or one's shape doesn't exist, and a refused frame changes nothing.
-- The simulated beam never panics, and accepts no write list that rewrites a slot in use or overspends a line's cycles.
+- The writes are in order, keep to each line's spare cycles, never touch a slot that's in use, and arm each slot in time for its top row. There are four for each object that's drawn, and no others, and the picture is what they draw.
+- Each object on the screen is either drawn whole or reported as left out, and no other id is reported. Every pixel is that of the foremost drawn object that covers it, or 0 if none does.
+- An object is left out only if no list of writes could load it along with the drawn objects that outrank it. That covers any slots, lines and order, at four writes an object.
+- Rank is as "Who is drawn" says: essential first, then the longest wait, then the last frame's order. A wait is reset when its object is drawn, and otherwise only changes by one for each frame that it's left out of.
+- So nothing flickers if there's room for everything, and no essential object does if there's room for those. Of two objects on the same lines, an essential one never loses to an ordinary one, and within a kind a longer wait never loses to a shorter one.
+- If nothing is essential and the vertical blank can load eight slots, each frame that an object is left out of moves it eight places up a queue of 64. That's why it can't happen more than seven frames running.
+- The sort's count of its moves is the number of pairs that have passed each other since the last frame.
+- The simulated beam refuses exactly the lists that break the console's rules, and paints every pixel of the others as those rules say.
 
-**Checked on every call.** Each frame's writes go through that beam, and `draw` would panic sooner than return a list that it refused. The planner also keeps some range checks.
+The claims are on `Multiplexer.advance` in sprites.stet, and in harm.stet and proved.stet. What their words mean is in console/rules.stet, `Shape.color`, and objects.stet, room.stet, any_plan.stet and turns.stet in planner/.
+
+**Where the proofs stop.** They take console/rules.stet to be the console, and start from a shape's rows and not its art. Each is about one frame, so none says how evenly flicker is shared over many. They say nothing about speed. The beam still checks each write as it runs, though it's proved never to refuse one of the planner's.
 
 **Only tested**
-- That the planner never trips those checks.
-- That objects are drawn whole, in the right order, or else reported as left out.
-- Everything under "Who is drawn".
-- That sorting only pays for the objects that have passed each other since the last frame.
+- That a crowd shares its flicker evenly, as in 8 of every n frames.
+- That `Shape.parse` reads art correctly, though it's proved never to panic, and that `Timing.uniform` fills in each line.
+- Which object an error names, and which slot and lines a load is given among those that would do.
+- That an object keeps its place in the sort while it's away.
+- The demo and its GIF.
 
-Generated games are compared, pixel by pixel, with a model that paints each object directly and leaves one out only when counting shows that no plan could load it (tests/model.tests).
+Generated games are compared, pixel by pixel, with a model that paints each object directly and leaves one out only when counting shows that no plan could load it (tests/model.tests). Between frames they change every field of an object and the shapes themselves, and offer frames that have to be refused.
 
 ## Speed
 On one x86-64 server core, a frame of 60 objects takes 5 to 8 µs, of which about 2 are spent clearing the picture. With 64 of the tallest objects jumping about at random, it takes 8 to 11. A multiplexer is one value of about 70 KB. To time it on your machine:
