@@ -76,6 +76,23 @@ test "an object that the game blinks still gets its turn" {
   expect times_drawn >= 4
 }
 
+test "objects that have left the screen cost the rest nothing, even if their boxes haven't" {
+  // The art, and a place where its box is on the screen and none of its pixels is.
+  (art, x, y) = each(
+    ("1111\n1111", i16(-4), i16(0)),
+    ("....1111", 252, 0),
+    ("1111\n....", 0, -1),
+    ("....\n1111", 0, 223),
+    (".1\n1.", 255, 223),
+    ("....", 0, 0),
+  )
+  gone = List.filled_by(9, n => Object { id: Id(n), x, y, shape: 1 })
+  in_view = row([10, 11, 12, 13, 14, 15, 16, 17], y)
+  var multiplexer = Multiplexer(timing)
+  frame = multiplexer.draw(gone + in_view, [block, Shape.parse(art)])
+  expect frame.left_out() == [] and frame.writes().size == 32
+}
+
 test "with no spare cycles after the vertical blank, only eight are drawn" {
   var multiplexer = Multiplexer(Timing.uniform(write_cycles: 8, line_cycles: 7, blank_cycles: 9999))
   expect multiplexer.losers(row(ids_below(8), y: 0) + row([8], y: 200)) == [8]
