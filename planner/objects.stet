@@ -1,6 +1,6 @@
 // A game's objects, and the terms in which claims speak of them.
 import ../console/hardware { Palette, Picture, screen_height, screen_width }
-import ../console/shape { Shape, shape_width }
+import ../console/shape { Shape }
 import ./ids { Id }
 import ./turns { Turns }
 
@@ -31,9 +31,11 @@ pub spec fn Object.bottom(self, shapes: [Shape]) -> Int {
   @y + shape.height
 }
 
-// Some of its box is on the screen.
+// Drawing it would color some pixel of the screen.
 pub spec fn Object.is_on_screen(self, shapes: [Shape]) -> Bool {
-  -shape_width < @x < screen_width and @top() < min(@bottom(shapes), screen_height)
+  any y in 0..screen_height {
+    any x in 0..screen_width { @color(shapes, x, y) != 0 }
+  }
 }
 
 // The color that it has at a point of the screen, or 0 if it doesn't cover that point.

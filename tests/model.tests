@@ -5,13 +5,20 @@ import sprites {
   Frame, Id, Multiplexer, Object, ObjectError, Palette, Picture, Shape, Timing, WriteCycles,
 }
 
-// An object that's on the screen, where it covers the lines top..bottom.
+// An object that has a pixel on the screen, where it covers the lines top..bottom.
 data Placed { object: Object, top: Int, bottom: Int }
 
 fn place(object: Object, shapes: [Shape]) -> Placed? {
+  shape = shapes[object.shape]
   top = max(Int(object.y), 0)
-  bottom = min(object.y + shapes[object.shape].height, 224)
-  if top < bottom and -16 < object.x < 256 { Placed { object, top, bottom } } else { none }
+  bottom = min(object.y + shape.height, 224)
+  for y in top..bottom {
+    for column, pixel in shape.rows[y - object.y] {
+      if pixel != 0 and 0 <= object.x + column < 256 { return Placed { object, top, bottom } }
+    }
+  }
+
+  none
 }
 
 // Looks for a reason that no plan at all could load these objects. Before line `first`, loads can
@@ -112,11 +119,13 @@ fn expect_frame(
   audit_writes(frame, drawn, timing)
 }
 
+// Some shapes are mostly transparent, so that an edge of the screen can hide all of their pixels.
 fn any_shape(edit rng: random.Rng, tallest: Int) -> Shape {
   var art = ""
+  dots_in_60 = [20, 20, 20, 58][rng.below(4)]
   for _ in 0..=rng.below(tallest) {
     for _ in 0..16 {
-      art.add(if rng.below(3) == 0 { "." } else { rng.below(16).hex(1) })
+      art.add(if rng.below(60) < dots_in_60 { "." } else { rng.below(16).hex(1) })
     }
 
     art.add("\n")
