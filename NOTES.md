@@ -16,7 +16,7 @@
 7. Drawing a frame never allocates.
 
 ## Other rules
-- An object that's wholly off the screen takes no slot, and isn't reported as left out. It's judged by its 16-pixel-wide box, whatever part of that is transparent.
+- An object that can be seen holds its slot for all of its shape's rows, even those that are transparent or behind other objects.
 - Of two that have waited equally and have the same history, the lower id wins.
 - A wait belongs to an id, so a new object that reuses one inherits it.
 - Every load writes all four registers, even if the slot already holds some of the values.

@@ -44,6 +44,8 @@ The demo sends a submarine through a school of fish. Its GIF has a chart beside 
 - Writes are made in the spare cycles just before a line, and line 0's are the vertical blank. If your lines differ, set each of `Timing.spare_cycles`.
 
 ## Who is drawn
+An object is on the screen if it would color at least one pixel there. Any other takes no slot, and isn't reported as left out.
+
 Essential objects are offered a place first. Within each kind, the next is the one that has been left out of the most frames since it was last drawn. Two that tie keep the order that they had in the last frame. An object is accepted if it and all those accepted before it can be loaded in time, at four writes each. That test is exact, so an object is never left out where some other choice of slots or lines would have made room.
 
 So a row of n equal objects, with time to load eight, shows each in 8 of every n frames. If nothing is essential and the vertical blank can load eight slots, no object is left out more than seven frames running.

@@ -47,8 +47,8 @@ pub type Frame { plan: Plan, pub readonly picture: Picture }
 // Returns the register writes, in the order that they're made.
 pub fn Frame.writes(self) -> [Write] { @plan.writes() }
 
-// Returns the ids that were left out, from the lowest up. An object that's wholly off the screen
-// isn't one of them.
+// Returns the ids that were left out, from the lowest up. An object that has no pixel on the
+// screen isn't one of them.
 pub fn Frame.left_out(self) -> [Id] { @plan.left_out() }
 
 // It holds all the memory that a frame needs, and remembers whose turn it is. So keep one for the

@@ -4,7 +4,12 @@ import sprites { Id, Multiplexer, Object, Shape, Timing }
 import extra/timing
 
 const console_timing = Timing.uniform(write_cycles: 8, line_cycles: 20, blank_cycles: 256)
-const shapes = [8, 16, 32].map(height => Shape.parse("..1234..5678abc.\n".repeat(height)))
+const row = "..1234..5678abc.\n"
+
+// The last is slow to find on the screen, since only its bottom row has pixels.
+const shapes = [row.repeat(8), row.repeat(16), row.repeat(32), "\n".repeat(31) + row].map(
+  art => Shape.parse(art)
+)
 
 // There are too many frames for the processor to learn their branches.
 const frame_count = 2000
@@ -38,6 +43,7 @@ fn main() {
     ("60 medium, spread out", scene(60, shape: 1, band: 208, speed: 2)),
     ("60 medium, in a crowd", scene(60, shape: 1, band: 40, speed: 2)),
     ("64 tall, jumping about", scene(64, shape: 2, band: 208, speed: 208)),
+    ("64 tall, nearly blank", scene(64, shape: 3, band: 208, speed: 208)),
   ]
 
   var multiplexer = Multiplexer(console_timing)

@@ -33,6 +33,10 @@ pub spec fn Object.bottom(self, shapes: [Shape]) -> Int {
 
 // Drawing it would color some pixel of the screen.
 pub spec fn Object.is_on_screen(self, shapes: [Shape]) -> Bool {
+  opaque
+
+  claim if result { @top() < min(@bottom(shapes), screen_height) }
+
   any y in 0..screen_height {
     any x in 0..screen_width { @color(shapes, x, y) != 0 }
   }

@@ -186,9 +186,7 @@ fn Planner.enter(edit self, objects: [Object], shapes: [Shape]) -> (IdSet, IdSet
       if essential.has(id) { on_screen.has(id) }
     }
 
-    bottom = object.y + shapes[object.shape].height
-    if object.x <= -shape_width or object.x >= screen_width { continue }
-    if bottom <= 0 or object.y >= screen_height { continue }
+    if not can_be_seen(object, shapes) { continue }
 
     on_screen.add(object.id)
     if object.is_essential { essential.add(object.id) }
@@ -198,11 +196,39 @@ fn Planner.enter(edit self, objects: [Object], shapes: [Shape]) -> (IdSet, IdSet
       shape: object.shape,
       palette: object.palette,
       deadline: @ticks.deadline(object.y),
-      release: @ticks.release(bottom),
+      release: @ticks.release(object.y + shapes[object.shape].height),
     }
   }
 
   (essential, on_screen.without(essential))
+}
+
+// Looks for a pixel in the part of an object's box that's on the screen.
+fn can_be_seen(object: Object, shapes: [Shape]) -> Bool {
+  proved require object.shape < shapes.size
+  claim never panics
+  claim result == object.is_on_screen(shapes)
+
+  shape = shapes[object.shape]
+  left = Int(object.x)
+  top = Int(object.y)
+  for row in max(0, -top)..min(shape.height, screen_height - top) {
+    invariant every y in 0..top + row {
+      every x in 0..screen_width { object.color(shapes, x, y) == 0 }
+    }
+
+    if shape.rows[row] == [0; shape_width] { continue }  // This is one vector comparison.
+    for column in max(0, -left)..min(shape_width, screen_width - left) {
+      invariant every x in 0..left + column { object.color(shapes, x, top + row) == 0 }
+
+      if shape.rows[row][column] != 0 {
+        prove object.color(shapes, left + column, top + row) != 0
+        return true
+      }
+    }
+  }
+
+  false
 }
 
 // Offers each object a place, in order of rank, and returns those that got one.

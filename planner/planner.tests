@@ -7,9 +7,9 @@ fn objects_at(ys: [i16]) -> List<Object> {
   List.filled_by(ys.size, id => Object { id: Id(id), x: i16(id), y: ys[id] })
 }
 
-fn planned(objects: [Object]) -> Plan {
+fn planned(objects: [Object], shape: Shape = shapes[0]) -> Plan {
   var planner = Planner.new(timing), plan = Plan.new()
-  planner.plan(objects, shapes, edit plan)
+  planner.plan(objects, [shape], edit plan)
   plan
 }
 
@@ -38,8 +38,9 @@ test "an object that's off the screen takes no slot, and isn't reported" {
 }
 
 test "an object with one pixel on the screen is loaded" {
+  two_corners = Shape.parse("1" + "\n".repeat(9) + "...............1")
   (x, y) = each((i16(-15), i16(-9)), (255, 223))
-  expect planned([Object { id: 63, x, y }]).writes().size == 4
+  expect planned([Object { id: 63, x, y }], two_corners).writes().size == 4
 }
 
 test "a frame with a bad object is refused, and changes nothing" {
