@@ -18,6 +18,10 @@ test "the largest shape is accepted, and nothing larger" {
 expect Shape.parse("") fails :no_rows
 expect Shape.parse("11\n1.g") fails :bad_pixel(1, 2)
 
+test "a short row of block characters is refused for them, and not for its width" {
+  expect Shape.parse("██████") fails :bad_pixel(0, 0)
+}
+
 // The proofs about pictures start from a shape's rows, and so does the model, so neither would see
 // a pixel that was misread.
 test "any art reads back as the pixels that it was written from" (seed: u64) {
