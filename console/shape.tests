@@ -39,3 +39,34 @@ test "any art reads back as the pixels that it was written from" (seed: u64) {
   shape = Shape.parse(art)
   expect shape.height == height and shape.rows == rows
 }
+
+fn refusal(art: Str) -> ArtError? {
+  _ = Shape.parse(art) catch problem { return problem }
+  none
+}
+
+fn is_pixel(symbol: Char) -> Bool { symbol is '.' | '0'..='9' | 'a'..='f' | 'A'..='F' }
+
+// It counts in characters, as the author of the art would.
+test "only bad art is refused, and the reason is true of it" (seed: u64) {
+  var rng = random.new(seed)
+  symbols = [".09aF", ".1g ", "1é█🐟"][rng.below(3)].char_list()
+  width = rng.below(19)
+  rows = List.filled_by([0, 1, 3, 32, 33][rng.below(5)], _ => {
+    List.filled_by(max(width - rng.below(2), 0), _ => symbols[rng.below(symbols.size)])
+  })
+
+  var art = ""
+  for row in rows {
+    for symbol in row { art.push_char(symbol) }
+    art.push('\n')
+  }
+
+  match refusal(art) {
+    none => expect 1 <= rows.size <= 32 and rows.all(row => row.size <= 16 and row.all(is_pixel))
+    some(:no_rows) => expect rows.is_empty()
+    some(:too_tall) => expect rows.size > 32
+    some(:too_wide(row)) => expect rows[row].size > 16
+    some(:bad_pixel(row, column)) => expect not is_pixel(rows[row][column])
+  }
+}
