@@ -44,10 +44,11 @@ pub fn Shape.parse(art: Str) -> Shape fails ArtError {
 
   var rows = [[u8(0); shape_width]; max_shape_height]
   for row, line in lines {
-    if line.size > shape_width { fail :too_wide(row) }
+    // A byte only counts toward the width once it's known to be a pixel.
     for column, symbol in line.bytes {
-      if symbol == '.' { continue }
-      rows[row][column] = u8(symbol.to_digit(16) else fail :bad_pixel(row, column))
+      pixel = if symbol == '.' { 0 } else { symbol.to_digit(16) else fail :bad_pixel(row, column) }
+      if column >= shape_width { fail :too_wide(row) }
+      rows[row][column] = u8(pixel)
     }
   }
 
