@@ -93,6 +93,15 @@ fn Multiplexer.draw_harmlessly(edit self, objects: [Object], shapes: [Shape]) ->
   left_out
 }
 
+// `draw` changes just what `advance` does, so each claim on that one is true of both.
+fn Multiplexer.draw_beside(edit self, edit twin: Multiplexer, objects: [Object], shapes: [Shape]) {
+  proved require identical(self, twin)
+  claim identical(self, twin)
+
+  _ = @draw(objects, shapes).left_out().size catch _ { 0 }
+  twin.advance(objects, shapes) catch _ {}
+}
+
 spec fn all_have_a_chance(objects: [Object], timing: Timing) -> Bool {
   timing.writes_on(0) >= hardware.registers_per_slot * slot_count
     and every object in objects { not object.is_essential }
