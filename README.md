@@ -59,17 +59,18 @@ So a row of n equal objects, with time to load eight, shows each in 8 of every n
 - An object is left out only if no list of writes could load it along with the drawn objects that outrank it. That covers any slots, lines and order, at four writes an object.
 - Rank is as "Who is drawn" says: essential first, then the longest wait, then the last frame's order. A wait is reset when its object is drawn, and otherwise only changes by one for each frame that it's left out of.
 - So nothing flickers if there's room for everything, and no essential object does if there's room for those. Of two objects on the same lines, an essential one never loses to an ordinary one, and within a kind a longer wait never loses to a shorter one.
+- Over any run of frames in which two objects on the screen have the same kind, y and height, they're left out equally often, give or take one frame.
 - If nothing is essential and the vertical blank can load eight slots, each frame that an object is left out of moves it eight places up a queue of 64. That's why it can't happen more than seven frames running.
 - The sort's count of its moves is the number of pairs that have passed each other since the last frame.
 - The simulated beam refuses exactly the lists that break the console's rules, and paints every pixel of the others as those rules say.
 
-The claims are on `Multiplexer.advance` in sprites.stet, and in harm.stet and proved.stet. What their words mean is in console/rules.stet, `Shape.color`, and objects.stet, room.stet, any_plan.stet and turns.stet in planner/.
+The claims are on `Multiplexer.advance` in sprites.stet, and in harm.stet, fairness.stet and proved.stet. What their words mean is in console/rules.stet, `Shape.color`, and objects.stet, room.stet, any_plan.stet and turns.stet in planner/.
 
-**Where the proofs stop.** They take console/rules.stet to be the console, and start from a shape's rows and not its art. Each is about one frame, so none says how evenly flicker is shared over many. They say nothing about speed. The beam still checks each write as it runs, though it's proved never to refuse one of the planner's.
+**Where the proofs stop.** They take console/rules.stet to be the console, and start from a shape's rows and not its art. They only compare the flicker of objects that are on the same lines. They say nothing about speed. The beam still checks each write as it runs, though it's proved never to refuse one of the planner's.
 
 **Only tested**
-- That a crowd shares its flicker evenly, as in 8 of every n frames.
-- That `Shape.parse` reads art correctly, though it's proved never to panic, and that `Timing.uniform` fills in each line.
+- That a row of n is each drawn in exactly 8 of every n frames.
+- That `Shape.parse` reads art correctly and gives a true reason for refusing it, though it's proved never to panic, and that `Timing.uniform` fills in each line.
 - Which object an error names, and which slot and lines a load is given among those that would do.
 - That an object keeps its place in the sort while it's away.
 - The demo and its GIF.

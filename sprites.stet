@@ -3,7 +3,7 @@
 
 pub module
 
-part harm
+part fairness, harm
 
 import ./console/beam
 import ./console/hardware

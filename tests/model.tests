@@ -243,7 +243,7 @@ test "so is a frame whose numbers are at the ends of their ranges" {
   }
 }
 
-// The last two tests are about harm, and don't use the model.
+// The last three tests are about harm, and don't use the model.
 
 test "ordinary objects make no difference to the essential ones" (seed: u64) {
   var rng = random.new(seed)
@@ -276,4 +276,23 @@ test "in a moving crowd of 64 equals, nobody is hidden for eight frames running"
 
     expect waits.all(wait => wait < 8)
   }
+}
+
+test "a row of n is each drawn in eight of n frames, whatever came before" (seed: u64) {
+  var rng = random.new(seed)
+  shapes = List.filled_by(4, _ => any_shape(edit rng, 32))
+  var multiplexer = Multiplexer(Timing.uniform(write_cycles: 8, line_cycles: 8, blank_cycles: 256))
+  var cast = any_cast(edit rng, shapes.size), times_hidden = [0; 64]
+  for _ in 0..rng.below(12) {
+    rng.shuffle(edit cast)
+    _ = multiplexer.draw(cast[..rng.below(65)], shapes).left_out().size
+  }
+
+  row = cast[..9 + rng.below(56)].map(object => Object { id: object.id, x: 0, y: 100 })
+  dot = Shape.parse("1")
+  for _ in 0..row.size {
+    for id in multiplexer.draw(row, [dot]).left_out() { times_hidden[id] += 1 }
+  }
+
+  expect row.all(object => times_hidden[object.id] == row.size - 8)
 }
