@@ -14,3 +14,14 @@ test "all sixty are drawn at times, and the submarine never flickers" {
     "times the submarine was left out: 0",
   ]
 }
+
+test "--gif saves every frame" {
+  var stdout = FakeStdout.new()
+  code = with Console = edit stdout, Env = FakeEnv { arguments: ["--gif", "reef.gif"] } { main() }
+  expect code == 0
+  bytes = io.read("reef.gif")
+  frame_start: [u8] = [0x21, 0xf9, 4, 0, 2, 0, 0, 0, 0x2c]
+  expect bytes.starts_with("GIF89a") and bytes.ends_with([0, 0x3b])
+  expect List.filled_by(bytes.size, at => bytes[at..].starts_with(frame_start)).count(it => it)
+    == 300
+}
