@@ -74,6 +74,7 @@ fn Multiplexer.draw_harmlessly(edit self, objects: [Object], shapes: [Shape]) ->
     }
 
     if all_have_a_chance(objects, timing) {
+      drawn_have_their_own_ids(objects, shapes, left_out)
       prove every loser in objects {
         if left_out.has(loser.id) {
           place(@planner.turns.queue, loser.id) <= place(turns.queue, loser.id) - slot_count
@@ -174,6 +175,11 @@ proof fn could_swap(
 proof fn eight_have_room(group: [Object], shapes: [Shape], timing: Timing) {
   require group.size <= slot_count, timing.writes_on(0) >= hardware.registers_per_slot * slot_count
   claim has_room(group, shapes, timing)
+}
+
+proof fn drawn_have_their_own_ids(objects: [Object], shapes: [Shape], left_out: [Id]) {
+  require are_valid(objects, shapes)
+  claim drawn_of(objects, shapes, left_out).all_distinct(object => object.id)
 }
 
 // A loser passes each of its betters, and nobody passes it.
