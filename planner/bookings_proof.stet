@@ -69,8 +69,6 @@ proof fn earliest_with(was: [Int], now: [Int], spans: [Span], span: Span, ahead:
 
   claim is_earliest(now, spans + [span])
 
-  unfold is_earliest(now, spans + [span])
-
   prove every n in 1..=max_objects { is_nth_earliest(now[n], now[n - 1], n, spans + [span]) } by {
     if n > ahead {
       counts_grow(spans, was[n - 1] + 1, now[n] + 1)
@@ -88,13 +86,10 @@ proof fn latest_with(was: [Int], now: [Int], spans: [Span], span: Span) {
 
   claim is_latest(now, spans + [span])
 
-  unfold is_latest(was, spans)
-  unfold is_latest(now, spans + [span])
   prove every n in 1..=max_objects { is_nth_latest(now[n], n, spans + [span]) } by {
     end = now[n] + load_ticks
     counts_of_one_more(spans, span, end)
     counts_of_one_more(spans, span, end - 1)
-    prove is_nth_latest(was[n], n, spans)
     counts_grow(spans, was[n - 1] + load_ticks, end)
 
     if now[n] <= was[n] { counts_grow(spans, end - 1, was[n] + load_ticks - 1) }
@@ -117,7 +112,6 @@ proof fn fits_if_none_is_late(earliest: [Int], latest: [Int], spans: [Span]) {
     if first <= last {
       prove is_nth_earliest(earliest[first], earliest[first - 1], first, spans)
       prove is_nth_latest(latest[last], last, spans)
-      if to < latest[last] + load_ticks { counts_grow(spans, to, latest[last] + load_ticks - 1) }
       earliest_are_apart(earliest, spans, first, last)
     }
   }

@@ -35,6 +35,7 @@ pub spec fn is_load(writes: [Write], at: Int, object: Object) -> Bool {
     and writes[at + 3].line <= object.top()
 }
 
+// Each write belongs to one load, and only the last of a load puts its slot in use.
 proof fn one_write(writes: [Write], objects: [Object], shapes: [Shape], k: Int) {
   spec n = k / registers_per_slot
 
@@ -51,8 +52,6 @@ pub proof fn loads_are_legal(writes: [Write], objects: [Object], shapes: [Shape]
   require loads(writes, objects, shapes), every object in objects { object.shape < shapes.size }
   require is_in_order(writes), keeps_to_spare_cycles(writes, timing)
   claim is_legal(writes, shapes, timing)
-
-  prove every k in 0..writes.size { arms_in_time(writes, k, shapes) }
 
   prove every later in 0..writes.size {
     every k in 0..later {
@@ -103,7 +102,6 @@ pub proof fn loads_are_a_plan(
   require is_permutation(objects, group)
   claim is_plan_for(writes, group, shapes)
 
-  unfold loads(writes, objects, shapes)
   loads_arm(writes, objects, shapes, objects.size)
 }
 

@@ -221,10 +221,7 @@ fn can_be_seen(object: Object, shapes: [Shape]) -> Bool {
     for column in max(0, -left)..min(shape_width, screen_width - left) {
       invariant every x in 0..left + column { object.color(shapes, x, top + row) == 0 }
 
-      if shape.rows[row][column] != 0 {
-        prove object.color(shapes, left + column, top + row) != 0
-        return true
-      }
+      if shape.rows[row][column] != 0 { return true }
     }
   }
 

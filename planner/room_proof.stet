@@ -26,7 +26,6 @@ proof fn band_has_ticks(
   if whole_from > first {
     line = whole_from - 1
     if ticks.first[line + 1] - ticks.first[line] == timing.writes_on(line) {
-      prove range_list(line, end) == [line] + range_list(whole_from, end)
       band_has_ticks(group, shapes, timing, ticks, first, line, end)
     } else {
       band_has_ticks(group, shapes, timing, ticks, first, line, line)
@@ -55,6 +54,8 @@ proof fn fits_if_has_room(group: [Object], shapes: [Shape], timing: Timing, tick
     end = line_from(ticks, to + 1) - 1
     first = min(line_from(ticks, from), end)
     band_has_ticks(group, shapes, timing, ticks, first, end, end)
+
+    // Whatever needs a slot during those ticks is in that band of lines.
     prove every object in group {
       span = span_of(object, shapes, ticks)
       if span.deadline <= to and span.release >= from {

@@ -50,6 +50,7 @@ proof fn starts_on_time(spans: [Span], free_at: [Int]) {
     every free in free_at { free == 0 }
   claim is_on_time(spans, 0, 0) and tracks_slots(free_at, spans[..0])
 
+  // No load has a slot before tick 0, so they're all among the rest.
   prove every to in 0..=max_ticks {
     if due(spans, to) > 0 { registers_per_slot * due(spans, to) <= to }
   } by {
@@ -171,7 +172,6 @@ proof fn some_fit(planner: Planner, some_ids: [Id], ids: [Id]) {
       ids,
       id => planner.entries[id].deadline <= to and planner.entries[id].release >= from,
     )
-    prove has_time(planner.spans(ids), from, to)
   }
 }
 
