@@ -40,13 +40,13 @@ The demo sends a submarine through a school of fish. Its GIF has a chart beside 
 ## The console
 - The screen is 256 by 224, and is read as `picture[y][x]`. A pixel is `16 * palette + the shape's pixel`, or 0 where there's no object.
 - A shape is 16 pixels wide and 1 to 32 tall. Only the edges of the screen cut it off.
-- A slot has four registers: x, shape, palette and y. Writing y arms the slot, which is then in use until its last row is drawn. A slot that was armed later is drawn in front.
+- A slot has four registers: x, shape, palette and y. They start each frame at 0, and keep what's written to them. Writing y arms the slot, which is then in use until its last row is drawn. A slot that was armed later is drawn in front.
 - Writes are made in the spare cycles just before a line, and line 0's are the vertical blank. If your lines differ, set each of `Timing.spare_cycles`.
 
 ## Who is drawn
 An object is on the screen if it would color at least one pixel there. Any other takes no slot, and isn't reported as left out.
 
-Essential objects are offered a place first. Within each kind, the next is the one that has been left out of the most frames since it was last drawn. Two that tie keep the order that they had in the last frame. An object is accepted if it and all those accepted before it can be loaded in time, at four writes each. That test is exact, so an object is never left out where some other choice of slots or lines would have made room.
+Essential objects are offered a place first. Within each kind, the next is the one that has been left out of the most frames since it was last drawn. Two that tie keep the order that they had in the last frame. An object is accepted if it and all those accepted before it can be loaded in time, at four writes each. That test is exact, so an object is never left out where some other choice of slots or lines would have made room for those writes. A load never skips a register that's already right, though that could make more.
 
 So a row of n equal objects, with time to load eight, shows each in 8 of every n frames. If nothing is essential and the vertical blank can load eight slots, no object is left out more than seven frames running.
 
@@ -58,7 +58,7 @@ So a row of n equal objects, with time to load eight, shows each in 8 of every n
 - Each object on the screen is either drawn whole or reported as left out, and no other id is reported. Every pixel is that of the foremost drawn object that covers it, or 0 if none does.
 - An object is left out only if no list of writes could load it along with the drawn objects that outrank it. That covers any slots, lines and order, at four writes an object.
 - Rank is as "Who is drawn" says: essential first, then the longest wait, then the last frame's order. A wait is reset when its object is drawn, and otherwise only changes by one for each frame that it's left out of.
-- So nothing flickers if there's room for everything, and no essential object does if there's room for those. Of two objects on the same lines, an essential one never loses to an ordinary one, and within a kind a longer wait never loses to a shorter one.
+- So nothing flickers if there's room to load everything on the screen that way, and no essential object does if there's room for those. Of two objects on the same lines, an essential one never loses to an ordinary one, and within a kind a longer wait never loses to a shorter one.
 - Over any run of frames in which two objects on the screen have the same kind, y and height, they're left out equally often, give or take one frame.
 - If nothing is essential and the vertical blank can load eight slots, each frame that an object is left out of moves it eight places up a queue of 64. That's why it can't happen more than seven frames running.
 - The sort's count of its moves is the number of pairs that have passed each other since the last frame.
