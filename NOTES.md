@@ -1,23 +1,30 @@
 # Notes
 
 ## Open questions about the spec
-- **What is the console?** SPEC.md only gives it eight slots, a beam and spare cycles. The rest is made up here: a screen of 256 by 224, shapes that are 16 wide and up to 32 tall, and four registers to a slot. The caller gives the cycles.
-- **Should a load skip the registers that its slot already holds?** Today every load writes all four, so some flicker could be avoided. With README.md's timing, two rows of eight identical blocks, 16 tall and four lines apart, lose six blocks in every frame. Yet the console could draw them all, by writing only y for the second row. Skipping would make a load's cost depend on its slot, so the test of who fits would no longer be exact.
-- **What if the essential objects don't all fit?** They take turns among themselves, and those that lose are reported as left out. The frame isn't refused.
-- **Who are "equal competitors"?** Two essential objects, or two ordinary ones. No wait, however long, lifts an ordinary object above an essential one, so eight essential objects in a row can hide it for good.
-- **Is a frame an object spends off the screen one that it was "hidden"?** No. Only frames in which it was left out count. Its count is kept while it's away, or an object that the game blinks could lose every time. But the package can't tell a new object from one that has come back. So one that reuses an id inherits its wait, and can win once against an object that was really hidden longer. Should a game be able to say that an id is new?
+None.
 
 ## Rules that must always hold
+A competitor is a group that isn't too big, or an object that isn't a part of one. A group is too big if its parts on the screen couldn't be loaded even with nothing else there.
+
 1. An object is drawn whole, or it's left out of that frame and reported.
-2. A slot is never rewritten while it's in use.
-3. No line is given more writes than its spare cycles pay for.
-4. An ordinary object never costs an essential one its place.
-5. Among equal competitors, the one hidden longest wins, and a crowd shares its flicker evenly.
-6. Nothing flickers needlessly. An object with no pixel on the screen takes no slot, and any other is left out only if it can't be loaded, at four writes each, along with the drawn objects that outrank it.
-7. Drawing a frame never allocates.
+2. A group is never drawn with a part missing, unless that frame lists it as too big.
+3. A slot is never rewritten while it's in use.
+4. No line is given more writes than its spare cycles pay for.
+5. An ordinary competitor never costs an essential one its place. A group is essential if any part is, even one that's off the screen.
+6. Among equal competitors, the one hidden longest wins, and a crowd shares its flicker evenly. A group takes the turn of the first of its parts on the screen.
+7. Nothing flickers needlessly. An object with no pixel on the screen takes no slot, and never holds its group back. A competitor is left out only if it can't be loaded, at four writes an object, along with the drawn objects that outrank it.
+8. The parts of a group that's too big compete exactly as if they had no group, each essential only if it's marked so.
+9. If nothing is essential and the vertical blank can load eight slots, no object is left out more than 63 frames running, or seven in frames without groups.
+10. Which object is in front, and which frames are refused, don't depend on groups.
+11. Drawing and reading a frame never allocate.
 
 ## Other rules
+- Every load is four writes, even where its slot already holds some of the values. The owner values the exact test of who fits above the flicker that skipping would save.
+- An id is the object, so one that's reused keeps its wait. Only frames in which it was left out count, and not those that it spent away or off the screen.
+- Equal competitors are two essential ones, or two ordinary ones. No wait lifts an ordinary one above an essential one, so eight essential objects in a row can hide it for good.
+- If the essential competitors don't all fit, they take turns among themselves, and those that lose are reported as left out. The frame isn't refused.
+- Flicker is even between competitors whose parts match in y and height. A small one may be drawn more often than a large one, since it fits in the room that's left over.
 - An object that's drawn holds its slot for all of its shape's rows, even those that are transparent or behind other objects.
 - Of two that have waited equally and have the same history, the lower id wins.
 - Objects are loaded from the top down, each as early as it can be, into the slot that came free first. So an object's slot can change from frame to frame.
-- If there are too few cycles above an object for even its own four writes, it's left out of every frame, even if it's essential.
+- If there are too few cycles above an object for even its own four writes, it's left out of every frame, even if it's essential. Any group that it names is then too big, even if that has no other part.
