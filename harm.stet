@@ -126,7 +126,7 @@ proof fn is_among(
   }
 
   spec drawn = drawn_of(objects, shapes, left_out)
-  spec group = with_its_betters(loser, drawn, turns)
+  spec offered = with_its_betters(loser, drawn, turns)
 
   require are_valid(objects, shapes),
     objects.has(loser),
@@ -134,17 +134,17 @@ proof fn is_among(
     left_out.has(loser.id)
   require loser.is_essential or not only_essential, has_room(all, shapes, timing)
 
-  claim has_room(group, shapes, timing)
+  claim has_room(offered, shapes, timing)
 
   prove drawn.all_distinct(object => object)
-  prove group.all_distinct(object => object)
-  prove every object in group { all.has(object) }
+  prove offered.all_distinct(object => object)
+  prove every object in offered { all.has(object) }
   prove every end in 0..=screen_height {
     every first in 0..=end {
-      count_in_band(group, shapes, first, end) <= count_in_band(all, shapes, first, end)
+      count_in_band(offered, shapes, first, end) <= count_in_band(all, shapes, first, end)
     }
   } by {
-    count_of_some(group, all, object => object.top() < end and object.bottom(shapes) >= first)
+    count_of_some(offered, all, object => object.top() < end and object.bottom(shapes) >= first)
   }
 }
 
@@ -157,24 +157,25 @@ proof fn could_swap(
   turns: Turns,
   timing: Timing,
 ) {
-  spec group = with_its_betters(loser, drawn, turns)
+  spec offered = with_its_betters(loser, drawn, turns)
 
   require has_room(drawn, shapes, timing), drawn.has(winner), not outranks(winner, loser, turns)
   require rows_of(loser, shapes) == rows_of(winner, shapes)
 
-  claim has_room(group, shapes, timing)
+  claim has_room(offered, shapes, timing)
 
   // In each band, the loser counts just where the winner did.
   prove every end in 0..=screen_height {
     every first in 0..=end {
-      count_in_band(group, shapes, first, end) <= count_in_band(drawn, shapes, first, end)
+      count_in_band(offered, shapes, first, end) <= count_in_band(drawn, shapes, first, end)
     }
   }
 }
 
-proof fn eight_have_room(group: [Object], shapes: [Shape], timing: Timing) {
-  require group.size <= slot_count, timing.writes_on(0) >= hardware.registers_per_slot * slot_count
-  claim has_room(group, shapes, timing)
+proof fn eight_have_room(objects: [Object], shapes: [Shape], timing: Timing) {
+  require objects.size <= slot_count,
+    timing.writes_on(0) >= hardware.registers_per_slot * slot_count
+  claim has_room(objects, shapes, timing)
 }
 
 proof fn drawn_have_their_own_ids(objects: [Object], shapes: [Shape], left_out: [Id]) {

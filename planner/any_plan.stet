@@ -1,4 +1,4 @@
-// Why `has_room` is a fair test: if any list of writes can load a group, the group has room. This
+// Why `has_room` is a fair test: if any list of writes can load some objects, they have room. This
 // is only for proofs, and doesn't depend on how the planner works.
 import ../console/hardware { Timing, Write, registers_per_slot, screen_height, slot_count }
 import ../console/rules { in_use_until, is_legal }
@@ -8,8 +8,8 @@ import ./room { band_has_room, count_in_band, has_room, writes_in_band }
 
 // The writes arm a slot with each object's y and shape, and make four writes to the slot for each.
 // They may use any slots, take the objects in any order, and mix one load's writes with another's.
-pub spec fn is_plan_for(writes: [Write], group: [Object], shapes: [Shape]) -> Bool {
-  is_permutation(armed(writes, writes.size, shapes), group.map(object => rows_of(object, shapes)))
+pub spec fn is_plan_for(writes: [Write], objects: [Object], shapes: [Shape]) -> Bool {
+  is_permutation(armed(writes, writes.size, shapes), objects.map(object => rows_of(object, shapes)))
     and every k, write in writes {
       if write.register is :y(_) { pending(writes, k, write.slot) >= registers_per_slot - 1 }
     }
@@ -44,23 +44,23 @@ pub spec fn pending(writes: [Write], count: Int, slot: Int) -> Int {
 
 pub proof fn every_plan_takes_room(
   writes: [Write],
-  group: [Object],
+  objects: [Object],
   shapes: [Shape],
   timing: Timing,
 ) {
-  require is_legal(writes, shapes, timing), is_plan_for(writes, group, shapes)
-  claim has_room(group, shapes, timing)
+  require is_legal(writes, shapes, timing), is_plan_for(writes, objects, shapes)
+  claim has_room(objects, shapes, timing)
 
   prove every end in 0..=screen_height {
-    every first in 0..=end { band_has_room(group, shapes, timing, first, end) }
+    every first in 0..=end { band_has_room(objects, shapes, timing, first, end) }
   } by {
     band = Band { first, end }
     permutation_filter(
       armed(writes, writes.size, shapes),
-      group.map(object => rows_of(object, shapes)),
+      objects.map(object => rows_of(object, shapes)),
       rows => band.meets(rows),
     )
-    prove count_in_band(group, shapes, first, end)
+    prove count_in_band(objects, shapes, first, end)
       == armed(writes, writes.size, shapes).count(rows => band.meets(rows))
     slots_add_up(writes, writes.size, shapes, band)
     slots_pay(writes, shapes, timing, band, slot_count)

@@ -95,12 +95,12 @@ pub proof fn loads_are_shown(
 pub proof fn loads_are_a_plan(
   writes: [Write],
   objects: [Object],
-  group: [Object],
+  reordered: [Object],
   shapes: [Shape],
 ) {
   require loads(writes, objects, shapes), every object in objects { object.shape < shapes.size }
-  require is_permutation(objects, group)
-  claim is_plan_for(writes, group, shapes)
+  require is_permutation(objects, reordered)
+  claim is_plan_for(writes, reordered, shapes)
 
   loads_arm(writes, objects, shapes, objects.size)
 }

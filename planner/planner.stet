@@ -247,7 +247,7 @@ fn Planner.choose(self, essential: IdSet, ordinary: IdSet) -> IdSet {
 
   var bookings = Bookings.new(), drawn = IdSet {}
   spec var accepted: List<Id> = []
-  for pass, group in [essential, ordinary] {
+  for pass, kind in [essential, ordinary] {
     invariant bookings.accepted == @spans(accepted) and is_list_of(accepted, drawn)
 
     // Each id that has been offered a place was either drawn or crowded out.
@@ -264,7 +264,7 @@ fn Planner.choose(self, essential: IdSet, ordinary: IdSet) -> IdSet {
       invariant bookings.accepted == @spans(accepted) and is_list_of(accepted, drawn)
       invariant every other: Id {
         is_offered = (pass > 0 and essential.has(other))
-          or (group.has(other) and place(queue, other) < position)
+          or (kind.has(other) and place(queue, other) < position)
         if drawn.has(other) {
           is_offered
         } else {
@@ -273,7 +273,7 @@ fn Planner.choose(self, essential: IdSet, ordinary: IdSet) -> IdSet {
       }
 
       entry = @entries[id]
-      if not group.has(id) { continue }
+      if not kind.has(id) { continue }
 
       spec offered = accepted + [id]
       spec before = drawn

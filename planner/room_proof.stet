@@ -4,7 +4,7 @@ part of planner
 // The planner counts at most 32 ticks on a line. That loses nothing, since a band can be split at a
 // line that's cut short, and those 32 pay for the eight early loads of its lower part.
 proof fn band_has_ticks(
-  group: [Object],
+  objects: [Object],
   shapes: [Shape],
   timing: Timing,
   ticks: Ticks,
@@ -12,25 +12,26 @@ proof fn band_has_ticks(
   whole_from: Int,
   end: Int,
 ) {
-  require has_room(group, shapes, timing), ticks.is_for(timing)
-  require every object in group { object.is_on_screen(shapes) }
+  require has_room(objects, shapes, timing), ticks.is_for(timing)
+  require every object in objects { object.is_on_screen(shapes) }
   require 0 <= first <= whole_from <= end <= screen_height
   require ticks.first[end] - ticks.first[whole_from] == writes_in_band(timing, whole_from, end)
   claim registers_per_slot
-      * (count_in_band(group, shapes, first, end) - if first > 0 { slot_count } else { 0 })
+      * (count_in_band(objects, shapes, first, end) - if first > 0 { slot_count } else { 0 })
     <= ticks.first[end] - ticks.first[first]
   decreases whole_from
 
-  prove band_has_room(group, shapes, timing, whole_from, end)
+  prove band_has_room(objects, shapes, timing, whole_from, end)
 
   if whole_from > first {
     line = whole_from - 1
     if ticks.first[line + 1] - ticks.first[line] == timing.writes_on(line) {
-      band_has_ticks(group, shapes, timing, ticks, first, line, end)
+      band_has_ticks(objects, shapes, timing, ticks, first, line, end)
     } else {
-      band_has_ticks(group, shapes, timing, ticks, first, line, line)
-      prove count_in_band(group, shapes, first, end)
-        <= count_in_band(group, shapes, first, line) + count_in_band(group, shapes, whole_from, end)
+      band_has_ticks(objects, shapes, timing, ticks, first, line, line)
+      prove count_in_band(objects, shapes, first, end)
+        <= count_in_band(objects, shapes, first, line)
+          + count_in_band(objects, shapes, whole_from, end)
     }
   }
 }
@@ -40,11 +41,11 @@ spec fn line_from(ticks: Ticks, tick: Int) -> Int {
   ticks.first.find_where(start => start >= tick) else screen_height + 1
 }
 
-proof fn fits_if_has_room(group: [Object], shapes: [Shape], timing: Timing, ticks: Ticks) {
-  spec spans = group.map(object => span_of(object, shapes, ticks))
+proof fn fits_if_has_room(objects: [Object], shapes: [Shape], timing: Timing, ticks: Ticks) {
+  spec spans = objects.map(object => span_of(object, shapes, ticks))
 
-  require has_room(group, shapes, timing), ticks.is_for(timing)
-  require every object in group { object.is_on_screen(shapes) }
+  require has_room(objects, shapes, timing), ticks.is_for(timing)
+  require every object in objects { object.is_on_screen(shapes) }
 
   claim fits(spans)
 
@@ -53,10 +54,10 @@ proof fn fits_if_has_room(group: [Object], shapes: [Shape], timing: Timing, tick
   } by {
     end = line_from(ticks, to + 1) - 1
     first = min(line_from(ticks, from), end)
-    band_has_ticks(group, shapes, timing, ticks, first, end, end)
+    band_has_ticks(objects, shapes, timing, ticks, first, end, end)
 
     // Whatever needs a slot during those ticks is in that band of lines.
-    prove every object in group {
+    prove every object in objects {
       span = span_of(object, shapes, ticks)
       if span.deadline <= to and span.release >= from {
         object.top() < end and object.bottom(shapes) >= first
@@ -73,7 +74,7 @@ proof fn has_no_room(
   drawn: IdSet,
   essential: IdSet,
 ) {
-  spec group = with_its_betters(loser, shown, planner.turns)
+  spec offered = with_its_betters(loser, shown, planner.turns)
 
   require planner.is_crowded_out(loser.id, drawn, essential)
   require every object in shown + [loser] {
@@ -86,14 +87,14 @@ proof fn has_no_room(
     }
   }
 
-  claim not has_room(group, shapes, planner.timing)
+  claim not has_room(offered, shapes, planner.timing)
 
-  if has_room(group, shapes, planner.timing) {
-    ids = group.map(object => object.id)
-    prove every object in group { planner.holds(object, shapes) }
-    fits_if_has_room(group, shapes, planner.timing, planner.ticks)
+  if has_room(offered, shapes, planner.timing) {
+    ids = offered.map(object => object.id)
+    prove every object in offered { planner.holds(object, shapes) }
+    fits_if_has_room(offered, shapes, planner.timing, planner.ticks)
 
-    prove every object in group { ids.has(object.id) }
+    prove every object in offered { ids.has(object.id) }
     prove every rivals: List<Id> { not planner.crowds_out(rivals, loser.id, drawn, essential) } by {
       some_fit(planner, rivals + [loser.id], ids)
     }

@@ -24,9 +24,9 @@ fn place(object: Object, shapes: [Shape]) -> Placed? {
 // Looks for a reason that no plan at all could load these objects. Before line `first`, loads can
 // only begin in the eight empty slots and in those that have come free. Every other object that
 // starts by line `last` needs its four writes within first..=last.
-fn is_impossible(group: [Placed], writes_before: [Int]) -> Bool {
-  tops = group.map(placed => placed.top).sorted()
-  bottoms = group.map(placed => placed.bottom).sorted()
+fn is_impossible(objects: [Placed], writes_before: [Int]) -> Bool {
+  tops = objects.map(placed => placed.top).sorted()
+  bottoms = objects.map(placed => placed.bottom).sorted()
   for position, last in tops {
     started = position + 1
     if 4 * started > writes_before[last + 1] { return true }
