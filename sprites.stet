@@ -28,6 +28,7 @@ pub const slot_count = hardware.slot_count
 pub const shape_width = shape.shape_width
 pub const max_shape_height = shape.max_shape_height
 pub const max_objects = ids.max_objects
+pub const max_groups = objects.max_groups
 
 pub type Shape = shape.Shape
 pub type ArtError = shape.ArtError
@@ -39,6 +40,7 @@ pub type Register = hardware.Register
 pub type Write = hardware.Write
 pub type Picture = hardware.Picture
 pub type Id = ids.Id
+pub type Group = objects.Group
 pub type Object = objects.Object
 pub type ObjectError = planner.ObjectError
 

@@ -11,6 +11,12 @@ pub data IdSet { bits: u64 = 0 }
 
 pub fn IdSet.has(self, id: Id) -> Bool { (@bits & (u64(1) << id)) != 0 }
 
+pub fn IdSet.of(id: Id) -> IdSet {
+  claim every other: Id { result.has(other) == (other == id) }
+
+  IdSet { bits: u64(1) << id }
+}
+
 pub fn IdSet.add(edit self, id: Id) {
   claim every other: Id { @has(other) == (other == id or (old self).has(other)) }
 

@@ -4,8 +4,14 @@ import ../console/shape { Shape }
 import ./ids { Id }
 import ./turns { Turns }
 
+pub const max_groups = 64
+
+// A list of u8s would count as bytes, which a caller can't print as numbers.
+pub type Group = u16 where it < max_groups
+
 // The id says which object this is from one frame to the next. x and y are of its top left corner,
-// and may be off the screen. `shape` is a position in the list of shapes.
+// and may be off the screen. `shape` is a position in the list of shapes. Objects that name the
+// same group in a frame are its parts, and are drawn or left out together.
 pub data Object {
   id: Id,
   x: i16,
@@ -13,6 +19,7 @@ pub data Object {
   shape: u8 = 0,
   palette: Palette = 0,
   is_essential: Bool = false,
+  group: Group? = none,
 }
 
 // Every object has a shape that exists, and an id of its own.

@@ -11,6 +11,7 @@ import ../console/rules {
 import ../console/shape { Shape, shape_width }
 import ./any_plan { is_plan_for }
 import ./bookings { Bookings }
+import ./groups { Groups, Lineup }
 import ./height_order { HeightOrder, is_above, pairs_passed }
 import ./ids { Id, IdSet, max_objects, none_is_missing }
 import ./loads { is_back_to_front, loads, loads_are_a_plan, loads_are_legal, loads_are_shown }
@@ -113,9 +114,10 @@ pub fn Planner.plan(edit self, objects: [Object], shapes: [Shape], edit plan: Pl
 
   check(objects, shapes)
 
-  (essential, ordinary) = @enter(objects, shapes)
-  drawn = @choose(essential, ordinary)
-  left_out = essential.union(ordinary).without(drawn)
+  on_screen = @enter(objects, shapes)
+  lineup = Lineup.of(objects, on_screen, Groups.of(objects, on_screen))
+  drawn = @choose(lineup)
+  left_out = on_screen.without(drawn)
   plan.sort_moves = @order.update(@ys)
   spec loaded = @loaded(drawn, objects)
   proof ready_to_schedule(self, drawn, objects, shapes)
@@ -133,7 +135,7 @@ pub fn Planner.plan(edit self, objects: [Object], shapes: [Shape], edit plan: Pl
       not has_room(with_its_betters(loser, shown, @turns), shapes, @timing)
     }
   } by {
-    has_no_room(self, loser, shown, shapes, drawn, essential)
+    has_no_room(self, loser, shown, shapes, drawn, lineup.essential)
   }
 
   @turns.record(drawn, left_out)
@@ -155,8 +157,8 @@ fn check(objects: [Object], shapes: [Shape]) fails ObjectError {
   }
 }
 
-// Records the objects that are on the screen, and returns the essential ones and the others.
-fn Planner.enter(edit self, objects: [Object], shapes: [Shape]) -> (IdSet, IdSet) {
+// Records the objects that are on the screen, and returns their ids.
+fn Planner.enter(edit self, objects: [Object], shapes: [Shape]) -> IdSet {
   proved require are_valid(objects, shapes)
   claim never panics
   claim identical(self, Planner { ..old self, ys: @ys, entries: @entries })
@@ -165,31 +167,19 @@ fn Planner.enter(edit self, objects: [Object], shapes: [Shape]) -> (IdSet, IdSet
   }
 
   claim every id: Id {
-    (result.0.has(id) or result.1.has(id))
-      == any object in objects { object.id == id and object.is_on_screen(shapes) }
+    result.has(id) == any object in objects { object.id == id and object.is_on_screen(shapes) }
   }
 
-  claim every object in objects {
-    if object.is_on_screen(shapes) { result.0.has(object.id) == object.is_essential }
-  }
-
-  claim every id: Id { not (result.0.has(id) and result.1.has(id)) }
-
-  var on_screen = IdSet {}, essential = IdSet {}
+  var on_screen = IdSet {}
   for at, object in objects {
     invariant every id: Id {
       on_screen.has(id)
         == any other in objects[..at] { other.id == id and other.is_on_screen(shapes) }
     }
 
-    invariant every id: Id {
-      if essential.has(id) { on_screen.has(id) }
-    }
-
     if not can_be_seen(object, shapes) { continue }
 
     on_screen.add(object.id)
-    if object.is_essential { essential.add(object.id) }
     @ys[object.id] = object.y
     @entries[object.id] = Entry {
       x: object.x,
@@ -200,7 +190,7 @@ fn Planner.enter(edit self, objects: [Object], shapes: [Shape]) -> (IdSet, IdSet
     }
   }
 
-  (essential, on_screen.without(essential))
+  on_screen
 }
 
 // Looks for a pixel in the part of an object's box that's on the screen.
@@ -228,76 +218,56 @@ fn can_be_seen(object: Object, shapes: [Shape]) -> Bool {
   false
 }
 
-// Offers each object a place, in order of rank, and returns those that got one.
-fn Planner.choose(self, essential: IdSet, ordinary: IdSet) -> IdSet {
-  proved require every id: Id { not (essential.has(id) and ordinary.has(id)) }
+// Offers each competitor a place, in order of rank, and returns the ids that got one.
+fn Planner.choose(self, lineup: Lineup) -> IdSet {
   claim every id: Id {
-    if result.has(id) { essential.has(id) or ordinary.has(id) }
+    if result.has(id) { lineup.essential.has(id) or lineup.ordinary.has(id) }
   }
 
   claim @can_load(result)
   claim every id: Id {
-    if (essential.has(id) or ordinary.has(id)) and not result.has(id) {
-      @is_crowded_out(id, result, essential)
+    if (lineup.essential.has(id) or lineup.ordinary.has(id)) and not result.has(id) {
+      @is_crowded_out(id, result, lineup.essential)
     }
   }
 
-  spec queue = @turns.queue
-  proof places_match(queue)
+  var choice = Choice {}
+  for kind in [lineup.essential, lineup.ordinary] {
+    var waiting = kind
+    for id in @turns.queue {
+      if not waiting.has(id) { continue }
 
-  var bookings = Bookings.new(), drawn = IdSet {}
-  spec var accepted: List<Id> = []
-  for pass, kind in [essential, ordinary] {
-    invariant bookings.accepted == @spans(accepted) and is_list_of(accepted, drawn)
-
-    // Each id that has been offered a place was either drawn or crowded out.
-    invariant every id: Id {
-      is_offered = (pass > 0 and essential.has(id)) or (pass > 1 and ordinary.has(id))
-      if drawn.has(id) {
-        is_offered
-      } else {
-        not is_offered or @is_crowded_out(id, drawn, essential)
-      }
-    }
-
-    for position, id in @turns.queue {
-      invariant bookings.accepted == @spans(accepted) and is_list_of(accepted, drawn)
-      invariant every other: Id {
-        is_offered = (pass > 0 and essential.has(other))
-          or (kind.has(other) and place(queue, other) < position)
-        if drawn.has(other) {
-          is_offered
-        } else {
-          not is_offered or @is_crowded_out(other, drawn, essential)
-        }
-      }
-
-      entry = @entries[id]
-      if not kind.has(id) { continue }
-
-      spec offered = accepted + [id]
-      spec before = drawn
-      proof pigeonhole_in_range(offered, other => other, 0, max_objects)
-      prove @spans(offered)
-        == @spans(accepted) + [Span { deadline: entry.deadline, release: entry.release }]
-      if bookings.try_add(entry.deadline, entry.release) {
-        drawn.add(id)
-        spec accepted = offered
-        prove every other: Id {
-          if @is_crowded_out(other, before, essential) { @is_crowded_out(other, drawn, essential) }
-        } by {
-          stays_crowded_out(self, other, before, drawn, essential)
-        }
-      } else {
-        prove every rival in accepted { @outranks(rival, id, essential) }
-        proof is_crowded_out_by(self, id, drawn, essential, accepted)
-      }
+      // An object by itself is spared the copy that a group is tried on.
+      ids = lineup.together[id]
+      _ = if ids == IdSet.of(id) { @accept(edit choice, id) } else { @accept_all(edit choice, ids) }
+      waiting = waiting.without(ids)
     }
   }
 
-  proof can_load_list(self, drawn, accepted)
+  choice.accepted
+}
 
-  drawn
+// The objects that have been given a place so far.
+type Choice { accepted: IdSet = IdSet {}, bookings: Bookings = Bookings.new() }
+
+// Gives an object a place. Returns false, and changes nothing, if some load would then be late.
+fn Planner.accept(self, edit choice: Choice, id: Id) -> Bool {
+  entry = @entries[id]
+  if not choice.bookings.try_add(entry.deadline, entry.release) { return false }
+  choice.accepted.add(id)
+  true
+}
+
+// The same for several objects, which all get a place or else take no room.
+fn Planner.accept_all(self, edit choice: Choice, ids: IdSet) -> Bool {
+  var trial = choice, list = [Id(0); max_objects]
+  count = ids.list_into(edit list)
+  for id in list[..count] {
+    if not @accept(edit trial, id) { return false }
+  }
+
+  choice = trial
+  true
 }
 
 // Lists the writes of the plan that Bookings describes, and so has found to be in time. `objects`

@@ -1,0 +1,105 @@
+// What a game sees when it puts objects in groups.
+import sprites { Group, Id, Multiplexer, Object, Shape, Timing }
+
+const shapes = [Shape.parse("1111111111111111\n".repeat(16))]
+const timing = Timing.uniform(write_cycles: 8, line_cycles: 20, blank_cycles: 256)
+
+// Returns blocks that are side by side, from id 0 up.
+fn row(count: Int) -> List<Object> {
+  List.filled_by(count, id => Object { id: Id(id), x: i16(20 * id), y: 50 })
+}
+
+fn join(edit parts: [Object], group: Group) {
+  for edit part in parts { part.group = group }
+}
+
+// What a frame reports, and how many writes it has.
+data Outcome { left_out: List<Id>, writes: Int = 32 }
+
+fn outcome(edit multiplexer: Multiplexer, objects: [Object]) -> Outcome {
+  frame = multiplexer.draw(objects, shapes)
+  Outcome { left_out: copy frame.left_out(), writes: frame.writes().size }
+}
+
+// Draws the same objects in each frame, with a new multiplexer.
+fn expect_frames(objects: [Object], outcomes: [Outcome]) {
+  var multiplexer = Multiplexer(timing)
+  for expected in outcomes { expect outcome(edit multiplexer, objects) == expected }
+}
+
+test "three groups of three take turns" {
+  var objects = row(9)
+  for edit object in objects { object.group = Group(object.id / 3) }
+  expect_frames(objects, [
+    Outcome { left_out: [6, 7, 8], writes: 24 },
+    Outcome { left_out: [3, 4, 5], writes: 24 },
+    Outcome { left_out: [0, 1, 2], writes: 24 },
+    Outcome { left_out: [6, 7, 8], writes: 24 },
+  ])
+}
+
+test "a group that's refused takes no room, so later objects still fit" {
+  var objects = row(11)
+  join(edit objects[6..9], 0)
+  expect_frames(objects, [
+    Outcome { left_out: [6, 7, 8] },
+    Outcome { left_out: [5, 9, 10] },
+    Outcome { left_out: [2, 3, 4] },
+  ])
+}
+
+test "a part that has room to itself is left out with the rest of its group" {
+  var objects = row(10), multiplexer = Multiplexer(timing)
+  join(edit objects[8..], 0)
+  objects[9].y = 150
+  frame = multiplexer.draw(objects, shapes)
+  expect frame.left_out() == [8, 9] and frame.picture[150] == [0; 256]
+  expect outcome(edit multiplexer, objects) == Outcome { left_out: [7], writes: 36 }
+}
+
+test "a part that's off the screen isn't reported, and doesn't hold the others back" {
+  var objects = row(10)
+  join(edit objects[7..], 0)
+  objects[9].x = 256
+  expect_frames(objects, [
+    Outcome { left_out: [7, 8], writes: 28 },
+    Outcome { left_out: [6] },
+    Outcome { left_out: [5] },
+  ])
+}
+
+test "a part that's off the screen keeps its wait, and doesn't lend it to its group" {
+  var objects = row(10), multiplexer = Multiplexer(timing)
+  expect outcome(edit multiplexer, objects[..8] + [objects[9]]).left_out == [9]
+
+  join(edit objects[8..], 0)
+  objects[9].x = 256
+  expect outcome(edit multiplexer, objects).left_out == [8]
+  expect outcome(edit multiplexer, objects).left_out == [7]
+
+  // Ids 9 and 7 have each waited for a frame, and the one slot goes to the first to have waited.
+  objects = row(10)
+  for edit object in objects[..7] { object.is_essential = true }
+  expect outcome(edit multiplexer, objects).left_out == [7, 8]
+}
+
+test "one essential part makes its group essential, even from off the screen" {
+  var objects = row(11)
+  join(edit objects[8..], 63)
+  objects[10].is_essential = true
+  objects[10].x = 256
+  expect_frames(objects, [
+    Outcome { left_out: [6, 7] },
+    Outcome { left_out: [4, 5] },
+    Outcome { left_out: [2, 3] },
+    Outcome { left_out: [0, 1] },
+  ])
+}
+
+test "a group that lasts one frame takes the turn of its first part, and waits stay with ids" {
+  var objects = row(10), multiplexer = Multiplexer(timing)
+  join(edit objects[6..9], 0)
+  expect outcome(edit multiplexer, row(10)) == Outcome { left_out: [8, 9] }
+  expect outcome(edit multiplexer, objects) == Outcome { left_out: [4, 5] }
+  expect outcome(edit multiplexer, row(10)) == Outcome { left_out: [6, 7] }
+}
