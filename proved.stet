@@ -4,7 +4,7 @@ import ./planner/turns { wait_overflows }
 import ./sprites { Frame, Multiplexer, Object, Shape, Timing }
 
 // Starts a multiplexer, draws a frame, and reads each of its parts.
-pub fn first_frame(timing: Timing, objects: [Object], shapes: [Shape]) -> (Size, Size, u8) {
+pub fn first_frame(timing: Timing, objects: [Object], shapes: [Shape]) -> (Size, Size, Size, u8) {
   claim never allocates
   claim never frees
   claim terminates
@@ -19,14 +19,14 @@ pub fn next_frame(
   edit multiplexer: Multiplexer,
   objects: [Object],
   shapes: [Shape],
-) -> (Size, Size, u8) {
+) -> (Size, Size, Size, u8) {
   claim never allocates
   claim never frees
   claim terminates
   claim never panics except [wait_overflows]
 
   frame = multiplexer.draw(objects, shapes)
-  (frame.writes().size, frame.left_out().size, frame.picture[0][0])
+  (frame.writes().size, frame.left_out().size, frame.too_big().size, frame.picture[0][0])
 }
 
 // The frame that `draw` lends is the one that `Multiplexer.advance` has its claims about.

@@ -53,6 +53,10 @@ pub fn Frame.writes(self) -> [Write] { @plan.writes() }
 // screen isn't one of them.
 pub fn Frame.left_out(self) -> [Id] { @plan.left_out() }
 
+// Returns the groups whose parts on the screen couldn't be loaded even with nothing else there,
+// from the lowest up. In this frame, their parts competed as if they had no group.
+pub fn Frame.too_big(self) -> [Group] { @plan.too_big() }
+
 // It holds all the memory that a frame needs, and remembers whose turn it is. So keep one for the
 // whole game.
 pub type Multiplexer { planner: Planner, frame: Frame }

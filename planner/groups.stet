@@ -2,10 +2,11 @@
 import ./ids { IdSet, max_objects }
 import ./objects { Object, max_groups }
 
-// There are as many group numbers as ids, so a set of them is the same word.
 pub type GroupSet = IdSet
 
 pub data Groups {
+  named: GroupSet = GroupSet {},
+
   // For each group, its parts that are on the screen.
   parts: [IdSet; max_groups] = [IdSet {}; max_groups],
 
@@ -17,6 +18,7 @@ pub fn Groups.of(objects: [Object], on_screen: IdSet) -> Groups {
   var groups = Groups {}
   for object in objects {
     group = object.group else continue
+    groups.named.add(group)
     if on_screen.has(object.id) { groups.parts[group].add(object.id) }
     if object.is_essential { groups.essential.add(group) }
   }
@@ -34,12 +36,13 @@ pub data Lineup {
   together: [IdSet; max_objects],
 }
 
-pub fn Lineup.of(objects: [Object], on_screen: IdSet, groups: Groups) -> Lineup {
+// The parts of a group that's too big compete as if they had no group.
+pub fn Lineup.of(objects: [Object], on_screen: IdSet, groups: Groups, too_big: GroupSet) -> Lineup {
   var essential = IdSet {}, together = [IdSet {}; max_objects]
   for object in objects {
     if not on_screen.has(object.id) { continue }
 
-    if object.group is some(group) {
+    if object.group is some(group) and not too_big.has(group) {
       together[object.id] = groups.parts[group]
       if groups.essential.has(group) { essential.add(object.id) }
     } else {

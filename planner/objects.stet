@@ -1,13 +1,12 @@
 // A game's objects, and the terms in which claims speak of them.
 import ../console/hardware { Palette, Picture, screen_height, screen_width }
 import ../console/shape { Shape }
-import ./ids { Id }
+import ./ids { Id, max_objects }
 import ./turns { Turns }
 
-pub const max_groups = 64
-
-// A list of u8s would count as bytes, which a caller can't print as numbers.
-pub type Group = u16 where it < max_groups
+// A group's number is unrelated to any id, but has the same range, so each object can have its own.
+pub const max_groups = max_objects
+pub type Group = Id
 
 // The id says which object this is from one frame to the next. x and y are of its top left corner,
 // and may be off the screen. `shape` is a position in the list of shapes. Objects that name the

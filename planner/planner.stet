@@ -11,12 +11,13 @@ import ../console/rules {
 import ../console/shape { Shape, shape_width }
 import ./any_plan { is_plan_for }
 import ./bookings { Bookings }
-import ./groups { Groups, Lineup }
+import ./groups { GroupSet, Groups, Lineup }
 import ./height_order { HeightOrder, is_above, pairs_passed }
 import ./ids { Id, IdSet, max_objects, none_is_missing }
 import ./loads { is_back_to_front, loads, loads_are_a_plan, loads_are_legal, loads_are_shown }
 import ./objects {
-  Object, are_valid, drawn_of, is_color_at, is_report_on, takes_turns, with_its_betters,
+  Group, Object, are_valid, drawn_of, is_color_at, is_report_on, max_groups, takes_turns,
+  with_its_betters,
 }
 import ./room { band_has_room, count_in_band, count_of_some, has_room, writes_in_band }
 import ./spans { Span, are_proper, crowd, due, fits, has_time, ready, time_for_the_rest }
@@ -52,17 +53,23 @@ pub type Plan {
   write_count: Size = 0,
   left_out_buffer: [Id; max_objects] = [0; max_objects],
   left_out_count: Size = 0,
+  too_big_buffer: [Group; max_groups] = [0; max_groups],
+  too_big_count: Size = 0,
 
   // The sort's work beyond one pass. Nothing else in a plan shows which order the sort began with.
   sort_moves: Int = 0,
 }
-  claim @write_count <= max_writes and @left_out_count <= max_objects
+  claim @write_count <= max_writes
+    and @left_out_count <= max_objects
+    and @too_big_count <= max_groups
 
 pub fn Plan.new() -> Plan { Plan {} }
 
 pub fn Plan.writes(self) -> [Write] { @write_buffer[..@write_count] }
 
 pub fn Plan.left_out(self) -> [Id] { @left_out_buffer[..@left_out_count] }
+
+pub fn Plan.too_big(self) -> [Group] { @too_big_buffer[..@too_big_count] }
 
 pub type Planner {
   pub readonly timing: Timing,
@@ -115,7 +122,10 @@ pub fn Planner.plan(edit self, objects: [Object], shapes: [Shape], edit plan: Pl
   check(objects, shapes)
 
   on_screen = @enter(objects, shapes)
-  lineup = Lineup.of(objects, on_screen, Groups.of(objects, on_screen))
+  groups = Groups.of(objects, on_screen)
+  too_big = @find_too_big(groups)
+  plan.too_big_count = too_big.list_into(edit plan.too_big_buffer)
+  lineup = Lineup.of(objects, on_screen, groups, too_big)
   drawn = @choose(lineup)
   left_out = on_screen.without(drawn)
   plan.sort_moves = @order.update(@ys)
@@ -216,6 +226,18 @@ fn can_be_seen(object: Object, shapes: [Shape]) -> Bool {
   }
 
   false
+}
+
+// Returns the groups whose parts on the screen couldn't be loaded even with nothing else there.
+fn Planner.find_too_big(self, groups: Groups) -> GroupSet {
+  var too_big = GroupSet {}, named = [Group(0); max_groups]
+  count = groups.named.list_into(edit named)
+  for group in named[..count] {
+    var alone = Choice {}
+    if not @accept_all(edit alone, groups.parts[group]) { too_big.add(group) }
+  }
+
+  too_big
 }
 
 // Offers each competitor a place, in order of rank, and returns the ids that got one.

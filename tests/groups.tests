@@ -14,11 +14,15 @@ fn join(edit parts: [Object], group: Group) {
 }
 
 // What a frame reports, and how many writes it has.
-data Outcome { left_out: List<Id>, writes: Int = 32 }
+data Outcome { left_out: List<Id>, too_big: List<Group> = [], writes: Int = 32 }
 
 fn outcome(edit multiplexer: Multiplexer, objects: [Object]) -> Outcome {
   frame = multiplexer.draw(objects, shapes)
-  Outcome { left_out: copy frame.left_out(), writes: frame.writes().size }
+  Outcome {
+    left_out: copy frame.left_out(),
+    too_big: copy frame.too_big(),
+    writes: frame.writes().size,
+  }
 }
 
 // Draws the same objects in each frame, with a new multiplexer.
@@ -102,4 +106,41 @@ test "a group that lasts one frame takes the turn of its first part, and waits s
   expect outcome(edit multiplexer, row(10)) == Outcome { left_out: [8, 9] }
   expect outcome(edit multiplexer, objects) == Outcome { left_out: [4, 5] }
   expect outcome(edit multiplexer, row(10)) == Outcome { left_out: [6, 7] }
+}
+
+test "the parts of a group that's too big compete alone, until it fits again" {
+  var objects = row(10), multiplexer = Multiplexer(timing)
+  join(edit objects, 5)
+  objects[9].is_essential = true
+  expect outcome(edit multiplexer, objects) == Outcome { left_out: [7, 8], too_big: [5] }
+  expect outcome(edit multiplexer, objects) == Outcome { left_out: [5, 6], too_big: [5] }
+  expect outcome(edit multiplexer, objects) == Outcome { left_out: [3, 4], too_big: [5] }
+
+  for edit object in objects[..2] { object.x = 256 }
+  expect outcome(edit multiplexer, objects) == Outcome { left_out: [] }
+}
+
+// Returns touching blocks that are all in group 1, numbered along each row in turn.
+fn wall(width: Int, height: Int) -> List<Object> {
+  List.filled_by(width * height, id => {
+    Object { id: Id(id), x: i16(id % width * 16), y: i16(50 + id / width * 16), group: 1 }
+  })
+}
+
+test "a group can have more than eight parts, if there's time to load them" {
+  expect_frames(wall(width: 4, height: 3), [Outcome { left_out: [], writes: 48 }])
+}
+
+test "a group is too big if there's no time to load it, though no line has nine parts" {
+  expect_frames(wall(width: 5, height: 2), [
+    Outcome { left_out: [8, 9], too_big: [1] },
+    Outcome { left_out: [6, 7], too_big: [1] },
+  ])
+}
+
+test "all 64 groups can be too big, and are listed lowest first" {
+  objects = List.filled_by(64, id => Object { id: Id(id), x: 0, y: 50, group: Group(63 - id) })
+  var multiplexer = Multiplexer(Timing.uniform(write_cycles: 8, line_cycles: 0, blank_cycles: 24))
+  expect outcome(edit multiplexer, objects).too_big == List.filled_by(64, group => Group(group))
+  expect outcome(edit multiplexer, []) == Outcome { left_out: [], writes: 0 }
 }
