@@ -2,7 +2,7 @@
 // model shares no code or numbers with the package, and doesn't schedule anything.
 import random
 import sprites {
-  Frame, Id, Multiplexer, Object, ObjectError, Palette, Picture, Shape, Timing, WriteCycles,
+  Frame, Group, Id, Multiplexer, Object, ObjectError, Palette, Picture, Shape, Timing, WriteCycles,
 }
 
 // An object that has a pixel on the screen, where it covers the lines top..bottom.
@@ -43,31 +43,60 @@ type Model {
   waits: List<Int> = List.filled(64, 0),
 }
 
-// Returns the objects that are drawn, from the top down, and the ids that are left out.
-fn Model.choose(edit self, on_screen: [Placed], timing: Timing) -> (List<Placed>, List<Id>) {
+// The drawn objects are listed from the top down.
+data Outcome { drawn: List<Placed>, left_out: List<Id>, too_big: List<Group> }
+
+fn Model.choose(edit self, objects: [Object], shapes: [Shape], timing: Timing) -> Outcome {
   var writes_before: List<Int> = [0]
   for line, cycles in timing.spare_cycles {
     writes_before.push(writes_before[line] + cycles / timing.write_cycles)
   }
 
-  ranked = on_screen.sorted_by(placed => {
+  // Each group is either disbanded, or has all of its parts made essential if one is.
+  var entrants = copy objects, too_big = List<Group>()
+  for group in Set.of(objects.filter_map(object => object.group)).keys().sorted() {
+    parts = objects.filter(object => object.group == group)
+    is_too_big = is_impossible(parts.filter_map(part => place(part, shapes)), writes_before)
+    if is_too_big { too_big.push(group) }
+    for edit object in entrants {
+      if object.group != group { continue }
+      if is_too_big {
+        object.group = none
+      } else {
+        object.is_essential = parts.any(part => part.is_essential)
+      }
+    }
+  }
+
+  ranked = entrants.filter_map(object => place(object, shapes)).sorted_by(placed => {
     (not placed.object.is_essential, @queue.find(placed.object.id) else panic("every id is queued"))
   })
 
   var drawn = List<Placed>(), left_out = List<Id>()
-  for placed in ranked {
-    id = placed.object.id
-    if is_impossible(drawn + [placed], writes_before) {
-      left_out.push(id)
-      @waits[id] += 1
+  for position, placed in ranked {
+    group = placed.object.group
+    if group is not none and ranked[..position].any(other => other.object.group == group) {
+      continue
+    }
+
+    offered = if group is none {
+      [placed]
     } else {
-      drawn.push(placed)
-      @waits[id] = 0
+      ranked.filter(other => other.object.group == group)
+    }
+
+    if is_impossible(drawn + offered, writes_before) {
+      left_out += offered.map(part => part.object.id)
+    } else {
+      drawn += offered
     }
   }
 
+  for id in left_out { @waits[id] += 1 }
+  for placed in drawn { @waits[placed.object.id] = 0 }
   @queue.sort_by(id => -@waits[id])
-  (drawn.sorted_by(placed => (placed.object.y, placed.object.id)), left_out.sorted())
+  drawn.sort_by(placed => (placed.object.y, placed.object.id))
+  Outcome { drawn, left_out: left_out.sorted(), too_big }
 }
 
 // Paints each object whole, with no slots and no beam.
@@ -112,9 +141,8 @@ fn expect_frame(
   shapes: [Shape],
   timing: Timing,
 ) {
-  on_screen = objects.filter_map(object => place(object, shapes))
-  (drawn, left_out) = model.choose(on_screen, timing)
-  expect frame.left_out() == left_out
+  Outcome { drawn, left_out, too_big } = model.choose(objects, shapes, timing)
+  expect frame.left_out() == left_out and frame.too_big() == too_big
   expect frame.picture == paint(drawn, shapes)
   audit_writes(frame, drawn, timing)
 }
@@ -158,6 +186,15 @@ fn any_cast(edit rng: random.Rng, shape_count: Int) -> List<Object> {
   })
 }
 
+// Puts some of the objects, or all of them, in anything from one large group to many small ones.
+fn regroup(edit rng: random.Rng, edit cast: [Object]) {
+  groups = List.filled_by([1, 3, 8, 20, 64][rng.below(5)], _ => Group(rng.below(64)))
+  share = 1 + rng.below(4)
+  for edit object in cast {
+    object.group = if rng.below(4) < share { groups[rng.below(groups.size)] } else { none }
+  }
+}
+
 // Each field changes by itself now and then, so that one which is kept from an earlier frame shows.
 fn change(edit rng: random.Rng, edit object: Object, shape_count: Int) {
   if rng.below(2) == 0 { object.y += i16(rng.below(7) - 3) }
@@ -172,8 +209,13 @@ fn change(edit rng: random.Rng, edit object: Object, shape_count: Int) {
 }
 
 // Returns a frame that has one bad object among good ones, and the reason to refuse it.
-fn any_bad_frame(edit rng: random.Rng, shape_count: Int) -> (List<Object>, ObjectError) {
+fn any_bad_frame(
+  edit rng: random.Rng,
+  shape_count: Int,
+  has_groups: Bool,
+) -> (List<Object>, ObjectError) {
   var objects = any_cast(edit rng, shape_count)
+  if has_groups { regroup(edit rng, edit objects) }
   rng.shuffle(edit objects)
   objects.truncate(1 + rng.below(64))
   at = rng.below(objects.size)
@@ -193,17 +235,19 @@ fn refusal(edit multiplexer: Multiplexer, objects: [Object], shapes: [Shape]) ->
   none
 }
 
-fn play(seed: u64, frame_count: Int) {
+fn play(seed: u64, frame_count: Int, has_groups: Bool = false) {
   var rng = random.new(seed)
   tallest = 1 + rng.below(32)
   var shapes = List.filled_by(4, _ => any_shape(edit rng, tallest))
   timing = any_timing(edit rng)
 
   var cast = any_cast(edit rng, shapes.size), multiplexer = Multiplexer(timing), model = Model {}
-  for _ in 0..frame_count {
+  for number in 0..frame_count {
+    if has_groups and (number == 0 or rng.below(3) == 0) { regroup(edit rng, edit cast) }
+
     // The model isn't told of a frame that's refused, so any trace of it shows in the next.
     if rng.below(3) == 0 {
-      (bad_objects, problem) = any_bad_frame(edit rng, shapes.size)
+      (bad_objects, problem) = any_bad_frame(edit rng, shapes.size, has_groups)
       expect refusal(edit multiplexer, bad_objects, shapes) == problem
     }
 
@@ -224,6 +268,14 @@ test "each frame of a game is the model's" (seed: u64) { play(seed, frame_count:
 
 test "so is each frame of a long game" { play(each(u64(1), 2, 3), frame_count: 60) }
 
+test "so is each frame of a game with groups" (seed: u64) {
+  play(seed, frame_count: 5, has_groups: true)
+}
+
+test "so is each frame of a long game with groups" {
+  play(each(u64(1), 2, 3), frame_count: 60, has_groups: true)
+}
+
 test "so is a frame whose numbers are at the ends of their ranges" {
   most = u32.max_value()
   timing =
@@ -236,6 +288,8 @@ test "so is a frame whose numbers are at the ends of their ranges" {
     }
   }
 
+  group: Group? = each(none, 0, 63)
+  for edit object in objects { object.group = group }
   rng.shuffle(edit objects)
   var multiplexer = Multiplexer(timing), model = Model {}
   for _ in 0..3 {
