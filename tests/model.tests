@@ -297,7 +297,7 @@ test "so is a frame whose numbers are at the ends of their ranges" {
   }
 }
 
-// The last three tests are about harm, and don't use the model.
+// The rest of the tests are about harm, and don't use the model.
 
 test "ordinary objects make no difference to the essential ones" (seed: u64) {
   var rng = random.new(seed)
@@ -349,4 +349,73 @@ test "a row of n is each drawn in eight of n frames, whatever came before" (seed
   }
 
   expect row.all(object => times_hidden[object.id] == row.size - 8)
+}
+
+test "a group that's too big makes no difference, and any other is never in pieces" (seed: u64) {
+  var rng = random.new(seed)
+  shapes = List.filled_by(4, _ => any_shape(edit rng, 32))
+  timing = any_timing(edit rng)
+  var cast = any_cast(edit rng, shapes.size)
+  var multiplexer = Multiplexer(timing), twin = Multiplexer(timing)
+  for _ in 0..4 {
+    regroup(edit rng, edit cast)
+    frame = multiplexer.draw(cast, shapes)
+    disbanded = cast.map(object => {
+      is_too_big = object.group is some(group) and frame.too_big().has(group)
+      Object { ..object, group: if is_too_big { none } else { object.group } }
+    })
+
+    twin_frame = twin.draw(disbanded, shapes)
+    expect twin_frame.writes() == frame.writes() and twin_frame.left_out() == frame.left_out()
+    expect twin_frame.too_big() == []
+
+    for id in frame.left_out() {
+      group = disbanded[id].group else continue
+      parts = cast.filter(part => part.group == group and place(part, shapes) is not none)
+      expect parts.all(part => frame.left_out().has(part.id))
+    }
+  }
+}
+
+test "two matching groups flicker equally in a crowd, though their numbers change" (seed: u64) {
+  var rng = random.new(seed)
+  shapes = [Shape.parse("1\n".repeat(16)), Shape.parse("1\n".repeat(32))]
+  var multiplexer = Multiplexer(Timing.uniform(write_cycles: 8, line_cycles: 8, blank_cycles: 256))
+  var cast = any_cast(edit rng, shapes.size), extra_losses = 0
+  rng.shuffle(edit cast)
+  size = 1 + rng.below(8)
+  for _ in 0..20 {
+    regroup(edit rng, edit cast)
+    free = List
+      .filled_by(64, group => Group(group))
+      .filter(group => cast.all(object => object.group != group))
+    if free.size < 2 { continue }
+
+    is_essential = rng.below(4) == 0
+    for n in 0..size {
+      part = Object { id: 0, x: 0, y: i16(rng.below(40)), shape: u8(rng.below(2)), is_essential }
+      cast[n] = Object { ..part, id: cast[n].id, group: free[0] }
+      cast[size + n] = Object { ..part, id: cast[size + n].id, group: free[1] }
+    }
+
+    left_out = multiplexer.draw(cast, shapes).left_out()
+    extra_losses += Int(left_out.has(cast[0].id)) - Int(left_out.has(cast[size].id))
+    expect -1 <= extra_losses <= 1
+  }
+}
+
+test "however a crowd is regrouped, nobody is hidden for 64 frames running" (seed: u64) {
+  var rng = random.new(seed)
+  shapes = [Shape.parse("1\n".repeat(32))]
+  var cast = List.filled_by(64, id => Object { id: Id(id), x: 0, y: 50 }), waits = [0; 64]
+  var multiplexer = Multiplexer(Timing.uniform(write_cycles: 8, line_cycles: 0, blank_cycles: 256))
+  for _ in 0..70 {
+    regroup(edit rng, edit cast)
+    left_out = multiplexer.draw(cast, shapes).left_out()
+    for id in 0..64 {
+      waits[id] = if left_out.has(Id(id)) { waits[id] + 1 } else { 0 }
+    }
+
+    expect waits.all(wait => wait < 64)
+  }
 }
