@@ -1,6 +1,6 @@
 // Times one whole frame, from its objects to its picture, in a few kinds of scene.
 import random
-import sprites { Id, Multiplexer, Object, Shape, Timing }
+import sprites { Group, Id, Multiplexer, Object, Shape, Timing }
 import extra/timing
 
 const console_timing = Timing.uniform(write_cycles: 8, line_cycles: 20, blank_cycles: 256)
@@ -14,8 +14,15 @@ const shapes = [row.repeat(8), row.repeat(16), row.repeat(32), "\n".repeat(31) +
 // There are too many frames for the processor to learn their branches.
 const frame_count = 2000
 
-// The objects wander within the first `band` lines, by up to `speed` lines a frame.
-fn scene(count: Int, shape: u8, band: Int, speed: Int) -> timing.Inputs<List<Object>> {
+// The objects wander within the first `band` lines, by up to `speed` lines a frame. They're in
+// groups of `parts`, if that's given.
+fn scene(
+  count: Int,
+  shape: u8,
+  band: Int,
+  speed: Int,
+  parts: Int? = none,
+) -> timing.Inputs<List<Object>> {
   var rng = random.new(1), frames = List<List<Object>>()
   var objects = List.filled_by(count, id => Object {
     id: Id(id),
@@ -23,6 +30,7 @@ fn scene(count: Int, shape: u8, band: Int, speed: Int) -> timing.Inputs<List<Obj
     y: i16(rng.below(band)),
     shape,
     is_essential: id < 4,
+    group: parts.map(size => Group(id / size)),
   })
 
   for _ in 0..frame_count {
@@ -44,6 +52,9 @@ fn main() {
     ("60 medium, in a crowd", scene(60, shape: 1, band: 40, speed: 2)),
     ("64 tall, jumping about", scene(64, shape: 2, band: 208, speed: 208)),
     ("64 tall, nearly blank", scene(64, shape: 3, band: 208, speed: 208)),
+    ("60 medium, ten groups", scene(60, shape: 1, band: 208, speed: 2, parts: 6)),
+    ("64 tall, 64 groups", scene(64, shape: 2, band: 208, speed: 208, parts: 1)),
+    ("64 tall, one too big", scene(64, shape: 2, band: 208, speed: 208, parts: 64)),
   ]
 
   var multiplexer = Multiplexer(console_timing)
