@@ -19,6 +19,8 @@ type Tally {
   most_drawn: Int = 0,
   most_left_out: Int = 0,
   submarine_left_out: Int = 0,
+  whale_left_out: Int = 0,
+  whale_in_pieces: Int = 0,
 }
 
 fn Tally.add(edit self, frame: Frame) {
@@ -26,6 +28,11 @@ fn Tally.add(edit self, frame: Frame) {
   @most_drawn = max(@most_drawn, frame.writes().count(write => write.register is :y(_)))
   @most_left_out = max(@most_left_out, left_out.size)
   @submarine_left_out += left_out.count(id => id < 2)
+  if left_out.any(id => reef.is_whale(id)) {
+    is_loaded = frame.writes().any(write => write.register == :palette(reef.whale_palette))
+    if is_loaded { @whale_in_pieces += 1 } else { @whale_left_out += 1 }
+  }
+
   for id, edit wait in @waits {
     wait = if left_out.has(Id(id)) { wait + 1 } else { 0 }
     @longest_wait = max(@longest_wait, wait)
@@ -39,6 +46,8 @@ fn Tally.report(self) -> Text {
     most left out of a frame: {@most_left_out}
     most frames in a row that one was left out: {@longest_wait}
     times the submarine was left out: {@submarine_left_out}
+    times the whale was left out whole: {@whale_left_out}
+    times the whale was drawn with a part missing: {@whale_in_pieces}
     """
 }
 

@@ -2,7 +2,7 @@ import system { FakeDisk, FakeEnv, FakeLog, FakeStdout }
 
 with Fs, Disk, FileInfo, FileControl = FakeDisk.new(), Env = FakeEnv.new(), Log = FakeLog.new()
 
-test "all sixty are drawn at times, and the submarine never flickers" {
+test "all sixty are drawn at times, the submarine never flickers, and the whale blinks whole" {
   var stdout = FakeStdout.new()
   code = with Console = edit stdout { main() }
   expect code == 0
@@ -12,6 +12,8 @@ test "all sixty are drawn at times, and the submarine never flickers" {
     "most left out of a frame: 28",
     "most frames in a row that one was left out: 2",
     "times the submarine was left out: 0",
+    "times the whale was left out whole: 48",
+    "times the whale was drawn with a part missing: 0",
   ]
 }
 

@@ -1,5 +1,6 @@
 // A scene of sixty objects. A school of fish spreads over the whole screen and then bunches up,
-// while a submarine, which is essential, passes through it.
+// while a submarine, which is essential, passes through it. So does a whale, whose six parts are a
+// group, and blink together.
 import math { tau }
 import sprites { Id, Object, Palette, Shape, Timing }
 
@@ -11,10 +12,21 @@ pub const frame_count = 300
 // There's time to load every slot in the vertical blank, and for two writes on each other line.
 pub const timing = Timing.uniform(write_cycles: 8, line_cycles: 20, blank_cycles: 256)
 
-type Art = fish | jellyfish | stern | bow
+// The whale is cut into two rows of three parts.
+const whale_columns = 3
+const whale_part_height = 11
+const whale_part_count = 2 * whale_columns
 
-// These are in the order of Art's cases.
+// No other object has this palette.
+pub const whale_palette = 6
+
+type Art = fish | jellyfish | stern | bow | whale
+
+// These are in the order of Art's cases, and the last has a shape for each of its parts.
 pub const shapes = [fish_art, jellyfish_art, stern_art, bow_art].map(art => Shape.parse(art))
+  + List.filled_by(whale_part_count, part => whale_shape(part))
+
+pub fn is_whale(id: Id) -> Bool { id is 6..=11 }
 
 // Returns the objects of one frame.
 pub fn objects_at(frame: Int) -> List<Object> {
@@ -23,6 +35,7 @@ pub fn objects_at(frame: Int) -> List<Object> {
     0 => submarine(0, :stern, frame, phase)
     1 => submarine(1, :bow, frame, phase)
     2..=5 => jellyfish(id, phase)
+    6..=11 => whale(id, id - 6, frame, phase)
     else => fish(id, frame, phase)
   })
 }
@@ -38,9 +51,27 @@ fn jellyfish(id: Int, phase: F64) -> Object {
   object(id, :jellyfish, id * 60 - 85, y, palette: 1)
 }
 
+fn whale(id: Int, part: Int, frame: Int, phase: F64) -> Object {
+  (left, top) = whale_corner(part)
+  x = (frame + 30) % frame_count * 31 / 30 - 50 + left
+  y = 100.0 - 50.0 * (phase + 0.8).sin() + F64(top)
+  Object { ..object(id, :whale, x, y, whale_palette), shape: u8(Int(Art.whale) + part), group: 0 }
+}
+
+// Returns where a part begins, in the whale's art.
+fn whale_corner(part: Int) -> (Int, Int) {
+  (part % whale_columns * sprites.shape_width, part / whale_columns * whale_part_height)
+}
+
+fn whale_shape(part: Int) -> Shape {
+  (left, top) = whale_corner(part)
+  rows = whale_art.lines()[top..][..whale_part_height]
+  Shape.parse(rows.map(row => row[left..][..sprites.shape_width]).join("\n"))
+}
+
 fn fish(id: Int, frame: Int, phase: F64) -> Object {
   spread = 0.6 + 0.4 * phase.cos()
-  depth = spread * 3.9 * (F64(id) - 32.5) + 3.0 * (5.0 * phase + F64(id)).sin()
+  depth = spread * 4.4 * (F64(id) - 35.5) + 3.0 * (5.0 * phase + F64(id)).sin()
   x = (id * 113 + frame * (1 + id % 2)) % frame_count - 22
   object(id, :fish, x, 109.0 + depth, palette: 2 + id % 4)
 }
@@ -103,4 +134,29 @@ const bow_art = """
   11114411111552.
   1111111112222..
   22222222222....
+  """
+
+const whale_art = """
+  ...........................2222222222222........
+  ......................22222111111111111122222...
+  22.................2221111111111111111111111122.
+  2122............22211111111111111111111111111112
+  .21122........2211111111111111111111111111111112
+  .211112.....221111111111111111111111111111111112
+  ..211112...2111111111111111111111111111111111112
+  ..2111112221111111111111111111111111115411111112
+  ...211111111111111111111111111111111114411111112
+  ....21111111111111111111111111111111111111111112
+  ....21111111111111111111111111111111111111111112
+  ...211111111111111111111111111111111111111111112
+  ..2111112211111111111111111111111111121111111112
+  ..211112..21111111111111111111111111112222222222
+  .211122....221111111111111211111211333333333332.
+  .2122........2331111111111211111233333333333332.
+  222...........22333333333321111233333333333322..
+  ................2233333332111123333333333322....
+  ..................222333321112333333332222......
+  .....................2222111222222222...........
+  ........................21122...................
+  ........................222.....................
   """

@@ -24,6 +24,7 @@ fn all_colors() -> [u32; 256] {
     [0x7de8c3, 0x2fae8b, 0xe0fff4, 0x101820],
     [0xff6b81, 0xc93a5a, 0xffd6dc, 0x101820],
     [0xb8d4ff, 0x7a9be0, 0xf2f7ff, 0x101820],
+    [0x8595ad, 0x4a566e, 0xe3e9f2, 0x101820, 0xffffff],  // the whale
   ]
 
   var table = [u32(0); 256]
