@@ -1,19 +1,25 @@
 // Why flicker is shared evenly over many frames. This is only for proofs.
 part of sprites
 
-// Plays some frames, and returns how many more of them one id was left out of than the other. If
-// they're equals in each, that's at most one, whatever else is there and whatever came before.
-fn Multiplexer.extra_losses(edit self, scenes: [Scene], id: Id, other_id: Id) -> Int
+// A competitor that lasts from frame to frame, whatever its group's number. It's known by one of
+// its ids, and has just `ids` on the screen. For a single object, that's only its own.
+data Character { id: Id, ids: IdSet }
+
+// Plays some frames, and returns how many more of them one character was left out of than the
+// other. If they're equals in each, that's at most one, whatever else is there and whatever came
+// before.
+fn Multiplexer.extra_losses(edit self, scenes: [Scene], one: Character, other: Character) -> Int
     fails ObjectError {
-  proved require every scene in scenes { scene.has_equals(id, other_id) }
+  proved require every scene in scenes { are_equals(scene.contest(@planner.timing), one, other) }
   claim if succeeds { -1 <= result <= 1 }
 
-  spec first_lead = lead(@planner.turns, id, other_id)
+  spec first_lead = lead(@planner.turns, one, other)
   var extra = 0
   for scene in scenes {
-    invariant extra == lead(@planner.turns, id, other_id) - first_lead
+    invariant extra == lead(@planner.turns, one, other) - first_lead
+    invariant @planner.timing == old @planner.timing
 
-    extra += @extra_loss(scene, id, other_id)
+    extra += @extra_loss(scene, one, other)
   }
 
   extra
@@ -21,29 +27,77 @@ fn Multiplexer.extra_losses(edit self, scenes: [Scene], id: Id, other_id: Id) ->
 
 data Scene { objects: List<Object>, shapes: List<Shape> }
 
-spec fn Scene.has_equals(self, id: Id, other_id: Id) -> Bool {
-  any one in @objects {
-    any other in @objects {
-      one.id == id and other.id == other_id and @are_equals(one, other)
-    }
-  }
+spec fn Scene.contest(self, timing: Timing) -> Contest {
+  Contest { objects: @objects, shapes: @shapes, timing }
 }
 
-// Both are on the screen, and have the same kind, y and height.
-spec fn Scene.are_equals(self, one: Object, other: Object) -> Bool {
-  (one.is_on_screen(@shapes) and other.is_on_screen(@shapes))
-    and one.is_essential == other.is_essential
-    and rows_of(one, @shapes) == rows_of(other, @shapes)
+// Each is one competitor, and they match in kind and in their objects' y and height.
+spec fn are_equals(contest: Contest, one: Character, other: Character) -> Bool {
+  first = contest.competitor(one.id)
+  second = contest.competitor(other.id)
+  one.is_in(contest)
+    and other.is_in(contest)
+    and contest.is_essential(first) == contest.is_essential(second)
+    and are_level(contest, first, second)
 }
 
-// It's 1 if the first id is ahead of the other, and otherwise 0.
-spec fn lead(turns: Turns, id: Id, other_id: Id) -> Int { Int(turns.is_ahead(id, other_id)) }
+spec fn Character.is_in(self, contest: Contest) -> Bool {
+  @ids.has(@id) and is_together_with(@ids, @id, contest)
+}
+
+spec fn are_level(contest: Contest, one: Competitor, other: Competitor) -> Bool {
+  is_permutation(
+    contest.members(one).map(object => rows_of(object, contest.shapes)),
+    contest.members(other).map(object => rows_of(object, contest.shapes)),
+  )
+}
+
+// That covers any two objects on the screen that have no group, and the same kind, y and height.
+pub proof fn singles_are_equals(
+  objects: [Object],
+  shapes: [Shape],
+  timing: Timing,
+  one: Object,
+  other: Object,
+) {
+  spec contest = Contest { objects, shapes, timing }
+
+  require are_valid(objects, shapes), objects.has(one), objects.has(other)
+  require one.is_on_screen(shapes), other.is_on_screen(shapes)
+  require one.is_essential == other.is_essential, are_level_singles(one, other, shapes)
+
+  claim are_equals(
+    contest,
+    Character { id: one.id, ids: IdSet.of(one.id) },
+    Character { id: other.id, ids: IdSet.of(other.id) },
+  )
+
+  ids_name_objects(contest)
+  is_single(one, contest, Turns.new())
+  is_single(other, contest, Turns.new())
+}
+
+// The place in the queue of a character's first id.
+spec fn Character.turn(self, turns: Turns) -> Int {
+  opaque
+
+  turns.queue.find_where(id => @ids.has(id)) else max_objects
+}
+
+// It's 1 if the first character's turn comes before the other's, and otherwise 0.
+spec fn lead(turns: Turns, one: Character, other: Character) -> Int {
+  Int(one.turn(turns) < other.turn(turns))
+}
 
 // Only the one that's behind can be left out alone, and that puts it ahead.
-fn Multiplexer.extra_loss(edit self, scene: Scene, id: Id, other_id: Id) -> Int fails ObjectError {
-  proved require scene.has_equals(id, other_id)
+fn Multiplexer.extra_loss(edit self, scene: Scene, one: Character, other: Character) -> Int
+    fails ObjectError {
+  spec contest = scene.contest(old @planner.timing)
+
+  proved require are_equals(scene.contest(@planner.timing), one, other)
+  claim @planner.timing == old @planner.timing
   claim if succeeds {
-    result == lead(@planner.turns, id, other_id) - lead(old @planner.turns, id, other_id)
+    result == lead(@planner.turns, one, other) - lead(old @planner.turns, one, other)
   }
 
   spec turns = @planner.turns
@@ -51,29 +105,117 @@ fn Multiplexer.extra_loss(edit self, scene: Scene, id: Id, other_id: Id) -> Int 
   spec drawn = drawn_of(scene.objects, scene.shapes, left_out)
   proof {
     every_plan_takes_room(@frame.writes(), drawn, scene.shapes, @planner.timing)
-    prove every loser in scene.objects {
-      every winner in drawn {
-        if left_out.has(loser.id) and scene.are_equals(loser, winner) {
-          outranks(winner, loser, turns)
-        }
-      }
-    } by {
-      could_swap(loser, winner, drawn, scene.shapes, turns, @planner.timing)
-    }
-
-    ties_keep_their_lead(turns, @planner.turns, id, other_id)
+    prove is_outcome(contest, left_out, turns)
+    loser_was_behind(one, other, contest, left_out, turns)
+    waits_together(one, contest, left_out, turns, @planner.turns)
+    waits_together(other, contest, left_out, turns, @planner.turns)
+    lead_passes(one, other, left_out.has(one.id), left_out.has(other.id), turns, @planner.turns)
   }
 
-  Int(left_out.has(id)) - Int(left_out.has(other_id))
+  Int(left_out.has(one.id)) - Int(left_out.has(other.id))
 }
 
-proof fn ties_keep_their_lead(before: Turns, after: Turns, id: Id, other_id: Id) {
-  require after.keeps_ties_of(before)
-  claim if after.waits[id] == after.waits[other_id] {
-    lead(after, id, other_id) == lead(before, id, other_id)
+proof fn loser_was_behind(
+  one: Character,
+  other: Character,
+  contest: Contest,
+  left_out: [Id],
+  turns: Turns,
+) {
+  require is_outcome(contest, left_out, turns), are_equals(contest, one, other)
+  claim if left_out.has(one.id) != left_out.has(other.id) {
+    lead(turns, one, other) == Int(left_out.has(other.id))
   }
 
-  claim lead(before, id, other_id) + lead(before, other_id, id) == Int(id != other_id)
+  prove one.turn(turns) == contest.turn(contest.competitor(one.id), turns)
+  prove other.turn(turns) == contest.turn(contest.competitor(other.id), turns)
+
+  if left_out.has(one.id) and not left_out.has(other.id) {
+    could_swap(one.id, other.id, contest, left_out, turns)
+  }
+
+  if left_out.has(other.id) and not left_out.has(one.id) {
+    could_swap(other.id, one.id, contest, left_out, turns)
+  }
+}
+
+// All of a character's ids have waited one more frame, or else all were drawn.
+spec fn Character.has_waited(self, is_left_out: Bool, before: Turns, after: Turns) -> Bool {
+  @ids.has(@id) and every id: Id {
+    if @ids.has(id) {
+      after.waits[id] == if is_left_out { before.waits[id] + 1 } else { 0 }
+    }
+  }
+}
+
+proof fn waits_together(
+  character: Character,
+  contest: Contest,
+  left_out: [Id],
+  before: Turns,
+  after: Turns,
+) {
+  require character.is_in(contest), contest.splits_nobody(left_out)
+  require takes_turns(before, after, drawn_of(contest.objects, contest.shapes, left_out), left_out)
+  claim character.has_waited(left_out.has(character.id), before, after)
+
+  prove every object in contest.objects {
+    if object.is_on_screen(contest.shapes) and not left_out.has(object.id) {
+      drawn_of(contest.objects, contest.shapes, left_out).has(object)
+    }
+  }
+}
+
+proof fn has_a_first_id(character: Character, turns: Turns) {
+  spec turn = character.turn(turns)
+
+  require character.ids.has(character.id)
+
+  claim 0 <= turn < max_objects and character.ids.has(turns.queue[turn])
+  claim every id: Id {
+    if character.ids.has(id) { turn <= place(turns.queue, id) }
+  }
+
+  places_match(turns.queue)
+}
+
+// One that was left out alone has the lead. If both fared alike, it stays where it was.
+proof fn lead_passes(
+  one: Character,
+  other: Character,
+  one_lost: Bool,
+  other_lost: Bool,
+  before: Turns,
+  after: Turns,
+) {
+  require after.keeps_ties_of(before)
+  require one.has_waited(one_lost, before, after), other.has_waited(other_lost, before, after)
+  claim lead(after, one, other)
+    == if one_lost == other_lost { lead(before, one, other) } else { Int(one_lost) }
+
+  places_match(before.queue)
+  places_match(after.queue)
+  has_a_first_id(one, before)
+  has_a_first_id(one, after)
+  has_a_first_id(other, before)
+  has_a_first_id(other, after)
+  keeps_order(before.queue[one.turn(before)], after.queue[other.turn(after)], before, after)
+  keeps_order(after.queue[one.turn(after)], before.queue[other.turn(before)], before, after)
+}
+
+proof fn keeps_order(id: Id, other_id: Id, before: Turns, after: Turns) {
+  spec is_ahead = place(after.queue, id) < place(after.queue, other_id)
+
+  require after.keeps_ties_of(before)
+
+  claim if after.waits[id] != after.waits[other_id] {
+    is_ahead == (after.waits[id] > after.waits[other_id])
+  }
+
+  claim if after.waits[id] == after.waits[other_id]
+      or after.waits[id] - before.waits[id] == after.waits[other_id] - before.waits[other_id] {
+    is_ahead == (place(before.queue, id) < place(before.queue, other_id))
+  }
 
   places_match(before.queue)
   places_match(after.queue)

@@ -7,23 +7,33 @@ fn Multiplexer.draw_harmlessly(edit self, objects: [Object], shapes: [Shape]) ->
   spec waits = (old @planner.turns).waits
   spec timing = old @planner.timing
   spec on_screen = objects.filter(object => object.is_on_screen(shapes))
+  spec essential = on_screen.filter(object => is_tied_to_essential(object, objects))
+
+  // A group is never drawn with a part missing, unless the frame lists it as too big.
+  claim if succeeds {
+    every missing in objects {
+      every part in drawn_of(objects, shapes, result) {
+        if result.has(missing.id) and missing.group is some(group) and part.group == group {
+          @frame.too_big().has(group)
+        }
+      }
+    }
+  }
 
   // Nothing flickers if there's room for everything.
   claim if succeeds and has_room(on_screen, shapes, timing) { result == [] }
 
   // However many ordinary objects there are, no essential one flickers if those alone have room.
-  claim if succeeds and has_room(on_screen.filter(object => object.is_essential), shapes, timing) {
-    every object in objects {
-      if object.is_essential { not result.has(object.id) }
-    }
+  claim if succeeds and has_room(essential, shapes, timing) {
+    every object in essential { not result.has(object.id) }
   }
 
-  // Of two objects on the same lines, an essential one never loses to an ordinary one. If they're
-  // of one kind, neither loses to one that has been hidden for less time.
+  // Of two objects on the same lines that have no group, an essential one never loses to an
+  // ordinary one. If they're of one kind, neither loses to one that has been hidden for less time.
   claim if succeeds {
     every loser in objects {
       every winner in drawn_of(objects, shapes, result) {
-        if result.has(loser.id) and rows_of(loser, shapes) == rows_of(winner, shapes) {
+        if result.has(loser.id) and are_level_singles(loser, winner, shapes) {
           if loser.is_essential == winner.is_essential {
             waits[loser.id] <= waits[winner.id]
           } else {
@@ -35,56 +45,48 @@ fn Multiplexer.draw_harmlessly(edit self, objects: [Object], shapes: [Shape]) ->
   }
 
   // Nobody starves. If nothing is essential and the vertical blank can load every slot, each frame
-  // that an object is left out of takes it eight places up the queue. That has only 64 places, so
-  // it can't happen eight frames running.
+  // that an object is left out of takes it up the queue, and by eight places if there are no
+  // groups. That has only 64 places, so it can't happen 64 frames running, or eight without groups.
   claim if succeeds and all_have_a_chance(objects, timing) {
     every id in result {
-      place(@planner.turns.queue, id) <= place((old @planner.turns).queue, id) - slot_count
+      place(@planner.turns.queue, id) <= place((old @planner.turns).queue, id) - least_gain(objects)
     }
   }
 
   spec turns = @planner.turns
+  spec contest = Contest { objects, shapes, timing }
   left_out = copy @draw(objects, shapes).left_out()
   spec drawn = drawn_of(objects, shapes, left_out)
   proof {
     every_plan_takes_room(@frame.writes(), drawn, shapes, timing)
+    prove is_outcome(contest, left_out, turns)
+    no_part_is_missing(contest, left_out)
 
-    prove every loser in objects {
-      if left_out.has(loser.id) { not has_room(on_screen, shapes, timing) }
-    } by {
-      is_among(loser, objects, shapes, left_out, turns, timing, false)
+    prove every id in left_out { not has_room(on_screen, shapes, timing) } by {
+      is_among(id, on_screen, contest, left_out, turns)
     }
 
-    prove every loser in objects {
-      if left_out.has(loser.id) and loser.is_essential {
-        not has_room(on_screen.filter(object => object.is_essential), shapes, timing)
-      }
-    } by {
-      is_among(loser, objects, shapes, left_out, turns, timing, true)
-    }
+    if has_room(essential, shapes, timing) { essential_are_drawn(contest, left_out, turns) }
 
     prove every loser in objects {
       every winner in drawn {
-        if left_out.has(loser.id) and rows_of(loser, shapes) == rows_of(winner, shapes) {
-          outranks(winner, loser, turns)
+        if left_out.has(loser.id) and are_level_singles(loser, winner, shapes) {
+          if loser.is_essential == winner.is_essential {
+            turns.waits[loser.id] <= turns.waits[winner.id]
+          } else {
+            winner.is_essential
+          }
         }
       }
     } by {
-      could_swap(loser, winner, drawn, shapes, turns, timing)
+      single_loses_fairly(loser, winner, contest, left_out, turns)
     }
 
     if all_have_a_chance(objects, timing) {
-      drawn_have_their_own_ids(objects, shapes, left_out)
-      prove every loser in objects {
-        if left_out.has(loser.id) {
-          place(@planner.turns.queue, loser.id) <= place(turns.queue, loser.id) - slot_count
-        }
+      prove every id in left_out {
+        place(@planner.turns.queue, id) <= place(turns.queue, id) - least_gain(objects)
       } by {
-        if with_its_betters(loser, drawn, turns).size <= slot_count {
-          eight_have_room(with_its_betters(loser, drawn, turns), shapes, timing)
-        }
-
-        moves_up(loser, drawn, left_out, turns, @planner.turns)
+        gains_places(id, contest, left_out, turns, @planner.turns)
       }
     }
 
@@ -108,103 +110,17 @@ spec fn all_have_a_chance(objects: [Object], timing: Timing) -> Bool {
     and every object in objects { not object.is_essential }
 }
 
-// A loser and its betters are among the objects on the screen, and are all essential if it is.
-proof fn is_among(
-  loser: Object,
-  objects: [Object],
-  shapes: [Shape],
-  left_out: [Id],
-  turns: Turns,
-  timing: Timing,
-  only_essential: Bool,
-) {
-  spec on_screen = objects.filter(object => object.is_on_screen(shapes))
-  spec all = if only_essential {
-    on_screen.filter(object => object.is_essential)
-  } else {
-    on_screen
-  }
+spec fn least_gain(objects: [Object]) -> Int {
+  if objects.all(object => object.group is none) { slot_count } else { 1 }
+}
 
-  spec drawn = drawn_of(objects, shapes, left_out)
-  spec offered = with_its_betters(loser, drawn, turns)
-
-  require are_valid(objects, shapes),
-    objects.has(loser),
-    loser.is_on_screen(shapes),
-    left_out.has(loser.id)
-  require loser.is_essential or not only_essential, has_room(all, shapes, timing)
-
-  claim has_room(offered, shapes, timing)
-
-  prove drawn.all_distinct(object => object)
-  prove offered.all_distinct(object => object)
-  prove every object in offered { all.has(object) }
-  prove every end in 0..=screen_height {
-    every first in 0..=end {
-      count_in_band(offered, shapes, first, end) <= count_in_band(all, shapes, first, end)
-    }
-  } by {
-    count_of_some(offered, all, object => object.top() < end and object.bottom(shapes) >= first)
+// It's marked essential, or has the group of an object that is.
+spec fn is_tied_to_essential(object: Object, objects: [Object]) -> Bool {
+  object.is_essential or any other in objects {
+    other.is_essential and other.group is not none and other.group == object.group
   }
 }
 
-// A loser could have had the place of a winner on the same lines that isn't one of its betters.
-proof fn could_swap(
-  loser: Object,
-  winner: Object,
-  drawn: [Object],
-  shapes: [Shape],
-  turns: Turns,
-  timing: Timing,
-) {
-  spec offered = with_its_betters(loser, drawn, turns)
-
-  require has_room(drawn, shapes, timing), drawn.has(winner), not outranks(winner, loser, turns)
-  require rows_of(loser, shapes) == rows_of(winner, shapes)
-
-  claim has_room(offered, shapes, timing)
-
-  // In each band, the loser counts just where the winner did.
-  prove every end in 0..=screen_height {
-    every first in 0..=end {
-      count_in_band(offered, shapes, first, end) <= count_in_band(drawn, shapes, first, end)
-    }
-  }
-}
-
-proof fn eight_have_room(objects: [Object], shapes: [Shape], timing: Timing) {
-  require objects.size <= slot_count,
-    timing.writes_on(0) >= hardware.registers_per_slot * slot_count
-  claim has_room(objects, shapes, timing)
-}
-
-proof fn drawn_have_their_own_ids(objects: [Object], shapes: [Shape], left_out: [Id]) {
-  require are_valid(objects, shapes)
-  claim drawn_of(objects, shapes, left_out).all_distinct(object => object.id)
-}
-
-// A loser passes each of its betters, and nobody passes it.
-proof fn moves_up(loser: Object, drawn: [Object], left_out: [Id], before: Turns, after: Turns) {
-  spec betters = drawn.filter(other => outranks(other, loser, before))
-
-  require takes_turns(before, after, drawn, left_out), left_out.has(loser.id)
-  require drawn.all_distinct(object => object.id), not loser.is_essential
-  require every object in drawn { not object.is_essential and object.id != loser.id }
-
-  claim place(after.queue, loser.id) + betters.size <= place(before.queue, loser.id)
-
-  places_match(before.queue)
-  places_match(after.queue)
-  still_ahead = after.queue[..place(after.queue, loser.id)]
-  passed = betters.map(object => object.id)
-  prove every id in still_ahead {
-    after.waits[id] > 0 and place(before.queue, id) < place(before.queue, loser.id)
-  }
-
-  pigeonhole_in_range(
-    still_ahead + passed,
-    id => place(before.queue, id),
-    0,
-    place(before.queue, loser.id),
-  )
+spec fn are_level_singles(one: Object, other: Object, shapes: [Shape]) -> Bool {
+  one.group is none and other.group is none and rows_of(one, shapes) == rows_of(other, shapes)
 }

@@ -3,17 +3,17 @@
 
 pub module
 
-part fairness, harm
+part fairness, harm, harm_proof
 
 import ./console/beam
 import ./console/hardware
 import ./console/rules
 import ./console/shape
 import ./planner/any_plan { every_plan_takes_room, is_plan_for, rows_of }
-import ./planner/ids
-import ./planner/objects {
-  are_valid, drawn_of, is_report_on, outranks, shows, takes_turns, with_its_betters,
-}
+import ./planner/contest { Competitor, Contest, has_a_turn, ids_name_objects }
+import ./planner/groups { is_together_with }
+import ./planner/ids { IdSet }
+import ./planner/objects { are_valid, drawn_of, is_report_on, shows, takes_turns }
 import ./planner/planner { Plan, Planner }
 import ./planner/room { count_in_band, count_of_some, has_room }
 import ./planner/turns { Turns, place, places_match }
@@ -85,6 +85,8 @@ pub fn Multiplexer.draw(edit self, objects: [Object], shapes: [Shape]) -> edit F
 
 // This is apart from `draw` because a function that lends its result can't have claims.
 fn Multiplexer.advance(edit self, objects: [Object], shapes: [Shape]) fails ObjectError {
+  spec contest = Contest { objects, shapes, timing: old @planner.timing }
+
   claim fails == not are_valid(objects, shapes)
   claim if fails { identical(self, old self) }
 
@@ -110,18 +112,15 @@ fn Multiplexer.advance(edit self, objects: [Object], shapes: [Shape]) fails Obje
       and @frame.writes().size == hardware.registers_per_slot * drawn.size
   }
 
-  // An object is only left out if there's no room for it beside the drawn ones that outrank it.
+  // A group is drawn whole or left out whole, unless it's too big, and the frame lists just those.
+  claim if succeeds { contest.splits_nobody(@frame.left_out()) }
+  claim if succeeds { contest.is_list_of_too_big(@frame.too_big()) }
+
+  // A group or a single object is only left out if there's no room for it beside the drawn objects
+  // that outrank it.
   claim if succeeds {
     drawn = drawn_of(objects, shapes, @frame.left_out())
-    every loser in objects {
-      if @frame.left_out().has(loser.id) {
-        not has_room(
-          with_its_betters(loser, drawn, old @planner.turns),
-          shapes,
-          old @planner.timing,
-        )
-      }
-    }
+    contest.has_no_room_for(@frame.left_out(), drawn, old @planner.turns)
   }
 
   claim if succeeds {

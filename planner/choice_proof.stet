@@ -5,50 +5,94 @@ spec fn Planner.spans(self, ids: [Id]) -> [Span] {
   ids.map(id => Span { deadline: @entries[id].deadline, release: @entries[id].release })
 }
 
-spec fn is_list_of(ids: [Id], set: IdSet) -> Bool {
-  ids.size <= max_objects
-    and ids.all_distinct(id => id)
-    and every id: Id { ids.has(id) == set.has(id) }
-}
-
-spec fn Planner.outranks(self, id: Id, other: Id, essential: IdSet) -> Bool {
-  if essential.has(id) != essential.has(other) { return essential.has(id) }
-  @turns.is_ahead(id, other)
-}
-
-spec fn Planner.can_load(self, drawn: IdSet) -> Bool {
+// Any of these objects fit together.
+spec fn Planner.can_load(self, set: IdSet) -> Bool {
   opaque
 
-  any ids: List<Id> { is_list_of(ids, drawn) and fits(@spans(ids)) }
+  every ids: List<Id> {
+    if ids.all_distinct(id => id) and ids.all(id => set.has(id)) { fits(@spans(ids)) }
+  }
 }
 
-// The loser doesn't fit beside some of the drawn objects that outrank it.
-spec fn Planner.is_crowded_out(self, loser: Id, drawn: IdSet, essential: IdSet) -> Bool {
+proof fn can_load_list(planner: Planner, set: IdSet, ids: [Id]) {
+  require fits(planner.spans(ids)),
+    every id: Id {
+      if set.has(id) { ids.has(id) }
+    }
+
+  claim planner.can_load(set)
+
+  prove every some_ids: List<Id> {
+    if some_ids.all_distinct(id => id) and some_ids.all(id => set.has(id)) {
+      fits(planner.spans(some_ids))
+    }
+  } by {
+    some_fit(planner, some_ids, ids)
+  }
+}
+
+proof fn list_fits(planner: Planner, set: IdSet, ids: [Id]) {
+  require planner.can_load(set), ids.all_distinct(id => id), every id in ids { set.has(id) }
+  claim fits(planner.spans(ids))
+
+  pigeonhole_in_range(ids, id => id, 0, max_objects)
+}
+
+proof fn can_load_fewer(planner: Planner, fewer: IdSet, set: IdSet) {
+  require every id: Id {
+    if fewer.has(id) { set.has(id) }
+  }
+
+  claim if planner.can_load(set) { planner.can_load(fewer) }
+}
+
+// The bookings are those of the accepted ids.
+spec fn Planner.has_booked(self, choice: Choice) -> Bool {
   opaque
 
-  any rivals: List<Id> { @crowds_out(rivals, loser, drawn, essential) }
+  choice.bookings.accepted == @spans(choice.order)
+    and choice.order.all_distinct(id => id)
+    and every id: Id { choice.order.has(id) == choice.accepted.has(id) }
 }
 
-spec fn Planner.crowds_out(self, rivals: [Id], loser: Id, drawn: IdSet, essential: IdSet) -> Bool {
-  (rivals + [loser]).all_distinct(id => id)
-    and not fits(@spans(rivals + [loser]))
-    and every rival in rivals { drawn.has(rival) and @outranks(rival, loser, essential) }
+// Lower ranks are offered a place first.
+spec fn rank(contest: Contest, id: Id, turns: Turns) -> Int {
+  competitor = contest.competitor(id)
+  contest.turn(competitor, turns) + if contest.is_essential(competitor) { 0 } else { max_objects }
 }
 
-proof fn can_load_list(planner: Planner, drawn: IdSet, ids: [Id]) {
-  require is_list_of(ids, drawn), fits(planner.spans(ids))
-  claim planner.can_load(drawn)
+// The loser's competitor doesn't fit beside some of the drawn objects that outrank it.
+spec fn Planner.is_crowded_out(self, loser: Id, drawn: IdSet, contest: Contest) -> Bool {
+  opaque
+
+  any offered: IdSet { @crowds_out(offered, loser, drawn, contest) }
+}
+
+spec fn Planner.crowds_out(
+  self,
+  offered: IdSet,
+  loser: Id,
+  drawn: IdSet,
+  contest: Contest,
+) -> Bool {
+  not @can_load(offered) and every id: Id {
+    if offered.has(id) {
+      (contest.is_on_screen(id) and contest.competitor(id) == contest.competitor(loser))
+        or (drawn.has(id)
+          and contest.outranks(contest.competitor(id), contest.competitor(loser), @turns))
+    }
+  }
 }
 
 proof fn is_crowded_out_by(
   planner: Planner,
   loser: Id,
   drawn: IdSet,
-  essential: IdSet,
-  rivals: [Id],
+  contest: Contest,
+  offered: IdSet,
 ) {
-  require rivals.size <= max_objects, planner.crowds_out(rivals, loser, drawn, essential)
-  claim planner.is_crowded_out(loser, drawn, essential)
+  require planner.crowds_out(offered, loser, drawn, contest)
+  claim planner.is_crowded_out(loser, drawn, contest)
 }
 
 proof fn stays_crowded_out(
@@ -56,12 +100,126 @@ proof fn stays_crowded_out(
   loser: Id,
   drawn: IdSet,
   more: IdSet,
-  essential: IdSet,
+  contest: Contest,
 ) {
-  require planner.is_crowded_out(loser, drawn, essential)
+  require planner.is_crowded_out(loser, drawn, contest)
   require every id: Id {
     if drawn.has(id) { more.has(id) }
   }
 
-  claim planner.is_crowded_out(loser, more, essential)
+  claim planner.is_crowded_out(loser, more, contest)
+}
+
+// Each competitor whose rank is below `next` was either drawn whole or crowded out, and no other
+// has been drawn.
+spec fn Planner.has_chosen(self, drawn: IdSet, next: Int, contest: Contest) -> Bool {
+  opaque
+
+  (every id: Id {
+    is_offered = contest.is_on_screen(id) and rank(contest, id, @turns) < next
+    if drawn.has(id) { is_offered } else { not is_offered or @is_crowded_out(id, drawn, contest) }
+  }) and keeps_together(drawn, contest)
+}
+
+spec fn keeps_together(drawn: IdSet, contest: Contest) -> Bool {
+  every id: Id {
+    every other: Id {
+      if drawn.has(id)
+          and contest.is_on_screen(other)
+          and contest.competitor(other) == contest.competitor(id) {
+        drawn.has(other)
+      }
+    }
+  }
+}
+
+proof fn all_have_turns(contest: Contest, turns: Turns) {
+  claim every id: Id {
+    turn = contest.turn(contest.competitor(id), turns)
+    if contest.is_on_screen(id) { 0 <= turn < max_objects }
+  }
+
+  prove every id: Id {
+    if contest.is_on_screen(id) {
+      0 <= contest.turn(contest.competitor(id), turns) < max_objects
+    }
+  } by {
+    has_a_turn(contest, turns, id)
+  }
+}
+
+// The ids of a kind whose turn hasn't come before this position in the queue.
+spec fn is_waiting(
+  waiting: IdSet,
+  kind: IdSet,
+  position: Int,
+  contest: Contest,
+  turns: Turns,
+) -> Bool {
+  every id: Id {
+    waiting.has(id) == (kind.has(id) and contest.turn(contest.competitor(id), turns) >= position)
+  }
+}
+
+// Whose turn it is at a position in the queue: the competitor of the id that's there, unless that
+// has had its turn already.
+proof fn whose_turn(contest: Contest, turns: Turns, position: Int) {
+  spec id = turns.queue[position]
+  spec competitor = contest.competitor(id)
+
+  require 0 <= position < max_objects
+
+  claim every other: Id {
+    if contest.is_on_screen(other) {
+      (contest.turn(contest.competitor(other), turns) == position)
+        == (contest.is_on_screen(id)
+          and contest.competitor(other) == competitor
+          and contest.turn(competitor, turns) >= position)
+    }
+  }
+
+  places_match(turns.queue)
+  if contest.is_on_screen(id) { has_a_turn(contest, turns, id) }
+  prove every other: Id {
+    if contest.is_on_screen(other) and contest.turn(contest.competitor(other), turns) == position {
+      contest.is_on_screen(id) and contest.competitor(other) == competitor
+    }
+  } by {
+    has_a_turn(contest, turns, other)
+  }
+}
+
+// One more rank has been offered a place. `ids` are those that have it, of which there may be none.
+proof fn one_more_offer(
+  planner: Planner,
+  before: IdSet,
+  after: IdSet,
+  ids: IdSet,
+  next: Int,
+  contest: Contest,
+) {
+  require planner.has_chosen(before, next, contest)
+  require every id: Id {
+    ids.has(id) == (contest.is_on_screen(id) and rank(contest, id, planner.turns) == next)
+  }
+
+  require every id: Id {
+    after.has(id) == (before.has(id) or (ids.has(id) and planner.can_load(before.union(ids))))
+  }
+
+  claim planner.has_chosen(after, next + 1, contest)
+
+  all_have_turns(contest, planner.turns)
+  prove every id: Id {
+    if planner.is_crowded_out(id, before, contest) { planner.is_crowded_out(id, after, contest) }
+  } by {
+    stays_crowded_out(planner, id, before, after, contest)
+  }
+
+  prove every id: Id {
+    if ids.has(id) and not after.has(id) { planner.is_crowded_out(id, after, contest) }
+  } by {
+    whose_turn(contest, planner.turns, contest.turn(contest.competitor(id), planner.turns))
+    is_crowded_out_by(planner, id, after, contest, before.union(ids))
+  }
 }

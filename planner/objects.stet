@@ -91,17 +91,6 @@ pub spec fn is_color_at(color: Int, objects: [Object], shapes: [Shape], x: Int, 
   }
 }
 
-// Essential objects come first, and then those whose turn it is.
-pub spec fn outranks(object: Object, other: Object, turns: Turns) -> Bool {
-  if object.is_essential != other.is_essential { return object.is_essential }
-  turns.is_ahead(object.id, other.id)
-}
-
-// An object, after the drawn ones that outrank it.
-pub spec fn with_its_betters(object: Object, drawn: [Object], turns: Turns) -> [Object] {
-  drawn.filter(other => outranks(other, object, turns)) + [object]
-}
-
 // A wait is the number of frames that an id has been left out of since it was last drawn. Two ids
 // with the same wait keep their order.
 pub spec fn takes_turns(before: Turns, after: Turns, drawn: [Object], left_out: [Id]) -> Bool {

@@ -11,13 +11,13 @@ import ../console/rules {
 import ../console/shape { Shape, shape_width }
 import ./any_plan { is_plan_for }
 import ./bookings { Bookings }
+import ./contest { Contest, has_a_turn, ids_name_objects }
 import ./groups { GroupSet, Groups, Lineup }
 import ./height_order { HeightOrder, is_above, pairs_passed }
 import ./ids { Id, IdSet, max_objects, none_is_missing }
 import ./loads { is_back_to_front, loads, loads_are_a_plan, loads_are_legal, loads_are_shown }
 import ./objects {
   Group, Object, are_valid, drawn_of, is_color_at, is_report_on, max_groups, takes_turns,
-  with_its_betters,
 }
 import ./room { band_has_room, count_in_band, count_of_some, has_room, writes_in_band }
 import ./spans { Span, are_proper, crowd, due, fits, has_time, ready, time_for_the_rest }
@@ -88,6 +88,8 @@ pub fn Planner.new(timing: Timing) -> Planner { Planner { timing, ticks: Ticks.n
 // Replaces `plan` with the next frame's. A frame that's refused changes nothing.
 pub fn Planner.plan(edit self, objects: [Object], shapes: [Shape], edit plan: Plan)
     fails ObjectError {
+  spec contest = Contest { objects, shapes, timing: old @timing }
+
   claim fails == not are_valid(objects, shapes)
   claim if fails { identical(self, old self) and identical(plan, old plan) }
   claim never panics except [turns.wait_overflows]
@@ -106,13 +108,12 @@ pub fn Planner.plan(edit self, objects: [Object], shapes: [Shape], edit plan: Pl
       }
   }
 
+  claim if succeeds { contest.is_list_of_too_big(plan.too_big()) }
+  claim if succeeds { contest.splits_nobody(plan.left_out()) }
   claim if succeeds {
     shown = drawn_of(objects, shapes, plan.left_out())
-    takes_turns(old @turns, @turns, shown, plan.left_out()) and every loser in objects {
-      if plan.left_out().has(loser.id) {
-        not has_room(with_its_betters(loser, shown, old @turns), shapes, @timing)
-      }
-    }
+    takes_turns(old @turns, @turns, shown, plan.left_out())
+      and contest.has_no_room_for(plan.left_out(), shown, old @turns)
   }
 
   // The sort starts from the last frame's order, and leaves this frame's for the next.
@@ -124,9 +125,13 @@ pub fn Planner.plan(edit self, objects: [Object], shapes: [Shape], edit plan: Pl
   on_screen = @enter(objects, shapes)
   groups = Groups.of(objects, on_screen)
   too_big = @find_too_big(groups)
-  plan.too_big_count = too_big.list_into(edit plan.too_big_buffer)
-  lineup = Lineup.of(objects, on_screen, groups, too_big)
-  drawn = @choose(lineup)
+  prove every group: Group { too_big.has(group) == contest.is_too_big(group) } by {
+    is_too_big_if_refused(self, contest, groups, on_screen, group)
+  }
+
+  lineup = Lineup.of(objects, on_screen, groups, too_big, proof_only(contest))
+  spec chooser = self
+  drawn = @choose(lineup, proof_only(contest))
   left_out = on_screen.without(drawn)
   plan.sort_moves = @order.update(@ys)
   spec loaded = @loaded(drawn, objects)
@@ -134,18 +139,20 @@ pub fn Planner.plan(edit self, objects: [Object], shapes: [Shape], edit plan: Pl
   @schedule(drawn, edit plan, proof_only(loaded), proof_only(shapes))
   proof loads_are_legal(plan.writes(), loaded, shapes, @timing)
   plan.left_out_count = left_out.list_into(edit plan.left_out_buffer)
+  plan.too_big_count = too_big.list_into(edit plan.too_big_buffer)
   proof shows_the_drawn(self, drawn, objects, shapes, plan.writes(), plan.left_out())
   spec shown = drawn_of(objects, shapes, plan.left_out())
   prove every id: Id {
     drawn.has(id) == any object in shown { object.id == id }
   }
 
-  prove every loser in objects {
-    if plan.left_out().has(loser.id) {
-      not has_room(with_its_betters(loser, shown, @turns), shapes, @timing)
-    }
+  prove chooser.has_entered(contest)
+  prove every object in shown { chooser.holds(object, shapes) }
+  prove every id in plan.left_out() { chooser.is_crowded_out(id, drawn, contest) }
+  prove every id in plan.left_out() {
+    not has_room(contest.with_its_betters(contest.competitor(id), shown, @turns), shapes, @timing)
   } by {
-    has_no_room(self, loser, shown, shapes, drawn, lineup.essential)
+    has_no_room(chooser, id, shown, drawn, contest)
   }
 
   @turns.record(drawn, left_out)
@@ -230,10 +237,20 @@ fn can_be_seen(object: Object, shapes: [Shape]) -> Bool {
 
 // Returns the groups whose parts on the screen couldn't be loaded even with nothing else there.
 fn Planner.find_too_big(self, groups: Groups) -> GroupSet {
+  claim never panics
+  claim every group: Group {
+    result.has(group) == (groups.named.has(group) and not @can_load(groups.parts[group]))
+  }
+
   var too_big = GroupSet {}, named = [Group(0); max_groups]
   count = groups.named.list_into(edit named)
-  for group in named[..count] {
+  for at, group in named[..count] {
+    invariant every other: Group {
+      too_big.has(other) == (named[..at].has(other) and not @can_load(groups.parts[other]))
+    }
+
     var alone = Choice {}
+    prove alone.accepted.union(groups.parts[group]) == groups.parts[group]
     if not @accept_all(edit alone, groups.parts[group]) { too_big.add(group) }
   }
 
@@ -241,53 +258,114 @@ fn Planner.find_too_big(self, groups: Groups) -> GroupSet {
 }
 
 // Offers each competitor a place, in order of rank, and returns the ids that got one.
-fn Planner.choose(self, lineup: Lineup) -> IdSet {
+fn Planner.choose(self, lineup: Lineup, contest: ProofOnly<Contest>) -> IdSet {
+  proved require lineup.is_for(contest)
+  claim never panics
+  claim @can_load(result) and keeps_together(result, contest)
   claim every id: Id {
-    if result.has(id) { lineup.essential.has(id) or lineup.ordinary.has(id) }
-  }
-
-  claim @can_load(result)
-  claim every id: Id {
-    if (lineup.essential.has(id) or lineup.ordinary.has(id)) and not result.has(id) {
-      @is_crowded_out(id, result, lineup.essential)
+    if result.has(id) {
+      contest.is_on_screen(id)
+    } else {
+      not contest.is_on_screen(id) or @is_crowded_out(id, result, contest)
     }
   }
 
+  proof all_have_turns(contest, @turns)
+
   var choice = Choice {}
-  for kind in [lineup.essential, lineup.ordinary] {
+  for pass, kind in [lineup.essential, lineup.ordinary] {
+    invariant @has_booked(choice) and @has_chosen(choice.accepted, pass * max_objects, contest)
+
     var waiting = kind
-    for id in @turns.queue {
-      if not waiting.has(id) { continue }
+    for position, id in @turns.queue {
+      invariant @has_booked(choice)
+        and @has_chosen(choice.accepted, pass * max_objects + position, contest)
+      invariant is_waiting(waiting, kind, position, contest, @turns)
+
+      spec before = choice.accepted
+      spec next = pass * max_objects + position
+      proof whose_turn(contest, @turns, position)
+      if not waiting.has(id) {
+        proof one_more_offer(self, before, before, IdSet {}, next, contest)
+        continue
+      }
 
       // An object by itself is spared the copy that a group is tried on.
       ids = lineup.together[id]
+      prove every other: Id {
+        ids.has(other) == (contest.is_on_screen(other) and rank(contest, other, @turns) == next)
+      }
+
       _ = if ids == IdSet.of(id) { @accept(edit choice, id) } else { @accept_all(edit choice, ids) }
       waiting = waiting.without(ids)
+      proof one_more_offer(self, before, choice.accepted, ids, next, contest)
     }
   }
+
+  proof can_load_list(self, choice.accepted, choice.order)
 
   choice.accepted
 }
 
 // The objects that have been given a place so far.
-type Choice { accepted: IdSet = IdSet {}, bookings: Bookings = Bookings.new() }
+type Choice {
+  accepted: IdSet = IdSet {},
+  bookings: Bookings = Bookings.new(),
+  order: ProofOnly<List<Id>> = proof_only([]),
+}
 
 // Gives an object a place. Returns false, and changes nothing, if some load would then be late.
 fn Planner.accept(self, edit choice: Choice, id: Id) -> Bool {
+  spec offered = (old choice).accepted.union(IdSet.of(id))
+
+  proved require @has_booked(choice) and not choice.accepted.has(id)
+  claim never panics
+  claim result == @can_load(offered)
+  claim @has_booked(choice)
+    and choice.accepted == if result { offered } else { (old choice).accepted }
+
   entry = @entries[id]
+  spec order = choice.order + [id]
+  prove @spans(order)
+    == @spans(choice.order) + [Span { deadline: entry.deadline, release: entry.release }]
+  proof {
+    pigeonhole_in_range(order, other => other, 0, max_objects)
+    if fits(@spans(order)) { can_load_list(self, offered, order) }
+    if @can_load(offered) { list_fits(self, offered, order) }
+  }
+
   if not choice.bookings.try_add(entry.deadline, entry.release) { return false }
   choice.accepted.add(id)
+  choice.order = proof_only(order)
   true
 }
 
 // The same for several objects, which all get a place or else take no room.
 fn Planner.accept_all(self, edit choice: Choice, ids: IdSet) -> Bool {
+  spec offered = (old choice).accepted.union(ids)
+
+  proved require @has_booked(choice)
+  proved require every id: Id { not (ids.has(id) and choice.accepted.has(id)) }
+  claim never panics
+  claim result == @can_load(offered)
+  claim @has_booked(choice)
+  claim every id: Id {
+    choice.accepted.has(id) == ((old choice).accepted.has(id) or (result and ids.has(id)))
+  }
+
   var trial = choice, list = [Id(0); max_objects]
   count = ids.list_into(edit list)
-  for id in list[..count] {
+  for at, id in list[..count] {
+    invariant @has_booked(trial)
+    invariant every other: Id {
+      trial.accepted.has(other) == (choice.accepted.has(other) or list[..at].has(other))
+    }
+
+    proof can_load_fewer(self, trial.accepted.union(IdSet.of(id)), offered)
     if not @accept(edit trial, id) { return false }
   }
 
+  proof can_load_list(self, offered, trial.order)
   choice = trial
   true
 }

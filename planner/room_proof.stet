@@ -1,4 +1,4 @@
-// Why an object that the bookings refuse has no room on the real console.
+// Why the bookings refuse just what has no room on the real console.
 part of planner
 
 // The planner counts at most 32 ticks on a line. That loses nothing, since a band can be split at a
@@ -66,37 +66,133 @@ proof fn fits_if_has_room(objects: [Object], shapes: [Shape], timing: Timing, ti
   }
 }
 
-proof fn has_no_room(
-  planner: Planner,
-  loser: Object,
-  shown: [Object],
-  shapes: [Shape],
-  drawn: IdSet,
-  essential: IdSet,
-) {
-  spec offered = with_its_betters(loser, shown, planner.turns)
+proof fn ticks_are_writes(timing: Timing, ticks: Ticks, first: Int, end: Int) {
+  require ticks.is_for(timing), 0 <= first <= end <= screen_height
+  claim ticks.first[end] - ticks.first[first] <= writes_in_band(timing, first, end)
+  decreases end
 
-  require planner.is_crowded_out(loser.id, drawn, essential)
-  require every object in shown + [loser] {
-    planner.holds(object, shapes) and essential.has(object.id) == object.is_essential
+  if first < end { ticks_are_writes(timing, ticks, first, end - 1) }
+}
+
+proof fn has_room_if_fits(objects: [Object], shapes: [Shape], timing: Timing, ticks: Ticks) {
+  spec spans = objects.map(object => span_of(object, shapes, ticks))
+
+  require fits(spans), ticks.is_for(timing)
+  require every object in objects { object.is_on_screen(shapes) }
+
+  claim has_room(objects, shapes, timing)
+
+  prove every end in 0..=screen_height {
+    every first in 0..=end { band_has_room(objects, shapes, timing, first, end) }
+  } by {
+    from = Int(ticks.first[first])
+    to = Int(ticks.first[end])
+    ticks_are_writes(timing, ticks, first, end)
+    prove has_time(spans, from, to)
+
+    // Whatever is in that band of lines needs a slot during its ticks.
+    prove every object in objects {
+      span = span_of(object, shapes, ticks)
+      if object.top() < end and object.bottom(shapes) >= first {
+        span.deadline <= to and span.release >= from
+      }
+    }
+
+    prove count_in_band(objects, shapes, first, end) <= crowd(spans, from, to)
+  }
+}
+
+proof fn can_load_if_has_room(planner: Planner, set: IdSet, objects: [Object], shapes: [Shape]) {
+  require has_room(objects, shapes, planner.timing),
+    every object in objects { planner.holds(object, shapes) }
+  require every id: Id {
+    if set.has(id) {
+      any object in objects { object.id == id }
+    }
   }
 
+  claim planner.can_load(set)
+
+  ids = objects.map(object => object.id)
+  fits_if_has_room(objects, shapes, planner.timing, planner.ticks)
+  prove planner.spans(ids) == objects.map(object => span_of(object, shapes, planner.ticks))
+  prove every object in objects { ids.has(object.id) }
+  can_load_list(planner, set, ids)
+}
+
+proof fn has_room_if_can_load(planner: Planner, set: IdSet, objects: [Object], shapes: [Shape]) {
+  require planner.can_load(set), objects.all_distinct(object => object.id)
+  require every object in objects { planner.holds(object, shapes) and set.has(object.id) }
+
+  claim has_room(objects, shapes, planner.timing)
+
+  ids = objects.map(object => object.id)
+  list_fits(planner, set, ids)
+  prove planner.spans(ids) == objects.map(object => span_of(object, shapes, planner.ticks))
+  has_room_if_fits(objects, shapes, planner.timing, planner.ticks)
+}
+
+// The contest is for this planner's timing, and each object on the screen has been entered.
+spec fn Planner.has_entered(self, contest: Contest) -> Bool {
+  contest.timing == @timing and every object in contest.objects {
+    if object.is_on_screen(contest.shapes) { @holds(object, contest.shapes) }
+  }
+}
+
+proof fn is_too_big_if_refused(
+  planner: Planner,
+  contest: Contest,
+  groups: Groups,
+  on_screen: IdSet,
+  group: Group,
+) {
+  spec set = groups.parts[group]
+
+  require are_valid(contest.objects, contest.shapes), planner.has_entered(contest)
+  require every id: Id { on_screen.has(id) == contest.is_on_screen(id) }
+  require groups.is_for(contest.objects, on_screen)
+
+  claim contest.is_too_big(group) == (groups.named.has(group) and not planner.can_load(set))
+
+  parts = contest.parts(group)
+  ids_name_objects(contest)
+  prove parts.all_distinct(object => object.id)
+  prove every object in parts { planner.holds(object, contest.shapes) and set.has(object.id) }
+  prove every id: Id {
+    if set.has(id) {
+      any object in parts { object.id == id }
+    }
+  }
+
+  if has_room(parts, contest.shapes, planner.timing) {
+    can_load_if_has_room(planner, set, parts, contest.shapes)
+  }
+
+  if planner.can_load(set) { has_room_if_can_load(planner, set, parts, contest.shapes) }
+  if not groups.named.has(group) {
+    prove has_room(parts, contest.shapes, planner.timing) by { prove parts.size == 0 }
+  }
+}
+
+proof fn has_no_room(planner: Planner, loser: Id, shown: [Object], drawn: IdSet, contest: Contest) {
+  spec offered = contest.with_its_betters(contest.competitor(loser), shown, planner.turns)
+
+  require planner.is_crowded_out(loser, drawn, contest), planner.has_entered(contest)
+  require every object in shown { planner.holds(object, contest.shapes) }
   require every id: Id {
     if drawn.has(id) {
       any object in shown { object.id == id }
     }
   }
 
-  claim not has_room(offered, shapes, planner.timing)
+  claim not has_room(offered, contest.shapes, planner.timing)
 
-  if has_room(offered, shapes, planner.timing) {
-    ids = offered.map(object => object.id)
-    prove every object in offered { planner.holds(object, shapes) }
-    fits_if_has_room(offered, shapes, planner.timing, planner.ticks)
-
-    prove every object in offered { ids.has(object.id) }
-    prove every rivals: List<Id> { not planner.crowds_out(rivals, loser.id, drawn, essential) } by {
-      some_fit(planner, rivals + [loser.id], ids)
+  if has_room(offered, contest.shapes, planner.timing) {
+    prove every object in offered { planner.holds(object, contest.shapes) }
+    prove every set: IdSet { not planner.crowds_out(set, loser, drawn, contest) } by {
+      if planner.crowds_out(set, loser, drawn, contest) {
+        can_load_if_has_room(planner, set, offered, contest.shapes)
+      }
     }
   }
 }

@@ -207,9 +207,5 @@ proof fn ready_to_schedule(planner: Planner, drawn: IdSet, objects: [Object], sh
   }
 
   prove spans == planner.spans(ids)
-  prove every accepted: List<Id> {
-    if is_list_of(accepted, drawn) and fits(planner.spans(accepted)) { fits(planner.spans(ids)) }
-  } by {
-    some_fit(planner, ids, accepted)
-  }
+  list_fits(planner, drawn, ids)
 }

@@ -1,0 +1,350 @@
+// Why the claims on `Multiplexer.advance` rule out each harm in harm.stet.
+part of sprites
+
+// What's known of who was left out of a frame.
+spec fn is_outcome(contest: Contest, left_out: [Id], turns: Turns) -> Bool {
+  drawn = drawn_of(contest.objects, contest.shapes, left_out)
+  are_valid(contest.objects, contest.shapes)
+    and (every id in left_out { contest.is_on_screen(id) })
+    and contest.splits_nobody(left_out)
+    and contest.has_no_room_for(left_out, drawn, turns)
+    and has_room(drawn, contest.shapes, contest.timing)
+}
+
+proof fn no_part_is_missing(contest: Contest, left_out: [Id]) {
+  require are_valid(contest.objects, contest.shapes), contest.splits_nobody(left_out)
+  claim every missing in contest.objects {
+    every part in drawn_of(contest.objects, contest.shapes, left_out) {
+      if left_out.has(missing.id) and missing.group is some(group) and part.group == group {
+        contest.is_too_big(group)
+      }
+    }
+  }
+
+  ids_name_objects(contest)
+}
+
+proof fn fewer_have_room(fewer: [Object], all: [Object], shapes: [Shape], timing: Timing) {
+  require has_room(all, shapes, timing), fewer.all_distinct(object => object)
+  require every object in fewer { all.has(object) }
+  claim has_room(fewer, shapes, timing)
+
+  prove every end in 0..=screen_height {
+    every first in 0..=end {
+      count_in_band(fewer, shapes, first, end) <= count_in_band(all, shapes, first, end)
+    }
+  } by {
+    count_of_some(fewer, all, object => object.top() < end and object.bottom(shapes) >= first)
+  }
+}
+
+proof fn none_is_offered_twice(
+  one: Competitor,
+  other: Competitor,
+  contest: Contest,
+  left_out: [Id],
+  turns: Turns,
+) {
+  spec drawn = drawn_of(contest.objects, contest.shapes, left_out)
+
+  require are_valid(contest.objects, contest.shapes), not contest.outranks(other, one, turns)
+
+  claim (contest.betters(one, drawn, turns) + contest.members(other)).all_distinct(object => object)
+
+  prove drawn.all_distinct(object => object)
+  prove contest.betters(one, drawn, turns).all_distinct(object => object)
+  prove contest.members(other).all_distinct(object => object)
+}
+
+// There's no room for any list that has a loser's competitor and all that outrank it.
+proof fn is_among(loser: Id, all: [Object], contest: Contest, left_out: [Id], turns: Turns) {
+  spec competitor = contest.competitor(loser)
+  spec drawn = drawn_of(contest.objects, contest.shapes, left_out)
+  spec offered = contest.with_its_betters(competitor, drawn, turns)
+
+  require is_outcome(contest, left_out, turns), left_out.has(loser)
+  require every object in contest.objects {
+    if object.is_on_screen(contest.shapes)
+        and (contest.is_essential(contest.competitor(object.id))
+          or not contest.is_essential(competitor)) {
+      all.has(object)
+    }
+  }
+
+  claim not has_room(all, contest.shapes, contest.timing)
+
+  none_is_offered_twice(competitor, competitor, contest, left_out, turns)
+  prove every object in offered { all.has(object) }
+  if has_room(all, contest.shapes, contest.timing) {
+    fewer_have_room(offered, all, contest.shapes, contest.timing)
+  }
+}
+
+// If they have room, none of their groups is too big, so they're just the essential competitors.
+proof fn essential_are_drawn(contest: Contest, left_out: [Id], turns: Turns) {
+  spec on_screen = contest.objects.filter(object => object.is_on_screen(contest.shapes))
+  spec essential = on_screen.filter(object => is_tied_to_essential(object, contest.objects))
+
+  require is_outcome(contest, left_out, turns), has_room(essential, contest.shapes, contest.timing)
+
+  claim every object in essential { not left_out.has(object.id) }
+
+  prove every object in contest.objects {
+    contest.is_essential(contest.competitor(object.id))
+      == is_tied_to_essential(object, contest.objects)
+  } by {
+    counts_as_essential(object, contest)
+  }
+
+  prove every object in essential { not left_out.has(object.id) } by {
+    if left_out.has(object.id) { is_among(object.id, essential, contest, left_out, turns) }
+  }
+}
+
+proof fn counts_as_essential(object: Object, contest: Contest) {
+  spec on_screen = contest.objects.filter(other => other.is_on_screen(contest.shapes))
+  spec essential = on_screen.filter(other => is_tied_to_essential(other, contest.objects))
+
+  require are_valid(contest.objects, contest.shapes), contest.objects.has(object)
+  require has_room(essential, contest.shapes, contest.timing)
+
+  claim contest.is_essential(contest.competitor(object.id))
+    == is_tied_to_essential(object, contest.objects)
+
+  ids_name_objects(contest)
+  if object.group is some(group) and is_tied_to_essential(object, contest.objects) {
+    prove every part in contest.parts(group) { essential.has(part) }
+    fewer_have_room(contest.parts(group), essential, contest.shapes, contest.timing)
+    prove not contest.is_too_big(group)
+  }
+}
+
+// A loser could have had the place of a winner on the same lines that isn't one of its betters.
+proof fn could_swap(loser: Id, winner: Id, contest: Contest, left_out: [Id], turns: Turns) {
+  spec lost = contest.competitor(loser)
+  spec won = contest.competitor(winner)
+
+  require is_outcome(contest, left_out, turns), are_level(contest, lost, won)
+  require left_out.has(loser), contest.is_on_screen(winner), not left_out.has(winner)
+
+  claim contest.outranks(won, lost, turns)
+
+  if not contest.outranks(won, lost, turns) {
+    drawn = drawn_of(contest.objects, contest.shapes, left_out)
+    betters = contest.betters(lost, drawn, turns)
+    none_is_offered_twice(lost, won, contest, left_out, turns)
+    prove every object in contest.members(won) { drawn.has(object) }
+    fewer_have_room(betters + contest.members(won), drawn, contest.shapes, contest.timing)
+    level_have_room(
+      betters,
+      contest.members(lost),
+      contest.members(won),
+      contest.shapes,
+      contest.timing,
+    )
+  }
+}
+
+// In each band, some objects count just where others on the same lines did.
+proof fn level_have_room(
+  rest: [Object],
+  objects: [Object],
+  others: [Object],
+  shapes: [Shape],
+  timing: Timing,
+) {
+  spec rows = objects.map(object => rows_of(object, shapes))
+  spec other_rows = others.map(object => rows_of(object, shapes))
+
+  require has_room(rest + others, shapes, timing), is_permutation(rows, other_rows)
+
+  claim has_room(rest + objects, shapes, timing)
+
+  prove every end in 0..=screen_height {
+    every first in 0..=end {
+      count_in_band(rest + objects, shapes, first, end)
+        == count_in_band(rest + others, shapes, first, end)
+    }
+  } by {
+    permutation_filter(rows, other_rows, lines => max(lines.y, 0) < end and lines.bottom >= first)
+    prove count_in_band(objects, shapes, first, end)
+      == rows.count(lines => max(lines.y, 0) < end and lines.bottom >= first)
+    prove count_in_band(others, shapes, first, end)
+      == other_rows.count(lines => max(lines.y, 0) < end and lines.bottom >= first)
+  }
+}
+
+// An object that has no group competes by itself, with its own kind and turn.
+proof fn is_single(object: Object, contest: Contest, turns: Turns) {
+  spec competitor = contest.competitor(object.id)
+
+  require are_valid(contest.objects, contest.shapes), contest.objects.has(object)
+  require object.is_on_screen(contest.shapes), contest.competitor_of(object) is :object(_)
+
+  claim contest.members(competitor) == [object]
+  claim contest.is_essential(competitor) == object.is_essential
+  claim contest.turn(competitor, turns) == place(turns.queue, object.id)
+
+  ids_name_objects(contest)
+  has_a_turn(contest, turns, object.id)
+  places_match(turns.queue)
+  members = contest.members(competitor)
+  prove members.has(object) and members.all(other => other == object)
+  prove members.all_distinct(other => other)
+  pigeonhole(members, other => other, [object])
+}
+
+proof fn single_loses_fairly(
+  loser: Object,
+  winner: Object,
+  contest: Contest,
+  left_out: [Id],
+  turns: Turns,
+) {
+  require is_outcome(contest, left_out, turns), are_level_singles(loser, winner, contest.shapes)
+  require contest.objects.has(loser), left_out.has(loser.id)
+  require drawn_of(contest.objects, contest.shapes, left_out).has(winner)
+
+  claim if loser.is_essential == winner.is_essential {
+    turns.waits[loser.id] <= turns.waits[winner.id]
+  } else {
+    winner.is_essential
+  }
+
+  ids_name_objects(contest)
+  is_single(loser, contest, turns)
+  is_single(winner, contest, turns)
+  could_swap(loser.id, winner.id, contest, left_out, turns)
+  places_match(turns.queue)
+}
+
+proof fn eight_have_room(objects: [Object], shapes: [Shape], timing: Timing) {
+  require objects.size <= slot_count,
+    timing.writes_on(0) >= hardware.registers_per_slot * slot_count
+  claim has_room(objects, shapes, timing)
+}
+
+// The drawn objects that were ahead of an id in the queue.
+spec fn drawn_ahead(id: Id, drawn: [Object], turns: Turns) -> [Object] {
+  drawn.filter(other => place(turns.queue, other.id) < place(turns.queue, id))
+}
+
+proof fn gains_places(loser: Id, contest: Contest, left_out: [Id], before: Turns, after: Turns) {
+  spec drawn = drawn_of(contest.objects, contest.shapes, left_out)
+
+  require is_outcome(contest, left_out, before), all_have_a_chance(contest.objects, contest.timing)
+  require takes_turns(before, after, drawn, left_out), left_out.has(loser)
+
+  claim place(after.queue, loser) <= place(before.queue, loser) - least_gain(contest.objects)
+
+  drawn_have_their_own_ids(contest.objects, contest.shapes, left_out)
+  moves_up(loser, drawn, left_out, before, after)
+  if contest.objects.first_where(object => object.id == loser) is some(object) {
+    if contest.objects.all(other => other.group is none) {
+      loses_to_eight(object, contest, left_out, before)
+    } else {
+      loses_to_one(object, contest, left_out, before)
+    }
+  }
+}
+
+proof fn loses_to_eight(loser: Object, contest: Contest, left_out: [Id], turns: Turns) {
+  spec drawn = drawn_of(contest.objects, contest.shapes, left_out)
+
+  require is_outcome(contest, left_out, turns), all_have_a_chance(contest.objects, contest.timing)
+  require contest.objects.has(loser), left_out.has(loser.id)
+  require every object in contest.objects { object.group is none }
+
+  claim drawn_ahead(loser.id, drawn, turns).size >= slot_count
+
+  competitor = contest.competitor(loser.id)
+  ids_name_objects(contest)
+  is_single(loser, contest, turns)
+  prove every other in drawn {
+    contest.outranks(contest.competitor(other.id), competitor, turns)
+      == (place(turns.queue, other.id) < place(turns.queue, loser.id))
+  } by {
+    is_single(other, contest, turns)
+  }
+
+  prove contest.betters(competitor, drawn, turns) == drawn_ahead(loser.id, drawn, turns)
+  offered = contest.with_its_betters(competitor, drawn, turns)
+  if offered.size <= slot_count { eight_have_room(offered, contest.shapes, contest.timing) }
+}
+
+// Any competitor has room by itself, so a loser has a better, whose first part was ahead of it.
+proof fn loses_to_one(loser: Object, contest: Contest, left_out: [Id], turns: Turns) {
+  spec drawn = drawn_of(contest.objects, contest.shapes, left_out)
+
+  require is_outcome(contest, left_out, turns), all_have_a_chance(contest.objects, contest.timing)
+  require contest.objects.has(loser), left_out.has(loser.id)
+
+  claim drawn_ahead(loser.id, drawn, turns).size >= 1
+
+  competitor = contest.competitor(loser.id)
+  betters = contest.betters(competitor, drawn, turns)
+  ids_name_objects(contest)
+  has_room_alone(loser, contest, turns)
+  if betters.size == 0 {
+    prove contest.with_its_betters(competitor, drawn, turns) == contest.members(competitor)
+  }
+
+  prove betters.size > 0
+  better = betters[0]
+  prove drawn.has(better) and contest.outranks(contest.competitor(better.id), competitor, turns)
+  has_a_turn(contest, turns, better.id)
+  has_a_turn(contest, turns, loser.id)
+  places_match(turns.queue)
+  first = turns.queue[contest.turn(contest.competitor(better.id), turns)]
+  prove not left_out.has(first) and place(turns.queue, first) < place(turns.queue, loser.id)
+  prove every object in contest.objects {
+    if object.id == first { drawn_ahead(loser.id, drawn, turns).has(object) }
+  }
+}
+
+proof fn has_room_alone(object: Object, contest: Contest, turns: Turns) {
+  spec members = contest.members(contest.competitor(object.id))
+
+  require are_valid(contest.objects, contest.shapes), contest.objects.has(object)
+  require object.is_on_screen(contest.shapes), all_have_a_chance(contest.objects, contest.timing)
+
+  claim has_room(members, contest.shapes, contest.timing)
+
+  ids_name_objects(contest)
+  if contest.competitor_of(object) is :group(group) {
+    prove members == contest.parts(group)
+  } else {
+    is_single(object, contest, turns)
+    eight_have_room(members, contest.shapes, contest.timing)
+  }
+}
+
+proof fn drawn_have_their_own_ids(objects: [Object], shapes: [Shape], left_out: [Id]) {
+  require are_valid(objects, shapes)
+  claim drawn_of(objects, shapes, left_out).all_distinct(object => object.id)
+}
+
+// A loser passes each drawn object that was ahead of it, and nobody passes it.
+proof fn moves_up(loser: Id, drawn: [Object], left_out: [Id], before: Turns, after: Turns) {
+  spec ahead = drawn_ahead(loser, drawn, before)
+
+  require takes_turns(before, after, drawn, left_out), left_out.has(loser)
+  require drawn.all_distinct(object => object.id), every object in drawn { object.id != loser }
+
+  claim place(after.queue, loser) + ahead.size <= place(before.queue, loser)
+
+  places_match(before.queue)
+  places_match(after.queue)
+  still_ahead = after.queue[..place(after.queue, loser)]
+  passed = ahead.map(object => object.id)
+  prove every id in still_ahead {
+    after.waits[id] > 0 and place(before.queue, id) < place(before.queue, loser)
+  }
+
+  pigeonhole_in_range(
+    still_ahead + passed,
+    id => place(before.queue, id),
+    0,
+    place(before.queue, loser),
+  )
+}

@@ -1,0 +1,130 @@
+// Who competes with whom in a frame, and in what order. This is only for proofs.
+import ../console/hardware { Timing }
+import ../console/shape { Shape }
+import ./ids { Id, max_objects }
+import ./objects { Group, Object, are_valid }
+import ./room { has_room }
+import ./turns { Turns, place, places_match }
+
+pub spec data Contest { objects: List<Object>, shapes: List<Shape>, timing: Timing }
+
+pub spec type Competitor = object(Id) | group(Group)
+
+// A group's parts that are on the screen.
+pub spec fn Contest.parts(self, group: Group) -> [Object] {
+  @objects.filter(object => object.group == group and object.is_on_screen(@shapes))
+}
+
+pub spec fn Contest.is_too_big(self, group: Group) -> Bool {
+  opaque
+
+  not has_room(@parts(group), @shapes, @timing)
+}
+
+// The list has just the groups that are too big, from the lowest up.
+pub spec fn Contest.is_list_of_too_big(self, groups: [Group]) -> Bool {
+  (every group: Group { groups.has(group) == @is_too_big(group) })
+    and every later in 0..groups.size {
+      every k in 0..later { groups[k] < groups[later] }
+    }
+}
+
+pub spec fn Contest.is_on_screen(self, id: Id) -> Bool {
+  any object in @objects { object.id == id and object.is_on_screen(@shapes) }
+}
+
+// An object competes as its group, unless it has none or that's too big.
+pub spec fn Contest.competitor(self, id: Id) -> Competitor {
+  opaque
+
+  object = @objects.first_where(object => object.id == id) else return :object(id)
+  @competitor_of(object)
+}
+
+pub spec fn Contest.competitor_of(self, object: Object) -> Competitor {
+  group = object.group else return :object(object.id)
+  if @is_too_big(group) { :object(object.id) } else { :group(group) }
+}
+
+// The objects on the screen that compete as one.
+pub spec fn Contest.members(self, competitor: Competitor) -> [Object] {
+  @objects.filter(object => object.is_on_screen(@shapes) and @competitor(object.id) == competitor)
+}
+
+// One of its objects is marked essential, whether or not that one is on the screen.
+pub spec fn Contest.is_essential(self, competitor: Competitor) -> Bool {
+  opaque
+
+  any object in @objects { object.is_essential and @competitor(object.id) == competitor }
+}
+
+// The place in the queue of the first of its objects that's on the screen.
+pub spec fn Contest.turn(self, competitor: Competitor, turns: Turns) -> Int {
+  opaque
+
+  turns.queue.find_where(id => @is_on_screen(id) and @competitor(id) == competitor) else max_objects
+}
+
+// Essential competitors come first, and then those whose turn it is.
+pub spec fn Contest.outranks(self, one: Competitor, other: Competitor, turns: Turns) -> Bool {
+  if @is_essential(one) != @is_essential(other) { return @is_essential(one) }
+  @turn(one, turns) < @turn(other, turns)
+}
+
+// The drawn objects that outrank a competitor.
+pub spec fn Contest.betters(
+  self,
+  competitor: Competitor,
+  drawn: [Object],
+  turns: Turns,
+) -> [Object] {
+  drawn.filter(other => @outranks(@competitor(other.id), competitor, turns))
+}
+
+pub spec fn Contest.with_its_betters(
+  self,
+  competitor: Competitor,
+  drawn: [Object],
+  turns: Turns,
+) -> [Object] {
+  @betters(competitor, drawn, turns) + @members(competitor)
+}
+
+// Each competitor is drawn whole or left out whole.
+pub spec fn Contest.splits_nobody(self, left_out: [Id]) -> Bool {
+  every id: Id {
+    every other: Id {
+      if left_out.has(id) and @is_on_screen(other) and @competitor(other) == @competitor(id) {
+        left_out.has(other)
+      }
+    }
+  }
+}
+
+// A competitor is only left out if there's no room for it beside the drawn objects that outrank it.
+pub spec fn Contest.has_no_room_for(self, left_out: [Id], drawn: [Object], turns: Turns) -> Bool {
+  every id in left_out {
+    not has_room(@with_its_betters(@competitor(id), drawn, turns), @shapes, @timing)
+  }
+}
+
+pub proof fn ids_name_objects(contest: Contest) {
+  require are_valid(contest.objects, contest.shapes)
+  claim every object in contest.objects {
+    contest.competitor(object.id) == contest.competitor_of(object)
+      and contest.is_on_screen(object.id) == object.is_on_screen(contest.shapes)
+  }
+}
+
+// The turn of an object's competitor is that of one of its objects, and no later than its own.
+pub proof fn has_a_turn(contest: Contest, turns: Turns, id: Id) {
+  spec turn = contest.turn(contest.competitor(id), turns)
+
+  require contest.is_on_screen(id)
+
+  claim 0 <= turn <= place(turns.queue, id) < max_objects
+  claim contest.is_on_screen(turns.queue[turn])
+    and contest.competitor(turns.queue[turn]) == contest.competitor(id)
+
+  places_match(turns.queue)
+}
