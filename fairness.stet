@@ -77,6 +77,53 @@ pub proof fn singles_are_equals(
   is_single(other, contest, Turns.new())
 }
 
+// It also covers any two groups that aren't too big, and match in kind and in their parts' y and
+// height.
+pub proof fn groups_are_equals(
+  objects: [Object],
+  shapes: [Shape],
+  timing: Timing,
+  groups: (Group, Group),
+  one: Character,
+  other: Character,
+) {
+  spec contest = Contest { objects, shapes, timing }
+
+  require are_valid(objects, shapes), are_level_groups(contest, groups.0, groups.1)
+  require has_essential_part(objects, groups.0) == has_essential_part(objects, groups.1)
+  require one.is_made_of(contest.parts(groups.0)), other.is_made_of(contest.parts(groups.1))
+
+  claim are_equals(contest, one, other)
+
+  group_is_in(one, groups.0, contest)
+  group_is_in(other, groups.1, contest)
+}
+
+spec fn Character.is_made_of(self, parts: [Object]) -> Bool {
+  @ids.has(@id) and every id: Id {
+    @ids.has(id) == any part in parts { part.id == id }
+  }
+}
+
+proof fn group_is_in(character: Character, group: Group, contest: Contest) {
+  require are_valid(contest.objects, contest.shapes), not contest.is_too_big(group)
+  require character.is_made_of(contest.parts(group))
+
+  claim character.is_in(contest) and contest.competitor(character.id) == :group(group)
+  claim contest.members(:group(group)) == contest.parts(group)
+  claim contest.is_essential(:group(group)) == has_essential_part(contest.objects, group)
+
+  ids_name_objects(contest)
+  prove every object in contest.objects {
+    contest.parts(group).has(object)
+      == (object.group == group and object.is_on_screen(contest.shapes))
+  }
+
+  if contest.parts(group).first_where(part => part.id == character.id) is some(part) {
+    is_whole(part, group, contest)
+  }
+}
+
 // The place in the queue of a character's first id.
 spec fn Character.turn(self, turns: Turns) -> Int {
   opaque

@@ -6,6 +6,7 @@ fn Multiplexer.draw_harmlessly(edit self, objects: [Object], shapes: [Shape]) ->
     fails ObjectError {
   spec waits = (old @planner.turns).waits
   spec timing = old @planner.timing
+  spec contest = Contest { objects, shapes, timing }
   spec on_screen = objects.filter(object => object.is_on_screen(shapes))
   spec essential = on_screen.filter(object => is_tied_to_essential(object, objects))
 
@@ -44,6 +45,21 @@ fn Multiplexer.draw_harmlessly(edit self, objects: [Object], shapes: [Shape]) ->
     }
   }
 
+  // The same goes for two groups on the same lines that aren't too big, where a group has been
+  // hidden for as long as the longest of its parts on the screen.
+  claim if succeeds {
+    every loser in objects {
+      every winner in drawn_of(objects, shapes, result) {
+        if result.has(loser.id)
+            and loser.group is some(lost)
+            and winner.group is some(won)
+            and are_level_groups(contest, lost, won) {
+          deserves_to_win(contest, won, lost, waits)
+        }
+      }
+    }
+  }
+
   // Nobody starves. If nothing is essential and the vertical blank can load every slot, each frame
   // that an object is left out of takes it up the queue, and by eight places if there are no
   // groups. That has only 64 places, so it can't happen 64 frames running, or eight without groups.
@@ -54,7 +70,6 @@ fn Multiplexer.draw_harmlessly(edit self, objects: [Object], shapes: [Shape]) ->
   }
 
   spec turns = @planner.turns
-  spec contest = Contest { objects, shapes, timing }
   left_out = copy @draw(objects, shapes).left_out()
   spec drawn = drawn_of(objects, shapes, left_out)
   proof {
@@ -80,6 +95,21 @@ fn Multiplexer.draw_harmlessly(edit self, objects: [Object], shapes: [Shape]) ->
       }
     } by {
       single_loses_fairly(loser, winner, contest, left_out, turns)
+    }
+
+    prove every loser in objects {
+      every winner in drawn {
+        if left_out.has(loser.id)
+            and loser.group is some(lost)
+            and winner.group is some(won)
+            and are_level_groups(contest, lost, won) {
+          deserves_to_win(contest, won, lost, turns.waits)
+        }
+      }
+    } by {
+      if loser.group is some(one) and winner.group is some(other) {
+        group_loses_fairly(loser, winner, one, other, contest, left_out, turns)
+      }
     }
 
     if all_have_a_chance(objects, timing) {
@@ -123,4 +153,31 @@ spec fn is_tied_to_essential(object: Object, objects: [Object]) -> Bool {
 
 spec fn are_level_singles(one: Object, other: Object, shapes: [Shape]) -> Bool {
   one.group is none and other.group is none and rows_of(one, shapes) == rows_of(other, shapes)
+}
+
+// Neither is too big, and their parts on the screen match in y and height.
+spec fn are_level_groups(contest: Contest, one: Group, other: Group) -> Bool {
+  not contest.is_too_big(one)
+    and not contest.is_too_big(other)
+    and is_permutation(
+      contest.parts(one).map(part => rows_of(part, contest.shapes)),
+      contest.parts(other).map(part => rows_of(part, contest.shapes)),
+    )
+}
+
+spec fn has_essential_part(objects: [Object], group: Group) -> Bool {
+  any object in objects { object.group == group and object.is_essential }
+}
+
+spec fn deserves_to_win(
+  contest: Contest,
+  won: Group,
+  lost: Group,
+  waits: [Int; max_objects],
+) -> Bool {
+  is_essential = has_essential_part(contest.objects, won)
+  if is_essential != has_essential_part(contest.objects, lost) { return is_essential }
+  any longest in contest.parts(won) {
+    every part in contest.parts(lost) { waits[part.id] <= waits[longest.id] }
+  }
 }

@@ -218,6 +218,61 @@ proof fn single_loses_fairly(
   places_match(turns.queue)
 }
 
+// A group that isn't too big competes as its parts on the screen.
+proof fn is_whole(part: Object, group: Group, contest: Contest) {
+  require are_valid(contest.objects, contest.shapes), contest.objects.has(part)
+  require part.group == group, not contest.is_too_big(group)
+
+  claim contest.competitor(part.id) == :group(group)
+  claim contest.members(:group(group)) == contest.parts(group)
+  claim contest.is_essential(:group(group)) == has_essential_part(contest.objects, group)
+
+  ids_name_objects(contest)
+  prove every object in contest.objects {
+    (contest.competitor(object.id) == :group(group)) == (object.group == group)
+  }
+
+  filter_same(
+    contest.objects,
+    object => object.is_on_screen(contest.shapes)
+      and contest.competitor(object.id) == :group(group),
+    object => object.group == group and object.is_on_screen(contest.shapes),
+  )
+}
+
+proof fn group_loses_fairly(
+  loser: Object,
+  winner: Object,
+  lost: Group,
+  won: Group,
+  contest: Contest,
+  left_out: [Id],
+  turns: Turns,
+) {
+  require is_outcome(contest, left_out, turns), are_level_groups(contest, lost, won)
+  require contest.objects.has(loser), left_out.has(loser.id), loser.group == lost
+  require drawn_of(contest.objects, contest.shapes, left_out).has(winner), winner.group == won
+
+  claim deserves_to_win(contest, won, lost, turns.waits)
+
+  ids_name_objects(contest)
+  is_whole(loser, lost, contest)
+  is_whole(winner, won, contest)
+  could_swap(loser.id, winner.id, contest, left_out, turns)
+  if has_essential_part(contest.objects, won) == has_essential_part(contest.objects, lost) {
+    places_match(turns.queue)
+    has_a_turn(contest, turns, winner.id)
+    first = turns.queue[contest.turn(:group(won), turns)]
+    prove every part in contest.parts(lost) { turns.waits[part.id] <= turns.waits[first] } by {
+      has_a_turn(contest, turns, part.id)
+    }
+
+    prove every object in contest.objects {
+      if object.id == first { contest.parts(won).has(object) }
+    }
+  }
+}
+
 proof fn eight_have_room(objects: [Object], shapes: [Shape], timing: Timing) {
   require objects.size <= slot_count,
     timing.writes_on(0) >= hardware.registers_per_slot * slot_count
@@ -312,7 +367,7 @@ proof fn has_room_alone(object: Object, contest: Contest, turns: Turns) {
 
   ids_name_objects(contest)
   if contest.competitor_of(object) is :group(group) {
-    prove members == contest.parts(group)
+    is_whole(object, group, contest)
   } else {
     is_single(object, contest, turns)
     eight_have_room(members, contest.shapes, contest.timing)
