@@ -17,7 +17,6 @@ fn Multiplexer.extra_losses(edit self, scenes: [Scene], one: Character, other: C
   var extra = 0
   for scene in scenes {
     invariant extra == lead(@planner.turns, one, other) - first_lead
-    invariant @planner.timing == old @planner.timing
 
     extra += @extra_loss(scene, one, other)
   }
@@ -113,12 +112,6 @@ proof fn group_is_in(character: Character, group: Group, contest: Contest) {
   claim contest.members(:group(group)) == contest.parts(group)
   claim contest.is_essential(:group(group)) == has_essential_part(contest.objects, group)
 
-  ids_name_objects(contest)
-  prove every object in contest.objects {
-    contest.parts(group).has(object)
-      == (object.group == group and object.is_on_screen(contest.shapes))
-  }
-
   if contest.parts(group).first_where(part => part.id == character.id) is some(part) {
     is_whole(part, group, contest)
   }
@@ -152,8 +145,9 @@ fn Multiplexer.extra_loss(edit self, scene: Scene, one: Character, other: Charac
   spec drawn = drawn_of(scene.objects, scene.shapes, left_out)
   proof {
     every_plan_takes_room(@frame.writes(), drawn, scene.shapes, @planner.timing)
-    prove is_outcome(contest, left_out, turns)
     loser_was_behind(one, other, contest, left_out, turns)
+
+    // Each character's ids share one fate, so the order among them doesn't matter.
     waits_together(one, contest, left_out, turns, @planner.turns)
     waits_together(other, contest, left_out, turns, @planner.turns)
     lead_passes(one, other, left_out.has(one.id), left_out.has(other.id), turns, @planner.turns)
@@ -205,12 +199,6 @@ proof fn waits_together(
   require character.is_in(contest), contest.splits_nobody(left_out)
   require takes_turns(before, after, drawn_of(contest.objects, contest.shapes, left_out), left_out)
   claim character.has_waited(left_out.has(character.id), before, after)
-
-  prove every object in contest.objects {
-    if object.is_on_screen(contest.shapes) and not left_out.has(object.id) {
-      drawn_of(contest.objects, contest.shapes, left_out).has(object)
-    }
-  }
 }
 
 proof fn has_a_first_id(character: Character, turns: Turns) {
@@ -240,8 +228,9 @@ proof fn lead_passes(
   claim lead(after, one, other)
     == if one_lost == other_lost { lead(before, one, other) } else { Int(one_lost) }
 
-  places_match(before.queue)
   places_match(after.queue)
+
+  // Each one's first id before the frame is compared with the other's first id after it.
   has_a_first_id(one, before)
   has_a_first_id(one, after)
   has_a_first_id(other, before)

@@ -74,7 +74,6 @@ fn Multiplexer.draw_harmlessly(edit self, objects: [Object], shapes: [Shape]) ->
   spec drawn = drawn_of(objects, shapes, left_out)
   proof {
     every_plan_takes_room(@frame.writes(), drawn, shapes, timing)
-    prove is_outcome(contest, left_out, turns)
     no_part_is_missing(contest, left_out)
 
     prove every id in left_out { not has_room(on_screen, shapes, timing) } by {
@@ -119,8 +118,6 @@ fn Multiplexer.draw_harmlessly(edit self, objects: [Object], shapes: [Shape]) ->
         gains_places(id, contest, left_out, turns, @planner.turns)
       }
     }
-
-    if left_out.size > 0 { prove left_out.has(left_out[0]) }
   }
 
   left_out

@@ -53,7 +53,6 @@ proof fn none_is_offered_twice(
 
   prove drawn.all_distinct(object => object)
   prove contest.betters(one, drawn, turns).all_distinct(object => object)
-  prove contest.members(other).all_distinct(object => object)
 }
 
 // There's no room for any list that has a loser's competitor and all that outrank it.
@@ -115,7 +114,6 @@ proof fn counts_as_essential(object: Object, contest: Contest) {
   if object.group is some(group) and is_tied_to_essential(object, contest.objects) {
     prove every part in contest.parts(group) { essential.has(part) }
     fewer_have_room(contest.parts(group), essential, contest.shapes, contest.timing)
-    prove not contest.is_too_big(group)
   }
 }
 
@@ -133,7 +131,6 @@ proof fn could_swap(loser: Id, winner: Id, contest: Contest, left_out: [Id], tur
     drawn = drawn_of(contest.objects, contest.shapes, left_out)
     betters = contest.betters(lost, drawn, turns)
     none_is_offered_twice(lost, won, contest, left_out, turns)
-    prove every object in contest.members(won) { drawn.has(object) }
     fewer_have_room(betters + contest.members(won), drawn, contest.shapes, contest.timing)
     level_have_room(
       betters,
@@ -166,7 +163,6 @@ proof fn level_have_room(
         == count_in_band(rest + others, shapes, first, end)
     }
   } by {
-    permutation_filter(rows, other_rows, lines => max(lines.y, 0) < end and lines.bottom >= first)
     prove count_in_band(objects, shapes, first, end)
       == rows.count(lines => max(lines.y, 0) < end and lines.bottom >= first)
     prove count_in_band(others, shapes, first, end)
@@ -187,7 +183,6 @@ proof fn is_single(object: Object, contest: Contest, turns: Turns) {
 
   ids_name_objects(contest)
   has_a_turn(contest, turns, object.id)
-  places_match(turns.queue)
   members = contest.members(competitor)
   prove members.has(object) and members.all(other => other == object)
   prove members.all_distinct(other => other)
@@ -211,7 +206,6 @@ proof fn single_loses_fairly(
     winner.is_essential
   }
 
-  ids_name_objects(contest)
   is_single(loser, contest, turns)
   is_single(winner, contest, turns)
   could_swap(loser.id, winner.id, contest, left_out, turns)
@@ -226,11 +220,6 @@ proof fn is_whole(part: Object, group: Group, contest: Contest) {
   claim contest.competitor(part.id) == :group(group)
   claim contest.members(:group(group)) == contest.parts(group)
   claim contest.is_essential(:group(group)) == has_essential_part(contest.objects, group)
-
-  ids_name_objects(contest)
-  prove every object in contest.objects {
-    (contest.competitor(object.id) == :group(group)) == (object.group == group)
-  }
 
   filter_same(
     contest.objects,
@@ -255,20 +244,14 @@ proof fn group_loses_fairly(
 
   claim deserves_to_win(contest, won, lost, turns.waits)
 
-  ids_name_objects(contest)
   is_whole(loser, lost, contest)
   is_whole(winner, won, contest)
   could_swap(loser.id, winner.id, contest, left_out, turns)
   if has_essential_part(contest.objects, won) == has_essential_part(contest.objects, lost) {
-    places_match(turns.queue)
     has_a_turn(contest, turns, winner.id)
     first = turns.queue[contest.turn(:group(won), turns)]
     prove every part in contest.parts(lost) { turns.waits[part.id] <= turns.waits[first] } by {
       has_a_turn(contest, turns, part.id)
-    }
-
-    prove every object in contest.objects {
-      if object.id == first { contest.parts(won).has(object) }
     }
   }
 }
@@ -292,6 +275,7 @@ proof fn gains_places(loser: Id, contest: Contest, left_out: [Id], before: Turns
 
   claim place(after.queue, loser) <= place(before.queue, loser) - least_gain(contest.objects)
 
+  // No drawn object is counted twice among those that the loser passes.
   drawn_have_their_own_ids(contest.objects, contest.shapes, left_out)
   moves_up(loser, drawn, left_out, before, after)
   if contest.objects.first_where(object => object.id == loser) is some(object) {
@@ -313,7 +297,6 @@ proof fn loses_to_eight(loser: Object, contest: Contest, left_out: [Id], turns: 
   claim drawn_ahead(loser.id, drawn, turns).size >= slot_count
 
   competitor = contest.competitor(loser.id)
-  ids_name_objects(contest)
   is_single(loser, contest, turns)
   prove every other in drawn {
     contest.outranks(contest.competitor(other.id), competitor, turns)
@@ -322,7 +305,6 @@ proof fn loses_to_eight(loser: Object, contest: Contest, left_out: [Id], turns: 
     is_single(other, contest, turns)
   }
 
-  prove contest.betters(competitor, drawn, turns) == drawn_ahead(loser.id, drawn, turns)
   offered = contest.with_its_betters(competitor, drawn, turns)
   if offered.size <= slot_count { eight_have_room(offered, contest.shapes, contest.timing) }
 }
@@ -338,13 +320,8 @@ proof fn loses_to_one(loser: Object, contest: Contest, left_out: [Id], turns: Tu
 
   competitor = contest.competitor(loser.id)
   betters = contest.betters(competitor, drawn, turns)
-  ids_name_objects(contest)
   has_room_alone(loser, contest, turns)
-  if betters.size == 0 {
-    prove contest.with_its_betters(competitor, drawn, turns) == contest.members(competitor)
-  }
 
-  prove betters.size > 0
   better = betters[0]
   prove drawn.has(better) and contest.outranks(contest.competitor(better.id), competitor, turns)
   has_a_turn(contest, turns, better.id)
@@ -369,6 +346,7 @@ proof fn has_room_alone(object: Object, contest: Contest, turns: Turns) {
   if contest.competitor_of(object) is :group(group) {
     is_whole(object, group, contest)
   } else {
+    // The vertical blank has time for any one object.
     is_single(object, contest, turns)
     eight_have_room(members, contest.shapes, contest.timing)
   }

@@ -177,16 +177,6 @@ proof fn whose_turn(contest: Contest, turns: Turns, position: Int) {
           and contest.turn(competitor, turns) >= position)
     }
   }
-
-  places_match(turns.queue)
-  if contest.is_on_screen(id) { has_a_turn(contest, turns, id) }
-  prove every other: Id {
-    if contest.is_on_screen(other) and contest.turn(contest.competitor(other), turns) == position {
-      contest.is_on_screen(id) and contest.competitor(other) == competitor
-    }
-  } by {
-    has_a_turn(contest, turns, other)
-  }
 }
 
 // One more rank has been offered a place. `ids` are those that have it, of which there may be none.

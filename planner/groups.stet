@@ -132,6 +132,4 @@ proof fn competes_alone(contest: Contest, object: Object) {
   require contest.is_on_screen(object.id), contest.competitor_of(object) is :object(_)
   claim is_together_with(IdSet.of(object.id), object.id, contest)
   claim object.is_essential == contest.is_essential(contest.competitor(object.id))
-
-  ids_name_objects(contest)
 }

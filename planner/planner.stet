@@ -130,7 +130,7 @@ pub fn Planner.plan(edit self, objects: [Object], shapes: [Shape], edit plan: Pl
   }
 
   lineup = Lineup.of(objects, on_screen, groups, too_big, proof_only(contest))
-  spec chooser = self
+  spec chooser = self  // The sort changes self before the choice's claims are used.
   drawn = @choose(lineup, proof_only(contest))
   left_out = on_screen.without(drawn)
   plan.sort_moves = @order.update(@ys)
@@ -146,8 +146,6 @@ pub fn Planner.plan(edit self, objects: [Object], shapes: [Shape], edit plan: Pl
     drawn.has(id) == any object in shown { object.id == id }
   }
 
-  prove chooser.has_entered(contest)
-  prove every object in shown { chooser.holds(object, shapes) }
   prove every id in plan.left_out() { chooser.is_crowded_out(id, drawn, contest) }
   prove every id in plan.left_out() {
     not has_room(contest.with_its_betters(contest.competitor(id), shown, @turns), shapes, @timing)
@@ -189,6 +187,7 @@ fn Planner.enter(edit self, objects: [Object], shapes: [Shape]) -> IdSet {
 
   var on_screen = IdSet {}
   for at, object in objects {
+    // The set holds just the ids on the screen of the objects before this one.
     invariant every id: Id {
       on_screen.has(id)
         == any other in objects[..at] { other.id == id and other.is_on_screen(shapes) }
@@ -250,7 +249,6 @@ fn Planner.find_too_big(self, groups: Groups) -> GroupSet {
     }
 
     var alone = Choice {}
-    prove alone.accepted.union(groups.parts[group]) == groups.parts[group]
     if not @accept_all(edit alone, groups.parts[group]) { too_big.add(group) }
   }
 
@@ -356,7 +354,6 @@ fn Planner.accept_all(self, edit choice: Choice, ids: IdSet) -> Bool {
   var trial = choice, list = [Id(0); max_objects]
   count = ids.list_into(edit list)
   for at, id in list[..count] {
-    invariant @has_booked(trial)
     invariant every other: Id {
       trial.accepted.has(other) == (choice.accepted.has(other) or list[..at].has(other))
     }

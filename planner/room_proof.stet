@@ -97,8 +97,6 @@ proof fn has_room_if_fits(objects: [Object], shapes: [Shape], timing: Timing, ti
         span.deadline <= to and span.release >= from
       }
     }
-
-    prove count_in_band(objects, shapes, first, end) <= crowd(spans, from, to)
   }
 }
 
@@ -115,8 +113,6 @@ proof fn can_load_if_has_room(planner: Planner, set: IdSet, objects: [Object], s
 
   ids = objects.map(object => object.id)
   fits_if_has_room(objects, shapes, planner.timing, planner.ticks)
-  prove planner.spans(ids) == objects.map(object => span_of(object, shapes, planner.ticks))
-  prove every object in objects { ids.has(object.id) }
   can_load_list(planner, set, ids)
 }
 
@@ -128,7 +124,6 @@ proof fn has_room_if_can_load(planner: Planner, set: IdSet, objects: [Object], s
 
   ids = objects.map(object => object.id)
   list_fits(planner, set, ids)
-  prove planner.spans(ids) == objects.map(object => span_of(object, shapes, planner.ticks))
   has_room_if_fits(objects, shapes, planner.timing, planner.ticks)
 }
 
@@ -155,23 +150,14 @@ proof fn is_too_big_if_refused(
   claim contest.is_too_big(group) == (groups.named.has(group) and not planner.can_load(set))
 
   parts = contest.parts(group)
-  ids_name_objects(contest)
   prove parts.all_distinct(object => object.id)
   prove every object in parts { planner.holds(object, contest.shapes) and set.has(object.id) }
-  prove every id: Id {
-    if set.has(id) {
-      any object in parts { object.id == id }
-    }
-  }
 
   if has_room(parts, contest.shapes, planner.timing) {
     can_load_if_has_room(planner, set, parts, contest.shapes)
   }
 
   if planner.can_load(set) { has_room_if_can_load(planner, set, parts, contest.shapes) }
-  if not groups.named.has(group) {
-    prove has_room(parts, contest.shapes, planner.timing) by { prove parts.size == 0 }
-  }
 }
 
 proof fn has_no_room(planner: Planner, loser: Id, shown: [Object], drawn: IdSet, contest: Contest) {
@@ -188,7 +174,6 @@ proof fn has_no_room(planner: Planner, loser: Id, shown: [Object], drawn: IdSet,
   claim not has_room(offered, contest.shapes, planner.timing)
 
   if has_room(offered, contest.shapes, planner.timing) {
-    prove every object in offered { planner.holds(object, contest.shapes) }
     prove every set: IdSet { not planner.crowds_out(set, loser, drawn, contest) } by {
       if planner.crowds_out(set, loser, drawn, contest) {
         can_load_if_has_room(planner, set, offered, contest.shapes)
