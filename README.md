@@ -33,7 +33,43 @@ fn main() {
 
 An `Object` also has a `shape`, which is a position in `shapes`, and a `palette`. Its `id`, from 0 to 63, says which object it is from frame to frame, so the list can be in any order. `draw` fails if two objects share an id or one's shape doesn't exist.
 
-The demo sends a submarine through a school of fish. Its GIF has a chart beside the picture, which shows what each slot draws on each line, and in white where it's rewritten.
+### Groups
+A character that's larger than one shape is made of several objects. Give them the same `group`, from 0 to 63, and they take their turn as one, so it's drawn whole or not at all. Group numbers are unrelated to ids, and can change between frames.
+
+```stet
+import toy/sprites { Id, Multiplexer, Object, Shape, Timing }
+
+const shapes = [Shape.parse("1111111111111111\n".repeat(16))]
+const timing = Timing.uniform(write_cycles: 8, line_cycles: 20, blank_cycles: 256)
+
+fn main() {
+  // A boss of three parts is in a row with eight bullets.
+  var objects = List.filled_by(11, n => Object { id: Id(n), x: i16(16 * n), y: 50 })
+  for edit part in objects[6..9] { part.group = 0 }
+
+  var multiplexer = Multiplexer(timing)
+  for number in 0..4 {
+    // A boss that's eleven parts wide could never be loaded.
+    if number == 3 {
+      for edit part in objects { part.group = 0 }
+    }
+
+    frame = multiplexer.draw(objects, shapes)
+    Console.print("left out {frame.left_out()}, too big {frame.too_big()}")
+  }
+}
+```
+```text
+left out [6, 7, 8], too big []
+left out [5, 9, 10], too big []
+left out [2, 3, 4], too big []
+left out [0, 1, 8], too big [0]
+```
+
+A group is too big if its parts on the screen couldn't be loaded even with nothing else there. So that it doesn't vanish, its parts compete in that frame as if they had no group, and `frame.too_big()` lists its number. That depends on the timing too: with the one above, a wall of these blocks fits if it's 4 wide and 3 tall, and not if it's 5 wide and 2 tall.
+
+### The demo
+The demo sends a submarine and a whale through a school of fish. The submarine is essential, and the whale is a group of six parts, which blinks whole. Its GIF has a chart beside the picture, which shows what each slot draws on each line, and in white where it's rewritten.
 
     stet build demo/main.stet -o tmp/reef && tmp/reef --gif tmp/reef.gif
 
@@ -48,7 +84,9 @@ An object is on the screen if it would color at least one pixel there. Any other
 
 Essential objects are offered a place first. Within each kind, the next is the one that has been left out of the most frames since it was last drawn. Two that tie keep the order that they had in the last frame. An object is accepted if it and all those accepted before it can be loaded in time, at four writes each. That test is exact, so an object is never left out where some other choice of slots or lines would have made room for those writes. A load never skips a register that's already right, though that could make more.
 
-So a row of n equal objects, with time to load eight, shows each in 8 of every n frames. If nothing is essential and the vertical blank can load eight slots, no object is left out more than seven frames running.
+A group that isn't too big is one competitor. It's essential if any part is, even one that's off the screen. It's offered a place once, when the first of its parts on the screen would be, and is accepted if all those parts fit. Otherwise they're all reported, and take no room from later objects. Waits still belong to ids, and groups make no difference to which object is in front.
+
+So without groups, a row of n equal objects, with time to load eight, shows each in 8 of every n frames. If nothing is essential and the vertical blank can load eight slots, no object is left out more than 63 frames running, or seven in frames without groups.
 
 ## What's proved, and what's tested
 **Proved,** for every timing, every frame and whatever frames came before:
@@ -56,17 +94,19 @@ So a row of n equal objects, with time to load eight, shows each in 8 of every n
 - A frame is refused exactly when two objects share an id or one's shape doesn't exist, and a refused frame changes nothing.
 - The writes are in order, keep to each line's spare cycles, never touch a slot that's in use, and arm each slot in time for its top row. There are four for each object that's drawn, and no others, and the picture is what they draw.
 - Each object on the screen is either drawn whole or reported as left out, and no other id is reported. Every pixel is that of the foremost drawn object that covers it, or 0 if none does.
-- An object is left out only if no list of writes could load it along with the drawn objects that outrank it. That covers any slots, lines and order, at four writes an object.
-- Rank is as "Who is drawn" says: essential first, then the longest wait, then the last frame's order. A wait is reset when its object is drawn, and otherwise only changes by one for each frame that it's left out of.
-- So nothing flickers if there's room to load everything on the screen that way, and no essential object does if there's room for those. Of two objects on the same lines, an essential one never loses to an ordinary one, and within a kind a longer wait never loses to a shorter one.
-- Over any run of frames in which two objects on the screen have the same kind, y and height, they're left out equally often, give or take one frame.
-- If nothing is essential and the vertical blank can load eight slots, each frame that an object is left out of moves it eight places up a queue of 64. That's why it can't happen more than seven frames running.
+- A group is never drawn with a part missing, unless the frame lists it as too big. The list is lowest first, and has just the groups whose parts on the screen have no room by themselves.
+- A competitor, which is a group that isn't too big or any other object, is left out only if no list of writes could load it along with the drawn objects that outrank it. That covers any slots, lines and order, at four writes an object.
+- Rank is as "Who is drawn" says: essential first, then the longest wait, then the last frame's order, with a group in the place of its first part on the screen. A wait is reset when its object is drawn, and otherwise only changes by one for each frame that it's left out of.
+- So nothing flickers if there's room to load everything on the screen that way. No essential object does, nor any other part of its group, if there's room for all those.
+- Take two objects with no group that have the same y and height, or two groups that aren't too big and whose parts on the screen match in that way. An essential one never loses to an ordinary one, and within a kind a longer wait never loses to a shorter one. A group's wait is the longest of those parts'.
+- Over any run of frames in which two such objects or groups are of one kind, and keep the same ids on the screen, they're left out equally often, give or take one frame.
+- If nothing is essential and the vertical blank can load eight slots, each frame that an object is left out of moves it up a queue of 64, and by at least eight places if the frame has no groups. That's why it can't happen more than 63 frames running, or seven without groups.
 - The sort's count of its moves is the number of pairs that have passed each other since the last frame.
 - The simulated beam refuses exactly the lists that break the console's rules, and paints every pixel of the others as those rules say.
 
-The claims are on `Multiplexer.advance` in sprites.stet, and in harm.stet, fairness.stet and proved.stet. What their words mean is in console/rules.stet, `Shape.color`, and objects.stet, room.stet, any_plan.stet and turns.stet in planner/.
+The claims are on `Multiplexer.advance` in sprites.stet, and in harm.stet, fairness.stet and proved.stet. What their words mean is in console/rules.stet, `Shape.color`, and objects.stet, contest.stet, room.stet, any_plan.stet and turns.stet in planner/.
 
-**Where the proofs stop.** They take console/rules.stet to be the console, and start from a shape's rows and not its art. They only compare the flicker of objects that are on the same lines. They say nothing about speed. The beam still checks each write as it runs, though it's proved never to refuse one of the planner's.
+**Where the proofs stop.** They take console/rules.stet to be the console, and start from a shape's rows and not its art. They only compare the flicker of objects or groups that are on the same lines. "Room" is a count of the writes that each band of the screen needs. They say nothing about speed. The beam still checks each write as it runs, though it's proved never to refuse one of the planner's.
 
 **Only tested**
 - That a row of n is each drawn in exactly 8 of every n frames.
@@ -75,9 +115,9 @@ The claims are on `Multiplexer.advance` in sprites.stet, and in harm.stet, fairn
 - That an object keeps its place in the sort while it's away.
 - The demo and its GIF.
 
-Generated games are compared, pixel by pixel, with a model that paints each object directly and leaves one out only when counting shows that no plan could load it (tests/model.tests). Between frames they change every field of an object and the shapes themselves, and offer frames that have to be refused.
+Generated games are compared, pixel by pixel, with a model that paints each object directly and leaves one out only when counting shows that no plan could load it (tests/model.tests). Between frames they change every field of an object, including its group, and the shapes themselves, and offer frames that have to be refused.
 
 ## Speed
-On one x86-64 server core, a frame of 60 objects takes 5 to 8 µs, of which about 2 are spent clearing the picture. With 64 of the tallest objects jumping about at random, it takes 8 to 11. A multiplexer is one value of about 70 KB. To time it on your machine:
+On one x86-64 server core, a frame of 60 objects takes 5 to 8 µs, of which about 2 are spent clearing the picture. With 64 of the tallest objects jumping about at random, it takes 8 to 11. Putting every object in a group adds 1 to 2. A multiplexer is one value of about 70 KB. To time it on your machine:
 
     stet build bench/main.stet -o tmp/bench && tmp/bench
