@@ -57,6 +57,30 @@ pub fn Turns.new() -> Turns {
   Turns { queue }
 }
 
+// Returns these turns with each newcomer ahead of the others that have the same wait. It never
+// passes a longer wait, or a stream of newcomers could hide an object for good.
+pub fn Turns.favoring(self, newcomers: IdSet) -> Turns {
+  if newcomers.bits == 0 { return self }
+
+  // Within each run of equal waits, the others are held back until the run ends.
+  var queue = @queue, held = [Id(0); max_objects], placed: Size = 0, held_count: Size = 0
+  for position, id in @queue {
+    if position > 0 and @waits[id] != @waits[@queue[position - 1]] {
+      queue[placed..position].copy_from(held[..held_count])
+      placed = position
+      held_count = 0
+    }
+
+    queue[placed] = id
+    held[held_count] = id
+    placed += Int(newcomers.has(id))
+    held_count += Int(not newcomers.has(id))
+  }
+
+  queue[placed..].copy_from(held[..held_count])
+  Turns { queue, waits: @waits }
+}
+
 // Ends a frame. An id that's in neither set wasn't on the screen, and keeps its wait.
 pub fn Turns.record(edit self, drawn: IdSet, left_out: IdSet) {
   claim never panics except [wait_overflows]

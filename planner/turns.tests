@@ -38,3 +38,23 @@ test "it agrees with a stable sort by wait" (frames: [(u64, u64)]) {
     expect turns.queue[..] == queue and turns.waits == waits
   }
 }
+
+test "newcomers pass those with the same wait, and keep their order" {
+  var turns = Turns.new()
+  turns.record(drawn: IdSet {}, left_out: set_of([7]))
+  turns.record(drawn: IdSet {}, left_out: set_of([7, 8, 9]))
+  expect turns.queue[..5] == [7, 8, 9, 0, 1]
+  expect turns.favoring(set_of([63, 9, 2])).queue[..8] == [7, 9, 8, 2, 63, 0, 1, 3]
+}
+
+test "favoring agrees with a stable sort by wait and then by newness" (frames: [(u64, u64)]) {
+  var turns = Turns.new()
+  for (left_out, new) in frames {
+    turns.record(drawn: IdSet {}, left_out: IdSet { bits: left_out })
+    newcomers = IdSet { bits: new }
+    waits = turns.waits
+    sorted = turns.queue.sorted_by(id => (-waits[id], not newcomers.has(id)))
+    turns = turns.favoring(newcomers)
+    expect turns.queue[..] == sorted and turns.waits == waits
+  }
+}
