@@ -77,6 +77,9 @@ pub type Planner {
   order: HeightOrder = HeightOrder.new(),
   pub readonly turns: Turns = Turns.new(),
 
+  // The ids that were on the screen in the last frame, whether or not they were drawn.
+  pub readonly on_screen: IdSet = IdSet {},
+
   // These are indexed by id. One that's away keeps its last y, and so its place in the order.
   ys: [i16; max_objects] = [0; max_objects],
   entries: [Entry; max_objects] = [Entry {}; max_objects],
@@ -123,6 +126,10 @@ pub fn Planner.plan(edit self, objects: [Object], shapes: [Shape], edit plan: Pl
   check(objects, shapes)
 
   on_screen = @enter(objects, shapes)
+  newcomers = on_screen.without(@on_screen)
+  @on_screen = on_screen
+  @turns = @turns.favoring(newcomers)
+
   groups = Groups.of(objects, on_screen)
   too_big = @find_too_big(groups)
   prove every group: Group { too_big.has(group) == contest.is_too_big(group) } by {
@@ -153,7 +160,9 @@ pub fn Planner.plan(edit self, objects: [Object], shapes: [Shape], edit plan: Pl
     has_no_room(chooser, id, shown, drawn, contest)
   }
 
+  // A newcomer also wins its ties with those that had waited longer until this frame.
   @turns.record(drawn, left_out)
+  @turns = @turns.favoring(newcomers)
 }
 
 fn check(objects: [Object], shapes: [Shape]) fails ObjectError {

@@ -74,14 +74,15 @@ test "a part that's off the screen isn't reported, and doesn't hold the others b
 
 test "a part that's off the screen keeps its wait, and doesn't lend it to its group" {
   var objects = row(10), multiplexer = Multiplexer(timing)
-  expect outcome(edit multiplexer, objects[..8] + [objects[9]]).left_out == [9]
+  below = Object { ..objects[8], y: 150 }  // This is so that it isn't a newcomer later.
+  expect outcome(edit multiplexer, objects[..8] + [below, objects[9]]).left_out == [9]
 
   join(edit objects[8..], 0)
   objects[9].x = 256
   expect outcome(edit multiplexer, objects).left_out == [8]
   expect outcome(edit multiplexer, objects).left_out == [7]
 
-  // Ids 9 and 7 have each waited for a frame, and the one slot goes to the first to have waited.
+  // Ids 9 and 7 have each waited for a frame, and 9 wins the tie for the one slot.
   objects = row(10)
   for edit object in objects[..7] { object.is_essential = true }
   expect outcome(edit multiplexer, objects).left_out == [7, 8]

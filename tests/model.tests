@@ -41,6 +41,7 @@ fn is_impossible(objects: [Placed], writes_before: [Int]) -> Bool {
 type Model {
   queue: List<Int> = List.filled_by(64, id => id),
   waits: List<Int> = List.filled(64, 0),
+  last_on_screen: List<Int> = [],
 }
 
 // The drawn objects are listed from the top down.
@@ -68,8 +69,15 @@ fn Model.choose(edit self, objects: [Object], shapes: [Shape], timing: Timing) -
     }
   }
 
-  ranked = entrants.filter_map(object => place(object, shapes)).sorted_by(placed => {
-    (not placed.object.is_essential, @queue.find(placed.object.id) else panic("every id is queued"))
+  // The newcomers move to the front of the queue, but the one hidden longest still wins.
+  on_screen = entrants.filter_map(object => place(object, shapes))
+  ids = on_screen.map(placed => Int(placed.object.id))
+  newcomers = @queue.filter(id => ids.has(id) and not @last_on_screen.has(id))
+  @queue = newcomers + @queue.filter(id => not newcomers.has(id))
+  @last_on_screen = ids
+  ranked = on_screen.sorted_by(placed => {
+    position = @queue.find(placed.object.id) else panic("every id is queued")
+    (not placed.object.is_essential, -@waits[placed.object.id], position)
   })
 
   var drawn = List<Placed>(), left_out = List<Id>()

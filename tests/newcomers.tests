@@ -1,0 +1,79 @@
+// What a game sees when an object comes onto the screen.
+import sprites { Id, Multiplexer, Object, Shape, Timing }
+
+const shapes =
+  ["1111111111111111\n".repeat(16), "2222\n".repeat(8), "...."].map(art => Shape.parse(art))
+
+const timing = Timing.uniform(write_cycles: 8, line_cycles: 20, blank_cycles: 256)
+
+fn block(id: Int) -> Object { Object { id: Id(id), x: i16(20 * id), y: 50 } }
+
+// Returns blocks that are side by side, from id 0 up.
+fn row(count: Int) -> List<Object> { List.filled_by(count, id => block(id)) }
+
+fn essential(objects: [Object]) -> List<Object> {
+  objects.map(object => Object { ..object, is_essential: true })
+}
+
+// Returns who is left out of each frame, with a new multiplexer.
+fn losers(frames: [List<Object>]) -> List<List<Id>> {
+  var multiplexer = Multiplexer(timing)
+  frames.map(objects => copy multiplexer.draw(objects, shapes).left_out())
+}
+
+test "a newcomer is drawn at once, and isn't the next to blink" {
+  expect losers([row(8), row(9), row(9), row(9)]) == [[], [7], [6], [5]]
+}
+
+test "too many newcomers keep their order among themselves" {
+  expect losers([row(2), row(11), row(11)]) == [[], [0, 1, 10], [7, 8, 9]]
+}
+
+test "an object that was missing for a frame is a newcomer" {
+  expect losers([row(9), row(7) + [block(8)], row(9)]) == [[8], [], [6]]
+}
+
+test "so is one that had no pixel on the screen" {
+  unseen = each(Object { ..block(8), x: 256 }, Object { ..block(8), shape: 2 })
+  expect losers([row(8) + [unseen], row(9)]) == [[], [7]]
+}
+
+test "one that has only moved or changed its shape isn't" {
+  elsewhere = Object { ..block(8), x: 160, y: 150, shape: each(u8(0), 1) }
+  expect losers([row(8) + [elsewhere], row(9)]) == [[], [8]]
+}
+
+test "nor is one that was left out" {
+  // Ids 8 and 9 each wait for a frame. 8 is then ahead, but only 9 has been away.
+  full = essential(row(8))
+  one_slot_left = essential(row(7)) + [block(8), block(9)]
+  expect losers([full + [block(9)], full + [block(8)], one_slot_left]) == [[9], [8], [8]]
+}
+
+test "essential objects come first, new or not" {
+  expect losers([essential(row(8)), essential(row(8)) + [block(8)]]) == [[], [8]]
+  expect losers([essential(row(8)), essential(row(9))]) == [[], [7]]
+}
+
+test "a new part brings its group forward" {
+  var objects = row(9)
+  for edit part in objects[6..] { part.group = 0 }
+  expect losers([objects[..8], objects]) == [[], [5]]
+}
+
+test "a refused frame doesn't count as the last frame" {
+  var multiplexer = Multiplexer(timing)
+  expect multiplexer.draw(row(8), shapes).left_out() == []
+  expect multiplexer.draw(row(9) + [block(8)], shapes) fails :duplicate_id(8)
+  expect multiplexer.draw(row(9), shapes).left_out() == [7]
+}
+
+test "a newcomer doesn't take the place of an object that has been hidden longer" {
+  one_slot_left = essential(row(7)) + [block(8), block(9)]
+  expect losers([essential(row(8)) + [block(8)], one_slot_left, one_slot_left]) == [[8], [9], [8]]
+}
+
+test "but if both are drawn, the newcomer wins their next tie" {
+  both = [block(8), block(9)]
+  expect losers([essential(row(8)) + [block(8)], both, essential(row(7)) + both]) == [[8], [], [8]]
+}
