@@ -15,13 +15,15 @@ const shapes = [row.repeat(8), row.repeat(16), row.repeat(32), "\n".repeat(31) +
 const frame_count = 2000
 
 // The objects wander within the first `band` lines, by up to `speed` lines a frame. They're in
-// groups of `parts`, if that's given.
+// groups of `parts`, if that's given. In each frame, `away` of them are picked to be off the
+// screen, so about that many are newcomers in the next.
 fn scene(
   count: Int,
   shape: u8,
   band: Int,
   speed: Int,
   parts: Int? = none,
+  away: Int = 0,
 ) -> timing.Inputs<List<Object>> {
   var rng = random.new(1), frames = List<List<Object>>()
   var objects = List.filled_by(count, id => Object {
@@ -38,7 +40,9 @@ fn scene(
       object.y = i16((object.y + rng.below(2 * speed + 1) - speed).floor_mod(band))
     }
 
-    frames.push(objects)
+    var frame = objects
+    for _ in 0..away { frame[rng.below(count)].x = 256 }
+    frames.push(frame)
   }
 
   timing.inputs(frames)
@@ -55,6 +59,8 @@ fn main() {
     ("60 medium, ten groups", scene(60, shape: 1, band: 208, speed: 2, parts: 6)),
     ("64 tall, 64 groups", scene(64, shape: 2, band: 208, speed: 208, parts: 1)),
     ("64 tall, one too big", scene(64, shape: 2, band: 208, speed: 208, parts: 64)),
+    ("60 medium, one new", scene(60, shape: 1, band: 208, speed: 2, away: 1)),
+    ("64 in a crowd, many new", scene(64, shape: 1, band: 40, speed: 2, away: 40)),
   ]
 
   var multiplexer = Multiplexer(console_timing)
