@@ -77,8 +77,10 @@ pub type Planner {
   order: HeightOrder = HeightOrder.new(),
   pub readonly turns: Turns = Turns.new(),
 
-  // The ids that were on the screen in the last frame, whether or not they were drawn.
+  // The ids that were on the screen in the last frame, whether or not they were drawn, and the
+  // order in which it offered them places.
   pub readonly on_screen: IdSet = IdSet {},
+  pub readonly offers: Turns = Turns.new(),
 
   // These are indexed by id. One that's away keeps its last y, and so its place in the order.
   ys: [i16; max_objects] = [0; max_objects],
@@ -126,10 +128,6 @@ pub fn Planner.plan(edit self, objects: [Object], shapes: [Shape], edit plan: Pl
   check(objects, shapes)
 
   on_screen = @enter(objects, shapes)
-  newcomers = on_screen.without(@on_screen)
-  @on_screen = on_screen
-  @turns = @turns.favoring(newcomers)
-
   groups = Groups.of(objects, on_screen)
   too_big = @find_too_big(groups)
   prove every group: Group { too_big.has(group) == contest.is_too_big(group) } by {
@@ -137,6 +135,8 @@ pub fn Planner.plan(edit self, objects: [Object], shapes: [Shape], edit plan: Pl
   }
 
   lineup = Lineup.of(objects, on_screen, groups, too_big, proof_only(contest))
+  newcomers = on_screen.without(@on_screen)
+  @offers = @turns.offers(newcomers, lineup.together)
   spec chooser = self  // The sort changes self before the choice's claims are used.
   drawn = @choose(lineup, proof_only(contest))
   left_out = on_screen.without(drawn)
@@ -160,9 +160,8 @@ pub fn Planner.plan(edit self, objects: [Object], shapes: [Shape], edit plan: Pl
     has_no_room(chooser, id, shown, drawn, contest)
   }
 
-  // A newcomer also wins its ties with those that had waited longer until this frame.
-  @turns.record(drawn, left_out)
-  @turns = @turns.favoring(newcomers)
+  @turns.record(drawn, left_out, newcomers)
+  @on_screen = on_screen
 }
 
 fn check(objects: [Object], shapes: [Shape]) fails ObjectError {
@@ -284,7 +283,7 @@ fn Planner.choose(self, lineup: Lineup, contest: ProofOnly<Contest>) -> IdSet {
     invariant @has_booked(choice) and @has_chosen(choice.accepted, pass * max_objects, contest)
 
     var waiting = kind
-    for position, id in @turns.queue {
+    for position, id in @offers.queue {
       invariant @has_booked(choice)
         and @has_chosen(choice.accepted, pass * max_objects + position, contest)
       invariant is_waiting(waiting, kind, position, contest, @turns)

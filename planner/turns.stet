@@ -57,104 +57,78 @@ pub fn Turns.new() -> Turns {
   Turns { queue }
 }
 
-// Returns these turns with each newcomer ahead of the others that have the same wait. It never
-// passes a longer wait, or a stream of newcomers could hide an object for good.
-pub fn Turns.favoring(self, newcomers: IdSet) -> Turns {
+// Returns the order in which a frame offers places. `together` has the ids that each one competes
+// with as one. A newcomer counts as having the longest of their waits, so that it wins ties for its
+// group.
+pub fn Turns.offers(self, newcomers: IdSet, together: [IdSet; max_objects]) -> Turns {
   if newcomers.bits == 0 { return self }
 
-  // Within each run of equal waits, the others are held back until the run ends.
-  var queue = @queue, held = [Id(0); max_objects], placed: Size = 0, held_count: Size = 0
-  for position, id in @queue {
-    if position > 0 and @waits[id] != @waits[@queue[position - 1]] {
-      queue[placed..position].copy_from(held[..held_count])
-      placed = position
-      held_count = 0
+  var waits = @waits, list = [Id(0); max_objects]
+  count = newcomers.list_into(edit list)
+  for id in list[..count] {
+    if together[id] == IdSet.of(id) { continue }
+    if @queue.find_where(other => together[id].has(other)) is some(first) {
+      waits[id] = @waits[@queue[first]]
     }
-
-    queue[placed] = id
-    held[held_count] = id
-    placed += Int(newcomers.has(id))
-    held_count += Int(not newcomers.has(id))
   }
 
-  queue[placed..].copy_from(held[..held_count])
-  Turns { queue, waits: @waits }
+  @reordered(newcomers, waits)
 }
 
-// Ends a frame. An id that's in neither set wasn't on the screen, and keeps its wait.
-pub fn Turns.record(edit self, drawn: IdSet, left_out: IdSet) {
+// Ends a frame. An id that's neither drawn nor left out wasn't on the screen, and keeps its wait.
+pub fn Turns.record(edit self, drawn: IdSet, left_out: IdSet, newcomers: IdSet = IdSet {}) {
   claim never panics except [wait_overflows]
   claim every id: Id {
     @waits[id] == next_wait((old @waits)[id], drawn.has(id), left_out.has(id))
   }
 
-  claim @keeps_ties_of(old self)
-
-  spec queue = @queue
-  proof places_match(queue)
-
-  // The queue is split in one pass, into those that are waiting and the rest. That nearly sorts it.
-  var rest = [Id(0); max_objects], waiting: Size = 0, rest_count: Size = 0
-  for position in 0..max_objects {
-    invariant waiting + rest_count == position
-    invariant every k in position..max_objects { @queue[k] == queue[k] }
-    invariant every id: Id {
-      @waits[id]
-        == if place(queue, id) < position {
-          next_wait((old @waits)[id], drawn.has(id), left_out.has(id))
-        } else {
-          (old @waits)[id]
-        }
-    }
-
-    invariant every k in 0..waiting { @waits[@queue[k]] > 0 and place(queue, @queue[k]) < position }
-    invariant every k in 0..rest_count { @waits[rest[k]] == 0 and place(queue, rest[k]) < position }
-    invariant every later in 0..waiting {
-      every k in 0..later { place(queue, @queue[k]) < place(queue, @queue[later]) }
-    }
-
-    invariant every later in 0..rest_count {
-      every k in 0..later { place(queue, rest[k]) < place(queue, rest[later]) }
-    }
-
-    id = @queue[position]
-    longer = @waits[id].checked_add(Int(left_out.has(id))) else wait_overflows()
+  var waits = copy @waits
+  for position, edit wait in waits {
+    id = Id(position)
+    longer = wait.checked_add(Int(left_out.has(id))) else wait_overflows()
     wait = longer * Int(not drawn.has(id))
-    @waits[id] = wait
-    @queue[waiting] = id
-    rest[rest_count] = id
-    waiting += Int(wait > 0)
-    rest_count += Int(wait == 0)
   }
 
-  @queue[waiting..].copy_from(rest[..rest_count])
+  self = @reordered(newcomers, waits)
+}
 
-  // An id that was left out may have overtaken one that was away.
+// Moves the newcomers to the front, and then sorts by these waits. So a newcomer wins every tie,
+// but never passes a longer wait, which would let a stream of them hide an object for good.
+fn Turns.reordered(self, newcomers: IdSet, waits: [Int; max_objects]) -> Turns {
+  var queue = @queue
+  if newcomers.bits != 0 { _ = move_to_front(edit queue, id => newcomers.has(id)) }
+
+  // This nearly sorts it, though an id that was left out may have overtaken one that was away.
+  waiting = move_to_front(edit queue, id => waits[id] > 0)
   for position in 1..waiting {
-    invariant keeps_ties(@queue, @waits, queue)
-    invariant every k in waiting..max_objects { @waits[@queue[k]] == 0 }
-    invariant every later in 0..position {
-      every k in 0..later { @waits[@queue[k]] >= @waits[@queue[later]] }
-    }
-
-    spec before = @queue
-    id = @queue[position]
+    id = queue[position]
     var hole = position
-    while hole > 0 and @waits[@queue[hole - 1]] < @waits[id] {
-      invariant every k in 0..max_objects {
-        if k < hole or k > position { @queue[k] == before[k] }
-      }
-
-      invariant every k in hole + 1..position + 1 {
-        @queue[k] == before[k - 1] and @waits[@queue[k]] < @waits[id]
-      }
-
-      @queue[hole] = @queue[hole - 1]
+    while hole > 0 and waits[queue[hole - 1]] < waits[id] {
+      queue[hole] = queue[hole - 1]
       hole -= 1
     }
 
-    @queue[hole] = id
+    queue[hole] = id
   }
+
+  Turns { queue, waits }
+}
+
+// Returns how many ids were picked. Those keep their order, and so do the rest.
+fn move_to_front(edit queue: [Id; max_objects], is_picked: pure fn(Id) -> Bool) -> Size {
+  var rest = [Id(0); max_objects], picked: Size = 0, rest_count: Size = 0
+  for position in 0..max_objects {
+    invariant picked + rest_count == position
+
+    id = queue[position]
+    queue[picked] = id
+    rest[rest_count] = id
+    picked += Int(is_picked(id))
+    rest_count += Int(not is_picked(id))
+  }
+
+  queue[picked..].copy_from(rest[..rest_count])
+  picked
 }
 
 // Any two ids that have the same wait are in the order that they had in `earlier`.

@@ -39,22 +39,36 @@ test "it agrees with a stable sort by wait" (frames: [(u64, u64)]) {
   }
 }
 
+fn all_alone() -> [IdSet; max_objects] {
+  var together = [IdSet {}; max_objects]
+  for id, edit ids in together { ids.add(Id(id)) }
+  together
+}
+
 test "newcomers pass those with the same wait, and keep their order" {
   var turns = Turns.new()
   turns.record(drawn: IdSet {}, left_out: set_of([7]))
   turns.record(drawn: IdSet {}, left_out: set_of([7, 8, 9]))
   expect turns.queue[..5] == [7, 8, 9, 0, 1]
-  expect turns.favoring(set_of([63, 9, 2])).queue[..8] == [7, 9, 8, 2, 63, 0, 1, 3]
+  expect turns.offers(set_of([63, 9, 2]), all_alone()).queue[..8] == [7, 9, 8, 2, 63, 0, 1, 3]
+
+  // A new part of a group with 8 has waited as long as that has.
+  var together = all_alone()
+  together[63].add(8)
+  expect turns.offers(set_of([63, 9, 2]), together).queue[..8] == [7, 9, 63, 8, 2, 0, 1, 3]
 }
 
-test "favoring agrees with a stable sort by wait and then by newness" (frames: [(u64, u64)]) {
+test "both orders agree with a stable sort by wait and then by newness" (frames: [(u64, u64)]) {
   var turns = Turns.new()
   for (left_out, new) in frames {
-    turns.record(drawn: IdSet {}, left_out: IdSet { bits: left_out })
     newcomers = IdSet { bits: new }
-    waits = turns.waits
-    sorted = turns.queue.sorted_by(id => (-waits[id], not newcomers.has(id)))
-    turns = turns.favoring(newcomers)
-    expect turns.queue[..] == sorted and turns.waits == waits
+    before = turns
+    offers = turns.offers(newcomers, all_alone())
+    turns.record(drawn: IdSet {}, left_out: IdSet { bits: left_out }, newcomers)
+
+    expect offers.waits == before.waits
+    for Turns { queue, waits } in [offers, turns] {
+      expect queue[..] == before.queue.sorted_by(id => (-waits[id], not newcomers.has(id)))
+    }
   }
 }

@@ -77,7 +77,7 @@ fn Model.choose(edit self, objects: [Object], shapes: [Shape], timing: Timing) -
   @last_on_screen = ids
   ranked = on_screen.sorted_by(placed => {
     position = @queue.find(placed.object.id) else panic("every id is queued")
-    (not placed.object.is_essential, -@waits[placed.object.id], position)
+    (not placed.object.is_essential, -@wait_of(placed.object, on_screen), position)
   })
 
   var drawn = List<Placed>(), left_out = List<Id>()
@@ -105,6 +105,18 @@ fn Model.choose(edit self, objects: [Object], shapes: [Shape], timing: Timing) -
   @queue.sort_by(id => -@waits[id])
   drawn.sort_by(placed => (placed.object.y, placed.object.id))
   Outcome { drawn, left_out: left_out.sorted(), too_big }
+}
+
+// A part has been hidden for as long as the longest of its group's on the screen.
+fn Model.wait_of(self, object: Object, on_screen: [Placed]) -> Int {
+  var wait = @waits[object.id]
+  for Placed { object: other, .. } in on_screen {
+    if object.group is not none and other.group == object.group {
+      wait = max(wait, @waits[other.id])
+    }
+  }
+
+  wait
 }
 
 // Paints each object whole, with no slots and no beam.

@@ -61,6 +61,12 @@ test "a new part brings its group forward" {
   expect losers([objects[..8], objects]) == [[], [5]]
 }
 
+test "a new part also wins a tie for a group that has been waiting" {
+  var objects = essential(row(8)) + [block(8), block(9), block(10)]
+  for edit part in objects[9..] { part.group = 0 }
+  expect losers([objects[..10], objects[..6] + objects[8..]]) == [[8, 9], [8]]
+}
+
 test "a refused frame doesn't count as the last frame" {
   var multiplexer = Multiplexer(timing)
   expect multiplexer.draw(row(8), shapes).left_out() == []
