@@ -38,7 +38,12 @@ fn is_impossible(objects: [Placed], writes_before: [Int]) -> Bool {
   false
 }
 
+// Where a newcomer is offered its place. The package's rule is `among_ties`, and the others are
+// there to compare it with.
+type HeadStart = no_start | among_ties | very_front
+
 type Model {
+  head_start: HeadStart = :among_ties,
   queue: List<Int> = List.filled_by(64, id => id),
   waits: List<Int> = List.filled(64, 0),
   last_on_screen: List<Int> = [],
@@ -73,11 +78,15 @@ fn Model.choose(edit self, objects: [Object], shapes: [Shape], timing: Timing) -
   on_screen = entrants.filter_map(object => place(object, shapes))
   ids = on_screen.map(placed => Int(placed.object.id))
   newcomers = @queue.filter(id => ids.has(id) and not @last_on_screen.has(id))
-  @queue = newcomers + @queue.filter(id => not newcomers.has(id))
+  if @head_start != :no_start {
+    @queue = newcomers + @queue.filter(id => not newcomers.has(id))
+  }
+
   @last_on_screen = ids
   ranked = on_screen.sorted_by(placed => {
     position = @queue.find(placed.object.id) else panic("every id is queued")
-    (not placed.object.is_essential, -@wait_of(placed.object, on_screen), position)
+    wait = if @head_start == :among_ties { @wait_of(placed.object, on_screen) } else { 0 }
+    (not placed.object.is_essential, -wait, position)
   })
 
   var drawn = List<Placed>(), left_out = List<Id>()
@@ -317,6 +326,52 @@ test "so is a frame whose numbers are at the ends of their ranges" {
   }
 }
 
+test "the head start changes nothing if nothing comes on after the first frame" (seed: u64) {
+  var rng = random.new(seed)
+  shapes = List.filled_by(4, _ => any_shape(edit rng, 32))
+  timing = any_timing(edit rng)
+  var cast = any_cast(edit rng, shapes.size)
+  var multiplexer = Multiplexer(timing), model = Model { head_start: :no_start }
+  for _ in 0..6 {
+    if rng.below(3) == 0 { regroup(edit rng, edit cast) }
+    rng.shuffle(edit cast)
+    cast.truncate(max(cast.size - rng.below(6), 0))
+    expect_frame(multiplexer.draw(cast, shapes), edit model, cast, shapes, timing)
+
+    cast.retain(object => place(object, shapes) is not none)
+    for edit object in cast { change(edit rng, edit object, shapes.size) }
+  }
+}
+
+test "newcomers go to the very front, until that would beat one hidden longer" (seed: u64) {
+  var rng = random.new(seed)
+  shapes = List.filled_by(4, _ => any_shape(edit rng, 32))
+  timing = any_timing(edit rng)
+  var cast = any_cast(edit rng, shapes.size)[..9 + rng.below(30)].sorted_by(object => object.id)
+  var multiplexer = Multiplexer(timing), model = Model { head_start: :very_front }
+  for _ in 0..12 {
+    if rng.below(3) == 0 { regroup(edit rng, edit cast) }
+    objects = cast.filter(_ => rng.below(8) > 0)
+    before = model
+    Outcome { drawn, left_out, too_big } = model.choose(objects, shapes, timing)
+    frame = multiplexer.draw(objects, shapes)
+    if frame.left_out() == left_out { continue }
+
+    // The package must have saved an object from a competitor with a newcomer and a shorter wait.
+    on_screen = objects
+      .filter(object => not (object.group is some(group) and too_big.has(group)))
+      .filter_map(object => place(object, shapes))
+    saved =
+      objects.filter(object => left_out.has(object.id) and not frame.left_out().has(object.id))
+    newcomers = drawn.filter(placed => not before.last_on_screen.has(placed.object.id))
+    expect saved.any(object => newcomers.any(new => {
+      before.wait_of(new.object, on_screen) < before.wait_of(object, on_screen)
+    }))
+
+    return
+  }
+}
+
 // The rest of the tests are about harm, and don't use the model.
 
 test "ordinary objects make no difference to the essential ones" (seed: u64) {
@@ -438,4 +493,44 @@ test "however a crowd is regrouped, nobody is hidden for 64 frames running" (see
 
     expect waits.all(wait => wait < 64)
   }
+}
+
+test "no stream of newcomers hides an object for 8 frames running, or 64 with groups" (seed: u64) {
+  (has_groups, limit) = each((false, 8), (true, 64))
+  var rng = random.new(seed)
+  shapes = [Shape.parse("1\n".repeat(32))]
+  var cast = List.filled_by(64, id => Object { id: Id(id), x: 0, y: 50 }), waits = [0; 64]
+  var multiplexer = Multiplexer(Timing.uniform(write_cycles: 8, line_cycles: 0, blank_cycles: 256))
+  rng.shuffle(edit cast)
+  staying = 1 + rng.below(48)
+  for number in 0..limit + 12 {
+    if has_groups { regroup(edit rng, edit cast) }
+
+    // The rest come in two halves, so at least eight are new in every frame.
+    var objects = copy cast[..staying]
+    for at in staying + number % 2..64 by 2 { objects.push(cast[at]) }
+
+    left_out = multiplexer.draw(objects, shapes).left_out()
+    for object in objects {
+      waits[object.id] = if left_out.has(object.id) { waits[object.id] + 1 } else { 0 }
+    }
+
+    expect waits.all(wait => wait < limit)
+  }
+}
+
+test "in a scene of sixty with a little flicker, sparks are missed less often than the rest" {
+  var rng = random.new(1), sparks_missed = 0, others_missed = 0
+  shapes = [Shape.parse("1111111111111111\n".repeat(16))]
+  var multiplexer = Multiplexer(Timing.uniform(write_cycles: 8, line_cycles: 20, blank_cycles: 256))
+  var cast = List.filled_by(59, id => Object { id: Id(id), x: 0, y: i16(rng.below(208)) })
+  for number in 0..400 {
+    for edit object in cast { object.y = i16((object.y + rng.below(5) - 2).floor_mod(208)) }
+    spark = Object { id: Id(60 + number % 4), x: 0, y: i16(rng.below(208)) }
+    for id in multiplexer.draw(cast + [spark], shapes).left_out() {
+      if id == spark.id { sparks_missed += 1 } else { others_missed += 1 }
+    }
+  }
+
+  expect sparks_missed * cast.size < others_missed
 }
