@@ -13,10 +13,11 @@ fn Multiplexer.extra_losses(edit self, scenes: [Scene], one: Character, other: C
   proved require every scene in scenes { are_equals(scene.contest(@planner.timing), one, other) }
   claim if succeeds { -1 <= result <= 1 }
 
-  spec first_lead = lead(@planner.turns, one, other)
   var extra = 0
   for scene in scenes {
-    invariant extra == lead(@planner.turns, one, other) - first_lead
+    // Either may be a newcomer in the first frame, which can move the lead though neither loses.
+    invariant extra == 0 or were_on_screen(@planner.on_screen, one, other)
+    invariant -1 <= extra - lead(@planner.turns, one, other) <= 0
 
     extra += @extra_loss(scene, one, other)
   }
@@ -129,28 +130,56 @@ spec fn lead(turns: Turns, one: Character, other: Character) -> Int {
   Int(one.turn(turns) < other.turn(turns))
 }
 
-// Only the one that's behind can be left out alone, and that puts it ahead.
+spec fn were_on_screen(on_screen: IdSet, one: Character, other: Character) -> Bool {
+  every id: Id {
+    if one.ids.has(id) or other.ids.has(id) { on_screen.has(id) }
+  }
+}
+
+spec fn have_no_newcomer(one: Character, other: Character, newcomers: IdSet) -> Bool {
+  every id: Id {
+    if one.ids.has(id) or other.ids.has(id) { not newcomers.has(id) }
+  }
+}
+
+// Being left out alone puts one ahead. Unless either is new, that only happens to the one that's
+// behind, and nothing else changes the lead.
 fn Multiplexer.extra_loss(edit self, scene: Scene, one: Character, other: Character) -> Int
     fails ObjectError {
   spec contest = scene.contest(old @planner.timing)
 
   proved require are_equals(scene.contest(@planner.timing), one, other)
   claim @planner.timing == old @planner.timing
-  claim if succeeds {
+  claim if succeeds { were_on_screen(@planner.on_screen, one, other) }
+  claim if succeeds { -1 <= result - lead(@planner.turns, one, other) <= 0 }
+  claim if succeeds and were_on_screen(old @planner.on_screen, one, other) {
     result == lead(@planner.turns, one, other) - lead(old @planner.turns, one, other)
   }
 
   spec turns = @planner.turns
+  spec last_on_screen = @planner.on_screen
   left_out = copy @draw(scene.objects, scene.shapes).left_out()
   spec drawn = drawn_of(scene.objects, scene.shapes, left_out)
+  spec newcomers = @planner.on_screen.without(last_on_screen)
   proof {
     every_plan_takes_room(@frame.writes(), drawn, scene.shapes, @planner.timing)
-    loser_was_behind(one, other, contest, left_out, turns)
+    loser_was_behind(one, other, contest, left_out, @planner.offers)
+    if were_on_screen(last_on_screen, one, other) {
+      offers_keep_the_lead(one, other, contest, @planner.offers, turns, newcomers)
+    }
 
     // Each character's ids share one fate, so the order among them doesn't matter.
-    waits_together(one, contest, left_out, turns, @planner.turns)
-    waits_together(other, contest, left_out, turns, @planner.turns)
-    lead_passes(one, other, left_out.has(one.id), left_out.has(other.id), turns, @planner.turns)
+    waits_together(one, contest, left_out, turns, @planner.turns, newcomers)
+    waits_together(other, contest, left_out, turns, @planner.turns, newcomers)
+    lead_passes(
+      one,
+      other,
+      left_out.has(one.id),
+      left_out.has(other.id),
+      turns,
+      @planner.turns,
+      newcomers,
+    )
   }
 
   Int(left_out.has(one.id)) - Int(left_out.has(other.id))
@@ -180,6 +209,41 @@ proof fn loser_was_behind(
   }
 }
 
+// Other newcomers don't change the order of these two.
+proof fn offers_keep_the_lead(
+  one: Character,
+  other: Character,
+  contest: Contest,
+  offers: Turns,
+  turns: Turns,
+  newcomers: IdSet,
+) {
+  require contest.is_offered_by(offers, turns, newcomers), have_no_newcomer(one, other, newcomers)
+  require one.ids.has(one.id), other.ids.has(other.id)
+  claim lead(offers, one, other) == lead(turns, one, other)
+
+  places_match(offers.queue)
+  places_match(turns.queue)
+  has_a_first_id(one, turns)
+  has_a_first_id(one, offers)
+  has_a_first_id(other, turns)
+  has_a_first_id(other, offers)
+  keeps_order(
+    turns.queue[one.turn(turns)],
+    offers.queue[other.turn(offers)],
+    turns,
+    offers,
+    newcomers,
+  )
+  keeps_order(
+    offers.queue[one.turn(offers)],
+    turns.queue[other.turn(turns)],
+    turns,
+    offers,
+    newcomers,
+  )
+}
+
 // All of a character's ids have waited one more frame, or else all were drawn.
 spec fn Character.has_waited(self, is_left_out: Bool, before: Turns, after: Turns) -> Bool {
   @ids.has(@id) and every id: Id {
@@ -195,9 +259,16 @@ proof fn waits_together(
   left_out: [Id],
   before: Turns,
   after: Turns,
+  newcomers: IdSet,
 ) {
   require character.is_in(contest), contest.splits_nobody(left_out)
-  require takes_turns(before, after, drawn_of(contest.objects, contest.shapes, left_out), left_out)
+  require takes_turns(
+    before,
+    after,
+    newcomers,
+    drawn_of(contest.objects, contest.shapes, left_out),
+    left_out,
+  )
   claim character.has_waited(left_out.has(character.id), before, after)
 }
 
@@ -214,7 +285,8 @@ proof fn has_a_first_id(character: Character, turns: Turns) {
   places_match(turns.queue)
 }
 
-// One that was left out alone has the lead. If both fared alike, it stays where it was.
+// One that was left out alone has the lead. If both fared alike and neither is new, it stays where
+// it was.
 proof fn lead_passes(
   one: Character,
   other: Character,
@@ -222,11 +294,14 @@ proof fn lead_passes(
   other_lost: Bool,
   before: Turns,
   after: Turns,
+  newcomers: IdSet,
 ) {
-  require after.keeps_ties_of(before)
+  require after.keeps_ties_of(before, newcomers)
   require one.has_waited(one_lost, before, after), other.has_waited(other_lost, before, after)
-  claim lead(after, one, other)
-    == if one_lost == other_lost { lead(before, one, other) } else { Int(one_lost) }
+  claim if one_lost != other_lost { lead(after, one, other) == Int(one_lost) }
+  claim if one_lost == other_lost and have_no_newcomer(one, other, newcomers) {
+    lead(after, one, other) == lead(before, one, other)
+  }
 
   places_match(after.queue)
 
@@ -235,21 +310,34 @@ proof fn lead_passes(
   has_a_first_id(one, after)
   has_a_first_id(other, before)
   has_a_first_id(other, after)
-  keeps_order(before.queue[one.turn(before)], after.queue[other.turn(after)], before, after)
-  keeps_order(after.queue[one.turn(after)], before.queue[other.turn(before)], before, after)
+  keeps_order(
+    before.queue[one.turn(before)],
+    after.queue[other.turn(after)],
+    before,
+    after,
+    newcomers,
+  )
+  keeps_order(
+    after.queue[one.turn(after)],
+    before.queue[other.turn(before)],
+    before,
+    after,
+    newcomers,
+  )
 }
 
-proof fn keeps_order(id: Id, other_id: Id, before: Turns, after: Turns) {
+proof fn keeps_order(id: Id, other_id: Id, before: Turns, after: Turns, newcomers: IdSet) {
   spec is_ahead = place(after.queue, id) < place(after.queue, other_id)
 
-  require after.keeps_ties_of(before)
+  require after.keeps_ties_of(before, newcomers)
 
   claim if after.waits[id] != after.waits[other_id] {
     is_ahead == (after.waits[id] > after.waits[other_id])
   }
 
-  claim if after.waits[id] == after.waits[other_id]
-      or after.waits[id] - before.waits[id] == after.waits[other_id] - before.waits[other_id] {
+  claim if newcomers.has(id) == newcomers.has(other_id)
+      and (after.waits[id] == after.waits[other_id]
+        or after.waits[id] - before.waits[id] == after.waits[other_id] - before.waits[other_id]) {
     is_ahead == (place(before.queue, id) < place(before.queue, other_id))
   }
 

@@ -60,27 +60,31 @@ fn Multiplexer.draw_harmlessly(edit self, objects: [Object], shapes: [Shape]) ->
     }
   }
 
-  // Nobody starves. If nothing is essential and the vertical blank can load every slot, each frame
-  // that an object is left out of takes it up the queue, and by eight places if there are no
-  // groups. That has only 64 places, so it can't happen 64 frames running, or eight without groups.
+  // Nobody starves, however many newcomers there are. If nothing is essential and the vertical
+  // blank can load every slot, each frame that an object is left out of leaves it fewer rivals, and
+  // eight fewer if there are no groups. It starts with at most 63, so that can't happen 64 frames
+  // running, or eight without groups.
   claim if succeeds and all_have_a_chance(objects, timing) {
     every id in result {
-      place(@planner.turns.queue, id) <= place((old @planner.turns).queue, id) - least_gain(objects)
+      0 <= rivals(id, @planner.turns) <= rivals(id, old @planner.turns) - least_gain(objects)
     }
   }
 
   spec turns = @planner.turns
+  spec last_on_screen = @planner.on_screen
   left_out = copy @draw(objects, shapes).left_out()
+  spec offers = @planner.offers
+  spec newcomers = @planner.on_screen.without(last_on_screen)
   spec drawn = drawn_of(objects, shapes, left_out)
   proof {
     every_plan_takes_room(@frame.writes(), drawn, shapes, timing)
     no_part_is_missing(contest, left_out)
 
     prove every id in left_out { not has_room(on_screen, shapes, timing) } by {
-      is_among(id, on_screen, contest, left_out, turns)
+      is_among(id, on_screen, contest, left_out, offers)
     }
 
-    if has_room(essential, shapes, timing) { essential_are_drawn(contest, left_out, turns) }
+    if has_room(essential, shapes, timing) { essential_are_drawn(contest, left_out, offers) }
 
     prove every loser in objects {
       every winner in drawn {
@@ -93,7 +97,7 @@ fn Multiplexer.draw_harmlessly(edit self, objects: [Object], shapes: [Shape]) ->
         }
       }
     } by {
-      single_loses_fairly(loser, winner, contest, left_out, turns)
+      single_loses_fairly(loser, winner, contest, left_out, offers, turns, newcomers)
     }
 
     prove every loser in objects {
@@ -107,15 +111,15 @@ fn Multiplexer.draw_harmlessly(edit self, objects: [Object], shapes: [Shape]) ->
       }
     } by {
       if loser.group is some(one) and winner.group is some(other) {
-        group_loses_fairly(loser, winner, one, other, contest, left_out, turns)
+        group_loses_fairly(loser, winner, one, other, contest, left_out, offers, turns, newcomers)
       }
     }
 
     if all_have_a_chance(objects, timing) {
       prove every id in left_out {
-        place(@planner.turns.queue, id) <= place(turns.queue, id) - least_gain(objects)
+        0 <= rivals(id, @planner.turns) <= rivals(id, turns) - least_gain(objects)
       } by {
-        gains_places(id, contest, left_out, turns, @planner.turns)
+        sheds_rivals(id, contest, left_out, offers, turns, @planner.turns, newcomers)
       }
     }
   }
@@ -135,6 +139,12 @@ fn Multiplexer.draw_beside(edit self, edit twin: Multiplexer, objects: [Object],
 spec fn all_have_a_chance(objects: [Object], timing: Timing) -> Bool {
   timing.writes_on(0) >= hardware.registers_per_slot * slot_count
     and every object in objects { not object.is_essential }
+}
+
+// The number of other ids that have waited at least as long. The queue is sorted by wait, so they
+// and this one are at its front.
+spec fn rivals(id: Id, turns: Turns) -> Int {
+  (turns.queue.find_where(other => turns.waits[other] < turns.waits[id]) else max_objects) - 1
 }
 
 spec fn least_gain(objects: [Object]) -> Int {

@@ -170,7 +170,7 @@ proof fn level_have_room(
   }
 }
 
-// An object that has no group competes by itself, with its own kind and turn.
+// An object that has no group competes by itself, with its own kind and wait.
 proof fn is_single(object: Object, contest: Contest, turns: Turns) {
   spec competitor = contest.competitor(object.id)
 
@@ -179,10 +179,10 @@ proof fn is_single(object: Object, contest: Contest, turns: Turns) {
 
   claim contest.members(competitor) == [object]
   claim contest.is_essential(competitor) == object.is_essential
-  claim contest.turn(competitor, turns) == place(turns.queue, object.id)
+  claim contest.wait(competitor, turns) == turns.waits[object.id]
 
   ids_name_objects(contest)
-  has_a_turn(contest, turns, object.id)
+  has_the_longest_wait(contest, turns, object.id)
   members = contest.members(competitor)
   prove members.has(object) and members.all(other => other == object)
   prove members.all_distinct(other => other)
@@ -194,9 +194,12 @@ proof fn single_loses_fairly(
   winner: Object,
   contest: Contest,
   left_out: [Id],
+  offers: Turns,
   turns: Turns,
+  newcomers: IdSet,
 ) {
-  require is_outcome(contest, left_out, turns), are_level_singles(loser, winner, contest.shapes)
+  require is_outcome(contest, left_out, offers), contest.is_offered_by(offers, turns, newcomers)
+  require are_level_singles(loser, winner, contest.shapes)
   require contest.objects.has(loser), left_out.has(loser.id)
   require drawn_of(contest.objects, contest.shapes, left_out).has(winner)
 
@@ -208,8 +211,10 @@ proof fn single_loses_fairly(
 
   is_single(loser, contest, turns)
   is_single(winner, contest, turns)
-  could_swap(loser.id, winner.id, contest, left_out, turns)
-  places_match(turns.queue)
+  could_swap(loser.id, winner.id, contest, left_out, offers)
+  if loser.is_essential == winner.is_essential {
+    is_offered_first(contest, offers, turns, newcomers, winner.id, loser.id)
+  }
 }
 
 // A group that isn't too big competes as its parts on the screen.
@@ -236,9 +241,12 @@ proof fn group_loses_fairly(
   won: Group,
   contest: Contest,
   left_out: [Id],
+  offers: Turns,
   turns: Turns,
+  newcomers: IdSet,
 ) {
-  require is_outcome(contest, left_out, turns), are_level_groups(contest, lost, won)
+  require is_outcome(contest, left_out, offers), contest.is_offered_by(offers, turns, newcomers)
+  require are_level_groups(contest, lost, won)
   require contest.objects.has(loser), left_out.has(loser.id), loser.group == lost
   require drawn_of(contest.objects, contest.shapes, left_out).has(winner), winner.group == won
 
@@ -246,13 +254,28 @@ proof fn group_loses_fairly(
 
   is_whole(loser, lost, contest)
   is_whole(winner, won, contest)
-  could_swap(loser.id, winner.id, contest, left_out, turns)
+  could_swap(loser.id, winner.id, contest, left_out, offers)
   if has_essential_part(contest.objects, won) == has_essential_part(contest.objects, lost) {
-    has_a_turn(contest, turns, winner.id)
-    first = turns.queue[contest.turn(:group(won), turns)]
-    prove every part in contest.parts(lost) { turns.waits[part.id] <= turns.waits[first] } by {
-      has_a_turn(contest, turns, part.id)
-    }
+    is_offered_first(contest, offers, turns, newcomers, winner.id, loser.id)
+    waits_as_its_parts(winner, won, contest, turns)
+    waits_as_its_parts(loser, lost, contest, turns)
+  }
+}
+
+proof fn waits_as_its_parts(part: Object, group: Group, contest: Contest, turns: Turns) {
+  spec wait = contest.wait(:group(group), turns)
+
+  require are_valid(contest.objects, contest.shapes), contest.objects.has(part)
+  require contest.is_on_screen(part.id), part.group == group, not contest.is_too_big(group)
+
+  claim any longest in contest.parts(group) { turns.waits[longest.id] == wait }
+  claim every other in contest.parts(group) { turns.waits[other.id] <= wait }
+
+  ids_name_objects(contest)
+  is_whole(part, group, contest)
+  has_the_longest_wait(contest, turns, part.id)
+  prove every other in contest.parts(group) { turns.waits[other.id] <= wait } by {
+    has_the_longest_wait(contest, turns, other.id)
   }
 }
 
@@ -262,75 +285,108 @@ proof fn eight_have_room(objects: [Object], shapes: [Shape], timing: Timing) {
   claim has_room(objects, shapes, timing)
 }
 
-// The drawn objects that were ahead of an id in the queue.
-spec fn drawn_ahead(id: Id, drawn: [Object], turns: Turns) -> [Object] {
-  drawn.filter(other => place(turns.queue, other.id) < place(turns.queue, id))
+// The drawn objects that had waited at least as long as an id.
+spec fn drawn_rivals(id: Id, drawn: [Object], turns: Turns) -> [Object] {
+  drawn.filter(other => turns.waits[other.id] >= turns.waits[id])
 }
 
-proof fn gains_places(loser: Id, contest: Contest, left_out: [Id], before: Turns, after: Turns) {
+proof fn sheds_rivals(
+  loser: Id,
+  contest: Contest,
+  left_out: [Id],
+  offers: Turns,
+  before: Turns,
+  after: Turns,
+  newcomers: IdSet,
+) {
   spec drawn = drawn_of(contest.objects, contest.shapes, left_out)
 
-  require is_outcome(contest, left_out, before), all_have_a_chance(contest.objects, contest.timing)
-  require takes_turns(before, after, drawn, left_out), left_out.has(loser)
+  require is_outcome(contest, left_out, offers), contest.is_offered_by(offers, before, newcomers)
+  require all_have_a_chance(contest.objects, contest.timing)
+  require takes_turns(before, after, newcomers, drawn, left_out), left_out.has(loser)
 
-  claim place(after.queue, loser) <= place(before.queue, loser) - least_gain(contest.objects)
+  claim 0 <= rivals(loser, after) <= rivals(loser, before) - least_gain(contest.objects)
 
   // No drawn object is counted twice among those that the loser passes.
   drawn_have_their_own_ids(contest.objects, contest.shapes, left_out)
-  moves_up(loser, drawn, left_out, before, after)
+  passes_the_drawn(loser, drawn, left_out, before, after, newcomers)
   if contest.objects.first_where(object => object.id == loser) is some(object) {
     if contest.objects.all(other => other.group is none) {
-      loses_to_eight(object, contest, left_out, before)
+      loses_to_eight(object, contest, left_out, offers, before, newcomers)
     } else {
-      loses_to_one(object, contest, left_out, before)
+      loses_to_one(object, contest, left_out, offers, before, newcomers)
     }
   }
 }
 
-proof fn loses_to_eight(loser: Object, contest: Contest, left_out: [Id], turns: Turns) {
+proof fn loses_to_eight(
+  loser: Object,
+  contest: Contest,
+  left_out: [Id],
+  offers: Turns,
+  turns: Turns,
+  newcomers: IdSet,
+) {
   spec drawn = drawn_of(contest.objects, contest.shapes, left_out)
 
-  require is_outcome(contest, left_out, turns), all_have_a_chance(contest.objects, contest.timing)
+  require is_outcome(contest, left_out, offers), contest.is_offered_by(offers, turns, newcomers)
+  require all_have_a_chance(contest.objects, contest.timing)
   require contest.objects.has(loser), left_out.has(loser.id)
   require every object in contest.objects { object.group is none }
 
-  claim drawn_ahead(loser.id, drawn, turns).size >= slot_count
+  claim drawn_rivals(loser.id, drawn, turns).size >= slot_count
 
   competitor = contest.competitor(loser.id)
   is_single(loser, contest, turns)
   prove every other in drawn {
-    contest.outranks(contest.competitor(other.id), competitor, turns)
-      == (place(turns.queue, other.id) < place(turns.queue, loser.id))
+    if contest.outranks(contest.competitor(other.id), competitor, offers) {
+      turns.waits[other.id] >= turns.waits[loser.id]
+    }
   } by {
     is_single(other, contest, turns)
+    if contest.outranks(contest.competitor(other.id), competitor, offers) {
+      is_offered_first(contest, offers, turns, newcomers, other.id, loser.id)
+    }
   }
 
-  offered = contest.with_its_betters(competitor, drawn, turns)
+  betters = contest.betters(competitor, drawn, offers)
+  prove drawn.all_distinct(object => object)
+  prove betters.all_distinct(object => object)
+  pigeonhole(betters, object => object, drawn_rivals(loser.id, drawn, turns))
+  offered = contest.with_its_betters(competitor, drawn, offers)
   if offered.size <= slot_count { eight_have_room(offered, contest.shapes, contest.timing) }
 }
 
-// Any competitor has room by itself, so a loser has a better, whose first part was ahead of it.
-proof fn loses_to_one(loser: Object, contest: Contest, left_out: [Id], turns: Turns) {
+// Any competitor has room by itself, so a loser has a better, with a part that had waited as long.
+proof fn loses_to_one(
+  loser: Object,
+  contest: Contest,
+  left_out: [Id],
+  offers: Turns,
+  turns: Turns,
+  newcomers: IdSet,
+) {
   spec drawn = drawn_of(contest.objects, contest.shapes, left_out)
 
-  require is_outcome(contest, left_out, turns), all_have_a_chance(contest.objects, contest.timing)
+  require is_outcome(contest, left_out, offers), contest.is_offered_by(offers, turns, newcomers)
+  require all_have_a_chance(contest.objects, contest.timing)
   require contest.objects.has(loser), left_out.has(loser.id)
 
-  claim drawn_ahead(loser.id, drawn, turns).size >= 1
+  claim drawn_rivals(loser.id, drawn, turns).size >= 1
 
   competitor = contest.competitor(loser.id)
-  betters = contest.betters(competitor, drawn, turns)
+  betters = contest.betters(competitor, drawn, offers)
   has_room_alone(loser, contest, turns)
 
   better = betters[0]
-  prove drawn.has(better) and contest.outranks(contest.competitor(better.id), competitor, turns)
+  prove drawn.has(better) and contest.outranks(contest.competitor(better.id), competitor, offers)
+  is_offered_first(contest, offers, turns, newcomers, better.id, loser.id)
   has_a_turn(contest, turns, better.id)
-  has_a_turn(contest, turns, loser.id)
-  places_match(turns.queue)
+  has_the_longest_wait(contest, turns, loser.id)
   first = turns.queue[contest.turn(contest.competitor(better.id), turns)]
-  prove not left_out.has(first) and place(turns.queue, first) < place(turns.queue, loser.id)
+  prove not left_out.has(first) and turns.waits[first] >= turns.waits[loser.id]
   prove every object in contest.objects {
-    if object.id == first { drawn_ahead(loser.id, drawn, turns).has(object) }
+    if object.id == first { drawn_rivals(loser.id, drawn, turns).has(object) }
   }
 }
 
@@ -357,27 +413,45 @@ proof fn drawn_have_their_own_ids(objects: [Object], shapes: [Shape], left_out: 
   claim drawn_of(objects, shapes, left_out).all_distinct(object => object.id)
 }
 
-// A loser passes each drawn object that was ahead of it, and nobody passes it.
-proof fn moves_up(loser: Id, drawn: [Object], left_out: [Id], before: Turns, after: Turns) {
-  spec ahead = drawn_ahead(loser, drawn, before)
+proof fn rivals_are_in_front(id: Id, turns: Turns) {
+  claim 0 <= rivals(id, turns) < max_objects
+  claim every other: Id {
+    (turns.waits[other] >= turns.waits[id]) == (place(turns.queue, other) <= rivals(id, turns))
+  }
 
-  require takes_turns(before, after, drawn, left_out), left_out.has(loser)
+  places_match(turns.queue)
+}
+
+// A loser's wait passes that of each drawn object, and no shorter wait catches up with it.
+proof fn passes_the_drawn(
+  loser: Id,
+  drawn: [Object],
+  left_out: [Id],
+  before: Turns,
+  after: Turns,
+  newcomers: IdSet,
+) {
+  spec beaten_by = drawn_rivals(loser, drawn, before)
+
+  require takes_turns(before, after, newcomers, drawn, left_out), left_out.has(loser)
   require drawn.all_distinct(object => object.id), every object in drawn { object.id != loser }
 
-  claim place(after.queue, loser) + ahead.size <= place(before.queue, loser)
+  claim 0 <= rivals(loser, after) <= rivals(loser, before) - beaten_by.size
 
   places_match(before.queue)
   places_match(after.queue)
-  still_ahead = after.queue[..place(after.queue, loser)]
-  passed = ahead.map(object => object.id)
-  prove every id in still_ahead {
-    after.waits[id] > 0 and place(before.queue, id) < place(before.queue, loser)
+  rivals_are_in_front(loser, before)
+  rivals_are_in_front(loser, after)
+  in_front = after.queue[..rivals(loser, after) + 1]
+  passed = beaten_by.map(object => object.id)
+  prove every id in in_front {
+    after.waits[id] > 0 and before.waits[id] >= before.waits[loser]
   }
 
   pigeonhole_in_range(
-    still_ahead + passed,
+    in_front + passed,
     id => place(before.queue, id),
     0,
-    place(before.queue, loser),
+    rivals(loser, before) + 1,
   )
 }

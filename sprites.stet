@@ -10,7 +10,9 @@ import ./console/hardware
 import ./console/rules
 import ./console/shape
 import ./planner/any_plan { every_plan_takes_room, is_plan_for, rows_of }
-import ./planner/contest { Competitor, Contest, has_a_turn, ids_name_objects }
+import ./planner/contest {
+  Competitor, Contest, has_a_turn, has_the_longest_wait, ids_name_objects, is_offered_first,
+}
 import ./planner/groups { is_together_with }
 import ./planner/ids { IdSet }
 import ./planner/objects { are_valid, drawn_of, is_report_on, shows, takes_turns }
@@ -69,9 +71,9 @@ pub fn Multiplexer.new(timing: Timing) -> Multiplexer {
   Multiplexer { planner: Planner.new(timing), frame }
 }
 
-// It plans for this timing, and nobody has waited yet.
+// It plans for this timing, and nobody has waited or been on the screen yet.
 pub spec fn Multiplexer.is_new(self, timing: Timing) -> Bool {
-  @planner.timing == timing and @planner.turns.is_fresh()
+  @planner.timing == timing and @planner.turns.is_fresh() and @planner.on_screen == IdSet {}
 }
 
 // Draws the next frame, and lends it until the next call. The objects can come in any order. Where
@@ -116,16 +118,28 @@ fn Multiplexer.advance(edit self, objects: [Object], shapes: [Shape]) fails Obje
   claim if succeeds { contest.splits_nobody(@frame.left_out()) }
   claim if succeeds { contest.is_list_of_too_big(@frame.too_big()) }
 
+  // A newcomer is on the screen and wasn't in the last frame. Places are offered by wait, and the
+  // newcomers win ties.
+  claim if succeeds {
+    every id: Id { @planner.on_screen.has(id) == contest.is_on_screen(id) }
+  }
+
+  claim if succeeds {
+    newcomers = @planner.on_screen.without(old @planner.on_screen)
+    contest.is_offered_by(@planner.offers, old @planner.turns, newcomers)
+  }
+
   // A group or a single object is only left out if there's no room for it beside the drawn objects
   // that outrank it.
   claim if succeeds {
     drawn = drawn_of(objects, shapes, @frame.left_out())
-    contest.has_no_room_for(@frame.left_out(), drawn, old @planner.turns)
+    contest.has_no_room_for(@frame.left_out(), drawn, @planner.offers)
   }
 
   claim if succeeds {
     drawn = drawn_of(objects, shapes, @frame.left_out())
-    takes_turns(old @planner.turns, @planner.turns, drawn, @frame.left_out())
+    newcomers = @planner.on_screen.without(old @planner.on_screen)
+    takes_turns(old @planner.turns, @planner.turns, newcomers, drawn, @frame.left_out())
   }
 
   claim @planner.timing == old @planner.timing

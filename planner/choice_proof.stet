@@ -55,6 +55,36 @@ spec fn Planner.has_booked(self, choice: Choice) -> Bool {
     and every id: Id { choice.order.has(id) == choice.accepted.has(id) }
 }
 
+proof fn offers_are_in_order(
+  contest: Contest,
+  lineup: Lineup,
+  offers: Turns,
+  turns: Turns,
+  newcomers: IdSet,
+) {
+  require lineup.is_for(contest), offers.keeps_ties_of(turns, newcomers)
+  require every id: Id {
+    if newcomers.has(id) {
+      contest.is_on_screen(id) and offers.waits[id] == turns.longest_wait(lineup.together[id])
+    } else {
+      offers.waits[id] == turns.waits[id]
+    }
+  }
+
+  claim contest.is_offered_by(offers, turns, newcomers)
+
+  prove every id: Id {
+    if newcomers.has(id) {
+      turns.longest_wait(lineup.together[id]) == contest.wait(contest.competitor(id), turns)
+    }
+  } by {
+    if newcomers.has(id) {
+      prove (turns.queue.find_where(other => lineup.together[id].has(other)) else max_objects)
+        == contest.turn(contest.competitor(id), turns)
+    }
+  }
+}
+
 // Lower ranks are offered a place first.
 spec fn rank(contest: Contest, id: Id, turns: Turns) -> Int {
   competitor = contest.competitor(id)
@@ -79,7 +109,7 @@ spec fn Planner.crowds_out(
     if offered.has(id) {
       (contest.is_on_screen(id) and contest.competitor(id) == contest.competitor(loser))
         or (drawn.has(id)
-          and contest.outranks(contest.competitor(id), contest.competitor(loser), @turns))
+          and contest.outranks(contest.competitor(id), contest.competitor(loser), @offers))
     }
   }
 }
@@ -116,7 +146,7 @@ spec fn Planner.has_chosen(self, drawn: IdSet, next: Int, contest: Contest) -> B
   opaque
 
   (every id: Id {
-    is_offered = contest.is_on_screen(id) and rank(contest, id, @turns) < next
+    is_offered = contest.is_on_screen(id) and rank(contest, id, @offers) < next
     if drawn.has(id) { is_offered } else { not is_offered or @is_crowded_out(id, drawn, contest) }
   }) and keeps_together(drawn, contest)
 }
@@ -190,7 +220,7 @@ proof fn one_more_offer(
 ) {
   require planner.has_chosen(before, next, contest)
   require every id: Id {
-    ids.has(id) == (contest.is_on_screen(id) and rank(contest, id, planner.turns) == next)
+    ids.has(id) == (contest.is_on_screen(id) and rank(contest, id, planner.offers) == next)
   }
 
   require every id: Id {
@@ -199,7 +229,7 @@ proof fn one_more_offer(
 
   claim planner.has_chosen(after, next + 1, contest)
 
-  all_have_turns(contest, planner.turns)
+  all_have_turns(contest, planner.offers)
   prove every id: Id {
     if planner.is_crowded_out(id, before, contest) { planner.is_crowded_out(id, after, contest) }
   } by {
@@ -209,7 +239,7 @@ proof fn one_more_offer(
   prove every id: Id {
     if ids.has(id) and not after.has(id) { planner.is_crowded_out(id, after, contest) }
   } by {
-    whose_turn(contest, planner.turns, contest.turn(contest.competitor(id), planner.turns))
+    whose_turn(contest, planner.offers, contest.turn(contest.competitor(id), planner.offers))
     is_crowded_out_by(planner, id, after, contest, before.union(ids))
   }
 }

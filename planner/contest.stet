@@ -1,7 +1,7 @@
 // Who competes with whom in a frame, and in what order. This is only for proofs.
 import ../console/hardware { Timing }
 import ../console/shape { Shape }
-import ./ids { Id, max_objects }
+import ./ids { Id, IdSet, max_objects }
 import ./objects { Group, Object, are_valid }
 import ./room { has_room }
 import ./turns { Turns, place, places_match }
@@ -63,6 +63,26 @@ pub spec fn Contest.turn(self, competitor: Competitor, turns: Turns) -> Int {
   opaque
 
   turns.queue.find_where(id => @is_on_screen(id) and @competitor(id) == competitor) else max_objects
+}
+
+// The longest wait of its objects that are on the screen, which is that of the first in the queue.
+pub spec fn Contest.wait(self, competitor: Competitor, turns: Turns) -> Int {
+  opaque
+
+  first = turns.queue.get(@turn(competitor, turns)) else return 0
+  turns.waits[first]
+}
+
+// Places are offered by wait, and a newcomer has its competitor's. It wins ties, and any others
+// keep their order.
+pub spec fn Contest.is_offered_by(self, offers: Turns, turns: Turns, newcomers: IdSet) -> Bool {
+  offers.keeps_ties_of(turns, newcomers) and every id: Id {
+    if newcomers.has(id) {
+      @is_on_screen(id) and offers.waits[id] == @wait(@competitor(id), turns)
+    } else {
+      offers.waits[id] == turns.waits[id]
+    }
+  }
 }
 
 // Essential competitors come first, and then those whose turn it is.
@@ -127,4 +147,78 @@ pub proof fn has_a_turn(contest: Contest, turns: Turns, id: Id) {
     and contest.competitor(turns.queue[turn]) == contest.competitor(id)
 
   places_match(turns.queue)
+}
+
+pub proof fn has_the_longest_wait(contest: Contest, turns: Turns, id: Id) {
+  spec competitor = contest.competitor(id)
+
+  require contest.is_on_screen(id)
+
+  claim any first: Id {
+    contest.is_on_screen(first)
+      and contest.competitor(first) == competitor
+      and turns.waits[first] == contest.wait(competitor, turns)
+  }
+
+  claim turns.waits[id] <= contest.wait(competitor, turns)
+
+  has_a_turn(contest, turns, id)
+  places_match(turns.queue)
+  prove turns.waits[turns.queue[contest.turn(competitor, turns)]] == contest.wait(competitor, turns)
+}
+
+pub spec fn Contest.has_newcomer(self, competitor: Competitor, newcomers: IdSet) -> Bool {
+  any id: Id { newcomers.has(id) and @competitor(id) == competitor }
+}
+
+// A competitor is offered its place by its own wait, and as a newcomer if it has one.
+proof fn is_offered_as(contest: Contest, offers: Turns, turns: Turns, newcomers: IdSet, id: Id) {
+  spec competitor = contest.competitor(id)
+  spec turn = contest.turn(competitor, offers)
+
+  require contest.is_offered_by(offers, turns, newcomers), contest.is_on_screen(id)
+
+  claim 0 <= turn < max_objects
+  claim offers.waits[offers.queue[turn]] == contest.wait(competitor, turns)
+  claim newcomers.has(offers.queue[turn]) == contest.has_newcomer(competitor, newcomers)
+
+  places_match(offers.queue)
+  has_a_turn(contest, offers, id)
+  has_a_turn(contest, turns, id)
+  has_the_longest_wait(contest, turns, offers.queue[turn])
+  has_a_turn(contest, offers, turns.queue[contest.turn(competitor, turns)])
+  prove offers.waits[offers.queue[turn]] == contest.wait(competitor, turns)
+  prove every other: Id {
+    if newcomers.has(other) and contest.competitor(other) == competitor {
+      newcomers.has(offers.queue[turn])
+    }
+  } by {
+    if newcomers.has(other) { has_a_turn(contest, offers, other) }
+  }
+}
+
+// Of two competitors, the first to be offered a place has waited longer, or as long and isn't the
+// only one without a newcomer.
+pub proof fn is_offered_first(
+  contest: Contest,
+  offers: Turns,
+  turns: Turns,
+  newcomers: IdSet,
+  id: Id,
+  other_id: Id,
+) {
+  spec one = contest.competitor(id)
+  spec other = contest.competitor(other_id)
+
+  require contest.is_offered_by(offers, turns, newcomers)
+  require contest.is_on_screen(id), contest.is_on_screen(other_id)
+  require contest.turn(one, offers) < contest.turn(other, offers)
+
+  claim contest.wait(one, turns) >= contest.wait(other, turns)
+  claim if contest.has_newcomer(other, newcomers) and not contest.has_newcomer(one, newcomers) {
+    contest.wait(one, turns) > contest.wait(other, turns)
+  }
+
+  is_offered_as(contest, offers, turns, newcomers, id)
+  is_offered_as(contest, offers, turns, newcomers, other_id)
 }

@@ -1,7 +1,7 @@
 // A game's objects, and the terms in which claims speak of them.
 import ../console/hardware { Palette, Picture, screen_height, screen_width }
 import ../console/shape { Shape }
-import ./ids { Id, max_objects }
+import ./ids { Id, IdSet, max_objects }
 import ./turns { Turns }
 
 // A group's number is unrelated to any id, but has the same range, so each object can have its own.
@@ -92,9 +92,15 @@ pub spec fn is_color_at(color: Int, objects: [Object], shapes: [Shape], x: Int, 
 }
 
 // A wait is the number of frames that an id has been left out of since it was last drawn. Two ids
-// with the same wait keep their order.
-pub spec fn takes_turns(before: Turns, after: Turns, drawn: [Object], left_out: [Id]) -> Bool {
-  after.keeps_ties_of(before) and every id: Id {
+// with the same wait keep their order, once the newcomers have moved to the front.
+pub spec fn takes_turns(
+  before: Turns,
+  after: Turns,
+  newcomers: IdSet,
+  drawn: [Object],
+  left_out: [Id],
+) -> Bool {
+  after.keeps_ties_of(before, newcomers) and every id: Id {
     is_drawn = any object in drawn { object.id == id }
     after.waits[id] == if is_drawn { 0 } else { before.waits[id] + Int(left_out.has(id)) }
   }

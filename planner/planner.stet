@@ -116,9 +116,15 @@ pub fn Planner.plan(edit self, objects: [Object], shapes: [Shape], edit plan: Pl
   claim if succeeds { contest.is_list_of_too_big(plan.too_big()) }
   claim if succeeds { contest.splits_nobody(plan.left_out()) }
   claim if succeeds {
+    every id: Id { @on_screen.has(id) == contest.is_on_screen(id) }
+  }
+
+  claim if succeeds {
     shown = drawn_of(objects, shapes, plan.left_out())
-    takes_turns(old @turns, @turns, shown, plan.left_out())
-      and contest.has_no_room_for(plan.left_out(), shown, old @turns)
+    new = @on_screen.without(old @on_screen)
+    takes_turns(old @turns, @turns, new, shown, plan.left_out())
+      and contest.is_offered_by(@offers, old @turns, new)
+      and contest.has_no_room_for(plan.left_out(), shown, @offers)
   }
 
   // The sort starts from the last frame's order, and leaves this frame's for the next.
@@ -137,6 +143,7 @@ pub fn Planner.plan(edit self, objects: [Object], shapes: [Shape], edit plan: Pl
   lineup = Lineup.of(objects, on_screen, groups, too_big, proof_only(contest))
   newcomers = on_screen.without(@on_screen)
   @offers = @turns.offers(newcomers, lineup.together)
+  proof offers_are_in_order(contest, lineup, @offers, @turns, newcomers)
   spec chooser = self  // The sort changes self before the choice's claims are used.
   drawn = @choose(lineup, proof_only(contest))
   left_out = on_screen.without(drawn)
@@ -155,7 +162,7 @@ pub fn Planner.plan(edit self, objects: [Object], shapes: [Shape], edit plan: Pl
 
   prove every id in plan.left_out() { chooser.is_crowded_out(id, drawn, contest) }
   prove every id in plan.left_out() {
-    not has_room(contest.with_its_betters(contest.competitor(id), shown, @turns), shapes, @timing)
+    not has_room(contest.with_its_betters(contest.competitor(id), shown, @offers), shapes, @timing)
   } by {
     has_no_room(chooser, id, shown, drawn, contest)
   }
@@ -276,7 +283,7 @@ fn Planner.choose(self, lineup: Lineup, contest: ProofOnly<Contest>) -> IdSet {
     }
   }
 
-  proof all_have_turns(contest, @turns)
+  proof all_have_turns(contest, @offers)
 
   var choice = Choice {}
   for pass, kind in [lineup.essential, lineup.ordinary] {
@@ -286,11 +293,11 @@ fn Planner.choose(self, lineup: Lineup, contest: ProofOnly<Contest>) -> IdSet {
     for position, id in @offers.queue {
       invariant @has_booked(choice)
         and @has_chosen(choice.accepted, pass * max_objects + position, contest)
-      invariant is_waiting(waiting, kind, position, contest, @turns)
+      invariant is_waiting(waiting, kind, position, contest, @offers)
 
       spec before = choice.accepted
       spec next = pass * max_objects + position
-      proof whose_turn(contest, @turns, position)
+      proof whose_turn(contest, @offers, position)
       if not waiting.has(id) {
         proof one_more_offer(self, before, before, IdSet {}, next, contest)
         continue
@@ -299,7 +306,7 @@ fn Planner.choose(self, lineup: Lineup, contest: ProofOnly<Contest>) -> IdSet {
       // An object by itself is spared the copy that a group is tried on.
       ids = lineup.together[id]
       prove every other: Id {
-        ids.has(other) == (contest.is_on_screen(other) and rank(contest, other, @turns) == next)
+        ids.has(other) == (contest.is_on_screen(other) and rank(contest, other, @offers) == next)
       }
 
       _ = if ids == IdSet.of(id) { @accept(edit choice, id) } else { @accept_all(edit choice, ids) }

@@ -161,7 +161,7 @@ proof fn is_too_big_if_refused(
 }
 
 proof fn has_no_room(planner: Planner, loser: Id, shown: [Object], drawn: IdSet, contest: Contest) {
-  spec offered = contest.with_its_betters(contest.competitor(loser), shown, planner.turns)
+  spec offered = contest.with_its_betters(contest.competitor(loser), shown, planner.offers)
 
   require planner.is_crowded_out(loser, drawn, contest), planner.has_entered(contest)
   require every object in shown { planner.holds(object, contest.shapes) }

@@ -22,8 +22,27 @@ pub spec fn Turns.is_ahead(self, id: Id, other: Id) -> Bool {
   place(@queue, id) < place(@queue, other)
 }
 
-pub spec fn Turns.keeps_ties_of(self, earlier: Turns) -> Bool {
-  keeps_ties(@queue, @waits, earlier.queue)
+// Of two ids that have the same wait, a newcomer is ahead of one that isn't. Otherwise they're in
+// the order that they had in `earlier`.
+pub spec fn Turns.keeps_ties_of(self, earlier: Turns, newcomers: IdSet) -> Bool {
+  every later in 0..max_objects {
+    every k in 0..later {
+      if @waits[@queue[k]] == @waits[@queue[later]] {
+        earlier.wins_tie(@queue[k], @queue[later], newcomers)
+      }
+    }
+  }
+}
+
+pub spec fn Turns.wins_tie(self, id: Id, other: Id, newcomers: IdSet) -> Bool {
+  if newcomers.has(id) != newcomers.has(other) { return newcomers.has(id) }
+  place(@queue, id) < place(@queue, other)
+}
+
+// The wait of the first of these ids in the queue.
+pub spec fn Turns.longest_wait(self, ids: IdSet) -> Int {
+  first = @queue.find_where(id => ids.has(id)) else return 0
+  @waits[@queue[first]]
 }
 
 // Nobody has waited, and the lowest id is first.
@@ -61,11 +80,27 @@ pub fn Turns.new() -> Turns {
 // with as one. A newcomer counts as having the longest of their waits, so that it wins ties for its
 // group.
 pub fn Turns.offers(self, newcomers: IdSet, together: [IdSet; max_objects]) -> Turns {
+  proved require every id: Id {
+    if newcomers.has(id) { together[id].has(id) }
+  }
+
+  claim never panics
+  claim result.keeps_ties_of(self, newcomers)
+  claim every id: Id {
+    result.waits[id] == if newcomers.has(id) { @longest_wait(together[id]) } else { @waits[id] }
+  }
+
+  proof places_match(@queue)
   if newcomers.bits == 0 { return self }
 
   var waits = @waits, list = [Id(0); max_objects]
   count = newcomers.list_into(edit list)
-  for id in list[..count] {
+  for at, id in list[..count] {
+    invariant every other: Id {
+      waits[other]
+        == if list[..at].has(other) { @longest_wait(together[other]) } else { @waits[other] }
+    }
+
     if together[id] == IdSet.of(id) { continue }
     if @queue.find_where(other => together[id].has(other)) is some(first) {
       waits[id] = @waits[@queue[first]]
@@ -82,8 +117,19 @@ pub fn Turns.record(edit self, drawn: IdSet, left_out: IdSet, newcomers: IdSet =
     @waits[id] == next_wait((old @waits)[id], drawn.has(id), left_out.has(id))
   }
 
+  claim @keeps_ties_of(old self, newcomers)
+
   var waits = copy @waits
   for position, edit wait in waits {
+    invariant every id: Id {
+      waits[id]
+        == if id < position {
+          next_wait(@waits[id], drawn.has(id), left_out.has(id))
+        } else {
+          @waits[id]
+        }
+    }
+
     id = Id(position)
     longer = wait.checked_add(Int(left_out.has(id))) else wait_overflows()
     wait = longer * Int(not drawn.has(id))
@@ -95,15 +141,42 @@ pub fn Turns.record(edit self, drawn: IdSet, left_out: IdSet, newcomers: IdSet =
 // Moves the newcomers to the front, and then sorts by these waits. So a newcomer wins every tie,
 // but never passes a longer wait, which would let a stream of them hide an object for good.
 fn Turns.reordered(self, newcomers: IdSet, waits: [Int; max_objects]) -> Turns {
+  proved require every wait in waits { wait >= 0 }
+  claim never panics
+  claim result.waits == waits and result.keeps_ties_of(self, newcomers)
+
   var queue = @queue
   if newcomers.bits != 0 { _ = move_to_front(edit queue, id => newcomers.has(id)) }
+  spec order = queue
+  proof places_match(@queue)
+  prove every later in 0..max_objects {
+    every k in 0..later { @wins_tie(order[k], order[later], newcomers) }
+  }
+
+  proof places_match(order)
 
   // This nearly sorts it, though an id that was left out may have overtaken one that was away.
   waiting = move_to_front(edit queue, id => waits[id] > 0)
   for position in 1..waiting {
+    invariant queue.all_distinct(id => id)
+    invariant keeps_ties(queue, waits, order)
+    invariant every k in waiting..max_objects { waits[queue[k]] == 0 }
+    invariant every later in 0..position {
+      every k in 0..later { waits[queue[k]] >= waits[queue[later]] }
+    }
+
+    spec before = queue
     id = queue[position]
     var hole = position
     while hole > 0 and waits[queue[hole - 1]] < waits[id] {
+      invariant every k in 0..max_objects {
+        if k < hole or k > position { queue[k] == before[k] }
+      }
+
+      invariant every k in hole + 1..position + 1 {
+        queue[k] == before[k - 1] and waits[queue[k]] < waits[id]
+      }
+
       queue[hole] = queue[hole - 1]
       hole -= 1
     }
@@ -116,9 +189,37 @@ fn Turns.reordered(self, newcomers: IdSet, waits: [Int; max_objects]) -> Turns {
 
 // Returns how many ids were picked. Those keep their order, and so do the rest.
 fn move_to_front(edit queue: [Id; max_objects], is_picked: pure fn(Id) -> Bool) -> Size {
+  proved require queue.all_distinct(id => id)
+  claim never panics
+  claim result <= max_objects and queue.all_distinct(id => id)
+  claim every k in 0..max_objects { is_picked(queue[k]) == (k < result) }
+  claim every later in 0..max_objects {
+    every k in 0..later {
+      if later < result or k >= result {
+        place(old queue, queue[k]) < place(old queue, queue[later])
+      }
+    }
+  }
+
+  spec before = queue
+  proof places_match(before)
+
   var rest = [Id(0); max_objects], picked: Size = 0, rest_count: Size = 0
   for position in 0..max_objects {
     invariant picked + rest_count == position
+    invariant every k in position..max_objects { queue[k] == before[k] }
+    invariant every k in 0..picked { is_picked(queue[k]) and place(before, queue[k]) < position }
+    invariant every k in 0..rest_count {
+      not is_picked(rest[k]) and place(before, rest[k]) < position
+    }
+
+    invariant every later in 0..picked {
+      every k in 0..later { place(before, queue[k]) < place(before, queue[later]) }
+    }
+
+    invariant every later in 0..rest_count {
+      every k in 0..later { place(before, rest[k]) < place(before, rest[later]) }
+    }
 
     id = queue[position]
     queue[picked] = id
