@@ -5,10 +5,12 @@ part of sprites
 fn Multiplexer.draw_harmlessly(edit self, objects: [Object], shapes: [Shape]) -> List<Id>
     fails ObjectError {
   spec waits = (old @planner.turns).waits
+  spec was_on_screen = old @planner.on_screen
   spec timing = old @planner.timing
   spec contest = Contest { objects, shapes, timing }
   spec on_screen = objects.filter(object => object.is_on_screen(shapes))
   spec essential = on_screen.filter(object => is_tied_to_essential(object, objects))
+  spec urgent = on_screen.filter(object => is_tied_to_urgent(object, contest, waits, was_on_screen))
 
   // A group is never drawn with a part missing, unless the frame lists it as too big.
   claim if succeeds {
@@ -27,6 +29,12 @@ fn Multiplexer.draw_harmlessly(edit self, objects: [Object], shapes: [Shape]) ->
   // However many ordinary objects there are, no essential one flickers if those alone have room.
   claim if succeeds and has_room(essential, shapes, timing) {
     every object in essential { not result.has(object.id) }
+  }
+
+  // However many others there are, a newcomer is drawn at once if there's room for just the objects
+  // that are new, essential or waiting, with the rest of their groups.
+  claim if succeeds and has_room(urgent, shapes, timing) {
+    every id in result { was_on_screen.has(id) }
   }
 
   // Of two objects on the same lines that have no group, an essential one never loses to an
@@ -60,6 +68,18 @@ fn Multiplexer.draw_harmlessly(edit self, objects: [Object], shapes: [Shape]) ->
     }
   }
 
+  // Of two such objects or groups that are of one kind, a newcomer only loses to another newcomer,
+  // or to one that has been hidden longer.
+  claim if succeeds {
+    every loser in objects {
+      every winner in drawn_of(objects, shapes, result) {
+        if result.has(loser.id) and not was_on_screen.has(loser.id) {
+          has_a_head_start(loser, winner, contest, waits, was_on_screen)
+        }
+      }
+    }
+  }
+
   // Nobody starves, however many newcomers there are. If nothing is essential and the vertical
   // blank can load every slot, each frame that an object is left out of leaves it fewer rivals, and
   // eight fewer if there are no groups. It starts with at most 63, so that can't happen 64 frames
@@ -71,10 +91,9 @@ fn Multiplexer.draw_harmlessly(edit self, objects: [Object], shapes: [Shape]) ->
   }
 
   spec turns = @planner.turns
-  spec last_on_screen = @planner.on_screen
   left_out = copy @draw(objects, shapes).left_out()
   spec offers = @planner.offers
-  spec newcomers = @planner.on_screen.without(last_on_screen)
+  spec newcomers = @planner.on_screen.without(was_on_screen)
   spec drawn = drawn_of(objects, shapes, left_out)
   proof {
     every_plan_takes_room(@frame.writes(), drawn, shapes, timing)
@@ -113,6 +132,26 @@ fn Multiplexer.draw_harmlessly(edit self, objects: [Object], shapes: [Shape]) ->
       if loser.group is some(one) and winner.group is some(other) {
         group_loses_fairly(loser, winner, one, other, contest, left_out, offers, turns, newcomers)
       }
+    }
+
+    if has_room(urgent, shapes, timing) {
+      prove every id in left_out { was_on_screen.has(id) } by {
+        if newcomers.has(id) {
+          newcomer_has_no_room(id, contest, left_out, offers, turns, newcomers, was_on_screen)
+        }
+      }
+    }
+
+    prove every loser in objects {
+      every winner in drawn {
+        if left_out.has(loser.id) and not was_on_screen.has(loser.id) {
+          has_a_head_start(loser, winner, contest, waits, was_on_screen)
+        }
+      }
+    } by {
+      newcomer_loses_fairly(
+        loser, winner, contest, left_out, offers, turns, newcomers, was_on_screen,
+      )
     }
 
     if all_have_a_chance(objects, timing) {
@@ -158,6 +197,21 @@ spec fn is_tied_to_essential(object: Object, objects: [Object]) -> Bool {
   }
 }
 
+// It, or a part of its group, is essential, or is on the screen and either new or waiting.
+spec fn is_tied_to_urgent(
+  object: Object,
+  contest: Contest,
+  waits: [Int; max_objects],
+  was_on_screen: IdSet,
+) -> Bool {
+  any other in contest.objects {
+    (other == object or (other.group is not none and other.group == object.group))
+      and (other.is_essential
+        or (other.is_on_screen(contest.shapes)
+          and (waits[other.id] > 0 or not was_on_screen.has(other.id))))
+  }
+}
+
 spec fn are_level_singles(one: Object, other: Object, shapes: [Shape]) -> Bool {
   one.group is none and other.group is none and rows_of(one, shapes) == rows_of(other, shapes)
 }
@@ -187,4 +241,30 @@ spec fn deserves_to_win(
   any longest in contest.parts(won) {
     every part in contest.parts(lost) { waits[part.id] <= waits[longest.id] }
   }
+}
+
+// If the winner is the newcomer's equal, it's new too or has waited longer.
+spec fn has_a_head_start(
+  newcomer: Object,
+  winner: Object,
+  contest: Contest,
+  waits: [Int; max_objects],
+  was_on_screen: IdSet,
+) -> Bool {
+  if are_level_singles(newcomer, winner, contest.shapes)
+      and newcomer.is_essential == winner.is_essential {
+    return not was_on_screen.has(winner.id) or waits[newcomer.id] < waits[winner.id]
+  }
+
+  if newcomer.group is some(lost)
+      and winner.group is some(won)
+      and are_level_groups(contest, lost, won)
+      and has_essential_part(contest.objects, lost) == has_essential_part(contest.objects, won) {
+    return any first in contest.parts(won) {
+      not was_on_screen.has(first.id)
+        or every part in contest.parts(lost) { waits[part.id] < waits[first.id] }
+    }
+  }
+
+  true
 }

@@ -64,8 +64,8 @@ proof fn is_among(loser: Id, all: [Object], contest: Contest, left_out: [Id], tu
   require is_outcome(contest, left_out, turns), left_out.has(loser)
   require every object in contest.objects {
     if object.is_on_screen(contest.shapes)
-        and (contest.is_essential(contest.competitor(object.id))
-          or not contest.is_essential(competitor)) {
+        and (contest.competitor(object.id) == competitor
+          or contest.outranks(contest.competitor(object.id), competitor, turns)) {
       all.has(object)
     }
   }
@@ -277,6 +277,112 @@ proof fn waits_as_its_parts(part: Object, group: Group, contest: Contest, turns:
   prove every other in contest.parts(group) { turns.waits[other.id] <= wait } by {
     has_the_longest_wait(contest, turns, other.id)
   }
+}
+
+spec fn are_the_newcomers(newcomers: IdSet, contest: Contest, was_on_screen: IdSet) -> Bool {
+  every id: Id {
+    newcomers.has(id) == (contest.is_on_screen(id) and not was_on_screen.has(id))
+  }
+}
+
+proof fn newcomer_loses_fairly(
+  loser: Object,
+  winner: Object,
+  contest: Contest,
+  left_out: [Id],
+  offers: Turns,
+  turns: Turns,
+  newcomers: IdSet,
+  was_on_screen: IdSet,
+) {
+  require is_outcome(contest, left_out, offers), contest.is_offered_by(offers, turns, newcomers)
+  require are_the_newcomers(newcomers, contest, was_on_screen)
+  require contest.objects.has(loser), left_out.has(loser.id), newcomers.has(loser.id)
+  require drawn_of(contest.objects, contest.shapes, left_out).has(winner)
+
+  claim has_a_head_start(loser, winner, contest, turns.waits, was_on_screen)
+
+  ids_name_objects(contest)
+  if are_level_singles(loser, winner, contest.shapes)
+      and loser.is_essential == winner.is_essential {
+    is_single(loser, contest, turns)
+    is_single(winner, contest, turns)
+    could_swap(loser.id, winner.id, contest, left_out, offers)
+    is_offered_first(contest, offers, turns, newcomers, winner.id, loser.id)
+  }
+
+  if loser.group is some(lost)
+      and winner.group is some(won)
+      and are_level_groups(contest, lost, won)
+      and has_essential_part(contest.objects, lost) == has_essential_part(contest.objects, won) {
+    is_whole(loser, lost, contest)
+    is_whole(winner, won, contest)
+    could_swap(loser.id, winner.id, contest, left_out, offers)
+    is_offered_first(contest, offers, turns, newcomers, winner.id, loser.id)
+    waits_as_its_parts(winner, won, contest, turns)
+    waits_as_its_parts(loser, lost, contest, turns)
+  }
+}
+
+// Whatever outranks a newcomer is essential, new or waiting.
+proof fn newcomer_has_no_room(
+  loser: Id,
+  contest: Contest,
+  left_out: [Id],
+  offers: Turns,
+  turns: Turns,
+  newcomers: IdSet,
+  was_on_screen: IdSet,
+) {
+  spec competitor = contest.competitor(loser)
+  spec on_screen = contest.objects.filter(object => object.is_on_screen(contest.shapes))
+  spec urgent =
+    on_screen.filter(object => is_tied_to_urgent(object, contest, turns.waits, was_on_screen))
+
+  require is_outcome(contest, left_out, offers), contest.is_offered_by(offers, turns, newcomers)
+  require are_the_newcomers(newcomers, contest, was_on_screen)
+  require left_out.has(loser), newcomers.has(loser)
+
+  claim not has_room(urgent, contest.shapes, contest.timing)
+
+  ids_name_objects(contest)
+  has_the_longest_wait(contest, turns, loser)
+  prove every object in on_screen {
+    if contest.competitor(object.id) == competitor
+        or contest.outranks(contest.competitor(object.id), competitor, offers) {
+      is_tied_to_urgent(object, contest, turns.waits, was_on_screen)
+    }
+  } by {
+    if contest.turn(contest.competitor(object.id), offers) < contest.turn(competitor, offers) {
+      is_offered_first(contest, offers, turns, newcomers, object.id, loser)
+    }
+
+    counts_as_urgent(object, contest, turns, newcomers, was_on_screen)
+  }
+
+  is_among(loser, urgent, contest, left_out, offers)
+}
+
+proof fn counts_as_urgent(
+  object: Object,
+  contest: Contest,
+  turns: Turns,
+  newcomers: IdSet,
+  was_on_screen: IdSet,
+) {
+  spec competitor = contest.competitor(object.id)
+
+  require are_valid(contest.objects, contest.shapes), contest.objects.has(object)
+  require object.is_on_screen(contest.shapes), are_the_newcomers(newcomers, contest, was_on_screen)
+
+  claim if contest.is_essential(competitor)
+      or contest.has_newcomer(competitor, newcomers)
+      or contest.wait(competitor, turns) > 0 {
+    is_tied_to_urgent(object, contest, turns.waits, was_on_screen)
+  }
+
+  ids_name_objects(contest)
+  has_the_longest_wait(contest, turns, object.id)
 }
 
 proof fn eight_have_room(objects: [Object], shapes: [Shape], timing: Timing) {
