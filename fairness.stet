@@ -222,7 +222,6 @@ proof fn offers_keep_the_lead(
   require one.ids.has(one.id), other.ids.has(other.id)
   claim lead(offers, one, other) == lead(turns, one, other)
 
-  places_match(offers.queue)
   places_match(turns.queue)
   has_a_first_id(one, turns)
   has_a_first_id(one, offers)

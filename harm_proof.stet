@@ -165,6 +165,8 @@ proof fn level_have_room(
   } by {
     prove count_in_band(objects, shapes, first, end)
       == rows.count(lines => max(lines.y, 0) < end and lines.bottom >= first)
+
+    // The others are counted in the same way, and have the same rows.
     prove count_in_band(others, shapes, first, end)
       == other_rows.count(lines => max(lines.y, 0) < end and lines.bottom >= first)
   }
@@ -181,11 +183,9 @@ proof fn is_single(object: Object, contest: Contest, turns: Turns) {
   claim contest.is_essential(competitor) == object.is_essential
   claim contest.wait(competitor, turns) == turns.waits[object.id]
 
-  ids_name_objects(contest)
   has_the_longest_wait(contest, turns, object.id)
   members = contest.members(competitor)
   prove members.has(object) and members.all(other => other == object)
-  prove members.all_distinct(other => other)
   pigeonhole(members, other => other, [object])
 }
 
@@ -271,8 +271,6 @@ proof fn waits_as_its_parts(part: Object, group: Group, contest: Contest, turns:
   claim any longest in contest.parts(group) { turns.waits[longest.id] == wait }
   claim every other in contest.parts(group) { turns.waits[other.id] <= wait }
 
-  ids_name_objects(contest)
-  is_whole(part, group, contest)
   has_the_longest_wait(contest, turns, part.id)
   prove every other in contest.parts(group) { turns.waits[other.id] <= wait } by {
     has_the_longest_wait(contest, turns, other.id)
@@ -317,6 +315,8 @@ proof fn newcomer_loses_fairly(
       and has_essential_part(contest.objects, lost) == has_essential_part(contest.objects, won) {
     is_whole(loser, lost, contest)
     is_whole(winner, won, contest)
+
+    // The winner was offered its place first, or the loser could have had it.
     could_swap(loser.id, winner.id, contest, left_out, offers)
     is_offered_first(contest, offers, turns, newcomers, winner.id, loser.id)
     waits_as_its_parts(winner, won, contest, turns)
@@ -345,8 +345,6 @@ proof fn newcomer_has_no_room(
 
   claim not has_room(urgent, contest.shapes, contest.timing)
 
-  ids_name_objects(contest)
-  has_the_longest_wait(contest, turns, loser)
   prove every object in on_screen {
     if contest.competitor(object.id) == competitor
         or contest.outranks(contest.competitor(object.id), competitor, offers) {
@@ -491,9 +489,6 @@ proof fn loses_to_one(
   has_the_longest_wait(contest, turns, loser.id)
   first = turns.queue[contest.turn(contest.competitor(better.id), turns)]
   prove not left_out.has(first) and turns.waits[first] >= turns.waits[loser.id]
-  prove every object in contest.objects {
-    if object.id == first { drawn_rivals(loser.id, drawn, turns).has(object) }
-  }
 }
 
 proof fn has_room_alone(object: Object, contest: Contest, turns: Turns) {
@@ -504,12 +499,12 @@ proof fn has_room_alone(object: Object, contest: Contest, turns: Turns) {
 
   claim has_room(members, contest.shapes, contest.timing)
 
-  ids_name_objects(contest)
   if contest.competitor_of(object) is :group(group) {
     is_whole(object, group, contest)
   } else {
-    // The vertical blank has time for any one object.
     is_single(object, contest, turns)
+
+    // The vertical blank has time for any one object.
     eight_have_room(members, contest.shapes, contest.timing)
   }
 }
@@ -545,7 +540,8 @@ proof fn passes_the_drawn(
   claim 0 <= rivals(loser, after) <= rivals(loser, before) - beaten_by.size
 
   places_match(before.queue)
-  places_match(after.queue)
+
+  // Its rivals after the frame, and those that it has passed, were all among its rivals before.
   rivals_are_in_front(loser, before)
   rivals_are_in_front(loser, after)
   in_front = after.queue[..rivals(loser, after) + 1]

@@ -72,17 +72,6 @@ proof fn offers_are_in_order(
   }
 
   claim contest.is_offered_by(offers, turns, newcomers)
-
-  prove every id: Id {
-    if newcomers.has(id) {
-      turns.longest_wait(lineup.together[id]) == contest.wait(contest.competitor(id), turns)
-    }
-  } by {
-    if newcomers.has(id) {
-      prove (turns.queue.find_where(other => lineup.together[id].has(other)) else max_objects)
-        == contest.turn(contest.competitor(id), turns)
-    }
-  }
 }
 
 // Lower ranks are offered a place first.

@@ -163,8 +163,6 @@ pub proof fn has_the_longest_wait(contest: Contest, turns: Turns, id: Id) {
   claim turns.waits[id] <= contest.wait(competitor, turns)
 
   has_a_turn(contest, turns, id)
-  places_match(turns.queue)
-  prove turns.waits[turns.queue[contest.turn(competitor, turns)]] == contest.wait(competitor, turns)
 }
 
 pub spec fn Contest.has_newcomer(self, competitor: Competitor, newcomers: IdSet) -> Bool {
@@ -187,18 +185,15 @@ proof fn is_offered_as(contest: Contest, offers: Turns, turns: Turns, newcomers:
   has_a_turn(contest, turns, id)
   has_the_longest_wait(contest, turns, offers.queue[turn])
   has_a_turn(contest, offers, turns.queue[contest.turn(competitor, turns)])
-  prove offers.waits[offers.queue[turn]] == contest.wait(competitor, turns)
   prove every other: Id {
     if newcomers.has(other) and contest.competitor(other) == competitor {
       newcomers.has(offers.queue[turn])
     }
-  } by {
-    if newcomers.has(other) { has_a_turn(contest, offers, other) }
   }
 }
 
-// Of two competitors, the first to be offered a place has waited longer, or as long and isn't the
-// only one without a newcomer.
+// Of two competitors, the first to be offered a place has waited at least as long, and longer if
+// only the other has a newcomer.
 pub proof fn is_offered_first(
   contest: Contest,
   offers: Turns,

@@ -121,15 +121,6 @@ pub fn Turns.record(edit self, drawn: IdSet, left_out: IdSet, newcomers: IdSet =
 
   var waits = copy @waits
   for position, edit wait in waits {
-    invariant every id: Id {
-      waits[id]
-        == if id < position {
-          next_wait(@waits[id], drawn.has(id), left_out.has(id))
-        } else {
-          @waits[id]
-        }
-    }
-
     id = Id(position)
     longer = wait.checked_add(Int(left_out.has(id))) else wait_overflows()
     wait = longer * Int(not drawn.has(id))
@@ -148,7 +139,6 @@ fn Turns.reordered(self, newcomers: IdSet, waits: [Int; max_objects]) -> Turns {
   var queue = @queue
   if newcomers.bits != 0 { _ = move_to_front(edit queue, id => newcomers.has(id)) }
   spec order = queue
-  proof places_match(@queue)
   prove every later in 0..max_objects {
     every k in 0..later { @wins_tie(order[k], order[later], newcomers) }
   }
@@ -158,9 +148,10 @@ fn Turns.reordered(self, newcomers: IdSet, waits: [Int; max_objects]) -> Turns {
   // This nearly sorts it, though an id that was left out may have overtaken one that was away.
   waiting = move_to_front(edit queue, id => waits[id] > 0)
   for position in 1..waiting {
-    invariant queue.all_distinct(id => id)
     invariant keeps_ties(queue, waits, order)
     invariant every k in waiting..max_objects { waits[queue[k]] == 0 }
+
+    // The ids before this position are sorted.
     invariant every later in 0..position {
       every k in 0..later { waits[queue[k]] >= waits[queue[later]] }
     }
@@ -202,7 +193,6 @@ fn move_to_front(edit queue: [Id; max_objects], is_picked: pure fn(Id) -> Bool) 
   }
 
   spec before = queue
-  proof places_match(before)
 
   var rest = [Id(0); max_objects], picked: Size = 0, rest_count: Size = 0
   for position in 0..max_objects {
@@ -213,6 +203,7 @@ fn move_to_front(edit queue: [Id; max_objects], is_picked: pure fn(Id) -> Bool) 
       not is_picked(rest[k]) and place(before, rest[k]) < position
     }
 
+    // Each of the two lists is in the old order.
     invariant every later in 0..picked {
       every k in 0..later { place(before, queue[k]) < place(before, queue[later]) }
     }
