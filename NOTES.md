@@ -18,7 +18,7 @@ A competitor is a group that isn't too big, or an object that isn't a part of on
 10. Which object is in front, and which frames are refused, don't depend on groups.
 11. Drawing and reading a frame never allocate.
 12. Of two equal competitors that have waited equally, a newcomer or a group with one is offered a place before one with none. A group's wait is the longest of its parts' on the screen. A newcomer stays ahead in later ties.
-13. Rule 12 makes no difference to a game in which nothing comes onto the screen after its first frame.
+13. The head start of rule 12 makes no difference to a game in which nothing comes onto the screen after its first frame.
 14. A refused frame changes nothing, and doesn't count as the last frame.
 
 ## Other rules

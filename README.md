@@ -68,6 +68,11 @@ left out [0, 1, 8], too big [0]
 
 A group is too big if its parts on the screen couldn't be loaded even with nothing else there. So that it doesn't vanish, its parts compete in that frame as if they had no group, and `frame.too_big()` lists its number. That depends on the timing too: with the one above, a wall of these blocks fits if it's 4 wide and 3 tall, and not if it's 5 wide and 2 tall.
 
+### Newcomers
+An object that has just come onto the screen, such as a bullet or a spark, gets a head start, with nothing for you to set. If a ninth object joins a row of eight, it's drawn at once, and the other eight each blink before it does.
+
+A newcomer still gives way to essential objects, unless it's one too, and to any of its own kind that has been hidden longer, so that a stream of bullets can't hide anything for good. So a spark can still be missed where those fill its lines, as they do in a row of sixteen. If it has to be seen even there, make it essential.
+
 ### The demo
 The demo sends a submarine and a whale through a school of fish. The submarine is essential, and the whale is a group of six parts, which blinks whole. Its GIF has a chart beside the picture, which shows what each slot draws on each line, and in white where it's rewritten.
 
@@ -84,9 +89,11 @@ An object is on the screen if it would color at least one pixel there. Any other
 
 Essential objects are offered a place first. Within each kind, the next is the one that has been left out of the most frames since it was last drawn. Two that tie keep the order that they had in the last frame. An object is accepted if it and all those accepted before it can be loaded in time, at four writes each. That test is exact, so an object is never left out where some other choice of slots or lines would have made room for those writes. A load never skips a register that's already right, though that could make more.
 
-A group that isn't too big is one competitor. It's essential if any part is, even one that's off the screen. It's offered a place once, when the first of its parts on the screen would be, and is accepted if all those parts fit. Otherwise they're all reported, and take no room from later objects. Waits still belong to ids, and groups make no difference to which object is in front.
+A newcomer is an object that's on the screen and wasn't in the last frame, whether it was missing from the list or had no pixel there. In the first frame, they all are. One that was left out, or has moved or changed its shape, isn't new, and a refused frame doesn't count as the last. Before places are offered, the newcomers move to the front of the order that breaks ties, keeping their order among themselves. Later ties keep that new order.
 
-So without groups, a row of n equal objects, with time to load eight, shows each in 8 of every n frames. If nothing is essential and the vertical blank can load eight slots, no object is left out more than 63 frames running, or seven in frames without groups.
+A group that isn't too big is one competitor. It's essential if any part is, even one that's off the screen. It's offered a place once, when the first of its parts on the screen would be, and is accepted if all those parts fit. Otherwise they're all reported, and take no room from later objects. A group's wait is the longest of its parts' on the screen, and a new part counts as having that wait, so it wins the group's ties. Waits still belong to ids, and groups make no difference to which object is in front.
+
+So without groups, a row of n equal objects, with time to load eight, shows each in 8 of every n frames. If nothing is essential and the vertical blank can load eight slots, no object is left out more than 63 frames running, or seven in frames without groups, however many newcomers there are.
 
 ## What's proved, and what's tested
 **Proved,** for every timing, every frame and whatever frames came before:
@@ -96,11 +103,12 @@ So without groups, a row of n equal objects, with time to load eight, shows each
 - Each object on the screen is either drawn whole or reported as left out, and no other id is reported. Every pixel is that of the foremost drawn object that covers it, or 0 if none does.
 - A group is never drawn with a part missing, unless the frame lists it as too big. The list is lowest first, and has just the groups whose parts on the screen have no room by themselves.
 - A competitor, which is a group that isn't too big or any other object, is left out only if no list of writes could load it along with the drawn objects that outrank it. That covers any slots, lines and order, at four writes an object.
-- Rank is as "Who is drawn" says: essential first, then the longest wait, then the last frame's order, with a group in the place of its first part on the screen. A wait is reset when its object is drawn, and otherwise only changes by one for each frame that it's left out of.
+- Rank is as "Who is drawn" says: essential first, then the longest wait, then newcomers, then the last frame's order, with a group in the place of its first part on the screen. The next frame's ties keep the newcomers in front. A wait is reset when its object is drawn, and otherwise only changes by one for each frame that it's left out of.
 - So nothing flickers if there's room to load everything on the screen that way. No essential object does, nor any other part of its group, if there's room for all those.
-- Take two objects with no group that have the same y and height, or two groups that aren't too big and whose parts on the screen match in that way. An essential one never loses to an ordinary one, and within a kind a longer wait never loses to a shorter one. A group's wait is the longest of those parts'.
+- No newcomer is left out if there's room for just the objects that are new, essential or waiting, with the other parts of their groups.
+- Take two objects with no group that have the same y and height, or two groups that aren't too big and whose parts on the screen match in that way. An essential one never loses to an ordinary one, and within a kind a longer wait never loses to a shorter one. Where their kinds and waits are the same, one that's new, or has a new part, never loses to one that has nothing new.
 - Over any run of frames in which two such objects or groups are of one kind, and keep the same ids on the screen, they're left out equally often, give or take one frame.
-- If nothing is essential and the vertical blank can load eight slots, each frame that an object is left out of moves it up a queue of 64, and by at least eight places if the frame has no groups. That's why it can't happen more than 63 frames running, or seven without groups.
+- If nothing is essential and the vertical blank can load eight slots, each frame that an object is left out of leaves fewer of the other 63 ids with a wait as long as its own, and at least eight fewer if the frame has no groups. That's why it can't happen more than 63 frames running, or seven without groups.
 - The sort's count of its moves is the number of pairs that have passed each other since the last frame.
 - The simulated beam refuses exactly the lists that break the console's rules, and paints every pixel of the others as those rules say.
 
@@ -110,6 +118,7 @@ The claims are on `Multiplexer.advance` in sprites.stet, and in harm.stet, fairn
 
 **Only tested**
 - That a row of n is each drawn in exactly 8 of every n frames.
+- That the head start changes nothing in a game where nothing comes onto the screen after the first frame.
 - That `Shape.parse` reads art correctly and gives a true reason for refusing it, though it's proved never to panic, and that `Timing.uniform` fills in each line.
 - Which object an error names, and which slot and lines a load is given among those that would do.
 - That an object keeps its place in the sort while it's away.
@@ -118,6 +127,6 @@ The claims are on `Multiplexer.advance` in sprites.stet, and in harm.stet, fairn
 Generated games are compared, pixel by pixel, with a model that paints each object directly and leaves one out only when counting shows that no plan could load it (tests/model.tests). Between frames they change every field of an object, including its group, and the shapes themselves, and offer frames that have to be refused.
 
 ## Speed
-On one x86-64 server core, a frame of 60 objects takes 5 to 8 µs, of which about 2 are spent clearing the picture. With 64 of the tallest objects jumping about at random, it takes 8 to 11. Putting every object in a group adds 1 to 2. A multiplexer is one value of about 70 KB. To time it on your machine:
+On one x86-64 server core, a frame of 60 objects takes 5 to 8 µs, of which about 2 are spent clearing the picture. With 64 of the tallest objects jumping about at random, it takes 8 to 11. Putting every object in a group adds 1 to 2, and newcomers add less than half of one, or about 2 in a frame where all 64 are new and in groups. A multiplexer is one value of about 70 KB. To time it on your machine:
 
     stet build bench/main.stet -o tmp/bench && tmp/bench

@@ -83,3 +83,16 @@ test "but if both are drawn, the newcomer wins their next tie" {
   both = [block(8), block(9)]
   expect losers([essential(row(8)) + [block(8)], both, essential(row(7)) + both]) == [[8], [], [8]]
 }
+
+test "a spark is missed if those that are waiting fill its lines, unless it's essential" {
+  crowd = List.filled_by(16, id => Object { ..block(id), x: i16(16 * id) })
+  spark = Object { id: 63, x: 0, y: 50 }
+  expect not losers([crowd[..15], crowd[..15] + [spark]])[1].has(63)
+  expect losers([crowd, crowd + [spark]])[1].has(63)
+  expect not losers([crowd, crowd + essential([spark])])[1].has(63)
+}
+
+test "a ninth object only blinks once the other eight have" {
+  expect losers([row(8)] + List.filled(9, row(9)))[1..].flat_map(ids => ids)
+    == [7, 6, 5, 4, 3, 2, 1, 0, 8]
+}
