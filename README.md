@@ -96,25 +96,44 @@ A group that isn't too big is one competitor. It's essential if any part is, eve
 So without groups, a row of n equal objects, with time to load eight, shows each in 8 of every n frames. If nothing is essential and the vertical blank can load eight slots, no object is left out more than 63 frames running, or seven in frames without groups, however many newcomers there are.
 
 ## What's proved, and what's tested
-**Proved,** for every timing, every frame and whatever frames came before:
-- Making a multiplexer, drawing a frame and reading it never allocate or free memory, and never loop forever. They never panic either, unless an object's count of frames left out overflows, at 2^63.
+These words are used below:
+- A *competitor* is a group that isn't too big, or any object that isn't a part of one.
+- There's *room* for some objects if every band of the screen has the spare cycles for the loads that must be made in it, at four writes an object.
+- An id's *wait* is the number of frames that it has been left out of since it was last drawn. It's *waiting* if that isn't 0.
+- Two objects with no group *match* if they have the same y and height. So do two groups that aren't too big, if their parts on the screen pair off in that way.
+- Two competitors are of one *kind* if both are essential or both are ordinary.
+
+**Proved,** for every timing, every frame and whatever frames came before.
+
+Drawing a frame:
+- Making a multiplexer, drawing a frame and reading it never allocate or free memory, and never loop forever. They never panic either, unless a wait overflows, at 2^63 frames.
 - A frame is refused exactly when two objects share an id or one's shape doesn't exist, and a refused frame changes nothing.
 - The writes are in order, keep to each line's spare cycles, never touch a slot that's in use, and arm each slot in time for its top row. There are four for each object that's drawn, and no others, and the picture is what they draw.
-- Each object on the screen is either drawn whole or reported as left out, and no other id is reported. Every pixel is that of the foremost drawn object that covers it, or 0 if none does.
+- Each object on the screen is either drawn whole or reported as left out, and no other id is reported.
+- Every pixel is that of the foremost drawn object that covers it, or 0 if none does. The greater y is in front, and then the greater id.
 - A group is never drawn with a part missing, unless the frame lists it as too big. The list is lowest first, and has just the groups whose parts on the screen have no room by themselves.
-- A competitor, which is a group that isn't too big or any other object, is left out only if no list of writes could load it along with the drawn objects that outrank it. That covers any slots, lines and order, at four writes an object.
-- Rank is as "Who is drawn" says: essential first, then the longest wait, then newcomers, then the last frame's order, with a group in the place of its first part on the screen. The next frame's ties keep the newcomers in front. A wait is reset when its object is drawn, and otherwise only changes by one for each frame that it's left out of.
-- So nothing flickers if there's room to load everything on the screen that way. No essential object does, nor any other part of its group, if there's room for all those.
+- Ids are sorted down the screen starting from the last frame's order, and the sort counts one move for each pair that's out of order.
+- The simulated beam refuses exactly the lists of writes that break the console's rules, and paints every pixel of the others as those rules say.
+
+Who is left out:
+- A competitor is left out only if no list of writes could load it along with the drawn objects that outrank it. That covers any slots, lines and order, at four writes an object.
+- Rank is as "Who is drawn" says: essential first, then the longest wait, then newcomers, then the last frame's order. A group has the rank of its first part on the screen, and newcomers stay ahead in the next frame's ties.
+- Nothing flickers if there's room for everything on the screen.
+- No essential object flickers, nor any other part of its group, if there's room for all of those.
 - No newcomer is left out if there's room for just the objects that are new, essential or waiting, with the other parts of their groups.
-- Take two objects with no group that have the same y and height, or two groups that aren't too big and whose parts on the screen match in that way. An essential one never loses to an ordinary one, and within a kind a longer wait never loses to a shorter one. Where their kinds and waits are the same, one that's new, or has a new part, never loses to one that has nothing new.
-- Over any run of frames in which two such objects or groups are of one kind, and keep the same ids on the screen, they're left out equally often, give or take one frame.
-- If nothing is essential and the vertical blank can load eight slots, each frame that an object is left out of leaves fewer of the other 63 ids with a wait as long as its own, and at least eight fewer if the frame has no groups. That's why it can't happen more than 63 frames running, or seven without groups.
-- The sort's count of its moves is the number of pairs that have passed each other since the last frame.
-- The simulated beam refuses exactly the lists that break the console's rules, and paints every pixel of the others as those rules say.
 
-The claims are on `Multiplexer.advance` in sprites.stet, and in harm.stet, fairness.stet and proved.stet. What their words mean is in console/rules.stet, `Shape.color`, and objects.stet, contest.stet, room.stet, any_plan.stet and turns.stet in planner/.
+How flicker is shared:
+- Between two competitors that match, an essential one never loses to an ordinary one. Within a kind, a longer wait never loses to a shorter one. If their waits are the same too, one that's new, or has a new part, never loses to one that has nothing new.
+- While two competitors match, are of one kind and keep the same ids on the screen, they're left out equally often, give or take one frame.
+- While nothing is essential and the vertical blank can load eight slots, an object moves up each time it's left out: fewer of the other 63 ids have waited as long as it has, and at least eight fewer if the frame has no groups. So it can't be left out more than 63 frames running, or seven without groups.
 
-**Where the proofs stop.** They take console/rules.stet to be the console, and start from a shape's rows and not its art. They only compare the flicker of objects or groups that are on the same lines. "Room" is a count of the writes that each band of the screen needs. They say nothing about speed. The beam still checks each write as it runs, though it's proved never to refuse one of the planner's.
+The claims are on `Multiplexer.advance` in sprites.stet, and in harm.stet, fairness.stet and proved.stet. The sort's is in planner/planner.stet, and the beam's are in console/beam.stet. What their words mean is in console/rules.stet, `Shape.color`, and objects.stet, contest.stet, room.stet, any_plan.stet and turns.stet in planner/.
+
+**Where the proofs stop**
+- Once anything is essential, there's no limit on a wait. One essential player can hide a large ordinary group for as long as they share lines, and the group isn't listed as too big if it would fit alone.
+- Flicker is only proved even between competitors that match. Others can fare very differently, even where they share lines, and so can one that keeps coming back as a newcomer or gaining new parts.
+- The proofs take console/rules.stet to be the console, start from a shape's rows and not its art, and say nothing about speed.
+- The beam still checks each write as it runs, though it's proved never to refuse one of the multiplexer's.
 
 **Only tested**
 - That a row of n is each drawn in exactly 8 of every n frames.
