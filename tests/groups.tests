@@ -145,3 +145,64 @@ test "all 64 groups can be too big, and are listed lowest first" {
   expect outcome(edit multiplexer, objects).too_big == List.filled_by(64, group => Group(group))
   expect outcome(edit multiplexer, []) == Outcome { left_out: [], writes: 0 }
 }
+
+const player = Object { id: 63, x: 200, y: 58, is_essential: true }
+
+test "a boss that can't be loaded beside the essential player blinks a part at a time" {
+  var boss = wall(width: 4, height: 3), multiplexer = Multiplexer(timing)
+  join(edit boss, 0)
+  for id in [Id(7), 6, 5] {
+    expect outcome(edit multiplexer, boss + [player])
+      == Outcome { left_out: [id], too_big: [0], writes: 48 }
+  }
+
+  expect outcome(edit multiplexer, boss + [Object { ..player, y: 150 }])
+    == Outcome { left_out: [], writes: 52 }
+}
+
+test "so does a boss that fills a row" {
+  var boss = row(8)
+  join(edit boss, 0)
+  expect_frames(boss + [player], [
+    Outcome { left_out: [7], too_big: [0] },
+    Outcome { left_out: [6], too_big: [0] },
+    Outcome { left_out: [5], too_big: [0] },
+  ])
+}
+
+test "a boss stays whole, and takes turns with a player of its own kind" {
+  is_essential = each(false, true)
+  var boss = row(8)
+  join(edit boss, 0)
+  boss[0].is_essential = is_essential
+  expect_frames(boss + [Object { ..player, is_essential }], [
+    Outcome { left_out: [63] },
+    Outcome { left_out: [0, 1, 2, 3, 4, 5, 6, 7], writes: 4 },
+    Outcome { left_out: [63] },
+  ])
+}
+
+test "a group that fits beside the essential objects isn't made too big by ordinary ones" {
+  var objects = row(11)
+  join(edit objects[6..9], 0)
+  objects[0].is_essential = true
+  expect_frames(objects, [
+    Outcome { left_out: [6, 7, 8] },
+    Outcome { left_out: [5, 9, 10] },
+    Outcome { left_out: [2, 3, 4] },
+  ])
+}
+
+test "a group is judged beside all of an essential group that's drawn, and none that isn't" {
+  var objects = row(12)
+  join(edit objects[..6], 0)
+  join(edit objects[6..9], 1)
+  join(edit objects[9..], 2)
+  for id in [0, 6] { objects[id].is_essential = true }
+  expect_frames(objects, [
+    Outcome { left_out: [6, 7, 8, 11], too_big: [2] },
+    Outcome { left_out: [0, 1, 2, 3, 4, 5], writes: 24 },
+    Outcome { left_out: [6, 7, 8, 10], too_big: [2] },
+    Outcome { left_out: [0, 1, 2, 3, 4, 5], writes: 24 },
+  ])
+}
