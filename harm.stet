@@ -23,6 +23,23 @@ fn Multiplexer.draw_harmlessly(edit self, objects: [Object], shapes: [Shape]) ->
     }
   }
 
+  // An ordinary group is never left out just for the essential objects, unless it's listed.
+  claim if succeeds {
+    drawn = drawn_of(objects, shapes, result)
+    every missing in objects {
+      if result.has(missing.id)
+          and missing.group is some(group)
+          and not has_essential_part(objects, group)
+          and not @frame.too_big().has(group) {
+        has_room(
+          essential_among(drawn, objects, @frame.too_big()) + contest.parts(group),
+          shapes,
+          timing,
+        )
+      }
+    }
+  }
+
   // Nothing flickers if there's room for everything.
   claim if succeeds and has_room(on_screen, shapes, timing) { result == [] }
 
@@ -195,6 +212,16 @@ spec fn is_tied_to_essential(object: Object, objects: [Object]) -> Bool {
   object.is_essential or any other in objects {
     other.is_essential and other.group is not none and other.group == object.group
   }
+}
+
+// Those that are marked essential, or are in a group that has an essential part and isn't listed.
+spec fn essential_among(drawn: [Object], objects: [Object], listed: [Group]) -> [Object] {
+  drawn.filter(
+    object => object.is_essential
+      or (object.group is some(group)
+        and has_essential_part(objects, group)
+        and not listed.has(group))
+  )
 }
 
 // It, or a part of its group, is essential, or is on the screen and either new or waiting.

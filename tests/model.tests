@@ -452,6 +452,34 @@ test "a group that's too big makes no difference, and any other is never in piec
   }
 }
 
+test "a group is listed just if it can't be drawn, beside the essential objects if it's ordinary" (
+  seed: u64,
+) {
+  var rng = random.new(seed)
+  shapes = List.filled_by(4, _ => any_shape(edit rng, 32))
+  timing = any_timing(edit rng)
+  var cast = any_cast(edit rng, shapes.size), multiplexer = Multiplexer(timing)
+  var trial = Multiplexer(timing)
+  for _ in 0..3 {
+    regroup(edit rng, edit cast)
+    frame = multiplexer.draw(cast, shapes)
+    marked = cast.filter(object => object.is_essential).filter_map(object => object.group)
+    essential = cast.filter(
+      object => not frame.left_out().has(object.id)
+        and (object.is_essential
+          or (object.group is some(group) and marked.has(group) and not frame.too_big().has(group)))
+    )
+
+    // Each group is tried in a frame that has no groups and nothing else.
+    for group in Set.of(cast.filter_map(object => object.group)) {
+      parts = cast.filter(object => object.group == group)
+      tried = if marked.has(group) { parts } else { parts + essential }
+      loose = tried.map(object => Object { ..object, group: none })
+      expect frame.too_big().has(group) == (trial.draw(loose, shapes).left_out() != [])
+    }
+  }
+}
+
 test "two matching groups flicker equally in a crowd, though their numbers change" (seed: u64) {
   var rng = random.new(seed)
   shapes = [Shape.parse("1\n".repeat(16)), Shape.parse("1\n".repeat(32))]
