@@ -4,7 +4,7 @@
 **Should a newcomer also go ahead of an object that has been hidden longer?** For now it doesn't. The ticket "Show a newcomer at once" moves newcomers to the front of the order, but SPEC.md and rule 6 say that the one hidden longest wins, and the ticket doesn't lift that. Going ahead would break rule 9 too, since eight new bullets a frame would hide an object on their lines for good. So a newcomer wins every tie, and the answers differ from the ticket's only where it would have cost a longer hidden object its place. The price is that a spark can still be missed where those that are waiting fill its lines, as in a row of sixteen. If newcomers should win there too, rule 6 has to change, and rule 9 has to go or say when a wait is long enough to beat them.
 
 ## Rules that must always hold
-A competitor is a group that isn't too big, or an object that isn't a part of one. A group is too big if its parts on the screen couldn't be loaded even with nothing else there. A newcomer is an object that's on the screen, and wasn't in the last frame that was drawn.
+A competitor is a group that isn't too big, or an object that isn't a part of one. A group with an essential part is too big if its parts on the screen couldn't be loaded even with nothing else there. Any other is too big if they can't be loaded along with the objects that the frame draws and that count as essential, by their own mark or through their group. A newcomer is an object that's on the screen, and wasn't in the last frame that was drawn.
 
 1. An object is drawn whole, or it's left out of that frame and reported.
 2. A group is never drawn with a part missing, unless that frame lists it as too big.
@@ -20,6 +20,7 @@ A competitor is a group that isn't too big, or an object that isn't a part of on
 12. Of two equal competitors that have waited equally, a newcomer or a group with one is offered a place before one with none. A group's wait is the longest of its parts' on the screen. A newcomer stays ahead in later ties.
 13. The head start of rule 12 makes no difference to a game in which nothing comes onto the screen after its first frame.
 14. A refused frame changes nothing, and doesn't count as the last frame.
+15. An ordinary group is never left out just for the essential objects, unless that frame lists it as too big.
 
 ## Other rules
 - Every load is four writes, even where its slot already holds some of the values. The owner values the exact test of who fits above the flicker that skipping would save.

@@ -66,7 +66,9 @@ left out [2, 3, 4], too big []
 left out [0, 1, 8], too big [0]
 ```
 
-A group is too big if its parts on the screen couldn't be loaded even with nothing else there. So that it doesn't vanish, its parts compete in that frame as if they had no group, and `frame.too_big()` lists its number. That depends on the timing too: with the one above, a wall of these blocks fits if it's 4 wide and 3 tall, and not if it's 5 wide and 2 tall.
+A group with an essential part is too big if its parts on the screen couldn't be loaded even with nothing else there. Any other group is too big if they can't be loaded along with the essential objects that the frame draws, whether those are marked or are essential through their group. Essential objects that are left out don't count, and nor do ordinary ones.
+
+So that a group that's too big doesn't vanish, its parts compete in that frame as if they had no group, and `frame.too_big()` lists its number. That depends on the timing too: with the one above, a wall of these blocks fits by itself if it's 4 wide and 3 tall, and not if it's 5 wide and 2 tall. If an essential player comes level with the first, it's too big as well, and blinks one part at a time.
 
 ### Newcomers
 An object that has just come onto the screen, such as a bullet or a spark, gets a head start, with nothing for you to set. If a ninth object joins a row of eight, it's drawn at once, and the other eight each blink before it does.

@@ -25,10 +25,11 @@ fn Multiplexer.extra_losses(edit self, scenes: [Scene], one: Character, other: C
   extra
 }
 
-data Scene { objects: List<Object>, shapes: List<Shape> }
+// A frame's objects and shapes, and the groups that turn out to be too big in it.
+data Scene { objects: List<Object>, shapes: List<Shape>, too_big: GroupSet }
 
 spec fn Scene.contest(self, timing: Timing) -> Contest {
-  Contest { objects: @objects, shapes: @shapes, timing }
+  Contest { objects: @objects, shapes: @shapes, timing, too_big: @too_big }
 }
 
 // Each is one competitor, and they match in kind and in their objects' y and height.
@@ -53,18 +54,12 @@ spec fn are_level(contest: Contest, one: Competitor, other: Competitor) -> Bool 
 }
 
 // That covers any two objects on the screen that have no group, and the same kind, y and height.
-pub proof fn singles_are_equals(
-  objects: [Object],
-  shapes: [Shape],
-  timing: Timing,
-  one: Object,
-  other: Object,
-) {
-  spec contest = Contest { objects, shapes, timing }
+pub proof fn singles_are_equals(scene: Scene, timing: Timing, one: Object, other: Object) {
+  spec contest = scene.contest(timing)
 
-  require are_valid(objects, shapes), objects.has(one), objects.has(other)
-  require one.is_on_screen(shapes), other.is_on_screen(shapes)
-  require one.is_essential == other.is_essential, are_level_singles(one, other, shapes)
+  require are_valid(scene.objects, scene.shapes), scene.objects.has(one), scene.objects.has(other)
+  require one.is_on_screen(scene.shapes), other.is_on_screen(scene.shapes)
+  require one.is_essential == other.is_essential, are_level_singles(one, other, scene.shapes)
 
   claim are_equals(
     contest,
@@ -80,17 +75,16 @@ pub proof fn singles_are_equals(
 // It also covers any two groups that aren't too big, and match in kind and in their parts' y and
 // height.
 pub proof fn groups_are_equals(
-  objects: [Object],
-  shapes: [Shape],
+  scene: Scene,
   timing: Timing,
   groups: (Group, Group),
   one: Character,
   other: Character,
 ) {
-  spec contest = Contest { objects, shapes, timing }
+  spec contest = scene.contest(timing)
 
-  require are_valid(objects, shapes), are_level_groups(contest, groups.0, groups.1)
-  require has_essential_part(objects, groups.0) == has_essential_part(objects, groups.1)
+  require are_valid(scene.objects, scene.shapes), are_level_groups(contest, groups.0, groups.1)
+  require has_essential_part(scene.objects, groups.0) == has_essential_part(scene.objects, groups.1)
   require one.is_made_of(contest.parts(groups.0)), other.is_made_of(contest.parts(groups.1))
 
   claim are_equals(contest, one, other)

@@ -7,10 +7,10 @@ fn Multiplexer.draw_harmlessly(edit self, objects: [Object], shapes: [Shape]) ->
   spec waits = (old @planner.turns).waits
   spec was_on_screen = old @planner.on_screen
   spec timing = old @planner.timing
-  spec contest = Contest { objects, shapes, timing }
   spec on_screen = objects.filter(object => object.is_on_screen(shapes))
   spec essential = on_screen.filter(object => is_tied_to_essential(object, objects))
-  spec urgent = on_screen.filter(object => is_tied_to_urgent(object, contest, waits, was_on_screen))
+  spec urgent =
+    on_screen.filter(object => is_tied_to_urgent(object, objects, shapes, waits, was_on_screen))
 
   // A group is never drawn with a part missing, unless the frame lists it as too big.
   claim if succeeds {
@@ -25,6 +25,7 @@ fn Multiplexer.draw_harmlessly(edit self, objects: [Object], shapes: [Shape]) ->
 
   // An ordinary group is never left out just for the essential objects, unless it's listed.
   claim if succeeds {
+    contest = @planner.contest(objects, shapes)
     drawn = drawn_of(objects, shapes, result)
     every missing in objects {
       if result.has(missing.id)
@@ -73,6 +74,7 @@ fn Multiplexer.draw_harmlessly(edit self, objects: [Object], shapes: [Shape]) ->
   // The same goes for two groups on the same lines that aren't too big, where a group has been
   // hidden for as long as the longest of its parts on the screen.
   claim if succeeds {
+    contest = @planner.contest(objects, shapes)
     every loser in objects {
       every winner in drawn_of(objects, shapes, result) {
         if result.has(loser.id)
@@ -88,6 +90,7 @@ fn Multiplexer.draw_harmlessly(edit self, objects: [Object], shapes: [Shape]) ->
   // Of two such objects or groups that are of one kind, a newcomer only loses to another newcomer,
   // or to one that has been hidden longer.
   claim if succeeds {
+    contest = @planner.contest(objects, shapes)
     every loser in objects {
       every winner in drawn_of(objects, shapes, result) {
         if result.has(loser.id) and not was_on_screen.has(loser.id) {
@@ -109,6 +112,7 @@ fn Multiplexer.draw_harmlessly(edit self, objects: [Object], shapes: [Shape]) ->
 
   spec turns = @planner.turns
   left_out = copy @draw(objects, shapes).left_out()
+  spec contest = @planner.contest(objects, shapes)
   spec offers = @planner.offers
   spec newcomers = @planner.on_screen.without(was_on_screen)
   spec drawn = drawn_of(objects, shapes, left_out)
@@ -227,14 +231,15 @@ spec fn essential_among(drawn: [Object], objects: [Object], listed: [Group]) -> 
 // It, or a part of its group, is essential, or is on the screen and either new or waiting.
 spec fn is_tied_to_urgent(
   object: Object,
-  contest: Contest,
+  objects: [Object],
+  shapes: [Shape],
   waits: [Int; max_objects],
   was_on_screen: IdSet,
 ) -> Bool {
-  any other in contest.objects {
+  any other in objects {
     (other == object or (other.group is not none and other.group == object.group))
       and (other.is_essential
-        or (other.is_on_screen(contest.shapes)
+        or (other.is_on_screen(shapes)
           and (waits[other.id] > 0 or not was_on_screen.has(other.id))))
   }
 }
@@ -251,10 +256,6 @@ spec fn are_level_groups(contest: Contest, one: Group, other: Group) -> Bool {
       contest.parts(one).map(part => rows_of(part, contest.shapes)),
       contest.parts(other).map(part => rows_of(part, contest.shapes)),
     )
-}
-
-spec fn has_essential_part(objects: [Object], group: Group) -> Bool {
-  any object in objects { object.group == group and object.is_essential }
 }
 
 spec fn deserves_to_win(

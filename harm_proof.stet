@@ -336,8 +336,9 @@ proof fn newcomer_has_no_room(
 ) {
   spec competitor = contest.competitor(loser)
   spec on_screen = contest.objects.filter(object => object.is_on_screen(contest.shapes))
-  spec urgent =
-    on_screen.filter(object => is_tied_to_urgent(object, contest, turns.waits, was_on_screen))
+  spec urgent = on_screen.filter(
+    object => is_tied_to_urgent(object, contest.objects, contest.shapes, turns.waits, was_on_screen)
+  )
 
   require is_outcome(contest, left_out, offers), contest.is_offered_by(offers, turns, newcomers)
   require are_the_newcomers(newcomers, contest, was_on_screen)
@@ -348,7 +349,7 @@ proof fn newcomer_has_no_room(
   prove every object in on_screen {
     if contest.competitor(object.id) == competitor
         or contest.outranks(contest.competitor(object.id), competitor, offers) {
-      is_tied_to_urgent(object, contest, turns.waits, was_on_screen)
+      is_tied_to_urgent(object, contest.objects, contest.shapes, turns.waits, was_on_screen)
     }
   } by {
     if contest.turn(contest.competitor(object.id), offers) < contest.turn(competitor, offers) {
@@ -376,7 +377,7 @@ proof fn counts_as_urgent(
   claim if contest.is_essential(competitor)
       or contest.has_newcomer(competitor, newcomers)
       or contest.wait(competitor, turns) > 0 {
-    is_tied_to_urgent(object, contest, turns.waits, was_on_screen)
+    is_tied_to_urgent(object, contest.objects, contest.shapes, turns.waits, was_on_screen)
   }
 
   ids_name_objects(contest)

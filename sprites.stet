@@ -15,7 +15,9 @@ import ./planner/contest {
 }
 import ./planner/groups { is_together_with }
 import ./planner/ids { IdSet }
-import ./planner/objects { are_valid, drawn_of, is_report_on, shows, takes_turns }
+import ./planner/objects {
+  GroupSet, are_valid, drawn_of, has_essential_part, is_report_on, shows, takes_turns,
+}
 import ./planner/planner { Plan, Planner }
 import ./planner/room { count_in_band, count_of_some, has_room }
 import ./planner/turns { Turns, place, places_match }
@@ -55,8 +57,9 @@ pub fn Frame.writes(self) -> [Write] { @plan.writes() }
 // screen isn't one of them.
 pub fn Frame.left_out(self) -> [Id] { @plan.left_out() }
 
-// Returns the groups whose parts on the screen couldn't be loaded even with nothing else there,
-// from the lowest up. In this frame, their parts competed as if they had no group.
+// Returns the groups whose parts on the screen couldn't be loaded, from the lowest up. One with an
+// essential part is judged with nothing else there, and any other beside the essential objects that
+// were drawn. In this frame, their parts competed as if they had no group.
 pub fn Frame.too_big(self) -> [Group] { @plan.too_big() }
 
 // It holds all the memory that a frame needs, and remembers whose turn it is. So keep one for the
@@ -87,8 +90,6 @@ pub fn Multiplexer.draw(edit self, objects: [Object], shapes: [Shape]) -> edit F
 
 // This is apart from `draw` because a function that lends its result can't have claims.
 fn Multiplexer.advance(edit self, objects: [Object], shapes: [Shape]) fails ObjectError {
-  spec contest = Contest { objects, shapes, timing: old @planner.timing }
-
   claim fails == not are_valid(objects, shapes)
   claim if fails { identical(self, old self) }
 
@@ -115,25 +116,36 @@ fn Multiplexer.advance(edit self, objects: [Object], shapes: [Shape]) fails Obje
   }
 
   // A group is drawn whole or left out whole, unless it's too big, and the frame lists just those.
-  claim if succeeds { contest.splits_nobody(@frame.left_out()) }
-  claim if succeeds { contest.is_list_of_too_big(@frame.too_big()) }
+  claim if succeeds {
+    @planner.contest(objects, shapes).splits_nobody(@frame.left_out())
+  }
+
+  claim if succeeds {
+    @planner.contest(objects, shapes).is_list_of_too_big(@frame.too_big())
+  }
+
+  claim if succeeds {
+    @planner.contest(objects, shapes).is_judged_by(drawn_of(objects, shapes, @frame.left_out()))
+  }
 
   // A newcomer is on the screen and wasn't in the last frame. Places are offered by wait, and the
   // newcomers win ties.
   claim if succeeds {
-    every id: Id { @planner.on_screen.has(id) == contest.is_on_screen(id) }
+    every id: Id {
+      @planner.on_screen.has(id) == @planner.contest(objects, shapes).is_on_screen(id)
+    }
   }
 
   claim if succeeds {
     newcomers = @planner.on_screen.without(old @planner.on_screen)
-    contest.is_offered_by(@planner.offers, old @planner.turns, newcomers)
+    @planner.contest(objects, shapes).is_offered_by(@planner.offers, old @planner.turns, newcomers)
   }
 
   // A group or a single object is only left out if there's no room for it beside the drawn objects
   // that outrank it.
   claim if succeeds {
     drawn = drawn_of(objects, shapes, @frame.left_out())
-    contest.has_no_room_for(@frame.left_out(), drawn, @planner.offers)
+    @planner.contest(objects, shapes).has_no_room_for(@frame.left_out(), drawn, @planner.offers)
   }
 
   claim if succeeds {

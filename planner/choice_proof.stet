@@ -81,10 +81,16 @@ spec fn rank(contest: Contest, id: Id, turns: Turns) -> Int {
 }
 
 // The loser's competitor doesn't fit beside some of the drawn objects that outrank it.
-spec fn Planner.is_crowded_out(self, loser: Id, drawn: IdSet, contest: Contest) -> Bool {
+spec fn Planner.is_crowded_out(
+  self,
+  loser: Id,
+  drawn: IdSet,
+  contest: Contest,
+  offers: Turns,
+) -> Bool {
   opaque
 
-  any offered: IdSet { @crowds_out(offered, loser, drawn, contest) }
+  any offered: IdSet { @crowds_out(offered, loser, drawn, contest, offers) }
 }
 
 spec fn Planner.crowds_out(
@@ -93,12 +99,13 @@ spec fn Planner.crowds_out(
   loser: Id,
   drawn: IdSet,
   contest: Contest,
+  offers: Turns,
 ) -> Bool {
   not @can_load(offered) and every id: Id {
     if offered.has(id) {
       (contest.is_on_screen(id) and contest.competitor(id) == contest.competitor(loser))
         or (drawn.has(id)
-          and contest.outranks(contest.competitor(id), contest.competitor(loser), @offers))
+          and contest.outranks(contest.competitor(id), contest.competitor(loser), offers))
     }
   }
 }
@@ -108,10 +115,11 @@ proof fn is_crowded_out_by(
   loser: Id,
   drawn: IdSet,
   contest: Contest,
+  offers: Turns,
   offered: IdSet,
 ) {
-  require planner.crowds_out(offered, loser, drawn, contest)
-  claim planner.is_crowded_out(loser, drawn, contest)
+  require planner.crowds_out(offered, loser, drawn, contest, offers)
+  claim planner.is_crowded_out(loser, drawn, contest, offers)
 }
 
 proof fn stays_crowded_out(
@@ -120,23 +128,28 @@ proof fn stays_crowded_out(
   drawn: IdSet,
   more: IdSet,
   contest: Contest,
+  offers: Turns,
 ) {
-  require planner.is_crowded_out(loser, drawn, contest)
+  require planner.is_crowded_out(loser, drawn, contest, offers)
   require every id: Id {
     if drawn.has(id) { more.has(id) }
   }
 
-  claim planner.is_crowded_out(loser, more, contest)
+  claim planner.is_crowded_out(loser, more, contest, offers)
 }
 
 // Each competitor whose rank is below `next` was either drawn whole or crowded out, and no other
 // has been drawn.
-spec fn Planner.has_chosen(self, drawn: IdSet, next: Int, contest: Contest) -> Bool {
+spec fn Planner.has_chosen(self, drawn: IdSet, next: Int, contest: Contest, offers: Turns) -> Bool {
   opaque
 
   (every id: Id {
-    is_offered = contest.is_on_screen(id) and rank(contest, id, @offers) < next
-    if drawn.has(id) { is_offered } else { not is_offered or @is_crowded_out(id, drawn, contest) }
+    is_offered = contest.is_on_screen(id) and rank(contest, id, offers) < next
+    if drawn.has(id) {
+      is_offered
+    } else {
+      not is_offered or @is_crowded_out(id, drawn, contest, offers)
+    }
   }) and keeps_together(drawn, contest)
 }
 
@@ -206,29 +219,32 @@ proof fn one_more_offer(
   ids: IdSet,
   next: Int,
   contest: Contest,
+  offers: Turns,
 ) {
-  require planner.has_chosen(before, next, contest)
+  require planner.has_chosen(before, next, contest, offers)
   require every id: Id {
-    ids.has(id) == (contest.is_on_screen(id) and rank(contest, id, planner.offers) == next)
+    ids.has(id) == (contest.is_on_screen(id) and rank(contest, id, offers) == next)
   }
 
   require every id: Id {
     after.has(id) == (before.has(id) or (ids.has(id) and planner.can_load(before.union(ids))))
   }
 
-  claim planner.has_chosen(after, next + 1, contest)
+  claim planner.has_chosen(after, next + 1, contest, offers)
 
-  all_have_turns(contest, planner.offers)
+  all_have_turns(contest, offers)
   prove every id: Id {
-    if planner.is_crowded_out(id, before, contest) { planner.is_crowded_out(id, after, contest) }
+    if planner.is_crowded_out(id, before, contest, offers) {
+      planner.is_crowded_out(id, after, contest, offers)
+    }
   } by {
-    stays_crowded_out(planner, id, before, after, contest)
+    stays_crowded_out(planner, id, before, after, contest, offers)
   }
 
   prove every id: Id {
-    if ids.has(id) and not after.has(id) { planner.is_crowded_out(id, after, contest) }
+    if ids.has(id) and not after.has(id) { planner.is_crowded_out(id, after, contest, offers) }
   } by {
-    whose_turn(contest, planner.offers, contest.turn(contest.competitor(id), planner.offers))
-    is_crowded_out_by(planner, id, after, contest, before.union(ids))
+    whose_turn(contest, offers, contest.turn(contest.competitor(id), offers))
+    is_crowded_out_by(planner, id, after, contest, offers, before.union(ids))
   }
 }

@@ -2,11 +2,18 @@
 import ../console/hardware { Timing }
 import ../console/shape { Shape }
 import ./ids { Id, IdSet, max_objects }
-import ./objects { Group, Object, are_valid }
+import ./objects { Group, GroupSet, Object, are_valid, has_essential_part }
 import ./room { has_room }
 import ./turns { Turns, place, places_match }
 
-pub spec data Contest { objects: List<Object>, shapes: List<Shape>, timing: Timing }
+// Which groups are too big depends on who is drawn, so it's given here, and `is_judged_by` says
+// whether it's right.
+pub spec data Contest {
+  objects: List<Object>,
+  shapes: List<Shape>,
+  timing: Timing,
+  too_big: GroupSet,
+}
 
 pub spec type Competitor = object(Id) | group(Group)
 
@@ -15,10 +22,21 @@ pub spec fn Contest.parts(self, group: Group) -> [Object] {
   @objects.filter(object => object.group == group and object.is_on_screen(@shapes))
 }
 
-pub spec fn Contest.is_too_big(self, group: Group) -> Bool {
+pub spec fn Contest.is_too_big(self, group: Group) -> Bool { @too_big.has(group) }
+
+// A group is too big just if it has no room, by itself if it has an essential part, and otherwise
+// beside the drawn objects that count as essential.
+pub spec fn Contest.is_judged_by(self, drawn: [Object]) -> Bool {
   opaque
 
-  not has_room(@parts(group), @shapes, @timing)
+  every group: Group {
+    beside = if has_essential_part(@objects, group) { [] } else { @essential_of(drawn) }
+    @is_too_big(group) == not has_room(beside + @parts(group), @shapes, @timing)
+  }
+}
+
+pub spec fn Contest.essential_of(self, drawn: [Object]) -> [Object] {
+  drawn.filter(object => @is_essential(@competitor(object.id)))
 }
 
 // The list has just the groups that are too big, from the lowest up.

@@ -1,9 +1,7 @@
 // Gathers a frame's objects into the groups that they name.
 import ./contest { Contest, ids_name_objects }
 import ./ids { Id, IdSet, max_objects }
-import ./objects { Group, Object, are_valid, max_groups }
-
-pub type GroupSet = IdSet
+import ./objects { Group, GroupSet, Object, are_valid, max_groups }
 
 pub data Groups {
   named: GroupSet = GroupSet {},
@@ -82,7 +80,7 @@ pub fn Lineup.of(
   proved require contest.objects == objects and are_valid(objects, contest.shapes)
   proved require every id: Id { on_screen.has(id) == contest.is_on_screen(id) }
   proved require groups.is_for(objects, on_screen)
-  proved require every group: Group { too_big.has(group) == contest.is_too_big(group) }
+  proved require too_big == contest.too_big
   claim never panics
   claim result.is_for(contest)
 

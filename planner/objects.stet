@@ -7,6 +7,7 @@ import ./turns { Turns }
 // A group's number is unrelated to any id, but has the same range, so each object can have its own.
 pub const max_groups = max_objects
 pub type Group = Id
+pub type GroupSet = IdSet
 
 // The id says which object this is from one frame to the next. x and y are of its top left corner,
 // and may be off the screen. `shape` is a position in the list of shapes. Objects that name the
@@ -26,6 +27,10 @@ pub spec fn are_valid(objects: [Object], shapes: [Shape]) -> Bool {
   every at, object in objects {
     object.shape < shapes.size and every other in objects[..at] { other.id != object.id }
   }
+}
+
+pub spec fn has_essential_part(objects: [Object], group: Group) -> Bool {
+  any object in objects { object.group == group and object.is_essential }
 }
 
 // The first line that it covers.

@@ -12,12 +12,12 @@ import ../console/shape { Shape, shape_width }
 import ./any_plan { is_plan_for }
 import ./bookings { Bookings }
 import ./contest { Contest, has_a_turn, ids_name_objects }
-import ./groups { GroupSet, Groups, Lineup }
+import ./groups { Groups, Lineup }
 import ./height_order { HeightOrder, is_above, pairs_passed }
 import ./ids { Id, IdSet, max_objects, none_is_missing }
 import ./loads { is_back_to_front, loads, loads_are_a_plan, loads_are_legal, loads_are_shown }
 import ./objects {
-  Group, Object, are_valid, drawn_of, is_color_at, is_report_on, max_groups, takes_turns,
+  Group, GroupSet, Object, are_valid, drawn_of, is_color_at, is_report_on, max_groups, takes_turns,
 }
 import ./room { band_has_room, count_in_band, count_of_some, has_room, writes_in_band }
 import ./spans { Span, are_proper, crowd, due, fits, has_time, ready, time_for_the_rest }
@@ -77,9 +77,10 @@ pub type Planner {
   order: HeightOrder = HeightOrder.new(),
   pub readonly turns: Turns = Turns.new(),
 
-  // The ids that were on the screen in the last frame, whether or not they were drawn, and the
-  // order in which it offered them places.
+  // The ids that were on the screen in the last frame, whether or not they were drawn, its groups
+  // that were too big, and the order in which it offered places.
   pub readonly on_screen: IdSet = IdSet {},
+  pub readonly too_big: GroupSet = GroupSet {},
   pub readonly offers: Turns = Turns.new(),
 
   // These are indexed by id. One that's away keeps its last y, and so its place in the order.
@@ -90,11 +91,14 @@ pub type Planner {
 
 pub fn Planner.new(timing: Timing) -> Planner { Planner { timing, ticks: Ticks.new(timing) } }
 
+// Who competed in the last frame, given its objects and shapes.
+pub spec fn Planner.contest(self, objects: [Object], shapes: [Shape]) -> Contest {
+  Contest { objects, shapes, timing: @timing, too_big: @too_big }
+}
+
 // Replaces `plan` with the next frame's. A frame that's refused changes nothing.
 pub fn Planner.plan(edit self, objects: [Object], shapes: [Shape], edit plan: Plan)
     fails ObjectError {
-  spec contest = Contest { objects, shapes, timing: old @timing }
-
   claim fails == not are_valid(objects, shapes)
   claim if fails { identical(self, old self) and identical(plan, old plan) }
   claim never panics except [turns.wait_overflows]
@@ -113,13 +117,16 @@ pub fn Planner.plan(edit self, objects: [Object], shapes: [Shape], edit plan: Pl
       }
   }
 
-  claim if succeeds { contest.is_list_of_too_big(plan.too_big()) }
-  claim if succeeds { contest.splits_nobody(plan.left_out()) }
   claim if succeeds {
-    every id: Id { @on_screen.has(id) == contest.is_on_screen(id) }
+    contest = @contest(objects, shapes)
+    contest.is_list_of_too_big(plan.too_big())
+      and contest.is_judged_by(drawn_of(objects, shapes, plan.left_out()))
+      and contest.splits_nobody(plan.left_out())
+      and every id: Id { @on_screen.has(id) == contest.is_on_screen(id) }
   }
 
   claim if succeeds {
+    contest = @contest(objects, shapes)
     shown = drawn_of(objects, shapes, plan.left_out())
     new = @on_screen.without(old @on_screen)
     takes_turns(old @turns, @turns, new, shown, plan.left_out())
@@ -134,18 +141,12 @@ pub fn Planner.plan(edit self, objects: [Object], shapes: [Shape], edit plan: Pl
   check(objects, shapes)
 
   on_screen = @enter(objects, shapes)
-  groups = Groups.of(objects, on_screen)
-  too_big = @find_too_big(groups)
-  prove every group: Group { too_big.has(group) == contest.is_too_big(group) } by {
-    is_too_big_if_refused(self, contest, groups, on_screen, group)
-  }
-
-  lineup = Lineup.of(objects, on_screen, groups, too_big, proof_only(contest))
   newcomers = on_screen.without(@on_screen)
-  @offers = @turns.offers(newcomers, lineup.together)
-  proof offers_are_in_order(contest, lineup, @offers, @turns, newcomers)
-  spec chooser = self  // The sort changes self before the choice's claims are used.
-  drawn = @choose(lineup, proof_only(contest))
+  spec chooser = self  // Self changes before the choice's claims are used.
+  Verdict { drawn, too_big, offers } = @choose(objects, on_screen, newcomers, proof_only(shapes))
+  @too_big = too_big
+  @offers = offers
+  spec contest = @contest(objects, shapes)
   left_out = on_screen.without(drawn)
   plan.sort_moves = @order.update(@ys)
   spec loaded = @loaded(drawn, objects)
@@ -160,11 +161,11 @@ pub fn Planner.plan(edit self, objects: [Object], shapes: [Shape], edit plan: Pl
     drawn.has(id) == any object in shown { object.id == id }
   }
 
-  prove every id in plan.left_out() { chooser.is_crowded_out(id, drawn, contest) }
+  prove every id in plan.left_out() { chooser.is_crowded_out(id, drawn, contest, offers) }
   prove every id in plan.left_out() {
-    not has_room(contest.with_its_betters(contest.competitor(id), shown, @offers), shapes, @timing)
+    not has_room(contest.with_its_betters(contest.competitor(id), shown, offers), shapes, @timing)
   } by {
-    has_no_room(chooser, id, shown, drawn, contest)
+    has_no_room(chooser, id, shown, drawn, contest, offers)
   }
 
   @turns.record(drawn, left_out, newcomers)
@@ -249,75 +250,115 @@ fn can_be_seen(object: Object, shapes: [Shape]) -> Bool {
   false
 }
 
-// Returns the groups whose parts on the screen couldn't be loaded even with nothing else there.
-fn Planner.find_too_big(self, groups: Groups) -> GroupSet {
+// Who is drawn in a frame, which groups are too big, and the order in which places were offered.
+type Verdict { drawn: IdSet, too_big: GroupSet, offers: Turns }
+
+// Offers each competitor a place, in order of rank.
+fn Planner.choose(
+  self,
+  objects: [Object],
+  on_screen: IdSet,
+  newcomers: IdSet,
+  shapes: ProofOnly<List<Shape>>,
+) -> Verdict {
   claim never panics
-  claim every group: Group {
-    result.has(group) == (groups.named.has(group) and not @can_load(groups.parts[group]))
+
+  groups = Groups.of(objects, on_screen)
+  var choice = Choice {}
+  var too_big = @find_too_big(groups, groups.essential, choice)
+  spec first = Contest { objects, shapes, timing: @timing, too_big }
+  var lineup = Lineup.of(objects, on_screen, groups, too_big, proof_only(first))
+  var offers = @turns.offers(newcomers, lineup.together)
+  @offer_places(edit choice, lineup, offers, is_essential: true, proof_only(first))
+
+  // The ordinary groups can only be judged now that the essential objects have their places.
+  ordinary_too_big = @find_too_big(groups, groups.named.without(groups.essential), choice)
+  too_big = too_big.union(ordinary_too_big)
+  spec last = Contest { ..first, too_big }
+  if ordinary_too_big.bits != 0 {
+    // The order can change too, since a new part no longer counts as having its group's wait.
+    lineup = Lineup.of(objects, on_screen, groups, too_big, proof_only(last))
+    offers = @turns.offers(newcomers, lineup.together)
   }
 
-  var too_big = GroupSet {}, named = [Group(0); max_groups]
-  count = groups.named.list_into(edit named)
-  for at, group in named[..count] {
+  @offer_places(edit choice, lineup, offers, is_essential: false, proof_only(last))
+  Verdict { drawn: choice.accepted, too_big, offers }
+}
+
+// Returns those of the judged groups whose parts on the screen couldn't be loaded beside the
+// objects that have a place.
+fn Planner.find_too_big(self, groups: Groups, judged: GroupSet, beside: Choice) -> GroupSet {
+  proved require @has_booked(beside)
+  proved require every group: Group {
+    every id: Id {
+      if judged.has(group) and groups.parts[group].has(id) { not beside.accepted.has(id) }
+    }
+  }
+
+  claim never panics
+  claim every group: Group {
+    result.has(group)
+      == (judged.has(group) and not @can_load(beside.accepted.union(groups.parts[group])))
+  }
+
+  var too_big = GroupSet {}, list = [Group(0); max_groups]
+  count = judged.list_into(edit list)
+  for at, group in list[..count] {
     invariant every other: Group {
-      too_big.has(other) == (named[..at].has(other) and not @can_load(groups.parts[other]))
+      too_big.has(other)
+        == (list[..at].has(other) and not @can_load(beside.accepted.union(groups.parts[other])))
     }
 
-    var alone = Choice {}
-    if not @accept_all(edit alone, groups.parts[group]) { too_big.add(group) }
+    var trial = copy beside
+    if not @accept_all(edit trial, groups.parts[group]) { too_big.add(group) }
   }
 
   too_big
 }
 
-// Offers each competitor a place, in order of rank, and returns the ids that got one.
-fn Planner.choose(self, lineup: Lineup, contest: ProofOnly<Contest>) -> IdSet {
+// Offers a place to each competitor of one kind, in turn.
+fn Planner.offer_places(
+  self,
+  edit choice: Choice,
+  lineup: Lineup,
+  offers: Turns,
+  is_essential: Bool,
+  contest: ProofOnly<Contest>,
+) {
+  spec start = if is_essential { 0 } else { max_objects }
+
   proved require lineup.is_for(contest)
+  proved require @has_booked(choice) and @has_chosen(choice.accepted, start, contest, offers)
   claim never panics
-  claim @can_load(result) and keeps_together(result, contest)
-  claim every id: Id {
-    if result.has(id) {
-      contest.is_on_screen(id)
-    } else {
-      not contest.is_on_screen(id) or @is_crowded_out(id, result, contest)
+  claim @has_booked(choice) and @has_chosen(choice.accepted, start + max_objects, contest, offers)
+
+  proof all_have_turns(contest, offers)
+
+  kind = if is_essential { lineup.essential } else { lineup.ordinary }
+  var waiting = kind
+  for position, id in offers.queue {
+    invariant @has_booked(choice)
+      and @has_chosen(choice.accepted, start + position, contest, offers)
+    invariant is_waiting(waiting, kind, position, contest, offers)
+
+    spec before = choice.accepted
+    spec next = start + position
+    proof whose_turn(contest, offers, position)
+    if not waiting.has(id) {
+      proof one_more_offer(self, before, before, IdSet {}, next, contest, offers)
+      continue
     }
-  }
 
-  proof all_have_turns(contest, @offers)
-
-  var choice = Choice {}
-  for pass, kind in [lineup.essential, lineup.ordinary] {
-    invariant @has_booked(choice) and @has_chosen(choice.accepted, pass * max_objects, contest)
-
-    var waiting = kind
-    for position, id in @offers.queue {
-      invariant @has_booked(choice)
-        and @has_chosen(choice.accepted, pass * max_objects + position, contest)
-      invariant is_waiting(waiting, kind, position, contest, @offers)
-
-      spec before = choice.accepted
-      spec next = pass * max_objects + position
-      proof whose_turn(contest, @offers, position)
-      if not waiting.has(id) {
-        proof one_more_offer(self, before, before, IdSet {}, next, contest)
-        continue
-      }
-
-      // An object by itself is spared the copy that a group is tried on.
-      ids = lineup.together[id]
-      prove every other: Id {
-        ids.has(other) == (contest.is_on_screen(other) and rank(contest, other, @offers) == next)
-      }
-
-      _ = if ids == IdSet.of(id) { @accept(edit choice, id) } else { @accept_all(edit choice, ids) }
-      waiting = waiting.without(ids)
-      proof one_more_offer(self, before, choice.accepted, ids, next, contest)
+    // An object by itself is spared the copy that a group is tried on.
+    ids = lineup.together[id]
+    prove every other: Id {
+      ids.has(other) == (contest.is_on_screen(other) and rank(contest, other, offers) == next)
     }
+
+    _ = if ids == IdSet.of(id) { @accept(edit choice, id) } else { @accept_all(edit choice, ids) }
+    waiting = waiting.without(ids)
+    proof one_more_offer(self, before, choice.accepted, ids, next, contest, offers)
   }
-
-  proof can_load_list(self, choice.accepted, choice.order)
-
-  choice.accepted
 }
 
 // The objects that have been given a place so far.

@@ -160,10 +160,17 @@ proof fn is_too_big_if_refused(
   if planner.can_load(set) { has_room_if_can_load(planner, set, parts, contest.shapes) }
 }
 
-proof fn has_no_room(planner: Planner, loser: Id, shown: [Object], drawn: IdSet, contest: Contest) {
-  spec offered = contest.with_its_betters(contest.competitor(loser), shown, planner.offers)
+proof fn has_no_room(
+  planner: Planner,
+  loser: Id,
+  shown: [Object],
+  drawn: IdSet,
+  contest: Contest,
+  offers: Turns,
+) {
+  spec offered = contest.with_its_betters(contest.competitor(loser), shown, offers)
 
-  require planner.is_crowded_out(loser, drawn, contest), planner.has_entered(contest)
+  require planner.is_crowded_out(loser, drawn, contest, offers), planner.has_entered(contest)
   require every object in shown { planner.holds(object, contest.shapes) }
   require every id: Id {
     if drawn.has(id) {
@@ -174,8 +181,8 @@ proof fn has_no_room(planner: Planner, loser: Id, shown: [Object], drawn: IdSet,
   claim not has_room(offered, contest.shapes, planner.timing)
 
   if has_room(offered, contest.shapes, planner.timing) {
-    prove every set: IdSet { not planner.crowds_out(set, loser, drawn, contest) } by {
-      if planner.crowds_out(set, loser, drawn, contest) {
+    prove every set: IdSet { not planner.crowds_out(set, loser, drawn, contest, offers) } by {
+      if planner.crowds_out(set, loser, drawn, contest, offers) {
         can_load_if_has_room(planner, set, offered, contest.shapes)
       }
     }

@@ -58,24 +58,8 @@ fn Model.choose(edit self, objects: [Object], shapes: [Shape], timing: Timing) -
     writes_before.push(writes_before[line] + cycles / timing.write_cycles)
   }
 
-  // Each group is either disbanded, or has all of its parts made essential if one is.
-  var entrants = copy objects, too_big = List<Group>()
-  for group in Set.of(objects.filter_map(object => object.group)).keys().sorted() {
-    parts = objects.filter(object => object.group == group)
-    is_too_big = is_impossible(parts.filter_map(part => place(part, shapes)), writes_before)
-    if is_too_big { too_big.push(group) }
-    for edit object in entrants {
-      if object.group != group { continue }
-      if is_too_big {
-        object.group = none
-      } else {
-        object.is_essential = parts.any(part => part.is_essential)
-      }
-    }
-  }
-
   // The newcomers move to the front of the queue, but the one hidden longest still wins.
-  on_screen = entrants.filter_map(object => place(object, shapes))
+  var on_screen = objects.filter_map(object => place(object, shapes))
   ids = on_screen.map(placed => Int(placed.object.id))
   newcomers = @queue.filter(id => ids.has(id) and not @last_on_screen.has(id))
   if @head_start != :no_start {
@@ -83,13 +67,45 @@ fn Model.choose(edit self, objects: [Object], shapes: [Shape], timing: Timing) -
   }
 
   @last_on_screen = ids
-  ranked = on_screen.sorted_by(placed => {
+  var outcome = Outcome { drawn: [], left_out: [], too_big: [] }
+  for is_essential in [true, false] {
+    // Each group of this kind is either disbanded, or gives its kind to all of its parts. Nothing
+    // has been drawn when the essential ones are judged, and only essential objects for the rest.
+    for group in Set.of(objects.filter_map(object => object.group)) {
+      if objects.any(part => part.group == group and part.is_essential) != is_essential { continue }
+      parts = on_screen.filter(placed => placed.object.group == group)
+      is_too_big = is_impossible(outcome.drawn + parts, writes_before)
+      if is_too_big { outcome.too_big.push(group) }
+      for edit placed in on_screen {
+        if placed.object.group != group { continue }
+        if is_too_big {
+          placed.object.group = none
+        } else {
+          placed.object.is_essential = is_essential
+        }
+      }
+    }
+
+    entrants = on_screen.filter(placed => placed.object.is_essential == is_essential)
+    @offer_places(entrants, writes_before, edit outcome)
+  }
+
+  for id in outcome.left_out { @waits[id] += 1 }
+  for placed in outcome.drawn { @waits[placed.object.id] = 0 }
+  @queue.sort_by(id => -@waits[id])
+  outcome.drawn.sort_by(placed => (placed.object.y, placed.object.id))
+  outcome.left_out.sort()
+  outcome.too_big.sort()
+  outcome
+}
+
+fn Model.offer_places(self, entrants: [Placed], writes_before: [Int], edit outcome: Outcome) {
+  ranked = entrants.sorted_by(placed => {
     position = @queue.find(placed.object.id) else panic("every id is queued")
-    wait = if @head_start == :among_ties { @wait_of(placed.object, on_screen) } else { 0 }
-    (not placed.object.is_essential, -wait, position)
+    wait = if @head_start == :among_ties { @wait_of(placed.object, entrants) } else { 0 }
+    (-wait, position)
   })
 
-  var drawn = List<Placed>(), left_out = List<Id>()
   for position, placed in ranked {
     group = placed.object.group
     if group is not none and ranked[..position].any(other => other.object.group == group) {
@@ -102,18 +118,12 @@ fn Model.choose(edit self, objects: [Object], shapes: [Shape], timing: Timing) -
       ranked.filter(other => other.object.group == group)
     }
 
-    if is_impossible(drawn + offered, writes_before) {
-      left_out += offered.map(part => part.object.id)
+    if is_impossible(outcome.drawn + offered, writes_before) {
+      outcome.left_out += offered.map(part => part.object.id)
     } else {
-      drawn += offered
+      outcome.drawn += offered
     }
   }
-
-  for id in left_out { @waits[id] += 1 }
-  for placed in drawn { @waits[placed.object.id] = 0 }
-  @queue.sort_by(id => -@waits[id])
-  drawn.sort_by(placed => (placed.object.y, placed.object.id))
-  Outcome { drawn, left_out: left_out.sorted(), too_big }
 }
 
 // A part has been hidden for as long as the longest of its group's on the screen.
@@ -501,7 +511,17 @@ test "two matching groups flicker equally in a crowd, though their numbers chang
       cast[size + n] = Object { ..part, id: cast[size + n].id, group: free[1] }
     }
 
-    left_out = multiplexer.draw(cast, shapes).left_out()
+    frame = multiplexer.draw(cast, shapes)
+    is_too_big = frame.too_big().has(free[0])
+    expect frame.too_big().has(free[1]) == is_too_big and not (is_too_big and is_essential)
+
+    // Their parts take turns by themselves in such a frame, so the count starts again after it.
+    if is_too_big {
+      extra_losses = 0
+      continue
+    }
+
+    left_out = frame.left_out()
     extra_losses += Int(left_out.has(cast[0].id)) - Int(left_out.has(cast[size].id))
     expect -1 <= extra_losses <= 1
   }

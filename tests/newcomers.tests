@@ -67,6 +67,12 @@ test "a new part also wins a tie for a group that has been waiting" {
   expect losers([objects[..10], objects[..6] + objects[8..]]) == [[8, 9], [8]]
 }
 
+test "but a new part has only its own wait if its group is too big beside the essential objects" {
+  var objects = essential(row(8)) + [block(8), block(9), block(10)]
+  for edit part in objects[9..] { part.group = 0 }
+  expect losers([objects[..10], objects[..7] + objects[8..]]) == [[8, 9], [9, 10]]
+}
+
 test "a refused frame doesn't count as the last frame" {
   var multiplexer = Multiplexer(timing)
   expect multiplexer.draw(row(8), shapes).left_out() == []
