@@ -9,7 +9,7 @@ data Character { id: Id, ids: IdSet }
 // other. If they're equals in each, that's at most one, whatever else is there and whatever came
 // before.
 fn Multiplexer.extra_losses(edit self, scenes: [Scene], one: Character, other: Character) -> Int
-    fails ObjectError {
+    fails ObjectError | OtherGroupsTooBig {
   proved require every scene in scenes { are_equals(scene.contest(@planner.timing), one, other) }
   claim if succeeds { -1 <= result <= 1 }
 
@@ -27,6 +27,9 @@ fn Multiplexer.extra_losses(edit self, scenes: [Scene], one: Character, other: C
 
 // A frame's objects and shapes, and the groups that turn out to be too big in it.
 data Scene { objects: List<Object>, shapes: List<Shape>, too_big: GroupSet }
+
+// A scene named the wrong groups. Every game has scenes that name the right ones.
+type OtherGroupsTooBig {}
 
 spec fn Scene.contest(self, timing: Timing) -> Contest {
   Contest { objects: @objects, shapes: @shapes, timing, too_big: @too_big }
@@ -139,7 +142,7 @@ spec fn have_no_newcomer(one: Character, other: Character, newcomers: IdSet) -> 
 // Being left out alone puts one ahead. Unless either is new, that only happens to the one that's
 // behind, and nothing else changes the lead.
 fn Multiplexer.extra_loss(edit self, scene: Scene, one: Character, other: Character) -> Int
-    fails ObjectError {
+    fails ObjectError | OtherGroupsTooBig {
   spec contest = scene.contest(old @planner.timing)
 
   proved require are_equals(scene.contest(@planner.timing), one, other)
@@ -153,6 +156,8 @@ fn Multiplexer.extra_loss(edit self, scene: Scene, one: Character, other: Charac
   spec turns = @planner.turns
   spec last_on_screen = @planner.on_screen
   left_out = copy @draw(scene.objects, scene.shapes).left_out()
+  if @planner.too_big != scene.too_big { fail OtherGroupsTooBig {} }
+
   spec drawn = drawn_of(scene.objects, scene.shapes, left_out)
   spec newcomers = @planner.on_screen.without(last_on_screen)
   proof {

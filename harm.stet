@@ -9,8 +9,7 @@ fn Multiplexer.draw_harmlessly(edit self, objects: [Object], shapes: [Shape]) ->
   spec timing = old @planner.timing
   spec on_screen = objects.filter(object => object.is_on_screen(shapes))
   spec essential = on_screen.filter(object => is_tied_to_essential(object, objects))
-  spec urgent =
-    on_screen.filter(object => is_tied_to_urgent(object, objects, shapes, waits, was_on_screen))
+  spec urgent = urgent_of(objects, shapes, waits, was_on_screen)
 
   // A group is never drawn with a part missing, unless the frame lists it as too big.
   claim if succeeds {
@@ -119,6 +118,7 @@ fn Multiplexer.draw_harmlessly(edit self, objects: [Object], shapes: [Shape]) ->
   proof {
     every_plan_takes_room(@frame.writes(), drawn, shapes, timing)
     no_part_is_missing(contest, left_out)
+    essential_are_as_listed(contest, left_out, @frame.too_big())
 
     prove every id in left_out { not has_room(on_screen, shapes, timing) } by {
       is_among(id, on_screen, contest, left_out, offers)
@@ -226,6 +226,17 @@ spec fn essential_among(drawn: [Object], objects: [Object], listed: [Group]) -> 
         and has_essential_part(objects, group)
         and not listed.has(group))
   )
+}
+
+spec fn urgent_of(
+  objects: [Object],
+  shapes: [Shape],
+  waits: [Int; max_objects],
+  was_on_screen: IdSet,
+) -> [Object] {
+  objects
+    .filter(object => object.is_on_screen(shapes))
+    .filter(object => is_tied_to_urgent(object, objects, shapes, waits, was_on_screen))
 }
 
 // It, or a part of its group, is essential, or is on the screen and either new or waiting.

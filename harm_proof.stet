@@ -6,6 +6,7 @@ spec fn is_outcome(contest: Contest, left_out: [Id], turns: Turns) -> Bool {
   drawn = drawn_of(contest.objects, contest.shapes, left_out)
   are_valid(contest.objects, contest.shapes)
     and (every id in left_out { contest.is_on_screen(id) })
+    and contest.is_judged_by(drawn)
     and contest.splits_nobody(left_out)
     and contest.has_no_room_for(left_out, drawn, turns)
     and has_room(drawn, contest.shapes, contest.timing)
@@ -22,6 +23,25 @@ proof fn no_part_is_missing(contest: Contest, left_out: [Id]) {
   }
 
   ids_name_objects(contest)
+}
+
+// The objects that a frame reports as essential are those that it treated as such.
+proof fn essential_are_as_listed(contest: Contest, left_out: [Id], listed: [Group]) {
+  spec drawn = drawn_of(contest.objects, contest.shapes, left_out)
+
+  require are_valid(contest.objects, contest.shapes), contest.is_list_of_too_big(listed)
+
+  claim essential_among(drawn, contest.objects, listed) == contest.essential_of(drawn)
+
+  ids_name_objects(contest)
+  filter_same(
+    drawn,
+    object => contest.is_essential(contest.competitor(object.id)),
+    object => object.is_essential
+      or (object.group is some(group)
+        and has_essential_part(contest.objects, group)
+        and not listed.has(group)),
+  )
 }
 
 proof fn fewer_have_room(fewer: [Object], all: [Object], shapes: [Shape], timing: Timing) {
@@ -92,7 +112,7 @@ proof fn essential_are_drawn(contest: Contest, left_out: [Id], turns: Turns) {
     contest.is_essential(contest.competitor(object.id))
       == is_tied_to_essential(object, contest.objects)
   } by {
-    counts_as_essential(object, contest)
+    counts_as_essential(object, contest, drawn_of(contest.objects, contest.shapes, left_out))
   }
 
   prove every object in essential { not left_out.has(object.id) } by {
@@ -100,12 +120,12 @@ proof fn essential_are_drawn(contest: Contest, left_out: [Id], turns: Turns) {
   }
 }
 
-proof fn counts_as_essential(object: Object, contest: Contest) {
+proof fn counts_as_essential(object: Object, contest: Contest, drawn: [Object]) {
   spec on_screen = contest.objects.filter(other => other.is_on_screen(contest.shapes))
   spec essential = on_screen.filter(other => is_tied_to_essential(other, contest.objects))
 
   require are_valid(contest.objects, contest.shapes), contest.objects.has(object)
-  require has_room(essential, contest.shapes, contest.timing)
+  require contest.is_judged_by(drawn), has_room(essential, contest.shapes, contest.timing)
 
   claim contest.is_essential(contest.competitor(object.id))
     == is_tied_to_essential(object, contest.objects)
@@ -336,9 +356,7 @@ proof fn newcomer_has_no_room(
 ) {
   spec competitor = contest.competitor(loser)
   spec on_screen = contest.objects.filter(object => object.is_on_screen(contest.shapes))
-  spec urgent = on_screen.filter(
-    object => is_tied_to_urgent(object, contest.objects, contest.shapes, turns.waits, was_on_screen)
-  )
+  spec urgent = urgent_of(contest.objects, contest.shapes, turns.waits, was_on_screen)
 
   require is_outcome(contest, left_out, offers), contest.is_offered_by(offers, turns, newcomers)
   require are_the_newcomers(newcomers, contest, was_on_screen)
@@ -481,7 +499,7 @@ proof fn loses_to_one(
 
   competitor = contest.competitor(loser.id)
   betters = contest.betters(competitor, drawn, offers)
-  has_room_alone(loser, contest, turns)
+  has_room_alone(loser, contest, drawn, turns)
 
   better = betters[0]
   prove drawn.has(better) and contest.outranks(contest.competitor(better.id), competitor, offers)
@@ -492,16 +510,18 @@ proof fn loses_to_one(
   prove not left_out.has(first) and turns.waits[first] >= turns.waits[loser.id]
 }
 
-proof fn has_room_alone(object: Object, contest: Contest, turns: Turns) {
+proof fn has_room_alone(object: Object, contest: Contest, drawn: [Object], turns: Turns) {
   spec members = contest.members(contest.competitor(object.id))
 
   require are_valid(contest.objects, contest.shapes), contest.objects.has(object)
   require object.is_on_screen(contest.shapes), all_have_a_chance(contest.objects, contest.timing)
+  require contest.is_judged_by(drawn)
 
   claim has_room(members, contest.shapes, contest.timing)
 
   if contest.competitor_of(object) is :group(group) {
     is_whole(object, group, contest)
+    prove contest.essential_of(drawn) == []
   } else {
     is_single(object, contest, turns)
 

@@ -154,6 +154,15 @@ pub proof fn ids_name_objects(contest: Contest) {
   }
 }
 
+// No part of an ordinary group counts as essential, whether or not the group is too big.
+pub proof fn ordinary_groups_stay_ordinary(contest: Contest, object: Object, group: Group) {
+  require are_valid(contest.objects, contest.shapes), contest.objects.has(object)
+  require not has_essential_part(contest.objects, group)
+  claim if object.group == group { not contest.is_essential(contest.competitor(object.id)) }
+
+  ids_name_objects(contest)
+}
+
 // The turn of an object's competitor is that of one of its objects, and no later than its own.
 pub proof fn has_a_turn(contest: Contest, turns: Turns, id: Id) {
   spec turn = contest.turn(contest.competitor(id), turns)

@@ -1,6 +1,6 @@
 // Turns a frame's objects into register writes.
 
-part choice_proof, outcome_proof, room_proof, schedule_proof
+part choice_proof, lineup_proof, outcome_proof, room_proof, schedule_proof
 
 import ../console/hardware {
   Palette, Slot, Timing, Write, registers_per_slot, screen_height, screen_width, slot_count,
@@ -11,13 +11,14 @@ import ../console/rules {
 import ../console/shape { Shape, shape_width }
 import ./any_plan { is_plan_for }
 import ./bookings { Bookings }
-import ./contest { Contest, has_a_turn, ids_name_objects }
+import ./contest { Contest, has_a_turn, ids_name_objects, ordinary_groups_stay_ordinary }
 import ./groups { Groups, Lineup }
 import ./height_order { HeightOrder, is_above, pairs_passed }
 import ./ids { Id, IdSet, max_objects, none_is_missing }
 import ./loads { is_back_to_front, loads, loads_are_a_plan, loads_are_legal, loads_are_shown }
 import ./objects {
-  Group, GroupSet, Object, are_valid, drawn_of, is_color_at, is_report_on, max_groups, takes_turns,
+  Group, GroupSet, Object, are_valid, drawn_of, has_essential_part, is_color_at, is_report_on,
+  max_groups, takes_turns,
 }
 import ./room { band_has_room, count_in_band, count_of_some, has_room, writes_in_band }
 import ./spans { Span, are_proper, crowd, due, fits, has_time, ready, time_for_the_rest }
@@ -161,6 +162,12 @@ pub fn Planner.plan(edit self, objects: [Object], shapes: [Shape], edit plan: Pl
     drawn.has(id) == any object in shown { object.id == id }
   }
 
+  proof filter_same(
+    objects,
+    object => drawn.has(object.id),
+    object => object.is_on_screen(shapes) and not plan.left_out().has(object.id),
+  )
+
   prove every id in plan.left_out() { chooser.is_crowded_out(id, drawn, contest, offers) }
   prove every id in plan.left_out() {
     not has_room(contest.with_its_betters(contest.competitor(id), shown, offers), shapes, @timing)
@@ -261,7 +268,27 @@ fn Planner.choose(
   newcomers: IdSet,
   shapes: ProofOnly<List<Shape>>,
 ) -> Verdict {
+  proved require are_valid(objects, shapes) and @has_entered(objects, shapes)
+  proved require every id: Id {
+    on_screen.has(id) == (any object in objects { object.id == id and object.is_on_screen(shapes) })
+      and if newcomers.has(id) { on_screen.has(id) }
+  }
+
   claim never panics
+  claim @can_load(result.drawn)
+  claim {
+    contest = Contest { objects, shapes, timing: @timing, too_big: result.too_big }
+    contest.is_offered_by(result.offers, @turns, newcomers)
+      and contest.is_judged_by(objects.filter(object => result.drawn.has(object.id)))
+      and keeps_together(result.drawn, contest)
+      and every id: Id {
+        if result.drawn.has(id) {
+          on_screen.has(id)
+        } else {
+          not on_screen.has(id) or @is_crowded_out(id, result.drawn, contest, result.offers)
+        }
+      }
+  }
 
   groups = Groups.of(objects, on_screen)
   var choice = Choice {}
@@ -269,7 +296,13 @@ fn Planner.choose(
   spec first = Contest { objects, shapes, timing: @timing, too_big }
   var lineup = Lineup.of(objects, on_screen, groups, too_big, proof_only(first))
   var offers = @turns.offers(newcomers, lineup.together)
+  spec first_offers = offers
+  proof offers_are_in_order(first, lineup, offers, @turns, newcomers)
+  proof all_have_turns(first, offers)
   @offer_places(edit choice, lineup, offers, is_essential: true, proof_only(first))
+  spec essential = choice.accepted
+  proof only_essential_are_chosen(self, essential, first, offers, groups, on_screen)
+  proof can_load_list(self, essential, choice.order)
 
   // The ordinary groups can only be judged now that the essential objects have their places.
   ordinary_too_big = @find_too_big(groups, groups.named.without(groups.essential), choice)
@@ -279,9 +312,18 @@ fn Planner.choose(
     // The order can change too, since a new part no longer counts as having its group's wait.
     lineup = Lineup.of(objects, on_screen, groups, too_big, proof_only(last))
     offers = @turns.offers(newcomers, lineup.together)
+    proof offers_are_in_order(last, lineup, offers, @turns, newcomers)
   }
 
+  proof essential_stay_chosen(self, essential, first, first_offers, last, offers, newcomers)
+  proof only_essential_are_chosen(self, essential, last, offers, groups, on_screen)
   @offer_places(edit choice, lineup, offers, is_essential: false, proof_only(last))
+  proof {
+    all_have_turns(last, offers)
+    can_load_list(self, choice.accepted, choice.order)
+    groups_are_judged(self, last, groups, on_screen, essential, choice.accepted)
+  }
+
   Verdict { drawn: choice.accepted, too_big, offers }
 }
 
@@ -331,6 +373,11 @@ fn Planner.offer_places(
   proved require @has_booked(choice) and @has_chosen(choice.accepted, start, contest, offers)
   claim never panics
   claim @has_booked(choice) and @has_chosen(choice.accepted, start + max_objects, contest, offers)
+  claim every id: Id {
+    if lineup.essential.has(id) != is_essential {
+      choice.accepted.has(id) == (old choice).accepted.has(id)
+    }
+  }
 
   proof all_have_turns(contest, offers)
 
@@ -340,6 +387,11 @@ fn Planner.offer_places(
     invariant @has_booked(choice)
       and @has_chosen(choice.accepted, start + position, contest, offers)
     invariant is_waiting(waiting, kind, position, contest, offers)
+    invariant every other: Id {
+      if not kind.has(other) {
+        choice.accepted.has(other) == (old choice).accepted.has(other)
+      }
+    }
 
     spec before = choice.accepted
     spec next = start + position
