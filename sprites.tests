@@ -108,3 +108,37 @@ test "a sixty-fifth object is refused" {
   var multiplexer = Multiplexer(timing)
   expect multiplexer.losers(row(ids_below(64)) + row([63])) fails :duplicate_id(63)
 }
+
+// Returns eight essential bullets at y = 50, which have shape 1, and an ordinary block.
+fn bullets_and_block(block_y: i16) -> List<Object> {
+  List.filled_by(8, id => Object {
+    id: Id(id),
+    x: i16(20 * id),
+    y: 50,
+    shape: 1,
+    is_essential: true,
+  }) + [Object { id: 8, x: 160, y: block_y }]
+}
+
+test "blank rows below a shape's pixels don't hold its slot" {
+  bullet = Shape.parse("11\n".repeat(2) + "..\n".repeat(30))
+  var multiplexer = Multiplexer(timing)
+  for _ in 0..2 {
+    frame = multiplexer.draw(bullets_and_block(block_y: 75), [block, bullet])
+    expect frame.left_out() == [] and frame.writes().size == 36
+  }
+
+  expect bullet.height == 2
+}
+
+test "blank rows above them do, and keep them where they were" {
+  bullet = Shape.parse("..\n".repeat(30) + "11\n".repeat(2))
+  var multiplexer = Multiplexer(timing)
+  for _ in 0..2 {
+    frame = multiplexer.draw(bullets_and_block(block_y: 50), [block, bullet])
+    expect frame.left_out() == [8]
+    expect ids_below(screen_height).filter(y => frame.picture[y].has(1)) == [80, 81]
+  }
+
+  expect bullet.height == 32
+}

@@ -18,6 +18,16 @@ test "the largest shape is accepted, and nothing larger" {
 expect Shape.parse("") fails :no_rows
 expect Shape.parse("11\n1.g") fails :bad_pixel(1, 2)
 
+test "a shape ends at its last colored pixel, and has at least one row" {
+  expect Shape.parse("1\n.\n2\n0.0\n.").height == 3
+  expect Shape.parse("..\n..").height == 1
+}
+
+test "blank rows still count toward the limits on art" {
+  expect Shape.parse("1\n" + ".\n".repeat(32)) fails :too_tall
+  expect Shape.parse("1\n" + ".".repeat(17)) fails :too_wide(1)
+}
+
 test "a short row of block characters is refused for them, and not for its width" {
   expect Shape.parse("██████") fails :bad_pixel(0, 0)
 }
