@@ -8,10 +8,16 @@ pub type Height = Int where 1 <= it <= max_shape_height
 // One byte for each pixel, from 0 to 15. A 0 is transparent.
 pub type Row = [u8; shape_width]
 
+const blank_row: Row = [0; shape_width]
+
 pub type Shape { pub readonly height: Height, pub readonly rows: [Row; max_shape_height] }
   claim every row in @rows {
     every pixel in row { pixel < 16 }
   }
+
+  // It holds its slot for `height` rows, which are as few as will draw all of its pixels.
+  claim every row in @height..max_shape_height { @rows[row] == blank_row }
+  claim @height == 1 or @rows[@height - 1] != blank_row
 
 // The color that a shape gives the picture at one of its own rows and columns, or 0 if none.
 pub spec fn Shape.color(self, palette: Int, row: Int, column: Int) -> Int {
