@@ -21,6 +21,7 @@ A competitor is a group that isn't too big, or an object that isn't a part of on
 13. The head start of rule 12 makes no difference to a game in which nothing comes onto the screen after its first frame.
 14. A refused frame changes nothing, and doesn't count as the last frame.
 15. An ordinary group is never left out just for the essential objects, unless that frame lists it as too big.
+16. Dropping a shape's blank rows never moves or changes one of its pixels.
 
 ## Other rules
 - Every load is four writes, even where its slot already holds some of the values. The owner values the exact test of who fits above the flicker that skipping would save.
@@ -30,7 +31,7 @@ A competitor is a group that isn't too big, or an object that isn't a part of on
 - Equal competitors are two essential ones, or two ordinary ones. No wait lifts an ordinary one above an essential one, so eight essential objects in a row can hide it for good.
 - If the essential competitors don't all fit, they take turns among themselves, and those that lose are reported as left out. The frame isn't refused.
 - Flicker is even between competitors whose parts match in y and height. A small one may be drawn more often than a large one, since it fits in the room that's left over.
-- An object that's drawn holds its slot for all of its shape's rows, even those that are transparent or behind other objects.
+- An object that's drawn holds its slot for all of its shape's rows, even where its pixels are behind other objects or off the side of the screen.
 - Of two that have waited equally and have the same history, the lower id wins.
 - Objects are loaded from the top down, each as early as it can be, into the slot that came free first. So an object's slot can change from frame to frame.
 - If there are too few cycles above an object for even its own four writes, it's left out of every frame, even if it's essential. Any group that it names is then too big, even if that has no other part.

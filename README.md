@@ -83,6 +83,7 @@ The demo sends a submarine and a whale through a school of fish. The submarine i
 ## The console
 - The screen is 256 by 224, and is read as `picture[y][x]`. A pixel is `16 * palette + the shape's pixel`, or 0 where there's no object.
 - A shape is 16 pixels wide and 1 to 32 tall. Only the edges of the screen cut it off.
+- A shape that's read from art ends at its last row that has a colored pixel, and its `height` says so. With no colored pixel, it's one row tall. Blank rows above or between pixels stay, and still hold the slot, so cut them from the top of your art and add as many to y. Every row of the art counts toward the limits of 16 and 32, blank or not.
 - A slot has four registers: x, shape, palette and y. They start each frame at 0, and keep what's written to them. Writing y arms the slot, which is then in use until its last row is drawn. A slot that was armed later is drawn in front.
 - Writes are made in the spare cycles just before a line, and line 0's are the vertical blank. If your lines differ, set each of `Timing.spare_cycles`.
 

@@ -82,6 +82,7 @@ test "objects that have left the screen cost the rest nothing, even if their box
     ("1111\n1111", i16(-4), i16(0)),
     ("....1111", 252, 0),
     ("1111\n....", 0, -1),
+    ("1.\n.1", 255, -1),
     ("....\n1111", 0, 223),
     (".1\n1.", 255, 223),
     ("....", 0, 0),

@@ -40,13 +40,14 @@ ArtError is Shown {
 }
 
 // Reads a shape with one row on each line. A pixel is a hex digit, or a dot for 0. A short row is
-// transparent on its right.
+// transparent on its right. The shape ends at its last colored pixel, or after one row if it has
+// none.
 pub fn Shape.parse(art: Str) -> Shape fails ArtError {
   claim never panics
 
   lines = art.lines()
   if lines.is_empty() { fail :no_rows }
-  height = Height.of(lines.size) else fail :too_tall
+  if lines.size > max_shape_height { fail :too_tall }
 
   var rows = [[u8(0); shape_width]; max_shape_height]
   for row, line in lines {
@@ -58,5 +59,6 @@ pub fn Shape.parse(art: Str) -> Shape fails ArtError {
     }
   }
 
-  Shape { height, rows }
+  last_row = rows.find_last_where(row => row != blank_row) else 0
+  Shape { height: last_row + 1, rows }
 }

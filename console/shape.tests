@@ -36,10 +36,13 @@ test "a short row of block characters is refused for them, and not for its width
 // a pixel that was misread.
 test "any art reads back as the pixels that it was written from" (seed: u64) {
   var rng = random.new(seed), art = "", rows = [[u8(0); 16]; 32]
-  height = 1 + rng.below(32)
-  for edit row in rows[..height] {
+  var height = 1
+  blank_share = rng.below(4)
+  for at, edit row in rows[..1 + rng.below(32)] {
+    is_blank = rng.below(4) < blank_share
     for edit pixel in row[..rng.below(17)] {
-      pixel = u8(rng.below(16))
+      pixel = if is_blank { 0 } else { u8(rng.below(16)) }
+      if pixel != 0 { height = at + 1 }
       art.push(["0123456789abcdef", ".123456789ABCDEF"][rng.below(2)][pixel])
     }
 

@@ -12,7 +12,7 @@ test "all sixty are drawn at times, the submarine never flickers, and the whale 
     "most left out of a frame: 28",
     "most frames in a row that one was left out: 2",
     "times the submarine was left out: 0",
-    "times the whale was left out whole: 48",
+    "times the whale was left out whole: 49",
     "times the whale was drawn with a part missing: 0",
   ]
 }
