@@ -1,7 +1,7 @@
 # Notes
 
 ## Open questions about the spec
-**Should a newcomer also go ahead of an object that has been hidden longer?** For now it doesn't. The ticket "Show a newcomer at once" moves newcomers to the front of the order, but SPEC.md and rule 6 say that the one hidden longest wins, and the ticket doesn't lift that. Going ahead would break rule 9 too, since eight new bullets a frame would hide an object on their lines for good. So a newcomer wins every tie, and the answers differ from the ticket's only where it would have cost a longer hidden object its place. The price is that a spark can still be missed where those that are waiting fill its lines, as in a row of sixteen. If newcomers should win there too, rule 6 has to change, and rule 9 has to go or say when a wait is long enough to beat them.
+None.
 
 ## Rules that must always hold
 A competitor is a group that isn't too big, or an object that isn't a part of one. A group with an essential part is too big if its parts on the screen couldn't be loaded even with nothing else there. Any other is too big if they can't be loaded along with the objects that the frame draws and that count as essential, by their own mark or through their group. A newcomer is an object that's on the screen, and wasn't in the last frame that was drawn.
@@ -28,10 +28,12 @@ A competitor is a group that isn't too big, or an object that isn't a part of on
 - An id is the object, so one that's reused keeps its wait. Only frames in which it was left out count, and not those that it spent away or off the screen. An id that goes straight from one bullet to the next, with no frame between, isn't a newcomer.
 - An object that the game blinks is a newcomer each time it comes back, so it may be left out less often than those that stay.
 - A newcomer that's offered its place after a longer hidden object is still ahead of it in later ties.
-- Equal competitors are two essential ones, or two ordinary ones. No wait lifts an ordinary one above an essential one, so eight essential objects in a row can hide it for good.
+- Equal competitors are two essential ones, or two ordinary ones.
 - If the essential competitors don't all fit, they take turns among themselves, and those that lose are reported as left out. The frame isn't refused.
 - Flicker is even between competitors whose parts match in y and height. A small one may be drawn more often than a large one, since it fits in the room that's left over.
 - An object that's drawn holds its slot for all of its shape's rows, even where its pixels are behind other objects or off the side of the screen.
 - Of two that have waited equally and have the same history, the lower id wins.
 - Objects are loaded from the top down, each as early as it can be, into the slot that came free first. So an object's slot can change from frame to frame.
 - If there are too few cycles above an object for even its own four writes, it's left out of every frame, even if it's essential. Any group that it names is then too big, even if that has no other part.
+- An ordinary group of one part is listed as too big, like any other, when the essential objects leave it no room. Its part is still left out.
+- If the essential competitors take turns, an ordinary group beside them can be whole in one frame and too big in the next.

@@ -73,7 +73,23 @@ So that a group that's too big doesn't vanish, its parts compete in that frame a
 ### Newcomers
 An object that has just come onto the screen, such as a bullet or a spark, gets a head start, with nothing for you to set. If a ninth object joins a row of eight, it's drawn at once, and the other eight each blink before it does.
 
-A newcomer still gives way to essential objects, unless it's one too, and to any of its own kind that has been hidden longer, so that a stream of bullets can't hide anything for good. So a spark can still be missed where those fill its lines, as they do in a row of sixteen. If it has to be seen even there, make it essential.
+A newcomer still gives way to essential objects, unless it's one too, and to any of its own kind that has been hidden longer, so that a stream of bullets can't hide anything for good. So a spark can still be missed where those fill its lines, as they do in a row of sixteen. Making it essential gets it seen there, but that can cost the player a frame, as the next section says.
+
+### Limits, and what to do about them
+These use the timing and the blocks of 16 by 16 above.
+
+**Essential objects can hide an ordinary one for good.** Eight in a row do, but it can take fewer. An essential player that's 4 blocks wide and 2 tall, at y = 50, hides a lone block at y = 58 in every frame. Its lower row has to be loaded while its upper row is still being drawn, so it needs all eight slots where they meet. No wait lifts an ordinary object above an essential one.
+- Build the player from fewer parts. The same one made of four shapes that are 32 tall hides no lone block, and nor does one that's 3 blocks wide.
+- If you can choose the timing, give each line more cycles. Here, 32 are enough.
+
+**An essential spark can take an essential player out of a frame.** The two are equals, and the newcomer wins their tie. If the player is a group that's 4 blocks wide and 3 tall, a spark at y = 58 costs it all twelve parts.
+- Put the spark in the player's group, and mark every part essential. If they don't fit together, the group is too big, and here just one part blinks. Marking every part and using no group does the same.
+- Build the player from fewer parts. With its top two rows made of four tall shapes, there's room for both.
+- Leave the spark ordinary, if it's better to miss it than to blink the player.
+
+**In a dense row, an object can go its whole life unseen,** such as one that lasts 2 frames in a row of 24. It doesn't go ahead of those that have been hidden longer.
+- Keep it on the screen for eight frames. If nothing is essential and there are no groups, it's drawn in at least one of them.
+- Or make it essential, and allow for the limit above.
 
 ### The demo
 The demo sends a submarine and a whale through a school of fish. The submarine is essential, and the whale is a group of six parts, which blinks whole. Its GIF has a chart beside the picture, which shows what each slot draws on each line, and in white where it's rewritten.
@@ -83,7 +99,7 @@ The demo sends a submarine and a whale through a school of fish. The submarine i
 ## The console
 - The screen is 256 by 224, and is read as `picture[y][x]`. A pixel is `16 * palette + the shape's pixel`, or 0 where there's no object.
 - A shape is 16 pixels wide and 1 to 32 tall. Only the edges of the screen cut it off.
-- A shape that's read from art ends at its last row that has a colored pixel, and its `height` says so. With no colored pixel, it's one row tall. Blank rows above or between pixels stay, and still hold the slot, so cut them from the top of your art and add as many to y. Every row of the art counts toward the limits of 16 and 32, blank or not.
+- A shape that's read from art ends at its last row that has a colored pixel, and its `height` says so. With no colored pixel, it's one row tall. Blank rows above or between pixels stay, and still hold the slot. To free it, cut those above from your art and add as many to y, though that also brings the object forward. Every row of the art counts toward the limits of 16 and 32, blank or not.
 - A slot has four registers: x, shape, palette and y. They start each frame at 0, and keep what's written to them. Writing y arms the slot, which is then in use until its last row is drawn. A slot that was armed later is drawn in front.
 - Writes are made in the spare cycles just before a line, and line 0's are the vertical blank. If your lines differ, set each of `Timing.spare_cycles`.
 
@@ -114,14 +130,18 @@ Drawing a frame:
 - The writes are in order, keep to each line's spare cycles, never touch a slot that's in use, and arm each slot in time for its top row. There are four for each object that's drawn, and no others, and the picture is what they draw.
 - Each object on the screen is either drawn whole or reported as left out, and no other id is reported.
 - Every pixel is that of the foremost drawn object that covers it, or 0 if none does. The greater y is in front, and then the greater id.
-- A group is never drawn with a part missing, unless the frame lists it as too big. The list is lowest first, and has just the groups whose parts on the screen have no room by themselves.
+- A group is never drawn with a part missing, unless the frame lists it as too big. The list is lowest first, and has just the groups whose parts on the screen have no room: by themselves if the group has an essential part, and otherwise beside the drawn objects that count as essential.
 - Ids are sorted down the screen starting from the last frame's order, and the sort counts one move for each pair that's out of order.
 - The simulated beam refuses exactly the lists of writes that break the console's rules, and paints every pixel of the others as those rules say.
+
+Shapes:
+- A shape has no colored pixel below its height, and has one in its last row unless it's one row tall.
 
 Who is left out:
 - A competitor is left out only if no list of writes could load it along with the drawn objects that outrank it. That covers any slots, lines and order, at four writes an object.
 - Rank is as "Who is drawn" says: essential first, then the longest wait, then newcomers, then the last frame's order. A group has the rank of its first part on the screen, and newcomers stay ahead in the next frame's ties.
 - Nothing flickers if there's room for everything on the screen.
+- An ordinary group is never left out just for the essential objects, unless the frame lists it as too big.
 - No essential object flickers, nor any other part of its group, if there's room for all of those.
 - No newcomer is left out if there's room for just the objects that are new, essential or waiting, with the other parts of their groups.
 
@@ -130,18 +150,19 @@ How flicker is shared:
 - While two competitors match, are of one kind and keep the same ids on the screen, they're left out equally often, give or take one frame.
 - While nothing is essential and the vertical blank can load eight slots, an object moves up each time it's left out: fewer of the other 63 ids have waited as long as it has, and at least eight fewer if the frame has no groups. So it can't be left out more than 63 frames running, or seven without groups.
 
-The claims are on `Multiplexer.advance` in sprites.stet, and in harm.stet, fairness.stet and proved.stet. The sort's is in planner/planner.stet, and the beam's are in console/beam.stet. What their words mean is in console/rules.stet, `Shape.color`, and objects.stet, contest.stet, room.stet, any_plan.stet and turns.stet in planner/.
+The claims are on `Multiplexer.advance` in sprites.stet, and in harm.stet, fairness.stet and proved.stet. The sort's is in planner/planner.stet, a shape's are in console/shape.stet, and the beam's are in console/beam.stet. What their words mean is in console/rules.stet, `Shape.color`, and objects.stet, contest.stet, room.stet, any_plan.stet and turns.stet in planner/.
 
 **Where the proofs stop**
-- Once anything is essential, there's no limit on a wait. One essential player can hide a large ordinary group for as long as they share lines, and the group isn't listed as too big if it would fit alone.
-- Flicker is only proved even between competitors that match. Others can fare very differently, even where they share lines, and so can one that keeps coming back as a newcomer or gaining new parts.
+- Once anything is essential, there's no limit on a wait. One essential player can hide an ordinary object for as long as they share lines, even one that's a part of a group that's too big.
+- Flicker is only proved even between competitors that match. Others can fare very differently, even where they share lines, and so can one that keeps coming back as a newcomer or gaining new parts. Two groups stop matching in a frame that lists them as too big, so their count starts again after it.
 - The proofs take console/rules.stet to be the console, start from a shape's rows and not its art, and say nothing about speed.
 - The beam still checks each write as it runs, though it's proved never to refuse one of the multiplexer's.
 
 **Only tested**
 - That a row of n is each drawn in exactly 8 of every n frames.
 - That the head start changes nothing in a game where nothing comes onto the screen after the first frame.
-- That `Shape.parse` reads art correctly and gives a true reason for refusing it, though it's proved never to panic, and that `Timing.uniform` fills in each line.
+- The examples under "Limits, and what to do about them".
+- That `Shape.parse` puts each pixel of the art in its place and gives a true reason for refusing it, though it's proved never to panic, and that `Timing.uniform` fills in each line.
 - Which object an error names, and which slot and lines a load is given among those that would do.
 - That an object keeps its place in the sort while it's away.
 - The demo and its GIF.
