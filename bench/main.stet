@@ -61,6 +61,7 @@ fn main() {
     ("64 tall, one too big", scene(64, shape: 2, band: 208, speed: 208, parts: 64)),
     ("60 medium, one new", scene(60, shape: 1, band: 208, speed: 2, away: 1)),
     ("64 in a crowd, many new", scene(64, shape: 1, band: 40, speed: 2, away: 40)),
+    ("64, groups breaking up", scene(64, shape: 1, band: 12, speed: 2, parts: 8, away: 16)),
   ]
 
   var multiplexer = Multiplexer(console_timing)
