@@ -221,7 +221,6 @@ proof fn offers_keep_the_lead(
   require one.ids.has(one.id), other.ids.has(other.id)
   claim lead(offers, one, other) == lead(turns, one, other)
 
-  places_match(turns.queue)
   has_a_first_id(one, turns)
   has_a_first_id(one, offers)
   has_a_first_id(other, turns)

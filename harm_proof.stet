@@ -25,7 +25,7 @@ proof fn no_part_is_missing(contest: Contest, left_out: [Id]) {
   ids_name_objects(contest)
 }
 
-// The objects that a frame reports as essential are those that it treated as such.
+// A game can tell from the frame's list which of the drawn objects counted as essential.
 proof fn essential_are_as_listed(contest: Contest, left_out: [Id], listed: [Group]) {
   spec drawn = drawn_of(contest.objects, contest.shapes, left_out)
 
@@ -93,7 +93,6 @@ proof fn is_among(loser: Id, all: [Object], contest: Contest, left_out: [Id], tu
   claim not has_room(all, contest.shapes, contest.timing)
 
   none_is_offered_twice(competitor, competitor, contest, left_out, turns)
-  prove every object in offered { all.has(object) }
   if has_room(all, contest.shapes, contest.timing) {
     fewer_have_room(offered, all, contest.shapes, contest.timing)
   }

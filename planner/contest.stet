@@ -159,8 +159,6 @@ pub proof fn ordinary_groups_stay_ordinary(contest: Contest, object: Object, gro
   require are_valid(contest.objects, contest.shapes), contest.objects.has(object)
   require not has_essential_part(contest.objects, group)
   claim if object.group == group { not contest.is_essential(contest.competitor(object.id)) }
-
-  ids_name_objects(contest)
 }
 
 // The turn of an object's competitor is that of one of its objects, and no later than its own.

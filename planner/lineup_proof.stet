@@ -21,21 +21,9 @@ spec fn agree_on_essential(one: Contest, other: Contest) -> Bool {
 proof fn essential_are_the_same(one: Contest, other: Contest) {
   require are_valid(one.objects, one.shapes), differ_in_ordinary_groups(one, other)
   claim agree_on_essential(one, other)
-
-  prove every object in one.objects {
-    if object.is_essential { one.competitor(object.id) == other.competitor(object.id) }
-  } by {
-    ids_name_objects(one)
-    ids_name_objects(other)
-  }
-
-  prove every id: Id {
-    if one.is_essential(one.competitor(id)) or other.is_essential(other.competitor(id)) {
-      one.competitor(id) == other.competitor(id)
-    }
-  }
 }
 
+// No part of an ordinary group has a place yet, when those groups are judged.
 proof fn only_essential_are_chosen(
   planner: Planner,
   chosen: IdSet,
@@ -114,6 +102,7 @@ proof fn essential_stays_ahead(
   prove place(offers.queue, ahead) < place(offers.queue, behind)
 }
 
+// The places that were given to the essential competitors are right for the final order too.
 proof fn essential_stay_chosen(
   planner: Planner,
   chosen: IdSet,
@@ -150,6 +139,7 @@ proof fn essential_stay_chosen(
       essential_stays_ahead(id, loser, first, first_offers, last, offers, planner.turns, newcomers)
     }
 
+    // So the same objects still crowd it out.
     is_crowded_out_by(planner, loser, chosen, last, offers, offered)
   }
 }

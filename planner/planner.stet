@@ -316,7 +316,6 @@ fn Planner.choose(
   }
 
   proof essential_stay_chosen(self, essential, first, first_offers, last, offers, newcomers)
-  proof only_essential_are_chosen(self, essential, last, offers, groups, on_screen)
   @offer_places(edit choice, lineup, offers, is_essential: false, proof_only(last))
   proof {
     all_have_turns(last, offers)
@@ -387,11 +386,6 @@ fn Planner.offer_places(
     invariant @has_booked(choice)
       and @has_chosen(choice.accepted, start + position, contest, offers)
     invariant is_waiting(waiting, kind, position, contest, offers)
-    invariant every other: Id {
-      if not kind.has(other) {
-        choice.accepted.has(other) == (old choice).accepted.has(other)
-      }
-    }
 
     spec before = choice.accepted
     spec next = start + position

@@ -230,7 +230,6 @@ proof fn has_room_beside(
   claim has_room(all, contest.shapes, contest.timing) == planner.can_load(set)
 
   prove contest.parts(group).all_distinct(object => object.id)
-  prove all.all_distinct(object => object.id)
   prove every object in all { planner.holds(object, contest.shapes) and set.has(object.id) }
 
   if has_room(all, contest.shapes, planner.timing) {
