@@ -1,7 +1,6 @@
-const shapes = [Shape.parse("1\n".repeat(10))]
+import ../tests/helpers { timing }
 
-// There's time for every slot in the vertical blank, and for two writes on each line after it.
-const timing = Timing.uniform(write_cycles: 8, line_cycles: 20, blank_cycles: 256)
+const shapes = [Shape.parse("1\n".repeat(10))]
 
 fn objects_at(ys: [i16]) -> List<Object> {
   List.filled_by(ys.size, id => Object { id: Id(id), x: i16(id), y: ys[id] })

@@ -1,17 +1,6 @@
 // What a game sees when it puts objects in groups.
-import sprites { Group, Id, Multiplexer, Object, Shape, Timing }
-
-const shapes = [Shape.parse("1111111111111111\n".repeat(16))]
-const timing = Timing.uniform(write_cycles: 8, line_cycles: 20, blank_cycles: 256)
-
-// Returns blocks that are side by side, from id 0 up.
-fn row(count: Int) -> List<Object> {
-  List.filled_by(count, id => Object { id: Id(id), x: i16(20 * id), y: 50 })
-}
-
-fn join(edit parts: [Object], group: Group) {
-  for edit part in parts { part.group = group }
-}
+import sprites { Group, Id, Multiplexer, Object, Timing }
+import ./helpers { join, row, shapes, timing, wall }
 
 // What a frame reports, and how many writes it has.
 data Outcome { left_out: List<Id>, too_big: List<Group> = [], writes: Int = 32 }
@@ -121,19 +110,12 @@ test "the parts of a group that's too big compete alone, until it fits again" {
   expect outcome(edit multiplexer, objects) == Outcome { left_out: [] }
 }
 
-// Returns touching blocks that are all in group 1, numbered along each row in turn.
-fn wall(width: Int, height: Int) -> List<Object> {
-  List.filled_by(width * height, id => {
-    Object { id: Id(id), x: i16(id % width * 16), y: i16(50 + id / width * 16), group: 1 }
-  })
-}
-
 test "a group can have more than eight parts, if there's time to load them" {
   expect_frames(wall(width: 4, height: 3), [Outcome { left_out: [], writes: 48 }])
 }
 
 test "a group is too big if there's no time to load it, though no line has nine parts" {
-  expect_frames(wall(width: 5, height: 2), [
+  expect_frames(wall(width: 5, height: 2, group: 1), [
     Outcome { left_out: [8, 9], too_big: [1] },
     Outcome { left_out: [6, 7], too_big: [1] },
   ])
@@ -149,8 +131,8 @@ test "all 64 groups can be too big, and are listed lowest first" {
 const player = Object { id: 63, x: 200, y: 58, is_essential: true }
 
 test "a boss that can't be loaded beside the essential player blinks a part at a time" {
-  var boss = wall(width: 4, height: 3), multiplexer = Multiplexer(timing)
-  join(edit boss, 0)
+  boss = wall(width: 4, height: 3)
+  var multiplexer = Multiplexer(timing)
   for id in [Id(7), 6, 5] {
     expect outcome(edit multiplexer, boss + [player])
       == Outcome { left_out: [id], too_big: [0], writes: 48 }

@@ -1,36 +1,20 @@
 // Each limit that README.md warns of, and what it says that a game can do about it.
-import sprites { Id, Multiplexer, Object, Shape, Timing }
+import sprites { Object, Timing }
+import ./helpers { block, essential, losers, row, tall_shape, timing, wall }
 
-const shapes = [16, 32].map(height => Shape.parse("1111111111111111\n".repeat(height)))
-const timing = Timing.uniform(write_cycles: 8, line_cycles: 20, blank_cycles: 256)
+const bystander = block(63, y: 58)
+const spark = Object { ..bystander, is_essential: true }
 
-const block = Object { id: 63, x: 200, y: 58 }
-
-// Returns an essential player, which is a group of touching blocks with its top at y = 50.
-fn player(width: Int, height: Int) -> List<Object> {
-  List.filled_by(width * height, id => Object {
-    id: Id(id),
-    x: i16(id % width * 16),
-    y: i16(50 + id / width * 16),
-    is_essential: true,
-    group: 0,
-  })
-}
+fn player(width: Int, height: Int) -> List<Object> { essential(wall(width, height)) }
 
 // Returns the same player, 4 wide, with its top two rows of blocks made of four tall shapes.
 fn player_of_tall_shapes(height: Int) -> List<Object> {
   parts = player(4, height)
-  parts[..4].map(part => Object { ..part, shape: 1 }) + parts[8..]
-}
-
-// Returns who is left out of each frame, with a new multiplexer.
-fn losers(frames: [List<Object>], console: Timing = timing) -> List<List<Id>> {
-  var multiplexer = Multiplexer(console)
-  frames.map(objects => copy multiplexer.draw(objects, shapes).left_out())
+  parts[..4].map(part => Object { ..part, shape: tall_shape }) + parts[8..]
 }
 
 test "an essential player 4 wide and 2 tall hides a lone block for good" {
-  expect losers(List.filled(600, player(4, 2) + [block])).all(ids => ids == [63])
+  expect losers(List.filled(600, player(4, 2) + [bystander])).all(ids => ids == [63])
 }
 
 test "it doesn't if it's narrower or made of tall shapes, or if the lines have more cycles" {
@@ -40,11 +24,9 @@ test "it doesn't if it's narrower or made of tall shapes, or if the lines have m
     (player(4, 2), Timing.uniform(write_cycles: 8, line_cycles: 32, blank_cycles: 256)),
   )
   for y in i16(30)..90 {
-    expect losers([parts + [Object { ..block, y }]], console) == [[]]
+    expect losers([parts + [Object { ..bystander, y }]], console) == [[]]
   }
 }
-
-const spark = Object { ..block, is_essential: true }
 
 test "an essential spark takes all twelve parts of an essential player out of its frame" {
   parts = player(4, 3)
@@ -61,25 +43,22 @@ test "it takes just one if they have no group, or if it joins theirs" {
 test "it takes none if the player is made of tall shapes, or if it's ordinary" {
   tall = player_of_tall_shapes(3)
   expect losers([tall, tall + [spark]]) == [[], []]
-  expect losers([player(4, 3), player(4, 3) + [block]]) == [[], [63]]
-}
-
-fn row(count: Int) -> List<Object> {
-  List.filled_by(count, id => Object { id: Id(id), x: i16(4 * id), y: 58 })
+  expect losers([player(4, 3), player(4, 3) + [bystander]]) == [[], [63]]
 }
 
 // Returns how many frames an object is drawn in, if it joins a row for `life` frames.
 fn times_seen(object: Object, life: Int, row_size: Int) -> Int {
-  frames = List.filled(10, row(row_size)) + List.filled(life, row(row_size) + [object])
+  crowd = row(row_size, object.y)
+  frames = List.filled(10, crowd) + List.filled(life, crowd + [object])
   losers(frames)[10..].count(ids => not ids.has(object.id))
 }
 
 test "an object that lasts 2 frames in a row of 24 is never seen" {
-  expect times_seen(block, life: 2, row_size: 24) == 0
+  expect times_seen(bystander, life: 2, row_size: 24) == 0
 }
 
 test "it's seen in any row if it lasts eight frames, or is essential" {
   row_size = each(0..64)
-  expect times_seen(block, life: 8, row_size) > 0
+  expect times_seen(bystander, life: 8, row_size) > 0
   expect times_seen(spark, life: 2, row_size) == 2
 }

@@ -1,24 +1,7 @@
 // What a game sees when an object comes onto the screen.
-import sprites { Id, Multiplexer, Object, Shape, Timing }
-
-const shapes =
-  ["1111111111111111\n".repeat(16), "2222\n".repeat(8), "...."].map(art => Shape.parse(art))
-
-const timing = Timing.uniform(write_cycles: 8, line_cycles: 20, blank_cycles: 256)
-
-fn block(id: Int) -> Object { Object { id: Id(id), x: i16(20 * id), y: 50 } }
-
-// Returns blocks that are side by side, from id 0 up.
-fn row(count: Int) -> List<Object> { List.filled_by(count, id => block(id)) }
-
-fn essential(objects: [Object]) -> List<Object> {
-  objects.map(object => Object { ..object, is_essential: true })
-}
-
-// Returns who is left out of each frame, with a new multiplexer.
-fn losers(frames: [List<Object>]) -> List<List<Id>> {
-  var multiplexer = Multiplexer(timing)
-  frames.map(objects => copy multiplexer.draw(objects, shapes).left_out())
+import sprites { Multiplexer, Object }
+import ./helpers {
+  blank_shape, block, blocks, essential, join, losers, row, shapes, small_shape, timing,
 }
 
 test "a newcomer is drawn at once, and isn't the next to blink" {
@@ -34,19 +17,19 @@ test "an object that was missing for a frame is a newcomer" {
 }
 
 test "so is one that had no pixel on the screen" {
-  unseen = each(Object { ..block(8), x: 256 }, Object { ..block(8), shape: 2 })
+  unseen = each(Object { ..block(8), x: 256 }, Object { ..block(8), shape: blank_shape })
   expect losers([row(8) + [unseen], row(9)]) == [[], [7]]
 }
 
 test "one that has only moved or changed its shape isn't" {
-  elsewhere = Object { ..block(8), x: 160, y: 150, shape: each(u8(0), 1) }
+  elsewhere = Object { ..block(8, y: 150), shape: each(u8(0), small_shape) }
   expect losers([row(8) + [elsewhere], row(9)]) == [[], [8]]
 }
 
 test "nor is one that was left out" {
   // Ids 8 and 9 each wait for a frame. 8 is then ahead, but only 9 has been away.
   full = essential(row(8))
-  one_slot_left = essential(row(7)) + [block(8), block(9)]
+  one_slot_left = essential(row(7)) + blocks([8, 9])
   expect losers([full + [block(9)], full + [block(8)], one_slot_left]) == [[9], [8], [8]]
 }
 
@@ -57,19 +40,19 @@ test "essential objects come first, new or not" {
 
 test "a new part brings its group forward" {
   var objects = row(9)
-  for edit part in objects[6..] { part.group = 0 }
+  join(edit objects[6..], 0)
   expect losers([objects[..8], objects]) == [[], [5]]
 }
 
 test "a new part also wins a tie for a group that has been waiting" {
-  var objects = essential(row(8)) + [block(8), block(9), block(10)]
-  for edit part in objects[9..] { part.group = 0 }
+  var objects = essential(row(8)) + blocks([8, 9, 10])
+  join(edit objects[9..], 0)
   expect losers([objects[..10], objects[..6] + objects[8..]]) == [[8, 9], [8]]
 }
 
 test "but a new part has only its own wait if its group is too big beside the essential objects" {
-  var objects = essential(row(8)) + [block(8), block(9), block(10)]
-  for edit part in objects[9..] { part.group = 0 }
+  var objects = essential(row(8)) + blocks([8, 9, 10])
+  join(edit objects[9..], 0)
   expect losers([objects[..10], objects[..7] + objects[8..]]) == [[8, 9], [9, 10]]
 }
 
@@ -81,21 +64,20 @@ test "a refused frame doesn't count as the last frame" {
 }
 
 test "a newcomer doesn't take the place of an object that has been hidden longer" {
-  one_slot_left = essential(row(7)) + [block(8), block(9)]
+  one_slot_left = essential(row(7)) + blocks([8, 9])
   expect losers([essential(row(8)) + [block(8)], one_slot_left, one_slot_left]) == [[8], [9], [8]]
 }
 
 test "but if both are drawn, the newcomer wins their next tie" {
-  both = [block(8), block(9)]
+  both = blocks([8, 9])
   expect losers([essential(row(8)) + [block(8)], both, essential(row(7)) + both]) == [[8], [], [8]]
 }
 
 test "a spark is missed if those that are waiting fill its lines, unless it's essential" {
-  crowd = List.filled_by(16, id => Object { ..block(id), x: i16(16 * id) })
-  spark = Object { id: 63, x: 0, y: 50 }
-  expect not losers([crowd[..15], crowd[..15] + [spark]])[1].has(63)
-  expect losers([crowd, crowd + [spark]])[1].has(63)
-  expect not losers([crowd, crowd + essential([spark])])[1].has(63)
+  spark = block(63)
+  expect not losers([row(15), row(15) + [spark]])[1].has(63)
+  expect losers([row(16), row(16) + [spark]])[1].has(63)
+  expect not losers([row(16), row(16) + essential([spark])])[1].has(63)
 }
 
 test "a ninth object only blinks once the other eight have" {
