@@ -102,7 +102,7 @@ test "blank rows below a shape's pixels don't hold its slot" {
   expect bullet.height == 2
 }
 
-test "blank rows above them do, and keep them where they were" {
+test "blank rows above a shape's pixels hold its slot, and keep the pixels where they were" {
   bullet = Shape.parse("..\n".repeat(30) + "11\n".repeat(2))
   var multiplexer = Multiplexer(timing)
   for _ in 0..2 {

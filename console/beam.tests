@@ -146,7 +146,7 @@ fn fault_in(writes: [Write], timing: Timing) -> Fault? {
   none
 }
 
-test "it draws and refuses what a beam that goes a line at a time does" {
+test "the beam draws and refuses what one that goes a line at a time does" {
   timing = Timing.uniform(write_cycles: 3, line_cycles: 11, blank_cycles: 12)
   var rng = random.new(1), violations = Set<Violation>(), drawn = 0
   for _ in 0..500 {

@@ -46,7 +46,7 @@ test "pixels read back, wherever they end among the changes of width and the tab
   expect expand(compress(pixels[..size])) == (copy pixels[..size], if size > 3839 { 2 } else { 1 })
 }
 
-test "so do pixels with long runs, through several resets" {
+test "pixels with long runs read back, through several resets" {
   var rng = random.new(1)
   pixels = List.filled_by(70_000, _ => u8(rng.below(4)))
   (read_back, clears) = expand(compress(pixels))

@@ -42,7 +42,7 @@ test "all 64 can be accepted, up to the last tick of the longest frame" {
   expect offer(List.filled_by(64, n => (7168 - 4 * n, 7168 - 4 * n))) == 64
 }
 
-test "it agrees with the plain version, from dense crowds to sparse ones" (seed: u64) {
+test "the bookings agree with the plain version, from dense crowds to sparse ones" (seed: u64) {
   var rng = random.new(seed)
   spread = 1 + rng.below(600)
   longest = 1 + rng.below(120)

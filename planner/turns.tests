@@ -4,7 +4,7 @@ fn set_of(members: [Id]) -> IdSet {
   set
 }
 
-test "those that were left out go to the front, and keep their order" {
+test "ids that were left out go to the front of the queue, and keep their order" {
   var turns = Turns.new()
   turns.record(drawn: set_of([0, 1]), left_out: set_of([2, 3]))
   expect turns.queue[..5] == [2, 3, 0, 1, 4]
@@ -22,7 +22,7 @@ test "an id keeps its wait while it's away, and can be overtaken" {
   expect turns.queue[..3] == [2, 5, 0] and turns.waits[5] == 1
 }
 
-test "it agrees with a stable sort by wait" (frames: [(u64, u64)]) {
+test "the queue agrees with a stable sort by wait" (frames: [(u64, u64)]) {
   var turns = Turns.new()
   var queue = List.filled_by(max_objects, id => Id(id)), waits = [0; max_objects]
   for (on_screen, chosen) in frames {
@@ -58,7 +58,9 @@ test "newcomers pass those with the same wait, and keep their order" {
   expect turns.offers(set_of([63, 9, 2]), together).queue[..8] == [7, 9, 63, 8, 2, 0, 1, 3]
 }
 
-test "both orders agree with a stable sort by wait and then by newness" (frames: [(u64, u64)]) {
+test "offers and turns agree with a stable sort by wait and then by newness" (
+  frames: [(u64, u64)],
+) {
   var turns = Turns.new()
   for (left_out, new) in frames {
     newcomers = IdSet { bits: new }

@@ -142,7 +142,7 @@ test "a boss that can't be loaded beside the essential player blinks a part at a
     == Outcome { left_out: [], writes: 52 }
 }
 
-test "so does a boss that fills a row" {
+test "a boss that fills a row blinks a part at a time beside the essential player" {
   var boss = row(8)
   join(edit boss, 0)
   expect_frames(boss + [player], [

@@ -17,7 +17,7 @@ test "an essential player 4 wide and 2 tall hides a lone block for good" {
   expect losers(List.filled(600, player(4, 2) + [bystander])).all(ids => ids == [63])
 }
 
-test "it doesn't if it's narrower or made of tall shapes, or if the lines have more cycles" {
+test "a player hides no lone block if it's narrower or of tall shapes, or lines have more cycles" {
   (parts, console) = each(
     (player(3, 2), timing),
     (player_of_tall_shapes(2), timing),
@@ -33,14 +33,14 @@ test "an essential spark takes all twelve parts of an essential player out of it
   expect losers([parts, parts + [spark], parts]) == [[], parts.map(part => part.id), []]
 }
 
-test "it takes just one if they have no group, or if it joins theirs" {
+test "an essential spark costs a player just one part if it has no group, or the spark joins it" {
   parts = player(4, 3)
   loose = parts.map(part => Object { ..part, group: none })
   expect losers([loose, loose + [spark]]) == [[], [7]]
   expect losers([parts, parts + [Object { ..spark, group: 0 }]]) == [[], [7]]
 }
 
-test "it takes none if the player is made of tall shapes, or if it's ordinary" {
+test "a spark costs a player nothing if the player is of tall shapes, or the spark is ordinary" {
   tall = player_of_tall_shapes(3)
   expect losers([tall, tall + [spark]]) == [[], []]
   expect losers([player(4, 3), player(4, 3) + [bystander]]) == [[], [63]]
@@ -57,7 +57,7 @@ test "an object that lasts 2 frames in a row of 24 is never seen" {
   expect times_seen(bystander, life: 2, row_size: 24) == 0
 }
 
-test "it's seen in any row if it lasts eight frames, or is essential" {
+test "an object is seen in any row if it lasts eight frames, or is essential" {
   row_size = each(0..64)
   expect times_seen(bystander, life: 8, row_size) > 0
   expect times_seen(spark, life: 2, row_size) == 2

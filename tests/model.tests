@@ -305,17 +305,17 @@ fn play(seed: u64, frame_count: Int, has_groups: Bool = false) {
 
 test "each frame of a game is the model's" (seed: u64) { play(seed, frame_count: 5) }
 
-test "so is each frame of a long game" { play(each(u64(1), 2, 3), frame_count: 60) }
+test "each frame of a long game is the model's" { play(each(u64(1), 2, 3), frame_count: 60) }
 
-test "so is each frame of a game with groups" (seed: u64) {
+test "each frame of a game with groups is the model's" (seed: u64) {
   play(seed, frame_count: 5, has_groups: true)
 }
 
-test "so is each frame of a long game with groups" {
+test "each frame of a long game with groups is the model's" {
   play(each(u64(1), 2, 3), frame_count: 60, has_groups: true)
 }
 
-test "so is a frame whose numbers are at the ends of their ranges" {
+test "a frame whose numbers are at the ends of their ranges is the model's" {
   most = u32.max_value()
   timing =
     each(Timing.uniform(1, most, most), Timing.uniform(most, most, most), Timing.uniform(1, 0, 0))

@@ -16,17 +16,17 @@ test "an object that was missing for a frame is a newcomer" {
   expect losers([row(9), row(7) + [block(8)], row(9)]) == [[8], [], [6]]
 }
 
-test "so is one that had no pixel on the screen" {
+test "an object that had no pixel on the screen is a newcomer" {
   unseen = each(Object { ..block(8), x: 256 }, Object { ..block(8), shape: blank_shape })
   expect losers([row(8) + [unseen], row(9)]) == [[], [7]]
 }
 
-test "one that has only moved or changed its shape isn't" {
+test "an object that has only moved or changed its shape isn't a newcomer" {
   elsewhere = Object { ..block(8, y: 150), shape: each(u8(0), small_shape) }
   expect losers([row(8) + [elsewhere], row(9)]) == [[], [8]]
 }
 
-test "nor is one that was left out" {
+test "an object that was left out isn't a newcomer" {
   // Ids 8 and 9 each wait for a frame. 8 is then ahead, but only 9 has been away.
   full = essential(row(8))
   one_slot_left = essential(row(7)) + blocks([8, 9])
@@ -44,13 +44,13 @@ test "a new part brings its group forward" {
   expect losers([objects[..8], objects]) == [[], [5]]
 }
 
-test "a new part also wins a tie for a group that has been waiting" {
+test "a new part wins a tie for a group that has been waiting" {
   var objects = essential(row(8)) + blocks([8, 9, 10])
   join(edit objects[9..], 0)
   expect losers([objects[..10], objects[..6] + objects[8..]]) == [[8, 9], [8]]
 }
 
-test "but a new part has only its own wait if its group is too big beside the essential objects" {
+test "a new part has only its own wait if its group is too big beside the essential objects" {
   var objects = essential(row(8)) + blocks([8, 9, 10])
   join(edit objects[9..], 0)
   expect losers([objects[..10], objects[..7] + objects[8..]]) == [[8, 9], [9, 10]]
@@ -68,7 +68,7 @@ test "a newcomer doesn't take the place of an object that has been hidden longer
   expect losers([essential(row(8)) + [block(8)], one_slot_left, one_slot_left]) == [[8], [9], [8]]
 }
 
-test "but if both are drawn, the newcomer wins their next tie" {
+test "a newcomer that's drawn beside an object that was hidden longer wins their next tie" {
   both = blocks([8, 9])
   expect losers([essential(row(8)) + [block(8)], both, essential(row(7)) + both]) == [[8], [], [8]]
 }
