@@ -86,6 +86,59 @@ test "a sixty-fifth object is refused" {
   expect losers([row(64) + [block(63)]]) fails :duplicate_id(63)
 }
 
+// Returns the words with which a frame is refused, or none if it's drawn.
+fn refusal(objects: [Object]) -> Text? {
+  _ = losers([objects]) catch problem { return "{problem}" }
+  none
+}
+
+test "a frame is refused for its first bad object, and for its id before its shape" {
+  shapeless = Object { ..block(9), shape: 255 }
+  expect refusal([block(3), shapeless, block(3)]) == "object 9 has a shape that doesn't exist"
+  expect refusal([block(3), block(3), shapeless]) == "two objects have the id 3"
+  expect refusal([block(3), Object { ..block(3), shape: 255 }]) == "two objects have the id 3"
+}
+
+// Returns a timing in which only the vertical blank and one line have spare cycles.
+fn with_one_spare_line(line: Int) -> Timing {
+  var console = Timing.uniform(write_cycles: 8, line_cycles: 0, blank_cycles: 256)
+  console.spare_cycles[line] = 32
+  console
+}
+
+test "a slot can be reloaded as early as the line below one object, and as late as the next's top" {
+  line = each(66, 100)
+  var multiplexer = Multiplexer(with_one_spare_line(line))
+  frame = multiplexer.draw(row(8) + [block(8, y: 100)], shapes)
+  expect frame.left_out() == [] and frame.writes().size == 36
+  expect frame.writes()[32..].all(write => write.slot == 0 and write.line == line)
+}
+
+test "spare cycles are no use before a slot is free, or after the next object's top row" {
+  expect losers([row(8) + [block(8, y: 100)]], with_one_spare_line(each(65, 101))) == [[8]]
+}
+
+test "the greater y is in front, and then the greater id, whatever is essential or listed first" {
+  objects: List<Object> = [
+    Object { id: 2, x: 0, y: 50, palette: 1, is_essential: true },
+    Object { id: 1, x: 8, y: 58, palette: 2 },
+    Object { id: 0, x: 4, y: 58, palette: 3 },
+  ]
+  var multiplexer = Multiplexer(timing)
+  pixels = multiplexer.draw(each(objects, objects.reversed()), shapes).picture[58]
+  expect [pixels[0], pixels[4], pixels[8]] == [17, 49, 33]
+}
+
+test "a copy of a multiplexer carries on from where it was made" {
+  var original = Multiplexer(timing)
+  expect original.draw(row(10), shapes).left_out() == [8, 9]
+
+  var saved = copy original
+  expect original.draw(row(10), shapes).left_out() == [6, 7]
+  expect original.draw(row(10), shapes).left_out() == [4, 5]
+  expect saved.draw(row(10), shapes).left_out() == [6, 7]
+}
+
 // Returns eight essential bullets at y = 50, which have shape 1, and an ordinary block.
 fn bullets_and_block(block_y: i16) -> List<Object> {
   essential(row(8)).map(bullet => Object { ..bullet, shape: 1 }) + [block(8, block_y)]

@@ -58,6 +58,16 @@ fn refusal(art: Str) -> ArtError? {
   none
 }
 
+test "art is refused for its height first, and otherwise for its first fault" {
+  too_wide = "1".repeat(17)
+  (art, reason) = each(
+    ("1g\n" + too_wide, "pixel 1 of row 0 isn't a dot or a hex digit"),
+    (too_wide + "\n1g", "row 0 has more than 16 pixels"),
+    ("g\n".repeat(33), "a shape can have at most 32 rows"),
+  )
+  expect refusal(art).map(problem => "{problem}") == reason
+}
+
 fn is_pixel(symbol: Char) -> Bool { symbol is '.' | '0'..='9' | 'a'..='f' | 'A'..='F' }
 
 // It counts in characters, as the author of the art would.

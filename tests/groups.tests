@@ -1,6 +1,6 @@
 // What a game sees when it puts objects in groups.
-import sprites { Group, Id, Multiplexer, Object, Timing }
-import ./helpers { join, row, shapes, timing, wall }
+import sprites { Group, Id, Multiplexer, Object, Timing, Write }
+import ./helpers { block, essential, join, row, shapes, timing, wall }
 
 // What a frame reports, and how many writes it has.
 data Outcome { left_out: List<Id>, too_big: List<Group> = [], writes: Int = 32 }
@@ -187,4 +187,40 @@ test "a group is judged beside all of an essential group that's drawn, and none 
     Outcome { left_out: [6, 7, 8, 10], too_big: [2] },
     Outcome { left_out: [0, 1, 2, 3, 4, 5], writes: 24 },
   ])
+}
+
+test "a group of one part is too big while the essential objects leave it no room" {
+  var objects = essential(row(8)) + [Object { ..block(8), group: 5 }]
+  var multiplexer = Multiplexer(timing)
+  expect outcome(edit multiplexer, objects) == Outcome { left_out: [8], too_big: [5] }
+
+  _ = objects.remove(7)
+  expect outcome(edit multiplexer, objects) == Outcome { left_out: [] }
+}
+
+test "an essential group that's too big only counts against another by its marked parts" {
+  var objects = List.filled_by(16, id => Object { ..block(id), x: i16(15 * id) })
+  join(edit objects[..9], 0)
+  join(edit objects[9..], 1)
+  objects[0].is_essential = true
+  expect_frames(objects, [
+    Outcome { left_out: [8, 9, 10, 11, 12, 13, 14, 15], too_big: [0] },
+    Outcome { left_out: [7, 9, 10, 11, 12, 13, 14, 15], too_big: [0] },
+    Outcome { left_out: [1, 2, 3, 4, 5, 6, 7, 8], too_big: [0] },
+  ])
+}
+
+test "an essential group of one part is too big while there are too few cycles above it" {
+  part = Object { ..block(0, y: 0), is_essential: true, group: 2 }
+  var multiplexer = Multiplexer(Timing.uniform(write_cycles: 8, line_cycles: 20, blank_cycles: 31))
+  expect outcome(edit multiplexer, [part]) == Outcome { left_out: [0], too_big: [2], writes: 0 }
+
+  frame = multiplexer.draw([Object { ..part, y: 1 }], shapes)
+  expect frame.left_out() == [] and frame.too_big() == []
+  expect frame.writes() == [
+    Write { line: 0, slot: 0, register: :x(0) },
+    Write { line: 0, slot: 0, register: :shape(0) },
+    Write { line: 0, slot: 0, register: :palette(0) },
+    Write { line: 1, slot: 0, register: :y(1) },
+  ]
 }
