@@ -1,0 +1,118 @@
+// Plays generated games through the package, and compares each frame with the model's.
+import random
+import sprites { Group, Id, Multiplexer, Object, ObjectError, Shape, Timing }
+import ./generators { any_bad_frame, any_cast, any_shape, any_timing, change, regroup }
+import ./model { Model, Outcome, expect_frame, place }
+
+fn refusal(edit multiplexer: Multiplexer, objects: [Object], shapes: [Shape]) -> ObjectError? {
+  _ = multiplexer.draw(objects, shapes).left_out().size catch problem { return problem }
+  none
+}
+
+fn play(seed: u64, frame_count: Int, has_groups: Bool = false) {
+  var rng = random.new(seed)
+  tallest = 1 + rng.below(32)
+  var shapes = List.filled_by(4, _ => any_shape(edit rng, tallest))
+  timing = any_timing(edit rng)
+
+  var cast = any_cast(edit rng, shapes.size), multiplexer = Multiplexer(timing), model = Model {}
+  for number in 0..frame_count {
+    if has_groups and (number == 0 or rng.below(3) == 0) { regroup(edit rng, edit cast) }
+
+    // The model isn't told of a frame that's refused, so any trace of it shows in the next.
+    if rng.below(3) == 0 {
+      (bad_objects, problem) = any_bad_frame(edit rng, shapes.size, has_groups)
+      expect refusal(edit multiplexer, bad_objects, shapes) == problem
+    }
+
+    // Each frame has its objects in a new order, and some are away.
+    rng.shuffle(edit cast)
+    objects = cast[..64 - rng.below(1 + rng.below(65))]
+    expect_frame(multiplexer.draw(objects, shapes), edit model, objects, shapes, timing)
+
+    // A game can also redraw a shape, which changes the height of objects that haven't changed.
+    for edit object in cast { change(edit rng, edit object, shapes.size) }
+    if rng.below(3) == 0 {
+      shapes[rng.below(shapes.size)] = any_shape(edit rng, tallest)
+    }
+  }
+}
+
+test "each frame of a game is the model's" (seed: u64) { play(seed, frame_count: 5) }
+
+test "each frame of a long game is the model's" { play(each(u64(1), 2, 3), frame_count: 60) }
+
+test "each frame of a game with groups is the model's" (seed: u64) {
+  play(seed, frame_count: 5, has_groups: true)
+}
+
+test "each frame of a long game with groups is the model's" {
+  play(each(u64(1), 2, 3), frame_count: 60, has_groups: true)
+}
+
+test "a frame whose numbers are at the ends of their ranges is the model's" {
+  most = u32.max_value()
+  timing =
+    each(Timing.uniform(1, most, most), Timing.uniform(most, most, most), Timing.uniform(1, 0, 0))
+  var rng = random.new(1), objects = List<Object>()
+  shapes = List.filled(255, Shape.parse("1")) + [Shape.parse("f123456789abcdef\n".repeat(32))]
+  for x in [i16(-32_768), -16, -15, 0, 240, 255, 256, 32_767] {
+    for y in [i16(-32_768), -32, -31, 0, 192, 223, 224, 32_767] {
+      objects.push(Object { id: Id(objects.size), x, y, shape: 255, palette: 15 })
+    }
+  }
+
+  group: Group? = each(none, 0, 63)
+  for edit object in objects { object.group = group }
+  rng.shuffle(edit objects)
+  var multiplexer = Multiplexer(timing), model = Model {}
+  for _ in 0..3 {
+    expect_frame(multiplexer.draw(objects, shapes), edit model, objects, shapes, timing)
+  }
+}
+
+test "the head start changes nothing if nothing comes on after the first frame" (seed: u64) {
+  var rng = random.new(seed)
+  shapes = List.filled_by(4, _ => any_shape(edit rng, 32))
+  timing = any_timing(edit rng)
+  var cast = any_cast(edit rng, shapes.size)
+  var multiplexer = Multiplexer(timing), model = Model { head_start: :no_start }
+  for _ in 0..6 {
+    if rng.below(3) == 0 { regroup(edit rng, edit cast) }
+    rng.shuffle(edit cast)
+    cast.truncate(max(cast.size - rng.below(6), 0))
+    expect_frame(multiplexer.draw(cast, shapes), edit model, cast, shapes, timing)
+
+    cast.retain(object => place(object, shapes) is not none)
+    for edit object in cast { change(edit rng, edit object, shapes.size) }
+  }
+}
+
+test "newcomers go to the very front, until that would beat one hidden longer" (seed: u64) {
+  var rng = random.new(seed)
+  shapes = List.filled_by(4, _ => any_shape(edit rng, 32))
+  timing = any_timing(edit rng)
+  var cast = any_cast(edit rng, shapes.size)[..9 + rng.below(30)].sorted_by(object => object.id)
+  var multiplexer = Multiplexer(timing), model = Model { head_start: :very_front }
+  for _ in 0..12 {
+    if rng.below(3) == 0 { regroup(edit rng, edit cast) }
+    objects = cast.filter(_ => rng.below(8) > 0)
+    before = model
+    Outcome { drawn, left_out, too_big } = model.choose(objects, shapes, timing)
+    frame = multiplexer.draw(objects, shapes)
+    if frame.left_out() == left_out { continue }
+
+    // The package must have saved an object from a competitor with a newcomer and a shorter wait.
+    on_screen = objects
+      .filter(object => not (object.group is some(group) and too_big.has(group)))
+      .filter_map(object => place(object, shapes))
+    saved =
+      objects.filter(object => left_out.has(object.id) and not frame.left_out().has(object.id))
+    newcomers = drawn.filter(placed => not before.last_on_screen.has(placed.object.id))
+    expect saved.any(object => newcomers.any(new => {
+      before.wait_of(new.object, on_screen) < before.wait_of(object, on_screen)
+    }))
+
+    return
+  }
+}
