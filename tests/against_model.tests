@@ -1,7 +1,7 @@
 // Plays generated games through the package, and compares each frame with the model's.
 import random
 import sprites { Group, Id, Multiplexer, Object, ObjectError, Shape, Timing }
-import ./generators { any_bad_frame, any_cast, any_shape, any_timing, change, regroup }
+import ./generators { any_bad_frame, any_game, any_shape, change, regroup }
 import ./model { Model, Outcome, expect_frame, place }
 
 fn refusal(edit multiplexer: Multiplexer, objects: [Object], shapes: [Shape]) -> ObjectError? {
@@ -12,28 +12,32 @@ fn refusal(edit multiplexer: Multiplexer, objects: [Object], shapes: [Shape]) ->
 fn play(seed: u64, frame_count: Int, has_groups: Bool = false) {
   var rng = random.new(seed)
   tallest = 1 + rng.below(32)
-  var shapes = List.filled_by(4, _ => any_shape(edit rng, tallest))
-  timing = any_timing(edit rng)
-
-  var cast = any_cast(edit rng, shapes.size), multiplexer = Multiplexer(timing), model = Model {}
+  var game = any_game(edit rng, tallest)
+  var multiplexer = Multiplexer(game.timing), model = Model {}
   for number in 0..frame_count {
-    if has_groups and (number == 0 or rng.below(3) == 0) { regroup(edit rng, edit cast) }
+    if has_groups and (number == 0 or rng.below(3) == 0) { regroup(edit rng, edit game.cast) }
 
     // The model isn't told of a frame that's refused, so any trace of it shows in the next.
     if rng.below(3) == 0 {
-      (bad_objects, problem) = any_bad_frame(edit rng, shapes.size, has_groups)
-      expect refusal(edit multiplexer, bad_objects, shapes) == problem
+      (bad_objects, problem) = any_bad_frame(edit rng, game.shapes.size, has_groups)
+      expect refusal(edit multiplexer, bad_objects, game.shapes) == problem
     }
 
     // Each frame has its objects in a new order, and some are away.
-    rng.shuffle(edit cast)
-    objects = cast[..64 - rng.below(1 + rng.below(65))]
-    expect_frame(multiplexer.draw(objects, shapes), edit model, objects, shapes, timing)
+    rng.shuffle(edit game.cast)
+    objects = game.cast[..64 - rng.below(1 + rng.below(65))]
+    expect_frame(
+      multiplexer.draw(objects, game.shapes),
+      edit model,
+      objects,
+      game.shapes,
+      game.timing,
+    )
 
     // A game can also redraw a shape, which changes the height of objects that haven't changed.
-    for edit object in cast { change(edit rng, edit object, shapes.size) }
+    for edit object in game.cast { change(edit rng, edit object, game.shapes.size) }
     if rng.below(3) == 0 {
-      shapes[rng.below(shapes.size)] = any_shape(edit rng, tallest)
+      game.shapes[rng.below(game.shapes.size)] = any_shape(edit rng, tallest)
     }
   }
 }
@@ -72,40 +76,41 @@ test "a frame whose numbers are at the ends of their ranges is the model's" {
 }
 
 test "the head start changes nothing if nothing comes on after the first frame" (seed: u64) {
-  var rng = random.new(seed)
-  shapes = List.filled_by(4, _ => any_shape(edit rng, 32))
-  timing = any_timing(edit rng)
-  var cast = any_cast(edit rng, shapes.size)
-  var multiplexer = Multiplexer(timing), model = Model { head_start: :no_start }
+  var rng = random.new(seed), game = any_game(edit rng)
+  var multiplexer = Multiplexer(game.timing), model = Model { head_start: :no_start }
   for _ in 0..6 {
-    if rng.below(3) == 0 { regroup(edit rng, edit cast) }
-    rng.shuffle(edit cast)
-    cast.truncate(max(cast.size - rng.below(6), 0))
-    expect_frame(multiplexer.draw(cast, shapes), edit model, cast, shapes, timing)
+    if rng.below(3) == 0 { regroup(edit rng, edit game.cast) }
+    rng.shuffle(edit game.cast)
+    game.cast.truncate(max(game.cast.size - rng.below(6), 0))
+    expect_frame(
+      multiplexer.draw(game.cast, game.shapes),
+      edit model,
+      game.cast,
+      game.shapes,
+      game.timing,
+    )
 
-    cast.retain(object => place(object, shapes) is not none)
-    for edit object in cast { change(edit rng, edit object, shapes.size) }
+    game.cast.retain(object => place(object, game.shapes) is not none)
+    for edit object in game.cast { change(edit rng, edit object, game.shapes.size) }
   }
 }
 
 test "newcomers go to the very front, until that would beat one hidden longer" (seed: u64) {
-  var rng = random.new(seed)
-  shapes = List.filled_by(4, _ => any_shape(edit rng, 32))
-  timing = any_timing(edit rng)
-  var cast = any_cast(edit rng, shapes.size)[..9 + rng.below(30)].sorted_by(object => object.id)
-  var multiplexer = Multiplexer(timing), model = Model { head_start: :very_front }
+  var rng = random.new(seed), game = any_game(edit rng)
+  game.cast.truncate(9 + rng.below(30))
+  var multiplexer = Multiplexer(game.timing), model = Model { head_start: :very_front }
   for _ in 0..12 {
-    if rng.below(3) == 0 { regroup(edit rng, edit cast) }
-    objects = cast.filter(_ => rng.below(8) > 0)
+    if rng.below(3) == 0 { regroup(edit rng, edit game.cast) }
+    objects = game.cast.filter(_ => rng.below(8) > 0)
     before = model
-    Outcome { drawn, left_out, too_big } = model.choose(objects, shapes, timing)
-    frame = multiplexer.draw(objects, shapes)
+    Outcome { drawn, left_out, too_big } = model.choose(objects, game.shapes, game.timing)
+    frame = multiplexer.draw(objects, game.shapes)
     if frame.left_out() == left_out { continue }
 
     // The package must have saved an object from a competitor with a newcomer and a shorter wait.
     on_screen = objects
       .filter(object => not (object.group is some(group) and too_big.has(group)))
-      .filter_map(object => place(object, shapes))
+      .filter_map(object => place(object, game.shapes))
     saved =
       objects.filter(object => left_out.has(object.id) and not frame.left_out().has(object.id))
     newcomers = drawn.filter(placed => not before.last_on_screen.has(placed.object.id))

@@ -2,6 +2,16 @@
 import random
 import sprites { Group, Id, Object, ObjectError, Palette, Shape, Timing, WriteCycles }
 
+// The cast has all 64 ids, in order, and no groups.
+pub data Game { shapes: List<Shape>, timing: Timing, cast: List<Object> }
+
+pub fn any_game(edit rng: random.Rng, tallest: Int = 32) -> Game {
+  shapes = List.filled_by(4, _ => any_shape(edit rng, tallest))
+  timing = any_timing(edit rng)
+  cast = any_cast(edit rng, shapes.size)
+  Game { shapes, timing, cast }
+}
+
 // Some shapes are mostly transparent, so that an edge of the screen can hide all of their pixels.
 pub fn any_shape(edit rng: random.Rng, tallest: Int) -> Shape {
   var art = ""
@@ -18,7 +28,7 @@ pub fn any_shape(edit rng: random.Rng, tallest: Int) -> Shape {
 }
 
 // Lines differ in their cycles, and may have too few for even one write.
-pub fn any_timing(edit rng: random.Rng) -> Timing {
+fn any_timing(edit rng: random.Rng) -> Timing {
   write_cycles = 1 + rng.below(8)
   most = write_cycles * [2, 3, 6, 40][rng.below(4)]
   var timing = Timing.uniform(WriteCycles(write_cycles), 0, u32(write_cycles * rng.below(60)))
