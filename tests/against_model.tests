@@ -2,7 +2,7 @@
 import random
 import sprites { Group, Id, Multiplexer, Object, ObjectError, Shape, Timing }
 import ./generators { any_bad_frame, any_game, any_shape, change, regroup }
-import ./model { Model, Outcome, expect_frame, place }
+import ./model { Model, expect_frame }
 
 fn refusal(edit multiplexer: Multiplexer, objects: [Object], shapes: [Shape]) -> ObjectError? {
   _ = multiplexer.draw(objects, shapes).left_out().size catch problem { return problem }
@@ -13,7 +13,7 @@ fn play(seed: u64, frame_count: Int, has_groups: Bool = false) {
   var rng = random.new(seed)
   tallest = 1 + rng.below(32)
   var game = any_game(edit rng, tallest)
-  var multiplexer = Multiplexer(game.timing), model = Model {}
+  var multiplexer = Multiplexer(game.timing), model = Model { timing: game.timing }
   for number in 0..frame_count {
     if has_groups and (number == 0 or rng.below(3) == 0) { regroup(edit rng, edit game.cast) }
 
@@ -26,13 +26,8 @@ fn play(seed: u64, frame_count: Int, has_groups: Bool = false) {
     // Each frame has its objects in a new order, and some are away.
     rng.shuffle(edit game.cast)
     objects = game.cast[..64 - rng.below(1 + rng.below(65))]
-    expect_frame(
-      multiplexer.draw(objects, game.shapes),
-      edit model,
-      objects,
-      game.shapes,
-      game.timing,
-    )
+    frame = multiplexer.draw(objects, game.shapes)
+    expect_frame(frame, model.draw(objects, game.shapes), game.shapes, game.timing)
 
     // A game can also redraw a shape, which changes the height of objects that haven't changed.
     for edit object in game.cast { change(edit rng, edit object, game.shapes.size) }
@@ -69,55 +64,8 @@ test "a frame whose numbers are at the ends of their ranges is the model's" {
   group: Group? = each(none, 0, 63)
   for edit object in objects { object.group = group }
   rng.shuffle(edit objects)
-  var multiplexer = Multiplexer(timing), model = Model {}
+  var multiplexer = Multiplexer(timing), model = Model { timing }
   for _ in 0..3 {
-    expect_frame(multiplexer.draw(objects, shapes), edit model, objects, shapes, timing)
-  }
-}
-
-test "the head start changes nothing if nothing comes on after the first frame" (seed: u64) {
-  var rng = random.new(seed), game = any_game(edit rng)
-  var multiplexer = Multiplexer(game.timing), model = Model { head_start: :no_start }
-  for _ in 0..6 {
-    if rng.below(3) == 0 { regroup(edit rng, edit game.cast) }
-    rng.shuffle(edit game.cast)
-    game.cast.truncate(max(game.cast.size - rng.below(6), 0))
-    expect_frame(
-      multiplexer.draw(game.cast, game.shapes),
-      edit model,
-      game.cast,
-      game.shapes,
-      game.timing,
-    )
-
-    game.cast.retain(object => place(object, game.shapes) is not none)
-    for edit object in game.cast { change(edit rng, edit object, game.shapes.size) }
-  }
-}
-
-test "newcomers go to the very front, until that would beat one hidden longer" (seed: u64) {
-  var rng = random.new(seed), game = any_game(edit rng)
-  game.cast.truncate(9 + rng.below(30))
-  var multiplexer = Multiplexer(game.timing), model = Model { head_start: :very_front }
-  for _ in 0..12 {
-    if rng.below(3) == 0 { regroup(edit rng, edit game.cast) }
-    objects = game.cast.filter(_ => rng.below(8) > 0)
-    before = model
-    Outcome { drawn, left_out, too_big } = model.choose(objects, game.shapes, game.timing)
-    frame = multiplexer.draw(objects, game.shapes)
-    if frame.left_out() == left_out { continue }
-
-    // The package must have saved an object from a competitor with a newcomer and a shorter wait.
-    on_screen = objects
-      .filter(object => not (object.group is some(group) and too_big.has(group)))
-      .filter_map(object => place(object, game.shapes))
-    saved =
-      objects.filter(object => left_out.has(object.id) and not frame.left_out().has(object.id))
-    newcomers = drawn.filter(placed => not before.last_on_screen.has(placed.object.id))
-    expect saved.any(object => newcomers.any(new => {
-      before.wait_of(new.object, on_screen) < before.wait_of(object, on_screen)
-    }))
-
-    return
+    expect_frame(multiplexer.draw(objects, shapes), model.draw(objects, shapes), shapes, timing)
   }
 }

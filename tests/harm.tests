@@ -45,8 +45,7 @@ test "in a moving crowd of 64 equals, nobody is hidden for eight frames running"
 
 test "a row of n is each drawn in eight of n frames, whatever came before" (seed: u64) {
   var rng = random.new(seed), game = any_game(edit rng)
-  var multiplexer = Multiplexer(one_write_a_line)
-  var times_hidden = [0; 64]
+  var multiplexer = Multiplexer(one_write_a_line), times_hidden = [0; 64]
   for _ in 0..rng.below(12) {
     rng.shuffle(edit game.cast)
     _ = multiplexer.draw(game.cast[..rng.below(65)], game.shapes).left_out().size

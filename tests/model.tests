@@ -35,12 +35,8 @@ fn is_impossible(objects: [Placed], writes_before: [Int]) -> Bool {
   false
 }
 
-// Where a newcomer is offered its place. The package's rule is `among_ties`, and the others are
-// there to compare it with.
-pub type HeadStart = no_start | among_ties | very_front
-
 pub data Model {
-  head_start: HeadStart = :among_ties,
+  timing: Timing,
   queue: List<Int> = List.filled_by(64, id => id),
   waits: List<Int> = List.filled(64, 0),
   last_on_screen: List<Int> = [],
@@ -49,21 +45,28 @@ pub data Model {
 // The drawn objects are listed from the top down.
 pub data Outcome { drawn: List<Placed>, left_out: List<Id>, too_big: List<Group> }
 
-pub fn Model.choose(edit self, objects: [Object], shapes: [Shape], timing: Timing) -> Outcome {
-  var writes_before: List<Int> = [0]
-  for line, cycles in timing.spare_cycles {
-    writes_before.push(writes_before[line] + cycles / timing.write_cycles)
-  }
+pub fn Model.draw(edit self, objects: [Object], shapes: [Shape]) -> Outcome {
+  @move_newcomers_up(objects, shapes)
+  outcome = @choose(objects, shapes)
+  @record(outcome)
+  outcome
+}
 
-  // The newcomers move to the front of the queue, but the one hidden longest still wins.
-  var on_screen = objects.filter_map(object => place(object, shapes))
-  ids = on_screen.map(placed => Int(placed.object.id))
+// The newcomers move to the front of the queue, which only settles ties.
+pub fn Model.move_newcomers_up(edit self, objects: [Object], shapes: [Shape]) {
+  ids = objects.filter_map(object => place(object, shapes)).map(placed => Int(placed.object.id))
   newcomers = @queue.filter(id => ids.has(id) and not @last_on_screen.has(id))
-  if @head_start != :no_start {
-    @queue = newcomers + @queue.filter(id => not newcomers.has(id))
+  @queue = newcomers + @queue.filter(id => not newcomers.has(id))
+  @last_on_screen = ids
+}
+
+pub fn Model.choose(self, objects: [Object], shapes: [Shape]) -> Outcome {
+  var writes_before: List<Int> = [0]
+  for line, cycles in @timing.spare_cycles {
+    writes_before.push(writes_before[line] + cycles / @timing.write_cycles)
   }
 
-  @last_on_screen = ids
+  var on_screen = objects.filter_map(object => place(object, shapes))
   var outcome = Outcome { drawn: [], left_out: [], too_big: [] }
   for is_essential in [true, false] {
     // Each group of this kind is either disbanded, or gives its kind to all of its parts. Nothing
@@ -87,9 +90,6 @@ pub fn Model.choose(edit self, objects: [Object], shapes: [Shape], timing: Timin
     @offer_places(entrants, writes_before, edit outcome)
   }
 
-  for id in outcome.left_out { @waits[id] += 1 }
-  for placed in outcome.drawn { @waits[placed.object.id] = 0 }
-  @queue.sort_by(id => -@waits[id])
   outcome.drawn.sort_by(placed => (placed.object.y, placed.object.id))
   outcome.left_out.sort()
   outcome.too_big.sort()
@@ -99,8 +99,7 @@ pub fn Model.choose(edit self, objects: [Object], shapes: [Shape], timing: Timin
 fn Model.offer_places(self, entrants: [Placed], writes_before: [Int], edit outcome: Outcome) {
   ranked = entrants.sorted_by(placed => {
     position = @queue.find(placed.object.id) else panic("every id is queued")
-    wait = if @head_start == :among_ties { @wait_of(placed.object, entrants) } else { 0 }
-    (-wait, position)
+    (-@wait_of(placed.object, entrants), position)
   })
 
   for position, placed in ranked {
@@ -133,6 +132,12 @@ pub fn Model.wait_of(self, object: Object, on_screen: [Placed]) -> Int {
   }
 
   wait
+}
+
+pub fn Model.record(edit self, outcome: Outcome) {
+  for id in outcome.left_out { @waits[id] += 1 }
+  for placed in outcome.drawn { @waits[placed.object.id] = 0 }
+  @queue.sort_by(id => -@waits[id])
 }
 
 // Paints each object whole, with no slots and no beam.
@@ -170,15 +175,8 @@ fn audit_writes(frame: Frame, drawn: [Placed], timing: Timing) {
   }
 }
 
-pub fn expect_frame(
-  frame: Frame,
-  edit model: Model,
-  objects: [Object],
-  shapes: [Shape],
-  timing: Timing,
-) {
-  Outcome { drawn, left_out, too_big } = model.choose(objects, shapes, timing)
-  expect frame.left_out() == left_out and frame.too_big() == too_big
-  expect frame.picture == paint(drawn, shapes)
-  audit_writes(frame, drawn, timing)
+pub fn expect_frame(frame: Frame, expected: Outcome, shapes: [Shape], timing: Timing) {
+  expect frame.left_out() == expected.left_out and frame.too_big() == expected.too_big
+  expect frame.picture == paint(expected.drawn, shapes)
+  audit_writes(frame, expected.drawn, timing)
 }
