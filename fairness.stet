@@ -17,7 +17,7 @@ fn Multiplexer.extra_losses(edit self, scenes: [Scene], one: Character, other: C
   for scene in scenes {
     // Either may be a newcomer in the first frame, which can move the lead though neither loses.
     invariant extra == 0 or were_on_screen(@planner.on_screen, one, other)
-    invariant -1 <= extra - lead(@planner.turns, one, other) <= 0
+    invariant -1 <= extra - lead(@planner.turns.queue, one, other) <= 0
 
     extra += @extra_loss(scene, one, other)
   }
@@ -116,15 +116,15 @@ proof fn group_is_in(character: Character, group: Group, contest: Contest) {
 }
 
 // The place in the queue of a character's first id.
-spec fn Character.turn(self, turns: Turns) -> Int {
+spec fn Character.turn(self, queue: Queue) -> Int {
   opaque
 
-  turns.queue.find_where(id => @ids.has(id)) else max_objects
+  queue.find_where(id => @ids.has(id)) else max_objects
 }
 
 // It's 1 if the first character's turn comes before the other's, and otherwise 0.
-spec fn lead(turns: Turns, one: Character, other: Character) -> Int {
-  Int(one.turn(turns) < other.turn(turns))
+spec fn lead(queue: Queue, one: Character, other: Character) -> Int {
+  Int(one.turn(queue) < other.turn(queue))
 }
 
 spec fn were_on_screen(on_screen: IdSet, one: Character, other: Character) -> Bool {
@@ -148,9 +148,9 @@ fn Multiplexer.extra_loss(edit self, scene: Scene, one: Character, other: Charac
   proved require are_equals(scene.contest(@planner.timing), one, other)
   claim @planner.timing == old @planner.timing
   claim if succeeds { were_on_screen(@planner.on_screen, one, other) }
-  claim if succeeds { -1 <= result - lead(@planner.turns, one, other) <= 0 }
+  claim if succeeds { -1 <= result - lead(@planner.turns.queue, one, other) <= 0 }
   claim if succeeds and were_on_screen(old @planner.on_screen, one, other) {
-    result == lead(@planner.turns, one, other) - lead(old @planner.turns, one, other)
+    result == lead(@planner.turns.queue, one, other) - lead(old @planner.turns.queue, one, other)
   }
 
   spec turns = @planner.turns
@@ -189,22 +189,22 @@ proof fn loser_was_behind(
   other: Character,
   contest: Contest,
   left_out: [Id],
-  turns: Turns,
+  offers: Offers,
 ) {
-  require is_outcome(contest, left_out, turns), are_equals(contest, one, other)
+  require is_outcome(contest, left_out, offers), are_equals(contest, one, other)
   claim if left_out.has(one.id) != left_out.has(other.id) {
-    lead(turns, one, other) == Int(left_out.has(other.id))
+    lead(offers.queue, one, other) == Int(left_out.has(other.id))
   }
 
-  prove one.turn(turns) == contest.turn(contest.competitor(one.id), turns)
-  prove other.turn(turns) == contest.turn(contest.competitor(other.id), turns)
+  prove one.turn(offers.queue) == contest.turn(contest.competitor(one.id), offers.queue)
+  prove other.turn(offers.queue) == contest.turn(contest.competitor(other.id), offers.queue)
 
   if left_out.has(one.id) and not left_out.has(other.id) {
-    could_swap(one.id, other.id, contest, left_out, turns)
+    could_swap(one.id, other.id, contest, left_out, offers)
   }
 
   if left_out.has(other.id) and not left_out.has(one.id) {
-    could_swap(other.id, one.id, contest, left_out, turns)
+    could_swap(other.id, one.id, contest, left_out, offers)
   }
 }
 
@@ -213,30 +213,32 @@ proof fn offers_keep_the_lead(
   one: Character,
   other: Character,
   contest: Contest,
-  offers: Turns,
+  offers: Offers,
   turns: Turns,
   newcomers: IdSet,
 ) {
   require contest.is_offered_by(offers, turns, newcomers), have_no_newcomer(one, other, newcomers)
   require one.ids.has(one.id), other.ids.has(other.id)
-  claim lead(offers, one, other) == lead(turns, one, other)
+  claim lead(offers.queue, one, other) == lead(turns.queue, one, other)
 
-  has_a_first_id(one, turns)
-  has_a_first_id(one, offers)
-  has_a_first_id(other, turns)
-  has_a_first_id(other, offers)
+  has_a_first_id(one, turns.queue)
+  has_a_first_id(one, offers.queue)
+  has_a_first_id(other, turns.queue)
+  has_a_first_id(other, offers.queue)
   keeps_order(
-    turns.queue[one.turn(turns)],
-    offers.queue[other.turn(offers)],
+    turns.queue[one.turn(turns.queue)],
+    offers.queue[other.turn(offers.queue)],
     turns,
-    offers,
+    offers.queue,
+    offers.counted_waits,
     newcomers,
   )
   keeps_order(
-    offers.queue[one.turn(offers)],
-    turns.queue[other.turn(turns)],
+    offers.queue[one.turn(offers.queue)],
+    turns.queue[other.turn(turns.queue)],
     turns,
-    offers,
+    offers.queue,
+    offers.counted_waits,
     newcomers,
   )
 }
@@ -269,17 +271,17 @@ proof fn waits_together(
   claim character.has_waited(left_out.has(character.id), before, after)
 }
 
-proof fn has_a_first_id(character: Character, turns: Turns) {
-  spec turn = character.turn(turns)
+proof fn has_a_first_id(character: Character, queue: Queue) {
+  spec turn = character.turn(queue)
 
-  require character.ids.has(character.id)
+  require queue.all_distinct(id => id), character.ids.has(character.id)
 
-  claim 0 <= turn < max_objects and character.ids.has(turns.queue[turn])
+  claim 0 <= turn < max_objects and character.ids.has(queue[turn])
   claim every id: Id {
-    if character.ids.has(id) { turn <= place(turns.queue, id) }
+    if character.ids.has(id) { turn <= place(queue, id) }
   }
 
-  places_match(turns.queue)
+  places_match(queue)
 }
 
 // One that was left out alone has the lead. If both fared alike and neither is new, it stays where
@@ -293,51 +295,57 @@ proof fn lead_passes(
   after: Turns,
   newcomers: IdSet,
 ) {
-  require after.keeps_ties_of(before, newcomers)
+  require settles_ties(after.queue, after.waits, before.queue, newcomers)
   require one.has_waited(one_lost, before, after), other.has_waited(other_lost, before, after)
-  claim if one_lost != other_lost { lead(after, one, other) == Int(one_lost) }
+  claim if one_lost != other_lost { lead(after.queue, one, other) == Int(one_lost) }
   claim if one_lost == other_lost and have_no_newcomer(one, other, newcomers) {
-    lead(after, one, other) == lead(before, one, other)
+    lead(after.queue, one, other) == lead(before.queue, one, other)
   }
 
   places_match(after.queue)
 
   // Each one's first id before the frame is compared with the other's first id after it.
-  has_a_first_id(one, before)
-  has_a_first_id(one, after)
-  has_a_first_id(other, before)
-  has_a_first_id(other, after)
+  has_a_first_id(one, before.queue)
+  has_a_first_id(one, after.queue)
+  has_a_first_id(other, before.queue)
+  has_a_first_id(other, after.queue)
   keeps_order(
-    before.queue[one.turn(before)],
-    after.queue[other.turn(after)],
+    before.queue[one.turn(before.queue)],
+    after.queue[other.turn(after.queue)],
     before,
-    after,
+    after.queue,
+    after.waits,
     newcomers,
   )
   keeps_order(
-    after.queue[one.turn(after)],
-    before.queue[other.turn(before)],
+    after.queue[one.turn(after.queue)],
+    before.queue[other.turn(before.queue)],
     before,
-    after,
+    after.queue,
+    after.waits,
     newcomers,
   )
 }
 
-proof fn keeps_order(id: Id, other_id: Id, before: Turns, after: Turns, newcomers: IdSet) {
-  spec is_ahead = place(after.queue, id) < place(after.queue, other_id)
+proof fn keeps_order(
+  id: Id,
+  other_id: Id,
+  before: Turns,
+  queue: Queue,
+  waits: Waits,
+  newcomers: IdSet,
+) {
+  spec is_ahead = place(queue, id) < place(queue, other_id)
 
-  require after.keeps_ties_of(before, newcomers)
+  require is_by_wait(queue, waits), settles_ties(queue, waits, before.queue, newcomers)
 
-  claim if after.waits[id] != after.waits[other_id] {
-    is_ahead == (after.waits[id] > after.waits[other_id])
-  }
-
+  claim if waits[id] != waits[other_id] { is_ahead == (waits[id] > waits[other_id]) }
   claim if newcomers.has(id) == newcomers.has(other_id)
-      and (after.waits[id] == after.waits[other_id]
-        or after.waits[id] - before.waits[id] == after.waits[other_id] - before.waits[other_id]) {
+      and (waits[id] == waits[other_id]
+        or waits[id] - before.waits[id] == waits[other_id] - before.waits[other_id]) {
     is_ahead == (place(before.queue, id) < place(before.queue, other_id))
   }
 
   places_match(before.queue)
-  places_match(after.queue)
+  places_match(queue)
 }

@@ -231,7 +231,7 @@ spec fn essential_among(drawn: [Object], objects: [Object], listed: [Group]) -> 
 spec fn urgent_of(
   objects: [Object],
   shapes: [Shape],
-  waits: [Int; max_objects],
+  waits: Waits,
   was_on_screen: IdSet,
 ) -> [Object] {
   objects
@@ -244,7 +244,7 @@ spec fn is_tied_to_urgent(
   object: Object,
   objects: [Object],
   shapes: [Shape],
-  waits: [Int; max_objects],
+  waits: Waits,
   was_on_screen: IdSet,
 ) -> Bool {
   any other in objects {
@@ -269,12 +269,7 @@ spec fn are_level_groups(contest: Contest, one: Group, other: Group) -> Bool {
     )
 }
 
-spec fn deserves_to_win(
-  contest: Contest,
-  won: Group,
-  lost: Group,
-  waits: [Int; max_objects],
-) -> Bool {
+spec fn deserves_to_win(contest: Contest, won: Group, lost: Group, waits: Waits) -> Bool {
   is_essential = has_essential_part(contest.objects, won)
   if is_essential != has_essential_part(contest.objects, lost) { return is_essential }
   any longest in contest.parts(won) {
@@ -287,7 +282,7 @@ spec fn has_a_head_start(
   newcomer: Object,
   winner: Object,
   contest: Contest,
-  waits: [Int; max_objects],
+  waits: Waits,
   was_on_screen: IdSet,
 ) -> Bool {
   if are_level_singles(newcomer, winner, contest.shapes)

@@ -2,13 +2,13 @@
 part of sprites
 
 // What's known of who was left out of a frame.
-spec fn is_outcome(contest: Contest, left_out: [Id], turns: Turns) -> Bool {
+spec fn is_outcome(contest: Contest, left_out: [Id], offers: Offers) -> Bool {
   drawn = drawn_of(contest.objects, contest.shapes, left_out)
   are_valid(contest.objects, contest.shapes)
     and (every id in left_out { contest.is_on_screen(id) })
     and contest.is_judged_by(drawn)
     and contest.splits_nobody(left_out)
-    and contest.has_no_room_for(left_out, drawn, turns)
+    and contest.has_no_room_for(left_out, drawn, offers)
     and has_room(drawn, contest.shapes, contest.timing)
 }
 
@@ -63,47 +63,49 @@ proof fn none_is_offered_twice(
   other: Competitor,
   contest: Contest,
   left_out: [Id],
-  turns: Turns,
+  offers: Offers,
 ) {
   spec drawn = drawn_of(contest.objects, contest.shapes, left_out)
 
-  require are_valid(contest.objects, contest.shapes), not contest.outranks(other, one, turns)
+  require are_valid(contest.objects, contest.shapes), not contest.outranks(other, one, offers)
 
-  claim (contest.betters(one, drawn, turns) + contest.members(other)).all_distinct(object => object)
+  claim (contest.betters(one, drawn, offers) + contest.members(other)).all_distinct(
+    object => object
+  )
 
   prove drawn.all_distinct(object => object)
-  prove contest.betters(one, drawn, turns).all_distinct(object => object)
+  prove contest.betters(one, drawn, offers).all_distinct(object => object)
 }
 
 // There's no room for any list that has a loser's competitor and all that outrank it.
-proof fn is_among(loser: Id, all: [Object], contest: Contest, left_out: [Id], turns: Turns) {
+proof fn is_among(loser: Id, all: [Object], contest: Contest, left_out: [Id], offers: Offers) {
   spec competitor = contest.competitor(loser)
   spec drawn = drawn_of(contest.objects, contest.shapes, left_out)
-  spec offered = contest.with_its_betters(competitor, drawn, turns)
+  spec offered = contest.with_its_betters(competitor, drawn, offers)
 
-  require is_outcome(contest, left_out, turns), left_out.has(loser)
+  require is_outcome(contest, left_out, offers), left_out.has(loser)
   require every object in contest.objects {
     if object.is_on_screen(contest.shapes)
         and (contest.competitor(object.id) == competitor
-          or contest.outranks(contest.competitor(object.id), competitor, turns)) {
+          or contest.outranks(contest.competitor(object.id), competitor, offers)) {
       all.has(object)
     }
   }
 
   claim not has_room(all, contest.shapes, contest.timing)
 
-  none_is_offered_twice(competitor, competitor, contest, left_out, turns)
+  none_is_offered_twice(competitor, competitor, contest, left_out, offers)
   if has_room(all, contest.shapes, contest.timing) {
     fewer_have_room(offered, all, contest.shapes, contest.timing)
   }
 }
 
 // If they have room, none of their groups is too big, so they're just the essential competitors.
-proof fn essential_are_drawn(contest: Contest, left_out: [Id], turns: Turns) {
+proof fn essential_are_drawn(contest: Contest, left_out: [Id], offers: Offers) {
   spec on_screen = contest.objects.filter(object => object.is_on_screen(contest.shapes))
   spec essential = on_screen.filter(object => is_tied_to_essential(object, contest.objects))
 
-  require is_outcome(contest, left_out, turns), has_room(essential, contest.shapes, contest.timing)
+  require is_outcome(contest, left_out, offers), has_room(essential, contest.shapes, contest.timing)
 
   claim every object in essential { not left_out.has(object.id) }
 
@@ -115,7 +117,7 @@ proof fn essential_are_drawn(contest: Contest, left_out: [Id], turns: Turns) {
   }
 
   prove every object in essential { not left_out.has(object.id) } by {
-    if left_out.has(object.id) { is_among(object.id, essential, contest, left_out, turns) }
+    if left_out.has(object.id) { is_among(object.id, essential, contest, left_out, offers) }
   }
 }
 
@@ -137,19 +139,19 @@ proof fn counts_as_essential(object: Object, contest: Contest, drawn: [Object]) 
 }
 
 // A loser could have had the place of a winner on the same lines that isn't one of its betters.
-proof fn could_swap(loser: Id, winner: Id, contest: Contest, left_out: [Id], turns: Turns) {
+proof fn could_swap(loser: Id, winner: Id, contest: Contest, left_out: [Id], offers: Offers) {
   spec lost = contest.competitor(loser)
   spec won = contest.competitor(winner)
 
-  require is_outcome(contest, left_out, turns), are_level(contest, lost, won)
+  require is_outcome(contest, left_out, offers), are_level(contest, lost, won)
   require left_out.has(loser), contest.is_on_screen(winner), not left_out.has(winner)
 
-  claim contest.outranks(won, lost, turns)
+  claim contest.outranks(won, lost, offers)
 
-  if not contest.outranks(won, lost, turns) {
+  if not contest.outranks(won, lost, offers) {
     drawn = drawn_of(contest.objects, contest.shapes, left_out)
-    betters = contest.betters(lost, drawn, turns)
-    none_is_offered_twice(lost, won, contest, left_out, turns)
+    betters = contest.betters(lost, drawn, offers)
+    none_is_offered_twice(lost, won, contest, left_out, offers)
     fewer_have_room(betters + contest.members(won), drawn, contest.shapes, contest.timing)
     level_have_room(
       betters,
@@ -213,7 +215,7 @@ proof fn single_loses_fairly(
   winner: Object,
   contest: Contest,
   left_out: [Id],
-  offers: Turns,
+  offers: Offers,
   turns: Turns,
   newcomers: IdSet,
 ) {
@@ -260,7 +262,7 @@ proof fn group_loses_fairly(
   won: Group,
   contest: Contest,
   left_out: [Id],
-  offers: Turns,
+  offers: Offers,
   turns: Turns,
   newcomers: IdSet,
 ) {
@@ -307,7 +309,7 @@ proof fn newcomer_loses_fairly(
   winner: Object,
   contest: Contest,
   left_out: [Id],
-  offers: Turns,
+  offers: Offers,
   turns: Turns,
   newcomers: IdSet,
   was_on_screen: IdSet,
@@ -348,7 +350,7 @@ proof fn newcomer_has_no_room(
   loser: Id,
   contest: Contest,
   left_out: [Id],
-  offers: Turns,
+  offers: Offers,
   turns: Turns,
   newcomers: IdSet,
   was_on_screen: IdSet,
@@ -369,7 +371,8 @@ proof fn newcomer_has_no_room(
       is_tied_to_urgent(object, contest.objects, contest.shapes, turns.waits, was_on_screen)
     }
   } by {
-    if contest.turn(contest.competitor(object.id), offers) < contest.turn(competitor, offers) {
+    if contest.turn(contest.competitor(object.id), offers.queue)
+        < contest.turn(competitor, offers.queue) {
       is_offered_first(contest, offers, turns, newcomers, object.id, loser)
     }
 
@@ -416,7 +419,7 @@ proof fn sheds_rivals(
   loser: Id,
   contest: Contest,
   left_out: [Id],
-  offers: Turns,
+  offers: Offers,
   before: Turns,
   after: Turns,
   newcomers: IdSet,
@@ -445,7 +448,7 @@ proof fn loses_to_eight(
   loser: Object,
   contest: Contest,
   left_out: [Id],
-  offers: Turns,
+  offers: Offers,
   turns: Turns,
   newcomers: IdSet,
 ) {
@@ -484,7 +487,7 @@ proof fn loses_to_one(
   loser: Object,
   contest: Contest,
   left_out: [Id],
-  offers: Turns,
+  offers: Offers,
   turns: Turns,
   newcomers: IdSet,
 ) {
@@ -503,9 +506,9 @@ proof fn loses_to_one(
   better = betters[0]
   prove drawn.has(better) and contest.outranks(contest.competitor(better.id), competitor, offers)
   is_offered_first(contest, offers, turns, newcomers, better.id, loser.id)
-  has_a_turn(contest, turns, better.id)
+  has_a_turn(contest, turns.queue, better.id)
   has_the_longest_wait(contest, turns, loser.id)
-  first = turns.queue[contest.turn(contest.competitor(better.id), turns)]
+  first = turns.queue[contest.turn(contest.competitor(better.id), turns.queue)]
   prove not left_out.has(first) and turns.waits[first] >= turns.waits[loser.id]
 }
 

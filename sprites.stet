@@ -19,8 +19,9 @@ import ./planner/objects {
   GroupSet, are_valid, drawn_of, has_essential_part, is_report_on, shows, takes_turns,
 }
 import ./planner/planner { Plan, Planner }
+import ./planner/queue { Queue, Waits, is_by_wait, place, places_match, settles_ties }
 import ./planner/room { count_in_band, count_of_some, has_room }
-import ./planner/turns { Turns, place, places_match }
+import ./planner/turns { Offers, Turns }
 
 pub type WriteCycles = hardware.WriteCycles
 

@@ -58,16 +58,18 @@ spec fn Planner.has_booked(self, choice: Choice) -> Bool {
 proof fn offers_are_in_order(
   contest: Contest,
   lineup: Lineup,
-  offers: Turns,
+  offers: Offers,
   turns: Turns,
   newcomers: IdSet,
 ) {
-  require lineup.is_for(contest), offers.keeps_ties_of(turns, newcomers)
+  require lineup.is_for(contest),
+    settles_ties(offers.queue, offers.counted_waits, turns.queue, newcomers)
   require every id: Id {
     if newcomers.has(id) {
-      contest.is_on_screen(id) and offers.waits[id] == turns.longest_wait(lineup.together[id])
+      contest.is_on_screen(id)
+        and offers.counted_waits[id] == turns.longest_wait(lineup.together[id])
     } else {
-      offers.waits[id] == turns.waits[id]
+      offers.counted_waits[id] == turns.waits[id]
     }
   }
 
@@ -75,9 +77,10 @@ proof fn offers_are_in_order(
 }
 
 // Lower ranks are offered a place first.
-spec fn rank(contest: Contest, id: Id, turns: Turns) -> Int {
+spec fn rank(contest: Contest, id: Id, offers: Offers) -> Int {
   competitor = contest.competitor(id)
-  contest.turn(competitor, turns) + if contest.is_essential(competitor) { 0 } else { max_objects }
+  contest.turn(competitor, offers.queue)
+    + if contest.is_essential(competitor) { 0 } else { max_objects }
 }
 
 // The loser's competitor doesn't fit beside some of the drawn objects that outrank it.
@@ -86,7 +89,7 @@ spec fn Planner.is_crowded_out(
   loser: Id,
   drawn: IdSet,
   contest: Contest,
-  offers: Turns,
+  offers: Offers,
 ) -> Bool {
   opaque
 
@@ -99,7 +102,7 @@ spec fn Planner.crowds_out(
   loser: Id,
   drawn: IdSet,
   contest: Contest,
-  offers: Turns,
+  offers: Offers,
 ) -> Bool {
   not @can_load(offered) and every id: Id {
     if offered.has(id) {
@@ -115,7 +118,7 @@ proof fn is_crowded_out_by(
   loser: Id,
   drawn: IdSet,
   contest: Contest,
-  offers: Turns,
+  offers: Offers,
   offered: IdSet,
 ) {
   require planner.crowds_out(offered, loser, drawn, contest, offers)
@@ -128,7 +131,7 @@ proof fn stays_crowded_out(
   drawn: IdSet,
   more: IdSet,
   contest: Contest,
-  offers: Turns,
+  offers: Offers,
 ) {
   require planner.is_crowded_out(loser, drawn, contest, offers)
   require every id: Id {
@@ -140,7 +143,13 @@ proof fn stays_crowded_out(
 
 // Each competitor whose rank is below `next` was either drawn whole or crowded out, and no other
 // has been drawn.
-spec fn Planner.has_chosen(self, drawn: IdSet, next: Int, contest: Contest, offers: Turns) -> Bool {
+spec fn Planner.has_chosen(
+  self,
+  drawn: IdSet,
+  next: Int,
+  contest: Contest,
+  offers: Offers,
+) -> Bool {
   opaque
 
   (every id: Id {
@@ -165,18 +174,18 @@ spec fn keeps_together(drawn: IdSet, contest: Contest) -> Bool {
   }
 }
 
-proof fn all_have_turns(contest: Contest, turns: Turns) {
+proof fn all_have_turns(contest: Contest, offers: Offers) {
   claim every id: Id {
-    turn = contest.turn(contest.competitor(id), turns)
+    turn = contest.turn(contest.competitor(id), offers.queue)
     if contest.is_on_screen(id) { 0 <= turn < max_objects }
   }
 
   prove every id: Id {
     if contest.is_on_screen(id) {
-      0 <= contest.turn(contest.competitor(id), turns) < max_objects
+      0 <= contest.turn(contest.competitor(id), offers.queue) < max_objects
     }
   } by {
-    has_a_turn(contest, turns, id)
+    has_a_turn(contest, offers.queue, id)
   }
 }
 
@@ -186,27 +195,28 @@ spec fn is_waiting(
   kind: IdSet,
   position: Int,
   contest: Contest,
-  turns: Turns,
+  offers: Offers,
 ) -> Bool {
   every id: Id {
-    waiting.has(id) == (kind.has(id) and contest.turn(contest.competitor(id), turns) >= position)
+    waiting.has(id)
+      == (kind.has(id) and contest.turn(contest.competitor(id), offers.queue) >= position)
   }
 }
 
 // Whose turn it is at a position in the queue: the competitor of the id that's there, unless that
 // has had its turn already.
-proof fn whose_turn(contest: Contest, turns: Turns, position: Int) {
-  spec id = turns.queue[position]
+proof fn whose_turn(contest: Contest, offers: Offers, position: Int) {
+  spec id = offers.queue[position]
   spec competitor = contest.competitor(id)
 
   require 0 <= position < max_objects
 
   claim every other: Id {
     if contest.is_on_screen(other) {
-      (contest.turn(contest.competitor(other), turns) == position)
+      (contest.turn(contest.competitor(other), offers.queue) == position)
         == (contest.is_on_screen(id)
           and contest.competitor(other) == competitor
-          and contest.turn(competitor, turns) >= position)
+          and contest.turn(competitor, offers.queue) >= position)
     }
   }
 }
@@ -219,7 +229,7 @@ proof fn one_more_offer(
   ids: IdSet,
   next: Int,
   contest: Contest,
-  offers: Turns,
+  offers: Offers,
 ) {
   require planner.has_chosen(before, next, contest, offers)
   require every id: Id {
@@ -244,7 +254,7 @@ proof fn one_more_offer(
   prove every id: Id {
     if ids.has(id) and not after.has(id) { planner.is_crowded_out(id, after, contest, offers) }
   } by {
-    whose_turn(contest, offers, contest.turn(contest.competitor(id), offers))
+    whose_turn(contest, offers, contest.turn(contest.competitor(id), offers.queue))
     is_crowded_out_by(planner, id, after, contest, offers, before.union(ids))
   }
 }

@@ -3,8 +3,9 @@ import ../console/hardware { Timing }
 import ../console/shape { Shape }
 import ./ids { Id, IdSet, max_objects }
 import ./objects { Group, GroupSet, Object, are_valid, has_essential_part }
+import ./queue { Queue, place, places_match, settles_ties }
 import ./room { has_room }
-import ./turns { Turns, place, places_match }
+import ./turns { Offers, Turns }
 
 // Which groups are too big depends on who is drawn, so it's given here, and `is_judged_by` says
 // whether it's right.
@@ -76,37 +77,37 @@ pub spec fn Contest.is_essential(self, competitor: Competitor) -> Bool {
   any object in @objects { object.is_essential and @competitor(object.id) == competitor }
 }
 
-// The place in the queue of the first of its objects that's on the screen.
-pub spec fn Contest.turn(self, competitor: Competitor, turns: Turns) -> Int {
+// The place in a queue of the first of its objects that's on the screen.
+pub spec fn Contest.turn(self, competitor: Competitor, queue: Queue) -> Int {
   opaque
 
-  turns.queue.find_where(id => @is_on_screen(id) and @competitor(id) == competitor) else max_objects
+  queue.find_where(id => @is_on_screen(id) and @competitor(id) == competitor) else max_objects
 }
 
 // The longest wait of its objects that are on the screen, which is that of the first in the queue.
 pub spec fn Contest.wait(self, competitor: Competitor, turns: Turns) -> Int {
   opaque
 
-  first = turns.queue.get(@turn(competitor, turns)) else return 0
+  first = turns.queue.get(@turn(competitor, turns.queue)) else return 0
   turns.waits[first]
 }
 
 // Places are offered by wait, and a newcomer has its competitor's. It wins ties, and any others
 // keep their order.
-pub spec fn Contest.is_offered_by(self, offers: Turns, turns: Turns, newcomers: IdSet) -> Bool {
-  offers.keeps_ties_of(turns, newcomers) and every id: Id {
+pub spec fn Contest.is_offered_by(self, offers: Offers, turns: Turns, newcomers: IdSet) -> Bool {
+  settles_ties(offers.queue, offers.counted_waits, turns.queue, newcomers) and every id: Id {
     if newcomers.has(id) {
-      @is_on_screen(id) and offers.waits[id] == @wait(@competitor(id), turns)
+      @is_on_screen(id) and offers.counted_waits[id] == @wait(@competitor(id), turns)
     } else {
-      offers.waits[id] == turns.waits[id]
+      offers.counted_waits[id] == turns.waits[id]
     }
   }
 }
 
 // Essential competitors come first, and then those whose turn it is.
-pub spec fn Contest.outranks(self, one: Competitor, other: Competitor, turns: Turns) -> Bool {
+pub spec fn Contest.outranks(self, one: Competitor, other: Competitor, offers: Offers) -> Bool {
   if @is_essential(one) != @is_essential(other) { return @is_essential(one) }
-  @turn(one, turns) < @turn(other, turns)
+  @turn(one, offers.queue) < @turn(other, offers.queue)
 }
 
 // The drawn objects that outrank a competitor.
@@ -114,18 +115,18 @@ pub spec fn Contest.betters(
   self,
   competitor: Competitor,
   drawn: [Object],
-  turns: Turns,
+  offers: Offers,
 ) -> [Object] {
-  drawn.filter(other => @outranks(@competitor(other.id), competitor, turns))
+  drawn.filter(other => @outranks(@competitor(other.id), competitor, offers))
 }
 
 pub spec fn Contest.with_its_betters(
   self,
   competitor: Competitor,
   drawn: [Object],
-  turns: Turns,
+  offers: Offers,
 ) -> [Object] {
-  @betters(competitor, drawn, turns) + @members(competitor)
+  @betters(competitor, drawn, offers) + @members(competitor)
 }
 
 // Each competitor is drawn whole or left out whole.
@@ -140,9 +141,9 @@ pub spec fn Contest.splits_nobody(self, left_out: [Id]) -> Bool {
 }
 
 // A competitor is only left out if there's no room for it beside the drawn objects that outrank it.
-pub spec fn Contest.has_no_room_for(self, left_out: [Id], drawn: [Object], turns: Turns) -> Bool {
+pub spec fn Contest.has_no_room_for(self, left_out: [Id], drawn: [Object], offers: Offers) -> Bool {
   every id in left_out {
-    not has_room(@with_its_betters(@competitor(id), drawn, turns), @shapes, @timing)
+    not has_room(@with_its_betters(@competitor(id), drawn, offers), @shapes, @timing)
   }
 }
 
@@ -162,16 +163,16 @@ pub proof fn ordinary_groups_stay_ordinary(contest: Contest, object: Object, gro
 }
 
 // The turn of an object's competitor is that of one of its objects, and no later than its own.
-pub proof fn has_a_turn(contest: Contest, turns: Turns, id: Id) {
-  spec turn = contest.turn(contest.competitor(id), turns)
+pub proof fn has_a_turn(contest: Contest, queue: Queue, id: Id) {
+  spec turn = contest.turn(contest.competitor(id), queue)
 
-  require contest.is_on_screen(id)
+  require queue.all_distinct(other => other), contest.is_on_screen(id)
 
-  claim 0 <= turn <= place(turns.queue, id) < max_objects
-  claim contest.is_on_screen(turns.queue[turn])
-    and contest.competitor(turns.queue[turn]) == contest.competitor(id)
+  claim 0 <= turn <= place(queue, id) < max_objects
+  claim contest.is_on_screen(queue[turn])
+    and contest.competitor(queue[turn]) == contest.competitor(id)
 
-  places_match(turns.queue)
+  places_match(queue)
 }
 
 pub proof fn has_the_longest_wait(contest: Contest, turns: Turns, id: Id) {
@@ -187,7 +188,7 @@ pub proof fn has_the_longest_wait(contest: Contest, turns: Turns, id: Id) {
 
   claim turns.waits[id] <= contest.wait(competitor, turns)
 
-  has_a_turn(contest, turns, id)
+  has_a_turn(contest, turns.queue, id)
 }
 
 pub spec fn Contest.has_newcomer(self, competitor: Competitor, newcomers: IdSet) -> Bool {
@@ -195,21 +196,21 @@ pub spec fn Contest.has_newcomer(self, competitor: Competitor, newcomers: IdSet)
 }
 
 // A competitor is offered its place by its own wait, and as a newcomer if it has one.
-proof fn is_offered_as(contest: Contest, offers: Turns, turns: Turns, newcomers: IdSet, id: Id) {
+proof fn is_offered_as(contest: Contest, offers: Offers, turns: Turns, newcomers: IdSet, id: Id) {
   spec competitor = contest.competitor(id)
-  spec turn = contest.turn(competitor, offers)
+  spec turn = contest.turn(competitor, offers.queue)
 
   require contest.is_offered_by(offers, turns, newcomers), contest.is_on_screen(id)
 
   claim 0 <= turn < max_objects
-  claim offers.waits[offers.queue[turn]] == contest.wait(competitor, turns)
+  claim offers.counted_waits[offers.queue[turn]] == contest.wait(competitor, turns)
   claim newcomers.has(offers.queue[turn]) == contest.has_newcomer(competitor, newcomers)
 
   places_match(offers.queue)
-  has_a_turn(contest, offers, id)
-  has_a_turn(contest, turns, id)
+  has_a_turn(contest, offers.queue, id)
+  has_a_turn(contest, turns.queue, id)
   has_the_longest_wait(contest, turns, offers.queue[turn])
-  has_a_turn(contest, offers, turns.queue[contest.turn(competitor, turns)])
+  has_a_turn(contest, offers.queue, turns.queue[contest.turn(competitor, turns.queue)])
   prove every other: Id {
     if newcomers.has(other) and contest.competitor(other) == competitor {
       newcomers.has(offers.queue[turn])
@@ -221,7 +222,7 @@ proof fn is_offered_as(contest: Contest, offers: Turns, turns: Turns, newcomers:
 // only the other has a newcomer.
 pub proof fn is_offered_first(
   contest: Contest,
-  offers: Turns,
+  offers: Offers,
   turns: Turns,
   newcomers: IdSet,
   id: Id,
@@ -232,7 +233,7 @@ pub proof fn is_offered_first(
 
   require contest.is_offered_by(offers, turns, newcomers)
   require contest.is_on_screen(id), contest.is_on_screen(other_id)
-  require contest.turn(one, offers) < contest.turn(other, offers)
+  require contest.turn(one, offers.queue) < contest.turn(other, offers.queue)
 
   claim contest.wait(one, turns) >= contest.wait(other, turns)
   claim if contest.has_newcomer(other, newcomers) and not contest.has_newcomer(one, newcomers) {

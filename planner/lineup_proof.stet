@@ -28,7 +28,7 @@ proof fn only_essential_are_chosen(
   planner: Planner,
   chosen: IdSet,
   contest: Contest,
-  offers: Turns,
+  offers: Offers,
   groups: Groups,
   on_screen: IdSet,
 ) {
@@ -54,9 +54,9 @@ proof fn only_essential_are_chosen(
 proof fn essential_waits_as_long(
   id: Id,
   first: Contest,
-  first_offers: Turns,
+  first_offers: Offers,
   last: Contest,
-  offers: Turns,
+  offers: Offers,
   turns: Turns,
   newcomers: IdSet,
 ) {
@@ -64,18 +64,18 @@ proof fn essential_waits_as_long(
   require first.is_offered_by(first_offers, turns, newcomers)
   require last.is_offered_by(offers, turns, newcomers)
   require first.is_on_screen(id), first.is_essential(first.competitor(id))
-  claim first_offers.waits[id] == offers.waits[id]
+  claim first_offers.counted_waits[id] == offers.counted_waits[id]
 
-  prove first.turn(first.competitor(id), turns) == last.turn(last.competitor(id), turns)
+  prove first.turn(first.competitor(id), turns.queue) == last.turn(last.competitor(id), turns.queue)
 }
 
 proof fn essential_stays_ahead(
   winner: Id,
   loser: Id,
   first: Contest,
-  first_offers: Turns,
+  first_offers: Offers,
   last: Contest,
-  offers: Turns,
+  offers: Offers,
   turns: Turns,
   newcomers: IdSet,
 ) {
@@ -88,12 +88,12 @@ proof fn essential_stays_ahead(
   claim last.outranks(last.competitor(winner), last.competitor(loser), offers)
 
   // The winner's first id in the old order is compared with the loser's first in the new one.
-  has_a_turn(first, first_offers, winner)
-  has_a_turn(last, offers, loser)
-  ahead = first_offers.queue[first.turn(first.competitor(winner), first_offers)]
-  behind = offers.queue[last.turn(last.competitor(loser), offers)]
-  has_a_turn(last, offers, ahead)
-  has_a_turn(first, first_offers, behind)
+  has_a_turn(first, first_offers.queue, winner)
+  has_a_turn(last, offers.queue, loser)
+  ahead = first_offers.queue[first.turn(first.competitor(winner), first_offers.queue)]
+  behind = offers.queue[last.turn(last.competitor(loser), offers.queue)]
+  has_a_turn(last, offers.queue, ahead)
+  has_a_turn(first, first_offers.queue, behind)
   essential_waits_as_long(ahead, first, first_offers, last, offers, turns, newcomers)
   essential_waits_as_long(behind, first, first_offers, last, offers, turns, newcomers)
   places_match(first_offers.queue)
@@ -107,9 +107,9 @@ proof fn essential_stay_chosen(
   planner: Planner,
   chosen: IdSet,
   first: Contest,
-  first_offers: Turns,
+  first_offers: Offers,
   last: Contest,
-  offers: Turns,
+  offers: Offers,
   newcomers: IdSet,
 ) {
   require are_valid(first.objects, first.shapes), differ_in_ordinary_groups(first, last)

@@ -2,6 +2,7 @@
 import ../console/hardware { Palette, Picture, screen_height, screen_width }
 import ../console/shape { Shape }
 import ./ids { Id, IdSet, max_objects }
+import ./queue { settles_ties }
 import ./turns { Turns }
 
 // A group's number is unrelated to any id, but has the same range, so each object can have its own.
@@ -105,7 +106,7 @@ pub spec fn takes_turns(
   drawn: [Object],
   left_out: [Id],
 ) -> Bool {
-  after.keeps_ties_of(before, newcomers) and every id: Id {
+  settles_ties(after.queue, after.waits, before.queue, newcomers) and every id: Id {
     is_drawn = any object in drawn { object.id == id }
     after.waits[id] == if is_drawn { 0 } else { before.waits[id] + Int(left_out.has(id)) }
   }

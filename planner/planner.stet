@@ -20,10 +20,11 @@ import ./objects {
   Group, GroupSet, Object, are_valid, drawn_of, has_essential_part, is_color_at, is_report_on,
   max_groups, takes_turns,
 }
+import ./queue { place, places_match, settles_ties }
 import ./room { band_has_room, count_in_band, count_of_some, has_room, writes_in_band }
 import ./spans { Span, are_proper, crowd, due, fits, has_time, ready, time_for_the_rest }
 import ./ticks { Tick, Ticks, max_ticks }
-import ./turns { Turns, place, places_match }
+import ./turns { Offers, Turns }
 
 pub type ObjectError = duplicate_id(Id) | unknown_shape(id: Id)
 
@@ -82,7 +83,7 @@ pub type Planner {
   // that were too big, and the order in which it offered places.
   pub readonly on_screen: IdSet = IdSet {},
   pub readonly too_big: GroupSet = GroupSet {},
-  pub readonly offers: Turns = Turns.new(),
+  pub readonly offers: Offers = Turns.new().offers(IdSet {}, [IdSet {}; max_objects]),
 
   // These are indexed by id. One that's away keeps its last y, and so its place in the order.
   ys: [i16; max_objects] = [0; max_objects],
@@ -258,7 +259,7 @@ fn can_be_seen(object: Object, shapes: [Shape]) -> Bool {
 }
 
 // Who is drawn in a frame, which groups are too big, and the order in which places were offered.
-type Verdict { drawn: IdSet, too_big: GroupSet, offers: Turns }
+type Verdict { drawn: IdSet, too_big: GroupSet, offers: Offers }
 
 // Offers each competitor a place, in order of rank.
 fn Planner.choose(
@@ -362,7 +363,7 @@ fn Planner.offer_places(
   self,
   edit choice: Choice,
   lineup: Lineup,
-  offers: Turns,
+  offers: Offers,
   is_essential: Bool,
   contest: ProofOnly<Contest>,
 ) {

@@ -245,7 +245,7 @@ proof fn has_no_room(
   shown: [Object],
   drawn: IdSet,
   contest: Contest,
-  offers: Turns,
+  offers: Offers,
 ) {
   spec offered = contest.with_its_betters(contest.competitor(loser), shown, offers)
 

@@ -6,19 +6,19 @@ fn set_of(members: [Id]) -> IdSet {
 
 test "ids that were left out go to the front of the queue, and keep their order" {
   var turns = Turns.new()
-  turns.record(drawn: set_of([0, 1]), left_out: set_of([2, 3]))
+  turns.record(drawn: set_of([0, 1]), left_out: set_of([2, 3]), newcomers: IdSet {})
   expect turns.queue[..5] == [2, 3, 0, 1, 4]
-  turns.record(drawn: set_of([2, 0]), left_out: set_of([3, 1]))
+  turns.record(drawn: set_of([2, 0]), left_out: set_of([3, 1]), newcomers: IdSet {})
   expect turns.queue[..5] == [3, 1, 2, 0, 4]
   expect turns.waits[..5] == [0, 1, 0, 2, 0]
 }
 
 test "an id keeps its wait while it's away, and can be overtaken" {
   var turns = Turns.new()
-  turns.record(drawn: IdSet {}, left_out: set_of([5]))
-  turns.record(drawn: IdSet {}, left_out: set_of([2]))
+  turns.record(drawn: IdSet {}, left_out: set_of([5]), newcomers: IdSet {})
+  turns.record(drawn: IdSet {}, left_out: set_of([2]), newcomers: IdSet {})
   expect turns.queue[..3] == [5, 2, 0]
-  turns.record(drawn: IdSet {}, left_out: set_of([2]))
+  turns.record(drawn: IdSet {}, left_out: set_of([2]), newcomers: IdSet {})
   expect turns.queue[..3] == [2, 5, 0] and turns.waits[5] == 1
 }
 
@@ -28,7 +28,7 @@ test "the queue agrees with a stable sort by wait" (frames: [(u64, u64)]) {
   for (on_screen, chosen) in frames {
     drawn = IdSet { bits: on_screen & chosen }
     left_out = IdSet { bits: on_screen & ~chosen }
-    turns.record(drawn, left_out)
+    turns.record(drawn, left_out, newcomers: IdSet {})
 
     for id in queue {
       if drawn.has(id) { waits[id] = 0 } else if left_out.has(id) { waits[id] += 1 }
@@ -47,8 +47,8 @@ fn all_alone() -> [IdSet; max_objects] {
 
 test "newcomers pass those with the same wait, and keep their order" {
   var turns = Turns.new()
-  turns.record(drawn: IdSet {}, left_out: set_of([7]))
-  turns.record(drawn: IdSet {}, left_out: set_of([7, 8, 9]))
+  turns.record(drawn: IdSet {}, left_out: set_of([7]), newcomers: IdSet {})
+  turns.record(drawn: IdSet {}, left_out: set_of([7, 8, 9]), newcomers: IdSet {})
   expect turns.queue[..5] == [7, 8, 9, 0, 1]
   expect turns.offers(set_of([63, 9, 2]), all_alone()).queue[..8] == [7, 9, 8, 2, 63, 0, 1, 3]
 
@@ -68,8 +68,8 @@ test "offers and turns agree with a stable sort by wait and then by newness" (
     offers = turns.offers(newcomers, all_alone())
     turns.record(drawn: IdSet {}, left_out: IdSet { bits: left_out }, newcomers)
 
-    expect offers.waits == before.waits
-    for Turns { queue, waits } in [offers, turns] {
+    expect offers.counted_waits == before.waits
+    for (queue, waits) in [(offers.queue, offers.counted_waits), (turns.queue, turns.waits)] {
       expect queue[..] == before.queue.sorted_by(id => (-waits[id], not newcomers.has(id)))
     }
   }
