@@ -5,34 +5,55 @@ part of sprites
 // its ids, and has just `ids` on the screen. For a single object, that's only its own.
 data Character { id: Id, ids: IdSet }
 
-// Plays some frames, and returns how many more of them one character was left out of than the
-// other. If they're equals in each, that's at most one, whatever else is there and whatever came
-// before.
-fn Multiplexer.extra_losses(edit self, scenes: [Scene], one: Character, other: Character) -> Int
-    fails ObjectError | OtherGroupsTooBig {
-  proved require every scene in scenes { are_equals(scene.contest(@planner.timing), one, other) }
-  claim if succeeds { -1 <= result <= 1 }
+// What a game draws in one frame.
+data Scene { objects: List<Object>, shapes: List<Shape> }
 
-  var extra = 0
-  for scene in scenes {
-    // Either may be a newcomer in the first frame, which can move the lead though neither loses.
-    invariant extra == 0 or were_on_screen(@planner.on_screen, one, other)
-    invariant -1 <= extra - lead(@planner.turns.queue, one, other) <= 0
+// How many more frames one character was left out of than the other, and who competed in each.
+data Tally { extra_losses: Int = 0, contests: ProofOnly<List<Contest>> = proof_only([]) }
 
-    extra += @extra_loss(scene, one, other)
+// Plays any frames. If two characters were equals in each, they were left out equally often, give
+// or take one frame, whatever else was there and whatever came before.
+//
+// That can't be required of the scenes beforehand. Two groups are only equals while neither is too
+// big, which depends on who is drawn. So the claim is about the contests that really took place.
+fn Multiplexer.tally(edit self, scenes: [Scene], one: Character, other: Character) -> Tally
+    fails ObjectError {
+  claim if succeeds {
+    are_contests_of(result.contests, scenes, old @planner.timing)
   }
 
-  extra
+  claim if succeeds and are_always_equals(result.contests, one, other) {
+    -1 <= result.extra_losses <= 1
+  }
+
+  var tally = Tally {}
+  for at, scene in scenes {
+    invariant @planner.timing == old @planner.timing
+    invariant are_contests_of(tally.contests, scenes[..at], @planner.timing)
+
+    // Either may be a newcomer in the first frame, which can move the lead though neither loses.
+    invariant if are_always_equals(tally.contests, one, other) {
+      (tally.extra_losses == 0 or were_on_screen(@planner.on_screen, one, other))
+        and -1 <= tally.extra_losses - lead(@planner.turns.queue, one, other) <= 0
+    }
+
+    tally.extra_losses += @extra_loss(scene, one, other)
+    tally.contests = proof_only(tally.contests + [@planner.contest(scene.objects, scene.shapes)])
+  }
+
+  tally
 }
 
-// A frame's objects and shapes, and the groups that turn out to be too big in it.
-data Scene { objects: List<Object>, shapes: List<Shape>, too_big: GroupSet }
+spec fn are_contests_of(contests: [Contest], scenes: [Scene], timing: Timing) -> Bool {
+  contests.size == scenes.size and every at, contest in contests {
+    contest.objects == scenes[at].objects
+      and contest.shapes == scenes[at].shapes
+      and contest.timing == timing
+  }
+}
 
-// A scene named the wrong groups. Every game has scenes that name the right ones.
-type OtherGroupsTooBig {}
-
-spec fn Scene.contest(self, timing: Timing) -> Contest {
-  Contest { objects: @objects, shapes: @shapes, timing, too_big: @too_big }
+spec fn are_always_equals(contests: [Contest], one: Character, other: Character) -> Bool {
+  every contest in contests { are_equals(contest, one, other) }
 }
 
 // Each is one competitor, and they match in kind and in their objects' y and height.
@@ -57,12 +78,12 @@ spec fn are_level(contest: Contest, one: Competitor, other: Competitor) -> Bool 
 }
 
 // That covers any two objects on the screen that have no group, and the same kind, y and height.
-pub proof fn singles_are_equals(scene: Scene, timing: Timing, one: Object, other: Object) {
-  spec contest = scene.contest(timing)
-
-  require are_valid(scene.objects, scene.shapes), scene.objects.has(one), scene.objects.has(other)
-  require one.is_on_screen(scene.shapes), other.is_on_screen(scene.shapes)
-  require one.is_essential == other.is_essential, are_level_singles(one, other, scene.shapes)
+internal proof fn singles_are_equals(contest: Contest, one: Object, other: Object) {
+  require are_valid(contest.objects, contest.shapes),
+    contest.objects.has(one),
+    contest.objects.has(other)
+  require one.is_on_screen(contest.shapes), other.is_on_screen(contest.shapes)
+  require one.is_essential == other.is_essential, are_level_singles(one, other, contest.shapes)
 
   claim are_equals(
     contest,
@@ -77,17 +98,15 @@ pub proof fn singles_are_equals(scene: Scene, timing: Timing, one: Object, other
 
 // It also covers any two groups that aren't too big, and match in kind and in their parts' y and
 // height.
-pub proof fn groups_are_equals(
-  scene: Scene,
-  timing: Timing,
+internal proof fn groups_are_equals(
+  contest: Contest,
   groups: (Group, Group),
   one: Character,
   other: Character,
 ) {
-  spec contest = scene.contest(timing)
-
-  require are_valid(scene.objects, scene.shapes), are_level_groups(contest, groups.0, groups.1)
-  require has_essential_part(scene.objects, groups.0) == has_essential_part(scene.objects, groups.1)
+  require are_valid(contest.objects, contest.shapes), are_level_groups(contest, groups.0, groups.1)
+  require has_essential_part(contest.objects, groups.0)
+    == has_essential_part(contest.objects, groups.1)
   require one.is_made_of(contest.parts(groups.0)), other.is_made_of(contest.parts(groups.1))
 
   claim are_equals(contest, one, other)
@@ -142,25 +161,24 @@ spec fn have_no_newcomer(one: Character, other: Character, newcomers: IdSet) -> 
 // Being left out alone puts one ahead. Unless either is new, that only happens to the one that's
 // behind, and nothing else changes the lead.
 fn Multiplexer.extra_loss(edit self, scene: Scene, one: Character, other: Character) -> Int
-    fails ObjectError | OtherGroupsTooBig {
-  spec contest = scene.contest(old @planner.timing)
-
-  proved require are_equals(scene.contest(@planner.timing), one, other)
+    fails ObjectError {
   claim @planner.timing == old @planner.timing
-  claim if succeeds { were_on_screen(@planner.on_screen, one, other) }
-  claim if succeeds { -1 <= result - lead(@planner.turns.queue, one, other) <= 0 }
-  claim if succeeds and were_on_screen(old @planner.on_screen, one, other) {
-    result == lead(@planner.turns.queue, one, other) - lead(old @planner.turns.queue, one, other)
+  claim if succeeds and are_equals(@planner.contest(scene.objects, scene.shapes), one, other) {
+    new_lead = lead(@planner.turns.queue, one, other)
+    were_on_screen(@planner.on_screen, one, other)
+      and -1 <= result - new_lead <= 0
+      and if were_on_screen(old @planner.on_screen, one, other) {
+        result == new_lead - lead(old @planner.turns.queue, one, other)
+      }
   }
 
   spec turns = @planner.turns
   spec last_on_screen = @planner.on_screen
   left_out = copy @draw(scene.objects, scene.shapes).left_out()
-  if @planner.too_big != scene.too_big { fail OtherGroupsTooBig {} }
-
+  spec contest = @planner.contest(scene.objects, scene.shapes)
   spec drawn = drawn_of(scene.objects, scene.shapes, left_out)
   spec newcomers = @planner.on_screen.without(last_on_screen)
-  proof {
+  proof if are_equals(contest, one, other) {
     every_plan_takes_room(@frame.writes(), drawn, scene.shapes, @planner.timing)
     loser_was_behind(one, other, contest, left_out, @planner.offers)
     if were_on_screen(last_on_screen, one, other) {

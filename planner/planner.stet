@@ -79,11 +79,13 @@ pub type Planner {
   order: HeightOrder = HeightOrder.new(),
   pub readonly turns: Turns = Turns.new(),
 
-  // The ids that were on the screen in the last frame, whether or not they were drawn, its groups
-  // that were too big, and the order in which it offered places.
+  // The ids that were on the screen in the last frame, whether or not they were drawn.
   pub readonly on_screen: IdSet = IdSet {},
-  pub readonly too_big: GroupSet = GroupSet {},
-  pub readonly offers: Offers = Turns.new().offers(IdSet {}, [IdSet {}; max_objects]),
+
+  // Claims speak of the last frame's groups that were too big, and its order of offers. The next
+  // frame needs neither, so they aren't stored.
+  pub readonly too_big: ProofOnly<GroupSet> = proof_only(GroupSet {}),
+  pub readonly offers: ProofOnly<Offers> = proof_only(Turns.new().plain_offers()),
 
   // These are indexed by id. One that's away keeps its last y, and so its place in the order.
   ys: [i16; max_objects] = [0; max_objects],
@@ -146,8 +148,8 @@ pub fn Planner.plan(edit self, objects: [Object], shapes: [Shape], edit plan: Pl
   newcomers = on_screen.without(@on_screen)
   spec chooser = self  // Self changes before the choice's claims are used.
   Verdict { drawn, too_big, offers } = @choose(objects, on_screen, newcomers, proof_only(shapes))
-  @too_big = too_big
-  @offers = offers
+  @too_big = proof_only(too_big)
+  @offers = proof_only(offers)
   spec contest = @contest(objects, shapes)
   left_out = on_screen.without(drawn)
   plan.sort_moves = @order.update(@ys)

@@ -42,6 +42,12 @@ test "an object with one pixel on the screen is loaded" {
   expect planned([Object { id: 63, x, y }], two_corners).writes().size == 4
 }
 
+// A planner has no `==`, since some of its fields are only for proofs. These are all of the others.
+fn Planner.stores_the_same_as(self, other: Planner) -> Bool {
+  (@timing, @ticks, @ys, @entries) == (other.timing, other.ticks, other.ys, other.entries)
+    and (@order, @turns, @on_screen) == (other.order, other.turns, other.on_screen)
+}
+
 test "a frame with a bad object is refused, and changes nothing" {
   crowd = objects_at([i16(50); 9])
   var planner = Planner.new(timing), plan = Plan.new()
@@ -52,7 +58,7 @@ test "a frame with a bad object is refused, and changes nothing" {
   shapeless = Object { id: 9, x: 0, y: 0, shape: 1 }
   expect planner.plan(crowd + [twin], shapes, edit plan) fails :duplicate_id(3)
   expect planner.plan(crowd + [shapeless], shapes, edit plan) fails :unknown_shape(9)
-  expect (planner, plan) == before
+  expect planner.stores_the_same_as(before.0) and plan == before.1
 }
 
 test "the sort starts from the last frame's order, however the objects are listed" {

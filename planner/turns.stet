@@ -42,6 +42,9 @@ pub fn Turns.new() -> Turns {
   Turns { queue }
 }
 
+// Returns the order of offers in a frame that has no newcomers.
+pub fn Turns.plain_offers(self) -> Offers { Offers { queue: @queue, counted_waits: @waits } }
+
 // Returns the order in which a frame offers places. `together` has the ids that each one competes
 // with as one. A newcomer counts as having the longest of their waits, so that it wins ties for its
 // group.
@@ -58,7 +61,7 @@ pub fn Turns.offers(self, newcomers: IdSet, together: [IdSet; max_objects]) -> O
   }
 
   proof places_match(@queue)
-  if newcomers.bits == 0 { return Offers { queue: @queue, counted_waits: @waits } }
+  if newcomers.bits == 0 { return @plain_offers() }
 
   var waits = @waits, list = [Id(0); max_objects]
   count = newcomers.list_into(edit list)
