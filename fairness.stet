@@ -19,7 +19,7 @@ data Tally { extra_losses: Int = 0, contests: ProofOnly<List<Contest>> = proof_o
 fn Multiplexer.tally(edit self, scenes: [Scene], one: Character, other: Character) -> Tally
     fails ObjectError {
   claim if succeeds {
-    are_contests_of(result.contests, scenes, old @planner.timing)
+    are_contests_of(result.contests, scenes, old @planner.entries.timing)
   }
 
   claim if succeeds and are_always_equals(result.contests, one, other) {
@@ -28,8 +28,8 @@ fn Multiplexer.tally(edit self, scenes: [Scene], one: Character, other: Characte
 
   var tally = Tally {}
   for at, scene in scenes {
-    invariant @planner.timing == old @planner.timing
-    invariant are_contests_of(tally.contests, scenes[..at], @planner.timing)
+    invariant @planner.entries.timing == old @planner.entries.timing
+    invariant are_contests_of(tally.contests, scenes[..at], @planner.entries.timing)
 
     // Either may be a newcomer in the first frame, which can move the lead though neither loses.
     invariant if are_always_equals(tally.contests, one, other) {
@@ -162,7 +162,7 @@ spec fn have_no_newcomer(one: Character, other: Character, newcomers: IdSet) -> 
 // behind, and nothing else changes the lead.
 fn Multiplexer.extra_loss(edit self, scene: Scene, one: Character, other: Character) -> Int
     fails ObjectError {
-  claim @planner.timing == old @planner.timing
+  claim @planner.entries.timing == old @planner.entries.timing
   claim if succeeds and are_equals(@planner.contest(scene.objects, scene.shapes), one, other) {
     new_lead = lead(@planner.turns.queue, one, other)
     were_on_screen(@planner.on_screen, one, other)
@@ -179,7 +179,7 @@ fn Multiplexer.extra_loss(edit self, scene: Scene, one: Character, other: Charac
   spec drawn = drawn_of(scene.objects, scene.shapes, left_out)
   spec newcomers = @planner.on_screen.without(last_on_screen)
   proof if are_equals(contest, one, other) {
-    every_plan_takes_room(@frame.writes(), drawn, scene.shapes, @planner.timing)
+    every_plan_takes_room(@frame.writes(), drawn, scene.shapes, @planner.entries.timing)
     loser_was_behind(one, other, contest, left_out, @planner.offers)
     if were_on_screen(last_on_screen, one, other) {
       offers_keep_the_lead(one, other, contest, @planner.offers, turns, newcomers)

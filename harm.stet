@@ -6,7 +6,7 @@ fn Multiplexer.draw_harmlessly(edit self, objects: [Object], shapes: [Shape]) ->
     fails ObjectError {
   spec waits = (old @planner.turns).waits
   spec was_on_screen = old @planner.on_screen
-  spec timing = old @planner.timing
+  spec timing = old @planner.entries.timing
   spec on_screen = objects.filter(object => object.is_on_screen(shapes))
   spec essential = on_screen.filter(object => is_tied_to_essential(object, objects))
   spec urgent = urgent_of(objects, shapes, waits, was_on_screen)

@@ -10,13 +10,14 @@ import ./console/hardware
 import ./console/rules
 import ./console/shape
 import ./planner/any_plan { every_plan_takes_room, is_plan_for, rows_of }
+import ./planner/check
 import ./planner/contest {
   Competitor, Contest, has_a_turn, has_the_longest_wait, ids_name_objects, is_offered_first,
 }
 import ./planner/groups { is_together_with }
 import ./planner/ids { IdSet }
 import ./planner/objects {
-  GroupSet, are_valid, drawn_of, has_essential_part, is_report_on, shows, takes_turns,
+  are_valid, drawn_of, has_essential_part, is_report_on, shows, takes_turns,
 }
 import ./planner/planner { Plan, Planner }
 import ./planner/queue { Queue, Waits, is_by_wait, place, places_match, settles_ties }
@@ -47,7 +48,7 @@ pub type Picture = hardware.Picture
 pub type Id = ids.Id
 pub type Group = objects.Group
 pub type Object = objects.Object
-pub type ObjectError = planner.ObjectError
+pub type ObjectError = check.ObjectError
 
 pub type Frame { plan: Plan, pub readonly picture: Picture }
 
@@ -77,7 +78,7 @@ pub fn Multiplexer.new(timing: Timing) -> Multiplexer {
 
 // It plans for this timing, and nobody has waited or been on the screen yet.
 pub spec fn Multiplexer.is_new(self, timing: Timing) -> Bool {
-  @planner.timing == timing and @planner.turns.is_fresh() and @planner.on_screen == IdSet {}
+  @planner.entries.timing == timing and @planner.turns.is_fresh() and @planner.on_screen == IdSet {}
 }
 
 // Draws the next frame, and lends it until the next call. The objects can come in any order. Where
@@ -95,7 +96,9 @@ fn Multiplexer.advance(edit self, objects: [Object], shapes: [Shape]) fails Obje
   claim if fails { identical(self, old self) }
 
   claim never panics except [turns.wait_overflows]
-  claim if succeeds { rules.is_legal(@frame.writes(), shapes, old @planner.timing) }
+  claim if succeeds {
+    rules.is_legal(@frame.writes(), shapes, old @planner.entries.timing)
+  }
 
   // The picture is what those writes draw.
   claim if succeeds {
@@ -155,10 +158,10 @@ fn Multiplexer.advance(edit self, objects: [Object], shapes: [Shape]) fails Obje
     takes_turns(old @planner.turns, @planner.turns, newcomers, drawn, @frame.left_out())
   }
 
-  claim @planner.timing == old @planner.timing
+  claim @planner.entries.timing == old @planner.entries.timing
 
   @planner.plan(objects, shapes, edit @frame.plan)
-  beam.run(@frame.plan.writes(), shapes, @planner.timing, edit @frame.picture) catch _ {
+  beam.run(@frame.plan.writes(), shapes, @planner.entries.timing, edit @frame.picture) catch _ {
     panic("the beam refused a write that was planned")
   }
 }

@@ -1,56 +1,11 @@
 // What `Planner.choose` promises, in terms of ids and ticks.
 part of planner
 
-spec fn Planner.spans(self, ids: [Id]) -> [Span] {
-  ids.map(id => Span { deadline: @entries[id].deadline, release: @entries[id].release })
-}
-
-// Any of these objects fit together.
-spec fn Planner.can_load(self, set: IdSet) -> Bool {
-  opaque
-
-  every ids: List<Id> {
-    if ids.all_distinct(id => id) and ids.all(id => set.has(id)) { fits(@spans(ids)) }
-  }
-}
-
-proof fn can_load_list(planner: Planner, set: IdSet, ids: [Id]) {
-  require fits(planner.spans(ids)),
-    every id: Id {
-      if set.has(id) { ids.has(id) }
-    }
-
-  claim planner.can_load(set)
-
-  prove every some_ids: List<Id> {
-    if some_ids.all_distinct(id => id) and some_ids.all(id => set.has(id)) {
-      fits(planner.spans(some_ids))
-    }
-  } by {
-    some_fit(planner, some_ids, ids)
-  }
-}
-
-proof fn list_fits(planner: Planner, set: IdSet, ids: [Id]) {
-  require planner.can_load(set), ids.all_distinct(id => id), every id in ids { set.has(id) }
-  claim fits(planner.spans(ids))
-
-  pigeonhole_in_range(ids, id => id, 0, max_objects)
-}
-
-proof fn can_load_fewer(planner: Planner, fewer: IdSet, set: IdSet) {
-  require every id: Id {
-    if fewer.has(id) { set.has(id) }
-  }
-
-  claim if planner.can_load(set) { planner.can_load(fewer) }
-}
-
 // The bookings are those of the accepted ids.
 spec fn Planner.has_booked(self, choice: Choice) -> Bool {
   opaque
 
-  choice.bookings.accepted == @spans(choice.order)
+  choice.bookings.accepted == @entries.spans(choice.order)
     and choice.order.all_distinct(id => id)
     and every id: Id { choice.order.has(id) == choice.accepted.has(id) }
 }
@@ -104,7 +59,7 @@ spec fn Planner.crowds_out(
   contest: Contest,
   offers: Offers,
 ) -> Bool {
-  not @can_load(offered) and every id: Id {
+  not @entries.can_load(offered) and every id: Id {
     if offered.has(id) {
       (contest.is_on_screen(id) and contest.competitor(id) == contest.competitor(loser))
         or (drawn.has(id)
@@ -237,7 +192,8 @@ proof fn one_more_offer(
   }
 
   require every id: Id {
-    after.has(id) == (before.has(id) or (ids.has(id) and planner.can_load(before.union(ids))))
+    after.has(id)
+      == (before.has(id) or (ids.has(id) and planner.entries.can_load(before.union(ids))))
   }
 
   claim planner.has_chosen(after, next + 1, contest, offers)

@@ -3,15 +3,20 @@
 part choice_proof, lineup_proof, outcome_proof, room_proof, schedule_proof
 
 import ../console/hardware {
-  Palette, Slot, Timing, Write, registers_per_slot, screen_height, screen_width, slot_count,
+  Slot, Timing, Write, registers_per_slot, screen_height, screen_width, slot_count,
 }
 import ../console/rules {
   color_after, count_on, cycles_spent, is_in_order, is_legal, keeps_to_spare_cycles,
 }
-import ../console/shape { Shape, shape_width }
+import ../console/shape { Shape }
 import ./any_plan { is_plan_for }
 import ./bookings { Bookings }
+import ./check { ObjectError, check }
 import ./contest { Contest, has_a_turn, ids_name_objects, ordinary_groups_stay_ordinary }
+import ./entries {
+  Entries, can_load_fewer, can_load_if_has_room, can_load_list, has_room_if_can_load, list_fits,
+  span_of,
+}
 import ./groups { Groups, Lineup }
 import ./height_order { HeightOrder, is_above, pairs_passed }
 import ./ids { Id, IdSet, max_objects, none_is_missing }
@@ -21,32 +26,10 @@ import ./objects {
   max_groups, takes_turns,
 }
 import ./queue { place, places_match, settles_ties }
-import ./room { band_has_room, count_in_band, count_of_some, has_room, writes_in_band }
-import ./spans { Span, are_proper, crowd, due, fits, has_time, ready, time_for_the_rest }
+import ./room { has_room }
+import ./spans { Span, are_proper, crowd, due, fits, ready, time_for_the_rest }
 import ./ticks { Tick, Ticks, max_ticks }
 import ./turns { Offers, Turns }
-
-pub type ObjectError = duplicate_id(Id) | unknown_shape(id: Id)
-
-ObjectError is Shown {
-  fn text(self) -> Text {
-    match self {
-      :duplicate_id(id) => "two objects have the id {id}"
-      :unknown_shape(id) => "object {id} has a shape that doesn't exist"
-    }
-  }
-}
-
-// What's known of an object that's on the screen. It has to be loaded by `deadline`, and frees its
-// slot at `release`.
-type Entry {
-  x: i16 = 0,
-  shape: u8 = 0,
-  palette: Palette = 0,
-  deadline: Tick = 0,
-  release: Tick = 0,
-}
-  claim @deadline <= @release
 
 const max_writes = max_objects * registers_per_slot
 
@@ -74,8 +57,7 @@ pub fn Plan.left_out(self) -> [Id] { @left_out_buffer[..@left_out_count] }
 pub fn Plan.too_big(self) -> [Group] { @too_big_buffer[..@too_big_count] }
 
 pub type Planner {
-  pub readonly timing: Timing,
-  ticks: Ticks,
+  pub readonly entries: Entries,
   order: HeightOrder = HeightOrder.new(),
   pub readonly turns: Turns = Turns.new(),
 
@@ -86,18 +68,13 @@ pub type Planner {
   // frame needs neither, so they aren't stored.
   pub readonly too_big: ProofOnly<GroupSet> = proof_only(GroupSet {}),
   pub readonly offers: ProofOnly<Offers> = proof_only(Turns.new().plain_offers()),
-
-  // These are indexed by id. One that's away keeps its last y, and so its place in the order.
-  ys: [i16; max_objects] = [0; max_objects],
-  entries: [Entry; max_objects] = [Entry {}; max_objects],
 }
-  claim @ticks.is_for(@timing)
 
-pub fn Planner.new(timing: Timing) -> Planner { Planner { timing, ticks: Ticks.new(timing) } }
+pub fn Planner.new(timing: Timing) -> Planner { Planner { entries: Entries.new(timing) } }
 
 // Who competed in the last frame, given its objects and shapes.
 pub spec fn Planner.contest(self, objects: [Object], shapes: [Shape]) -> Contest {
-  Contest { objects, shapes, timing: @timing, too_big: @too_big }
+  Contest { objects, shapes, timing: @entries.timing, too_big: @too_big }
 }
 
 // Replaces `plan` with the next frame's. A frame that's refused changes nothing.
@@ -106,8 +83,8 @@ pub fn Planner.plan(edit self, objects: [Object], shapes: [Shape], edit plan: Pl
   claim fails == not are_valid(objects, shapes)
   claim if fails { identical(self, old self) and identical(plan, old plan) }
   claim never panics except [turns.wait_overflows]
-  claim @timing == old @timing
-  claim if succeeds { is_legal(plan.writes(), shapes, @timing) }
+  claim @entries.timing == old @entries.timing
+  claim if succeeds { is_legal(plan.writes(), shapes, @entries.timing) }
   claim if succeeds { is_report_on(plan.left_out(), objects, shapes) }
   claim if succeeds {
     writes = plan.writes()
@@ -139,12 +116,15 @@ pub fn Planner.plan(edit self, objects: [Object], shapes: [Shape], edit plan: Pl
   }
 
   // The sort starts from the last frame's order, and leaves this frame's for the next.
-  claim if succeeds { plan.sort_moves == pairs_passed((old @order).ids(), @ys) }
-  claim if succeeds { @order.is_sorted_by(@ys) }
+  claim if succeeds {
+    plan.sort_moves == pairs_passed((old @order).ids(), @entries.ys)
+  }
+
+  claim if succeeds { @order.is_sorted_by(@entries.ys) }
 
   check(objects, shapes)
 
-  on_screen = @enter(objects, shapes)
+  on_screen = @entries.enter(objects, shapes)
   newcomers = on_screen.without(@on_screen)
   spec chooser = self  // Self changes before the choice's claims are used.
   Verdict { drawn, too_big, offers } = @choose(objects, on_screen, newcomers, proof_only(shapes))
@@ -152,11 +132,11 @@ pub fn Planner.plan(edit self, objects: [Object], shapes: [Shape], edit plan: Pl
   @offers = proof_only(offers)
   spec contest = @contest(objects, shapes)
   left_out = on_screen.without(drawn)
-  plan.sort_moves = @order.update(@ys)
+  plan.sort_moves = @order.update(@entries.ys)
   spec loaded = @loaded(drawn, objects)
   proof ready_to_schedule(self, drawn, objects, shapes)
   @schedule(drawn, edit plan, proof_only(loaded), proof_only(shapes))
-  proof loads_are_legal(plan.writes(), loaded, shapes, @timing)
+  proof loads_are_legal(plan.writes(), loaded, shapes, @entries.timing)
   plan.left_out_count = left_out.list_into(edit plan.left_out_buffer)
   plan.too_big_count = too_big.list_into(edit plan.too_big_buffer)
   proof shows_the_drawn(self, drawn, objects, shapes, plan.writes(), plan.left_out())
@@ -173,91 +153,17 @@ pub fn Planner.plan(edit self, objects: [Object], shapes: [Shape], edit plan: Pl
 
   prove every id in plan.left_out() { chooser.is_crowded_out(id, drawn, contest, offers) }
   prove every id in plan.left_out() {
-    not has_room(contest.with_its_betters(contest.competitor(id), shown, offers), shapes, @timing)
+    not has_room(
+      contest.with_its_betters(contest.competitor(id), shown, offers),
+      shapes,
+      @entries.timing,
+    )
   } by {
     has_no_room(chooser, id, shown, drawn, contest, offers)
   }
 
   @turns.record(drawn, left_out, newcomers)
   @on_screen = on_screen
-}
-
-fn check(objects: [Object], shapes: [Shape]) fails ObjectError {
-  claim fails == not are_valid(objects, shapes)
-
-  var seen = IdSet {}
-  for at, object in objects {
-    // The set holds just the ids of the objects before this one.
-    invariant every id: Id {
-      seen.has(id) == any other in objects[..at] { other.id == id }
-    }
-
-    if seen.has(object.id) { fail :duplicate_id(object.id) }
-    if object.shape >= shapes.size { fail :unknown_shape(object.id) }
-    seen.add(object.id)
-  }
-}
-
-// Records the objects that are on the screen, and returns their ids.
-fn Planner.enter(edit self, objects: [Object], shapes: [Shape]) -> IdSet {
-  proved require are_valid(objects, shapes)
-  claim never panics
-  claim identical(self, Planner { ..old self, ys: @ys, entries: @entries })
-  claim every object in objects {
-    if object.is_on_screen(shapes) { @holds(object, shapes) }
-  }
-
-  claim every id: Id {
-    result.has(id) == any object in objects { object.id == id and object.is_on_screen(shapes) }
-  }
-
-  var on_screen = IdSet {}
-  for at, object in objects {
-    // The set holds just the ids on the screen of the objects before this one.
-    invariant every id: Id {
-      on_screen.has(id)
-        == any other in objects[..at] { other.id == id and other.is_on_screen(shapes) }
-    }
-
-    if not can_be_seen(object, shapes) { continue }
-
-    on_screen.add(object.id)
-    @ys[object.id] = object.y
-    @entries[object.id] = Entry {
-      x: object.x,
-      shape: object.shape,
-      palette: object.palette,
-      deadline: @ticks.deadline(object.y),
-      release: @ticks.release(object.y + shapes[object.shape].height),
-    }
-  }
-
-  on_screen
-}
-
-// Looks for a pixel in the part of an object's box that's on the screen.
-fn can_be_seen(object: Object, shapes: [Shape]) -> Bool {
-  proved require object.shape < shapes.size
-  claim never panics
-  claim result == object.is_on_screen(shapes)
-
-  shape = shapes[object.shape]
-  left = Int(object.x)
-  top = Int(object.y)
-  for row in max(0, -top)..min(shape.height, screen_height - top) {
-    invariant every y in 0..top + row {
-      every x in 0..screen_width { object.color(shapes, x, y) == 0 }
-    }
-
-    if shape.rows[row] == [0; shape_width] { continue }  // This is one vector comparison.
-    for column in max(0, -left)..min(shape_width, screen_width - left) {
-      invariant every x in 0..left + column { object.color(shapes, x, top + row) == 0 }
-
-      if shape.rows[row][column] != 0 { return true }
-    }
-  }
-
-  false
 }
 
 // Who is drawn in a frame, which groups are too big, and the order in which places were offered.
@@ -271,16 +177,16 @@ fn Planner.choose(
   newcomers: IdSet,
   shapes: ProofOnly<List<Shape>>,
 ) -> Verdict {
-  proved require are_valid(objects, shapes) and @has_entered(objects, shapes)
+  proved require are_valid(objects, shapes) and @entries.has_entered(objects, shapes)
   proved require every id: Id {
     on_screen.has(id) == (any object in objects { object.id == id and object.is_on_screen(shapes) })
       and if newcomers.has(id) { on_screen.has(id) }
   }
 
   claim never panics
-  claim @can_load(result.drawn)
+  claim @entries.can_load(result.drawn)
   claim {
-    contest = Contest { objects, shapes, timing: @timing, too_big: result.too_big }
+    contest = Contest { objects, shapes, timing: @entries.timing, too_big: result.too_big }
     contest.is_offered_by(result.offers, @turns, newcomers)
       and contest.is_judged_by(objects.filter(object => result.drawn.has(object.id)))
       and keeps_together(result.drawn, contest)
@@ -296,7 +202,7 @@ fn Planner.choose(
   groups = Groups.of(objects, on_screen)
   var choice = Choice {}
   var too_big = @find_too_big(groups, groups.essential, choice)
-  spec first = Contest { objects, shapes, timing: @timing, too_big }
+  spec first = Contest { objects, shapes, timing: @entries.timing, too_big }
   var lineup = Lineup.of(objects, on_screen, groups, too_big, proof_only(first))
   var offers = @turns.offers(newcomers, lineup.together)
   spec first_offers = offers
@@ -305,7 +211,7 @@ fn Planner.choose(
   @offer_places(edit choice, lineup, offers, is_essential: true, proof_only(first))
   spec essential = choice.accepted
   proof only_essential_are_chosen(self, essential, first, offers, groups, on_screen)
-  proof can_load_list(self, essential, choice.order)
+  proof can_load_list(@entries, essential, choice.order)
 
   // The ordinary groups can only be judged now that the essential objects have their places.
   ordinary_too_big = @find_too_big(groups, groups.named.without(groups.essential), choice)
@@ -322,7 +228,7 @@ fn Planner.choose(
   @offer_places(edit choice, lineup, offers, is_essential: false, proof_only(last))
   proof {
     all_have_turns(last, offers)
-    can_load_list(self, choice.accepted, choice.order)
+    can_load_list(@entries, choice.accepted, choice.order)
     groups_are_judged(self, last, groups, on_screen, essential, choice.accepted)
   }
 
@@ -342,7 +248,7 @@ fn Planner.find_too_big(self, groups: Groups, judged: GroupSet, beside: Choice) 
   claim never panics
   claim every group: Group {
     result.has(group)
-      == (judged.has(group) and not @can_load(beside.accepted.union(groups.parts[group])))
+      == (judged.has(group) and not @entries.can_load(beside.accepted.union(groups.parts[group])))
   }
 
   var too_big = GroupSet {}, list = [Group(0); max_groups]
@@ -350,7 +256,8 @@ fn Planner.find_too_big(self, groups: Groups, judged: GroupSet, beside: Choice) 
   for at, group in list[..count] {
     invariant every other: Group {
       too_big.has(other)
-        == (list[..at].has(other) and not @can_load(beside.accepted.union(groups.parts[other])))
+        == (list[..at].has(other)
+          and not @entries.can_load(beside.accepted.union(groups.parts[other])))
     }
 
     var trial = copy beside
@@ -423,18 +330,18 @@ fn Planner.accept(self, edit choice: Choice, id: Id) -> Bool {
 
   proved require @has_booked(choice) and not choice.accepted.has(id)
   claim never panics
-  claim result == @can_load(offered)
+  claim result == @entries.can_load(offered)
   claim @has_booked(choice)
     and choice.accepted == if result { offered } else { (old choice).accepted }
 
-  entry = @entries[id]
+  entry = @entries.by_id[id]
   spec order = choice.order + [id]
-  prove @spans(order)
-    == @spans(choice.order) + [Span { deadline: entry.deadline, release: entry.release }]
+  prove @entries.spans(order)
+    == @entries.spans(choice.order) + [Span { deadline: entry.deadline, release: entry.release }]
   proof {
     pigeonhole_in_range(order, other => other, 0, max_objects)
-    if fits(@spans(order)) { can_load_list(self, offered, order) }
-    if @can_load(offered) { list_fits(self, offered, order) }
+    if fits(@entries.spans(order)) { can_load_list(@entries, offered, order) }
+    if @entries.can_load(offered) { list_fits(@entries, offered, order) }
   }
 
   if not choice.bookings.try_add(entry.deadline, entry.release) { return false }
@@ -450,7 +357,7 @@ fn Planner.accept_all(self, edit choice: Choice, ids: IdSet) -> Bool {
   proved require @has_booked(choice)
   proved require every id: Id { not (ids.has(id) and choice.accepted.has(id)) }
   claim never panics
-  claim result == @can_load(offered)
+  claim result == @entries.can_load(offered)
   claim @has_booked(choice)
   claim every id: Id {
     choice.accepted.has(id) == ((old choice).accepted.has(id) or (result and ids.has(id)))
@@ -463,11 +370,11 @@ fn Planner.accept_all(self, edit choice: Choice, ids: IdSet) -> Bool {
       trial.accepted.has(other) == (choice.accepted.has(other) or list[..at].has(other))
     }
 
-    proof can_load_fewer(self, trial.accepted.union(IdSet.of(id)), offered)
+    proof can_load_fewer(@entries, trial.accepted.union(IdSet.of(id)), offered)
     if not @accept(edit trial, id) { return false }
   }
 
-  proof can_load_list(self, offered, trial.order)
+  proof can_load_list(@entries, offered, trial.order)
   choice = trial
   true
 }
@@ -483,14 +390,14 @@ fn Planner.schedule(
 ) {
   spec order = @order.ids()
   spec ids = order.filter(id => drawn.has(id))
-  spec spans = objects.map(object => span_of(object, shapes, @ticks))
+  spec spans = objects.map(object => span_of(object, shapes, @entries.ticks))
 
   proved require objects.map(object => object.id) == ids
-  proved require every object in objects { @holds(object, shapes) }
+  proved require every object in objects { @entries.holds(object, shapes) }
   proved require are_proper(spans) and is_by_deadline(spans) and fits(spans)
   claim never panics
   claim loads(plan.writes(), objects, shapes)
-  claim is_in_order(plan.writes()) and keeps_to_spare_cycles(plan.writes(), @timing)
+  claim is_in_order(plan.writes()) and keeps_to_spare_cycles(plan.writes(), @entries.timing)
 
   var free_at = [Tick(0); slot_count], now = 0, count: Size = 0
   spec var done = 0
@@ -500,7 +407,7 @@ fn Planner.schedule(
       and 0 <= done <= min(position, objects.size)
     invariant count == registers_per_slot * done and 0 <= now <= max_ticks
     invariant is_on_time(spans, done, now) and tracks_slots(free_at, spans[..done])
-    invariant is_paced(plan.write_buffer[..count], @ticks, now)
+    invariant is_paced(plan.write_buffer[..count], @entries.ticks, now)
     invariant loads(plan.write_buffer[..count], objects[..done], shapes)
 
     // No slot is thought to be free before an object that was loaded into it has ended.
@@ -515,27 +422,27 @@ fn Planner.schedule(
     spec object = objects[done]
     spec writes = plan.write_buffer[..count]
     spec was = now
-    prove object.id == id and @holds(object, shapes)
+    prove object.id == id and @entries.holds(object, shapes)
 
-    entry = @entries[id]
+    entry = @entries.by_id[id]
     slot = first_free(free_at)
     proof stays_on_time(spans, done, now, free_at, slot)
     now = max(now, free_at[slot])
     free_at[slot] = entry.release
 
     edit load = plan.write_buffer[count..count + registers_per_slot]
-    load[0] = Write { line: @ticks.line(now), slot, register: :x(entry.x) }
-    load[1] = Write { line: @ticks.line(now + 1), slot, register: :shape(entry.shape) }
-    load[2] = Write { line: @ticks.line(now + 2), slot, register: :palette(entry.palette) }
-    load[3] = Write { line: @ticks.line(now + 3), slot, register: :y(@ys[id]) }
-    proof paced_load(writes, @ticks, @timing, was, load, now)
+    load[0] = Write { line: @entries.ticks.line(now), slot, register: :x(entry.x) }
+    load[1] = Write { line: @entries.ticks.line(now + 1), slot, register: :shape(entry.shape) }
+    load[2] = Write { line: @entries.ticks.line(now + 2), slot, register: :palette(entry.palette) }
+    load[3] = Write { line: @entries.ticks.line(now + 3), slot, register: :y(@entries.ys[id]) }
+    proof paced_load(writes, @entries.ticks, @entries.timing, was, load, now)
 
     now += registers_per_slot
     count += registers_per_slot
     spec done += 1
   }
 
-  proof paced_is_paid_for(plan.write_buffer[..count], @ticks, @timing, now)
+  proof paced_is_paid_for(plan.write_buffer[..count], @entries.ticks, @entries.timing, now)
   plan.write_count = count
 }
 

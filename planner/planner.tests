@@ -44,8 +44,8 @@ test "an object with one pixel on the screen is loaded" {
 
 // A planner has no `==`, since some of its fields are only for proofs. These are all of the others.
 fn Planner.stores_the_same_as(self, other: Planner) -> Bool {
-  (@timing, @ticks, @ys, @entries) == (other.timing, other.ticks, other.ys, other.entries)
-    and (@order, @turns, @on_screen) == (other.order, other.turns, other.on_screen)
+  (@entries, @order, @turns, @on_screen)
+    == (other.entries, other.order, other.turns, other.on_screen)
 }
 
 test "a frame with a bad object is refused, and changes nothing" {

@@ -1,22 +1,6 @@
 // Why `Planner.schedule` loads each object in time, and within the spare cycles.
 part of planner
 
-spec fn span_of(object: Object, shapes: [Shape], ticks: Ticks) -> Span {
-  Span {
-    deadline: ticks.first.get(object.top() + 1) else 0,
-    release: ticks.first.get(min(object.bottom(shapes), screen_height)) else 0,
-  }
-}
-
-// The object is on the screen, and has been entered under its id.
-spec fn Planner.holds(self, object: Object, shapes: [Shape]) -> Bool {
-  entry = @entries[object.id]
-  object.is_on_screen(shapes)
-    and @ys[object.id] == object.y
-    and (entry.x == object.x and entry.shape == object.shape and entry.palette == object.palette)
-    and Span { deadline: entry.deadline, release: entry.release } == span_of(object, shapes, @ticks)
-}
-
 spec fn is_by_deadline(spans: [Span]) -> Bool {
   every later in 0..spans.size {
     every n in 0..later { spans[n].deadline <= spans[later].deadline }
@@ -157,55 +141,40 @@ spec fn Planner.loaded(self, drawn: IdSet, objects: [Object]) -> [Object] {
   @order.ids().filter(id => drawn.has(id)).map(id => object_with(id, objects))
 }
 
-// Leaving objects out never makes the rest harder to load.
-proof fn some_fit(planner: Planner, some_ids: [Id], ids: [Id]) {
-  require fits(planner.spans(ids)),
-    some_ids.all_distinct(id => id),
-    every id in some_ids { ids.has(id) }
-  claim fits(planner.spans(some_ids))
-
-  prove every to in 0..=max_ticks {
-    every from in 0..=to { has_time(planner.spans(some_ids), from, to) }
-  } by {
-    count_of_some(
-      some_ids,
-      ids,
-      id => planner.entries[id].deadline <= to and planner.entries[id].release >= from,
-    )
-  }
-}
-
 // The drawn objects fit, have been entered, and are sorted.
 spec fn Planner.is_ready(self, drawn: IdSet, objects: [Object], shapes: [Shape]) -> Bool {
-  @can_load(drawn)
+  @entries.can_load(drawn)
     and (every id: Id {
       if drawn.has(id) {
-        any object in objects { object.id == id and @holds(object, shapes) }
+        any object in objects { object.id == id and @entries.holds(object, shapes) }
       }
     })
-    and @order.is_sorted_by(@ys)
+    and @order.is_sorted_by(@entries.ys)
 }
 
 proof fn ready_to_schedule(planner: Planner, drawn: IdSet, objects: [Object], shapes: [Shape]) {
   spec ids = planner.order.ids().filter(id => drawn.has(id))
   spec loaded = planner.loaded(drawn, objects)
-  spec spans = loaded.map(object => span_of(object, shapes, planner.ticks))
+  spec spans = loaded.map(object => span_of(object, shapes, planner.entries.ticks))
 
   require are_valid(objects, shapes), planner.is_ready(drawn, objects, shapes)
 
   claim loaded.map(object => object.id) == ids
-  claim every object in loaded { planner.holds(object, shapes) and object.shape < shapes.size }
+  claim every object in loaded {
+    planner.entries.holds(object, shapes) and object.shape < shapes.size
+  }
+
   claim are_proper(spans) and is_by_deadline(spans) and fits(spans)
   claim is_back_to_front(loaded)
 
   prove every later in 0..ids.size {
-    every n in 0..later { is_above(planner.ys, ids[n], ids[later]) }
+    every n in 0..later { is_above(planner.entries.ys, ids[n], ids[later]) }
   }
 
   prove every id in ids {
-    object_with(id, objects).id == id and planner.holds(object_with(id, objects), shapes)
+    object_with(id, objects).id == id and planner.entries.holds(object_with(id, objects), shapes)
   }
 
-  prove spans == planner.spans(ids)
-  list_fits(planner, drawn, ids)
+  prove spans == planner.entries.spans(ids)
+  list_fits(planner.entries, drawn, ids)
 }
