@@ -77,6 +77,10 @@ pub spec fn drawn_of(objects: [Object], shapes: [Shape], left_out: [Id]) -> [Obj
   objects.filter(object => object.is_on_screen(shapes) and not left_out.has(object.id))
 }
 
+pub spec fn with_ids(objects: [Object], ids: IdSet) -> [Object] {
+  objects.filter(object => ids.has(object.id))
+}
+
 // The picture has each of these objects whole, and nothing else.
 pub spec fn shows(picture: Picture, objects: [Object], shapes: [Shape]) -> Bool {
   every y in 0..screen_height {

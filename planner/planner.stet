@@ -1,37 +1,28 @@
 // Turns a frame's objects into register writes.
 
-part choice_proof, lineup_proof, outcome_proof, room_proof, schedule_proof
+part choice_proof, lineup_proof, room_proof
 
-import ../console/hardware {
-  Slot, Timing, Write, registers_per_slot, screen_height, screen_width, slot_count,
-}
-import ../console/rules {
-  color_after, count_on, cycles_spent, is_in_order, is_legal, keeps_to_spare_cycles,
-}
+import ../console/hardware { Timing, Write }
+import ../console/rules { is_legal }
 import ../console/shape { Shape }
-import ./any_plan { is_plan_for }
 import ./bookings { Bookings }
 import ./check { ObjectError, check }
 import ./contest { Contest, has_a_turn, ids_name_objects, ordinary_groups_stay_ordinary }
 import ./entries {
   Entries, can_load_fewer, can_load_if_has_room, can_load_list, has_room_if_can_load, list_fits,
-  span_of,
 }
 import ./groups { Groups, Lineup }
-import ./height_order { HeightOrder, is_above, pairs_passed }
-import ./ids { Id, IdSet, max_objects, none_is_missing }
-import ./loads { is_back_to_front, loads, loads_are_a_plan, loads_are_legal, loads_are_shown }
+import ./height_order { HeightOrder, pairs_passed }
+import ./ids { Id, IdSet, max_objects }
 import ./objects {
-  Group, GroupSet, Object, are_valid, drawn_of, has_essential_part, is_color_at, is_report_on,
-  max_groups, takes_turns,
+  Group, GroupSet, Object, are_valid, drawn_of, has_essential_part, is_report_on, max_groups,
+  takes_turns,
 }
 import ./queue { place, places_match, settles_ties }
 import ./room { has_room }
-import ./spans { Span, are_proper, crowd, due, fits, ready, time_for_the_rest }
-import ./ticks { Tick, Ticks, max_ticks }
+import ./schedule { draws_just, max_writes, schedule }
+import ./spans { Span, crowd, fits }
 import ./turns { Offers, Turns }
-
-const max_writes = max_objects * registers_per_slot
 
 pub type Plan {
   write_buffer: [Write; max_writes] = [Write { line: 0, slot: 0, register: :x(0) }; max_writes],
@@ -87,15 +78,7 @@ pub fn Planner.plan(edit self, objects: [Object], shapes: [Shape], edit plan: Pl
   claim if succeeds { is_legal(plan.writes(), shapes, @entries.timing) }
   claim if succeeds { is_report_on(plan.left_out(), objects, shapes) }
   claim if succeeds {
-    writes = plan.writes()
-    shown = drawn_of(objects, shapes, plan.left_out())
-    is_plan_for(writes, shown, shapes)
-      and writes.size == registers_per_slot * shown.size
-      and every y in 0..screen_height {
-        every x in 0..screen_width {
-          is_color_at(color_after(writes, writes.size, shapes, x, y), shown, shapes, x, y)
-        }
-      }
+    draws_just(plan.writes(), drawn_of(objects, shapes, plan.left_out()), shapes)
   }
 
   claim if succeeds {
@@ -133,13 +116,16 @@ pub fn Planner.plan(edit self, objects: [Object], shapes: [Shape], edit plan: Pl
   spec contest = @contest(objects, shapes)
   left_out = on_screen.without(drawn)
   plan.sort_moves = @order.update(@entries.ys)
-  spec loaded = @loaded(drawn, objects)
-  proof ready_to_schedule(self, drawn, objects, shapes)
-  @schedule(drawn, edit plan, proof_only(loaded), proof_only(shapes))
-  proof loads_are_legal(plan.writes(), loaded, shapes, @entries.timing)
+  plan.write_count = schedule(
+    drawn,
+    @entries,
+    @order,
+    edit plan.write_buffer,
+    proof_only(objects),
+    proof_only(shapes),
+  )
   plan.left_out_count = left_out.list_into(edit plan.left_out_buffer)
   plan.too_big_count = too_big.list_into(edit plan.too_big_buffer)
-  proof shows_the_drawn(self, drawn, objects, shapes, plan.writes(), plan.left_out())
   spec shown = drawn_of(objects, shapes, plan.left_out())
   prove every id: Id {
     drawn.has(id) == any object in shown { object.id == id }
@@ -377,81 +363,4 @@ fn Planner.accept_all(self, edit choice: Choice, ids: IdSet) -> Bool {
   proof can_load_list(@entries, offered, trial.order)
   choice = trial
   true
-}
-
-// Lists the writes of the plan that Bookings describes, and so has found to be in time. `objects`
-// are the drawn ones, from the top down.
-fn Planner.schedule(
-  self,
-  drawn: IdSet,
-  edit plan: Plan,
-  objects: ProofOnly<List<Object>>,
-  shapes: ProofOnly<List<Shape>>,
-) {
-  spec order = @order.ids()
-  spec ids = order.filter(id => drawn.has(id))
-  spec spans = objects.map(object => span_of(object, shapes, @entries.ticks))
-
-  proved require objects.map(object => object.id) == ids
-  proved require every object in objects { @entries.holds(object, shapes) }
-  proved require are_proper(spans) and is_by_deadline(spans) and fits(spans)
-  claim never panics
-  claim loads(plan.writes(), objects, shapes)
-  claim is_in_order(plan.writes()) and keeps_to_spare_cycles(plan.writes(), @entries.timing)
-
-  var free_at = [Tick(0); slot_count], now = 0, count: Size = 0
-  spec var done = 0
-  proof starts_on_time(spans, free_at)
-  for position in 0..max_objects {
-    invariant done == order[..position].count(id => drawn.has(id))
-      and 0 <= done <= min(position, objects.size)
-    invariant count == registers_per_slot * done and 0 <= now <= max_ticks
-    invariant is_on_time(spans, done, now) and tracks_slots(free_at, spans[..done])
-    invariant is_paced(plan.write_buffer[..count], @entries.ticks, now)
-    invariant loads(plan.write_buffer[..count], objects[..done], shapes)
-
-    // No slot is thought to be free before an object that was loaded into it has ended.
-    invariant every n in 0..done {
-      spans[n].release <= free_at[plan.write_buffer[registers_per_slot * n].slot]
-    }
-
-    id = @order.at(position)
-    if not drawn.has(id) { continue }
-
-    proof nth_kept(order, drawn, position)
-    spec object = objects[done]
-    spec writes = plan.write_buffer[..count]
-    spec was = now
-    prove object.id == id and @entries.holds(object, shapes)
-
-    entry = @entries.by_id[id]
-    slot = first_free(free_at)
-    proof stays_on_time(spans, done, now, free_at, slot)
-    now = max(now, free_at[slot])
-    free_at[slot] = entry.release
-
-    edit load = plan.write_buffer[count..count + registers_per_slot]
-    load[0] = Write { line: @entries.ticks.line(now), slot, register: :x(entry.x) }
-    load[1] = Write { line: @entries.ticks.line(now + 1), slot, register: :shape(entry.shape) }
-    load[2] = Write { line: @entries.ticks.line(now + 2), slot, register: :palette(entry.palette) }
-    load[3] = Write { line: @entries.ticks.line(now + 3), slot, register: :y(@entries.ys[id]) }
-    proof paced_load(writes, @entries.ticks, @entries.timing, was, load, now)
-
-    now += registers_per_slot
-    count += registers_per_slot
-    spec done += 1
-  }
-
-  proof paced_is_paid_for(plan.write_buffer[..count], @entries.ticks, @entries.timing, now)
-  plan.write_count = count
-}
-
-// Returns the slot that comes free first, or the lowest of several. Each slot's number is packed
-// below its time, so that the search has no branch.
-fn first_free(free_at: [Tick; slot_count]) -> Slot {
-  claim every free in free_at { free_at[result] <= free }
-
-  var least = Int.max_value()
-  for slot, tick in free_at { least = min(least, Int(tick) * slot_count + slot) }
-  Slot(least % slot_count)
 }

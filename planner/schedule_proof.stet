@@ -1,5 +1,5 @@
-// Why `Planner.schedule` loads each object in time, and within the spare cycles.
-part of planner
+// Why `schedule` loads each object in time and within the spare cycles, and draws just those.
+part of schedule
 
 spec fn is_by_deadline(spans: [Span]) -> Bool {
   every later in 0..spans.size {
@@ -137,44 +137,79 @@ spec fn object_with(id: Id, objects: [Object]) -> Object {
 }
 
 // The drawn objects, from the top down.
-spec fn Planner.loaded(self, drawn: IdSet, objects: [Object]) -> [Object] {
-  @order.ids().filter(id => drawn.has(id)).map(id => object_with(id, objects))
+spec fn from_the_top(drawn: IdSet, order: HeightOrder, objects: [Object]) -> [Object] {
+  order.ids().filter(id => drawn.has(id)).map(id => object_with(id, objects))
 }
 
-// The drawn objects fit, have been entered, and are sorted.
-spec fn Planner.is_ready(self, drawn: IdSet, objects: [Object], shapes: [Shape]) -> Bool {
-  @entries.can_load(drawn)
-    and (every id: Id {
-      if drawn.has(id) {
-        any object in objects { object.id == id and @entries.holds(object, shapes) }
-      }
-    })
-    and @order.is_sorted_by(@entries.ys)
-}
+proof fn ready_to_load(
+  drawn: IdSet,
+  entries: Entries,
+  order: HeightOrder,
+  objects: [Object],
+  shapes: [Shape],
+) {
+  spec ids = order.ids().filter(id => drawn.has(id))
+  spec loaded = from_the_top(drawn, order, objects)
+  spec spans = loaded.map(object => span_of(object, shapes, entries.ticks))
 
-proof fn ready_to_schedule(planner: Planner, drawn: IdSet, objects: [Object], shapes: [Shape]) {
-  spec ids = planner.order.ids().filter(id => drawn.has(id))
-  spec loaded = planner.loaded(drawn, objects)
-  spec spans = loaded.map(object => span_of(object, shapes, planner.entries.ticks))
-
-  require are_valid(objects, shapes), planner.is_ready(drawn, objects, shapes)
+  require are_ready(drawn, entries, objects, shapes), order.is_sorted_by(entries.ys)
 
   claim loaded.map(object => object.id) == ids
-  claim every object in loaded {
-    planner.entries.holds(object, shapes) and object.shape < shapes.size
-  }
+  claim every object in loaded { entries.holds(object, shapes) and object.shape < shapes.size }
 
   claim are_proper(spans) and is_by_deadline(spans) and fits(spans)
   claim is_back_to_front(loaded)
 
   prove every later in 0..ids.size {
-    every n in 0..later { is_above(planner.entries.ys, ids[n], ids[later]) }
+    every n in 0..later { is_above(entries.ys, ids[n], ids[later]) }
   }
 
   prove every id in ids {
-    object_with(id, objects).id == id and planner.entries.holds(object_with(id, objects), shapes)
+    object_with(id, objects).id == id and entries.holds(object_with(id, objects), shapes)
   }
 
-  prove spans == planner.entries.spans(ids)
-  list_fits(planner.entries, drawn, ids)
+  prove spans == entries.spans(ids)
+  list_fits(entries, drawn, ids)
+}
+
+// The writes draw just the drawn objects, in whatever order the game listed them.
+proof fn shows_the_drawn(
+  writes: [Write],
+  drawn: IdSet,
+  entries: Entries,
+  order: HeightOrder,
+  objects: [Object],
+  shapes: [Shape],
+) {
+  spec loaded = from_the_top(drawn, order, objects)
+  spec shown = with_ids(objects, drawn)
+
+  require are_ready(drawn, entries, objects, shapes), order.is_sorted_by(entries.ys)
+  require loads(writes, loaded, shapes)
+
+  claim draws_just(writes, shown, shapes)
+
+  ready_to_load(drawn, entries, order, objects, shapes)
+  none_is_missing(order.ids())
+  ids = order.ids().filter(id => drawn.has(id))
+  filter_is(order.ids(), id => drawn.has(id))
+  prove every object in shown { ids.has(object.id) }
+  prove every object in shown { loaded.has(object) }
+  prove every id in ids { shown.has(object_with(id, objects)) }
+  same_objects(loaded, shown)
+  loads_are_a_plan(writes, loaded, shown, shapes)
+  prove every y in 0..screen_height {
+    every x in 0..screen_width {
+      is_color_at(color_after(writes, writes.size, shapes, x, y), shown, shapes, x, y)
+    }
+  } by {
+    loads_are_shown(writes, loaded, shapes, loaded.size, x, y)
+  }
+}
+
+proof fn same_objects(objects: [Object], others: [Object]) {
+  require objects.all_distinct(object => object), others.all_distinct(object => object)
+  require every object in objects { others.has(object) },
+    every object in others { objects.has(object) }
+  claim is_permutation(objects, others)
 }
