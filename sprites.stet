@@ -13,8 +13,8 @@ import ./planner/any_plan { every_plan_takes_room, is_plan_for, rows_of }
 import ./planner/check
 import ./planner/contest {
   Competitor, Contest, has_a_turn, has_the_longest_wait, ids_name_objects, is_offered_first,
+  is_together_with,
 }
-import ./planner/groups { is_together_with }
 import ./planner/ids { IdSet }
 import ./planner/objects {
   are_valid, drawn_of, has_essential_part, is_report_on, shows, takes_turns,

@@ -10,27 +10,6 @@ spec fn Planner.has_booked(self, choice: Choice) -> Bool {
     and every id: Id { choice.order.has(id) == choice.accepted.has(id) }
 }
 
-proof fn offers_are_in_order(
-  contest: Contest,
-  lineup: Lineup,
-  offers: Offers,
-  turns: Turns,
-  newcomers: IdSet,
-) {
-  require lineup.is_for(contest),
-    settles_ties(offers.queue, offers.counted_waits, turns.queue, newcomers)
-  require every id: Id {
-    if newcomers.has(id) {
-      contest.is_on_screen(id)
-        and offers.counted_waits[id] == turns.longest_wait(lineup.together[id])
-    } else {
-      offers.counted_waits[id] == turns.waits[id]
-    }
-  }
-
-  claim contest.is_offered_by(offers, turns, newcomers)
-}
-
 // Lower ranks are offered a place first.
 spec fn rank(contest: Contest, id: Id, offers: Offers) -> Int {
   competitor = contest.competitor(id)

@@ -70,6 +70,14 @@ pub spec fn Contest.members(self, competitor: Competitor) -> [Object] {
   @objects.filter(object => object.is_on_screen(@shapes) and @competitor(object.id) == competitor)
 }
 
+// These are the ids on the screen that compete as one with this id.
+pub spec fn is_together_with(ids: IdSet, id: Id, contest: Contest) -> Bool {
+  every other: Id {
+    ids.has(other)
+      == (contest.is_on_screen(other) and contest.competitor(other) == contest.competitor(id))
+  }
+}
+
 // One of its objects is marked essential, whether or not that one is on the screen.
 pub spec fn Contest.is_essential(self, competitor: Competitor) -> Bool {
   opaque

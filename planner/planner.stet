@@ -11,14 +11,15 @@ import ./contest { Contest, has_a_turn, ids_name_objects, ordinary_groups_stay_o
 import ./entries {
   Entries, can_load_fewer, can_load_if_has_room, can_load_list, has_room_if_can_load, list_fits,
 }
-import ./groups { Groups, Lineup }
+import ./groups { Groups }
 import ./height_order { HeightOrder, pairs_passed }
 import ./ids { Id, IdSet, max_objects }
+import ./lineup { Cast, Lineup }
 import ./objects {
   Group, GroupSet, Object, are_valid, drawn_of, has_essential_part, is_report_on, max_groups,
   takes_turns,
 }
-import ./queue { place, places_match, settles_ties }
+import ./queue { place, places_match }
 import ./room { has_room }
 import ./schedule { draws_just, max_writes, schedule }
 import ./spans { Span, crowd, fits }
@@ -185,40 +186,32 @@ fn Planner.choose(
       }
   }
 
-  groups = Groups.of(objects, on_screen)
+  cast = Cast { on_screen, newcomers, groups: Groups.of(objects, on_screen) }
   var choice = Choice {}
-  var too_big = @find_too_big(groups, groups.essential, choice)
-  spec first = Contest { objects, shapes, timing: @entries.timing, too_big }
-  var lineup = Lineup.of(objects, on_screen, groups, too_big, proof_only(first))
-  var offers = @turns.offers(newcomers, lineup.together)
-  spec first_offers = offers
-  proof offers_are_in_order(first, lineup, offers, @turns, newcomers)
-  proof all_have_turns(first, offers)
-  @offer_places(edit choice, lineup, offers, is_essential: true, proof_only(first))
+
+  // The essential competitors go first, so their groups are judged with nothing else there.
+  too_big = @find_too_big(cast.groups, cast.groups.essential, choice)
+  spec contest = Contest { objects, shapes, timing: @entries.timing, too_big }
+  var lineup = Lineup.of(objects, cast, too_big, @turns, proof_only(contest))
+  proof all_have_turns(contest, lineup.offers)
+  @offer_places(edit choice, lineup, is_essential: true)
+  spec first = lineup
   spec essential = choice.accepted
-  proof only_essential_are_chosen(self, essential, first, offers, groups, on_screen)
-  proof can_load_list(@entries, essential, choice.order)
+  proof only_essential_are_chosen(self, essential, contest, first.offers, cast.groups, on_screen)
 
-  // The ordinary groups can only be judged now that the essential objects have their places.
-  ordinary_too_big = @find_too_big(groups, groups.named.without(groups.essential), choice)
-  too_big = too_big.union(ordinary_too_big)
-  spec last = Contest { ..first, too_big }
-  if ordinary_too_big.bits != 0 {
-    // The order can change too, since a new part no longer counts as having its group's wait.
-    lineup = Lineup.of(objects, on_screen, groups, too_big, proof_only(last))
-    offers = @turns.offers(newcomers, lineup.together)
-    proof offers_are_in_order(last, lineup, offers, @turns, newcomers)
-  }
+  // The ordinary groups are judged beside the essential objects that got a place.
+  lineup.break_up(@find_too_big(cast.groups, cast.groups.ordinary(), choice), objects, cast, @turns)
+  proof essential_stay_chosen(
+    self, essential, contest, first.offers, lineup.contest, lineup.offers, newcomers,
+  )
+  @offer_places(edit choice, lineup, is_essential: false)
 
-  proof essential_stay_chosen(self, essential, first, first_offers, last, offers, newcomers)
-  @offer_places(edit choice, lineup, offers, is_essential: false, proof_only(last))
   proof {
-    all_have_turns(last, offers)
-    can_load_list(@entries, choice.accepted, choice.order)
-    groups_are_judged(self, last, groups, on_screen, essential, choice.accepted)
+    all_have_turns(lineup.contest, lineup.offers)
+    groups_are_judged(self, lineup.contest, cast.groups, on_screen, essential, choice.accepted)
   }
 
-  Verdict { drawn: choice.accepted, too_big, offers }
+  Verdict { drawn: choice.accepted, too_big: lineup.too_big, offers: lineup.offers }
 }
 
 // Returns those of the judged groups whose parts on the screen couldn't be loaded beside the
@@ -254,20 +247,15 @@ fn Planner.find_too_big(self, groups: Groups, judged: GroupSet, beside: Choice) 
 }
 
 // Offers a place to each competitor of one kind, in turn.
-fn Planner.offer_places(
-  self,
-  edit choice: Choice,
-  lineup: Lineup,
-  offers: Offers,
-  is_essential: Bool,
-  contest: ProofOnly<Contest>,
-) {
+fn Planner.offer_places(self, edit choice: Choice, lineup: Lineup, is_essential: Bool) {
   spec start = if is_essential { 0 } else { max_objects }
+  spec contest = lineup.contest
+  spec offers = lineup.offers
 
-  proved require lineup.is_for(contest)
   proved require @has_booked(choice) and @has_chosen(choice.accepted, start, contest, offers)
   claim never panics
   claim @has_booked(choice) and @has_chosen(choice.accepted, start + max_objects, contest, offers)
+  claim @entries.can_load(choice.accepted)
   claim every id: Id {
     if lineup.essential.has(id) != is_essential {
       choice.accepted.has(id) == (old choice).accepted.has(id)
@@ -278,7 +266,7 @@ fn Planner.offer_places(
 
   kind = if is_essential { lineup.essential } else { lineup.ordinary }
   var waiting = kind
-  for position, id in offers.queue {
+  for position, id in lineup.offers.queue {
     invariant @has_booked(choice)
       and @has_chosen(choice.accepted, start + position, contest, offers)
     invariant is_waiting(waiting, kind, position, contest, offers)
@@ -301,6 +289,8 @@ fn Planner.offer_places(
     waiting = waiting.without(ids)
     proof one_more_offer(self, before, choice.accepted, ids, next, contest, offers)
   }
+
+  proof can_load_list(@entries, choice.accepted, choice.order)
 }
 
 // The objects that have been given a place so far.
