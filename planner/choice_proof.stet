@@ -1,13 +1,13 @@
-// What `Planner.choose` promises, in terms of ids and ticks.
-part of planner
+// What holds while places are being offered, in terms of ids and ticks.
+part of choice
 
 // The bookings are those of the accepted ids.
-spec fn Planner.has_booked(self, choice: Choice) -> Bool {
+spec fn Choice.is_booked(self, entries: Entries) -> Bool {
   opaque
 
-  choice.bookings.accepted == @entries.spans(choice.order)
-    and choice.order.all_distinct(id => id)
-    and every id: Id { choice.order.has(id) == choice.accepted.has(id) }
+  @bookings.accepted == entries.spans(@order)
+    and @order.all_distinct(id => id)
+    and every id: Id { @order.has(id) == @accepted.has(id) }
 }
 
 // Lower ranks are offered a place first.
@@ -18,8 +18,8 @@ spec fn rank(contest: Contest, id: Id, offers: Offers) -> Int {
 }
 
 // The loser's competitor doesn't fit beside some of the drawn objects that outrank it.
-spec fn Planner.is_crowded_out(
-  self,
+spec fn is_crowded_out(
+  entries: Entries,
   loser: Id,
   drawn: IdSet,
   contest: Contest,
@@ -27,18 +27,18 @@ spec fn Planner.is_crowded_out(
 ) -> Bool {
   opaque
 
-  any offered: IdSet { @crowds_out(offered, loser, drawn, contest, offers) }
+  any offered: IdSet { crowds_out(entries, offered, loser, drawn, contest, offers) }
 }
 
-spec fn Planner.crowds_out(
-  self,
+spec fn crowds_out(
+  entries: Entries,
   offered: IdSet,
   loser: Id,
   drawn: IdSet,
   contest: Contest,
   offers: Offers,
 ) -> Bool {
-  not @entries.can_load(offered) and every id: Id {
+  not entries.can_load(offered) and every id: Id {
     if offered.has(id) {
       (contest.is_on_screen(id) and contest.competitor(id) == contest.competitor(loser))
         or (drawn.has(id)
@@ -48,37 +48,37 @@ spec fn Planner.crowds_out(
 }
 
 proof fn is_crowded_out_by(
-  planner: Planner,
+  entries: Entries,
   loser: Id,
   drawn: IdSet,
   contest: Contest,
   offers: Offers,
   offered: IdSet,
 ) {
-  require planner.crowds_out(offered, loser, drawn, contest, offers)
-  claim planner.is_crowded_out(loser, drawn, contest, offers)
+  require crowds_out(entries, offered, loser, drawn, contest, offers)
+  claim is_crowded_out(entries, loser, drawn, contest, offers)
 }
 
 proof fn stays_crowded_out(
-  planner: Planner,
+  entries: Entries,
   loser: Id,
   drawn: IdSet,
   more: IdSet,
   contest: Contest,
   offers: Offers,
 ) {
-  require planner.is_crowded_out(loser, drawn, contest, offers)
+  require is_crowded_out(entries, loser, drawn, contest, offers)
   require every id: Id {
     if drawn.has(id) { more.has(id) }
   }
 
-  claim planner.is_crowded_out(loser, more, contest, offers)
+  claim is_crowded_out(entries, loser, more, contest, offers)
 }
 
 // Each competitor whose rank is below `next` was either drawn whole or crowded out, and no other
 // has been drawn.
-spec fn Planner.has_chosen(
-  self,
+spec fn has_chosen(
+  entries: Entries,
   drawn: IdSet,
   next: Int,
   contest: Contest,
@@ -91,7 +91,7 @@ spec fn Planner.has_chosen(
     if drawn.has(id) {
       is_offered
     } else {
-      not is_offered or @is_crowded_out(id, drawn, contest, offers)
+      not is_offered or is_crowded_out(entries, id, drawn, contest, offers)
     }
   }) and keeps_together(drawn, contest)
 }
@@ -157,7 +157,7 @@ proof fn whose_turn(contest: Contest, offers: Offers, position: Int) {
 
 // One more rank has been offered a place. `ids` are those that have it, of which there may be none.
 proof fn one_more_offer(
-  planner: Planner,
+  entries: Entries,
   before: IdSet,
   after: IdSet,
   ids: IdSet,
@@ -165,31 +165,30 @@ proof fn one_more_offer(
   contest: Contest,
   offers: Offers,
 ) {
-  require planner.has_chosen(before, next, contest, offers)
+  require has_chosen(entries, before, next, contest, offers)
   require every id: Id {
     ids.has(id) == (contest.is_on_screen(id) and rank(contest, id, offers) == next)
   }
 
   require every id: Id {
-    after.has(id)
-      == (before.has(id) or (ids.has(id) and planner.entries.can_load(before.union(ids))))
+    after.has(id) == (before.has(id) or (ids.has(id) and entries.can_load(before.union(ids))))
   }
 
-  claim planner.has_chosen(after, next + 1, contest, offers)
+  claim has_chosen(entries, after, next + 1, contest, offers)
 
   all_have_turns(contest, offers)
   prove every id: Id {
-    if planner.is_crowded_out(id, before, contest, offers) {
-      planner.is_crowded_out(id, after, contest, offers)
+    if is_crowded_out(entries, id, before, contest, offers) {
+      is_crowded_out(entries, id, after, contest, offers)
     }
   } by {
-    stays_crowded_out(planner, id, before, after, contest, offers)
+    stays_crowded_out(entries, id, before, after, contest, offers)
   }
 
   prove every id: Id {
-    if ids.has(id) and not after.has(id) { planner.is_crowded_out(id, after, contest, offers) }
+    if ids.has(id) and not after.has(id) { is_crowded_out(entries, id, after, contest, offers) }
   } by {
     whose_turn(contest, offers, contest.turn(contest.competitor(id), offers.queue))
-    is_crowded_out_by(planner, id, after, contest, offers, before.union(ids))
+    is_crowded_out_by(entries, id, after, contest, offers, before.union(ids))
   }
 }

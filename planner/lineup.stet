@@ -17,6 +17,11 @@ pub spec fn Cast.is_for(self, objects: [Object], shapes: [Shape]) -> Bool {
   }
 }
 
+pub fn Cast.of(objects: [Object], on_screen: IdSet, was_on_screen: IdSet) -> Cast {
+  newcomers = on_screen.without(was_on_screen)
+  Cast { on_screen, newcomers, groups: Groups.of(objects, on_screen) }
+}
+
 pub type Lineup {
   pub readonly too_big: GroupSet,
 

@@ -1,5 +1,5 @@
 // Why the essential competitors' places still stand, once some ordinary groups are found too big.
-part of planner
+part of choice
 
 // They differ only in which ordinary groups are too big.
 spec fn differ_in_ordinary_groups(one: Contest, other: Contest) -> Bool {
@@ -24,16 +24,12 @@ proof fn essential_are_the_same(one: Contest, other: Contest) {
 }
 
 // No part of an ordinary group has a place yet, when those groups are judged.
-proof fn only_essential_are_chosen(
-  planner: Planner,
-  chosen: IdSet,
-  contest: Contest,
-  offers: Offers,
-  groups: Groups,
-  on_screen: IdSet,
-) {
-  require are_valid(contest.objects, contest.shapes), groups.is_for(contest.objects, on_screen)
-  require planner.has_chosen(chosen, max_objects, contest, offers)
+proof fn only_essential_are_chosen(entries: Entries, chosen: IdSet, lineup: Lineup, cast: Cast) {
+  spec contest = lineup.contest
+
+  require cast.is_for(contest.objects, contest.shapes)
+  require has_chosen(entries, chosen, max_objects, contest, lineup.offers)
+
   claim every id: Id {
     if chosen.has(id) {
       contest.is_on_screen(id) and contest.is_essential(contest.competitor(id))
@@ -42,11 +38,11 @@ proof fn only_essential_are_chosen(
 
   claim every group: Group {
     every id: Id {
-      if groups.parts[group].has(id) and chosen.has(id) { groups.essential.has(group) }
+      if cast.groups.parts[group].has(id) and chosen.has(id) { cast.groups.essential.has(group) }
     }
   }
 
-  all_have_turns(contest, offers)
+  all_have_turns(contest, lineup.offers)
   ids_name_objects(contest)
 }
 
@@ -104,19 +100,24 @@ proof fn essential_stays_ahead(
 
 // The places that were given to the essential competitors are right for the final order too.
 proof fn essential_stay_chosen(
-  planner: Planner,
+  entries: Entries,
   chosen: IdSet,
-  first: Contest,
-  first_offers: Offers,
-  last: Contest,
-  offers: Offers,
+  before: Lineup,
+  after: Lineup,
+  turns: Turns,
   newcomers: IdSet,
 ) {
+  spec first = before.contest
+  spec first_offers = before.offers
+  spec last = after.contest
+  spec offers = after.offers
+
   require are_valid(first.objects, first.shapes), differ_in_ordinary_groups(first, last)
-  require first.is_offered_by(first_offers, planner.turns, newcomers)
-  require last.is_offered_by(offers, planner.turns, newcomers)
-  require planner.has_chosen(chosen, max_objects, first, first_offers)
-  claim planner.has_chosen(chosen, max_objects, last, offers)
+  require first.is_offered_by(first_offers, turns, newcomers)
+  require last.is_offered_by(offers, turns, newcomers)
+  require has_chosen(entries, chosen, max_objects, first, first_offers)
+
+  claim has_chosen(entries, chosen, max_objects, last, offers)
 
   essential_are_the_same(first, last)
   all_have_turns(first, first_offers)
@@ -125,8 +126,8 @@ proof fn essential_stay_chosen(
     every offered: IdSet {
       if first.is_on_screen(loser)
           and first.is_essential(first.competitor(loser))
-          and planner.crowds_out(offered, loser, chosen, first, first_offers) {
-        planner.is_crowded_out(loser, chosen, last, offers)
+          and crowds_out(entries, offered, loser, chosen, first, first_offers) {
+        is_crowded_out(entries, loser, chosen, last, offers)
       }
     }
   } by {
@@ -136,10 +137,10 @@ proof fn essential_stay_chosen(
         last.outranks(last.competitor(id), last.competitor(loser), offers)
       }
     } by {
-      essential_stays_ahead(id, loser, first, first_offers, last, offers, planner.turns, newcomers)
+      essential_stays_ahead(id, loser, first, first_offers, last, offers, turns, newcomers)
     }
 
     // So the same objects still crowd it out.
-    is_crowded_out_by(planner, loser, chosen, last, offers, offered)
+    is_crowded_out_by(entries, loser, chosen, last, offers, offered)
   }
 }
