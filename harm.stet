@@ -1,221 +1,27 @@
-// What must never happen to a game. These claims are about the real `draw`, and are worded without
-// `outranks`, so that a mistake in that rule can't hide here too.
+// What must never happen to a game. Each lemma here is one promise about every frame that the real
+// `draw` accepts, as outcome.stet shows. The claims are worded without `outranks`, so that a
+// mistake in that rule can't hide here too. The lines below each claim are only its proof.
 part of sprites
 
-fn Multiplexer.draw_harmlessly(edit self, objects: [Object], shapes: [Shape]) -> List<Id>
-    fails ObjectError {
-  spec waits = (old @planner.turns).waits
-  spec was_on_screen = old @planner.on_screen
-  spec timing = old @planner.entries.timing
-  spec on_screen = objects.filter(object => object.is_on_screen(shapes))
-  spec essential = on_screen.filter(object => is_tied_to_essential(object, objects))
-  spec urgent = urgent_of(objects, shapes, waits, was_on_screen)
+// A group is never drawn with a part missing, unless the frame lists it as too big.
+internal proof fn no_part_is_missing(frame: Outcome, missing: Object, part: Object, group: Group) {
+  require frame.leaves_out(missing), frame.drawn().has(part)
+  require missing.group == group, part.group == group
+  claim frame.listed.has(group)
 
-  // A group is never drawn with a part missing, unless the frame lists it as too big.
-  claim if succeeds {
-    every missing in objects {
-      every part in drawn_of(objects, shapes, result) {
-        if result.has(missing.id) and missing.group is some(group) and part.group == group {
-          @frame.too_big().has(group)
-        }
-      }
-    }
-  }
-
-  // An ordinary group is never left out just for the essential objects, unless it's listed.
-  claim if succeeds {
-    contest = @planner.contest(objects, shapes)
-    drawn = drawn_of(objects, shapes, result)
-    every missing in objects {
-      if result.has(missing.id)
-          and missing.group is some(group)
-          and not has_essential_part(objects, group)
-          and not @frame.too_big().has(group) {
-        has_room(
-          essential_among(drawn, objects, @frame.too_big()) + contest.parts(group),
-          shapes,
-          timing,
-        )
-      }
-    }
-  }
-
-  // Nothing flickers if there's room for everything.
-  claim if succeeds and has_room(on_screen, shapes, timing) { result == [] }
-
-  // However many ordinary objects there are, no essential one flickers if those alone have room.
-  claim if succeeds and has_room(essential, shapes, timing) {
-    every object in essential { not result.has(object.id) }
-  }
-
-  // However many others there are, a newcomer is drawn at once if there's room for just the objects
-  // that are new, essential or waiting, with the rest of their groups.
-  claim if succeeds and has_room(urgent, shapes, timing) {
-    every id in result { was_on_screen.has(id) }
-  }
-
-  // Of two objects on the same lines that have no group, an essential one never loses to an
-  // ordinary one. If they're of one kind, neither loses to one that has been hidden for less time.
-  claim if succeeds {
-    every loser in objects {
-      every winner in drawn_of(objects, shapes, result) {
-        if result.has(loser.id) and are_level_singles(loser, winner, shapes) {
-          if loser.is_essential == winner.is_essential {
-            waits[loser.id] <= waits[winner.id]
-          } else {
-            winner.is_essential
-          }
-        }
-      }
-    }
-  }
-
-  // The same goes for two groups on the same lines that aren't too big, where a group has been
-  // hidden for as long as the longest of its parts on the screen.
-  claim if succeeds {
-    contest = @planner.contest(objects, shapes)
-    every loser in objects {
-      every winner in drawn_of(objects, shapes, result) {
-        if result.has(loser.id)
-            and loser.group is some(lost)
-            and winner.group is some(won)
-            and are_level_groups(contest, lost, won) {
-          deserves_to_win(contest, won, lost, waits)
-        }
-      }
-    }
-  }
-
-  // Of two such objects or groups that are of one kind, a newcomer only loses to another newcomer,
-  // or to one that has been hidden longer.
-  claim if succeeds {
-    contest = @planner.contest(objects, shapes)
-    every loser in objects {
-      every winner in drawn_of(objects, shapes, result) {
-        if result.has(loser.id) and not was_on_screen.has(loser.id) {
-          has_a_head_start(loser, winner, contest, waits, was_on_screen)
-        }
-      }
-    }
-  }
-
-  // Nobody starves, however many newcomers there are. If nothing is essential and the vertical
-  // blank can load every slot, each frame that an object is left out of leaves it fewer rivals, and
-  // eight fewer if there are no groups. It starts with at most 63, so that can't happen 64 frames
-  // running, or eight without groups.
-  claim if succeeds and all_have_a_chance(objects, timing) {
-    every id in result {
-      0 <= rivals(id, @planner.turns) <= rivals(id, old @planner.turns) - least_gain(objects)
-    }
-  }
-
-  spec turns = @planner.turns
-  left_out = copy @draw(objects, shapes).left_out()
-  spec contest = @planner.contest(objects, shapes)
-  spec offers = @planner.offers
-  spec newcomers = @planner.on_screen.without(was_on_screen)
-  spec drawn = drawn_of(objects, shapes, left_out)
-  proof {
-    every_plan_takes_room(@frame.writes(), drawn, shapes, timing)
-    no_part_is_missing(contest, left_out)
-    essential_are_as_listed(contest, left_out, @frame.too_big())
-
-    prove every id in left_out { not has_room(on_screen, shapes, timing) } by {
-      is_among(id, on_screen, contest, left_out, offers)
-    }
-
-    if has_room(essential, shapes, timing) { essential_are_drawn(contest, left_out, offers) }
-
-    prove every loser in objects {
-      every winner in drawn {
-        if left_out.has(loser.id) and are_level_singles(loser, winner, shapes) {
-          if loser.is_essential == winner.is_essential {
-            turns.waits[loser.id] <= turns.waits[winner.id]
-          } else {
-            winner.is_essential
-          }
-        }
-      }
-    } by {
-      single_loses_fairly(loser, winner, contest, left_out, offers, turns, newcomers)
-    }
-
-    prove every loser in objects {
-      every winner in drawn {
-        if left_out.has(loser.id)
-            and loser.group is some(lost)
-            and winner.group is some(won)
-            and are_level_groups(contest, lost, won) {
-          deserves_to_win(contest, won, lost, turns.waits)
-        }
-      }
-    } by {
-      if loser.group is some(one) and winner.group is some(other) {
-        group_loses_fairly(loser, winner, one, other, contest, left_out, offers, turns, newcomers)
-      }
-    }
-
-    if has_room(urgent, shapes, timing) {
-      prove every id in left_out { was_on_screen.has(id) } by {
-        if newcomers.has(id) {
-          newcomer_has_no_room(id, contest, left_out, offers, turns, newcomers, was_on_screen)
-        }
-      }
-    }
-
-    prove every loser in objects {
-      every winner in drawn {
-        if left_out.has(loser.id) and not was_on_screen.has(loser.id) {
-          has_a_head_start(loser, winner, contest, waits, was_on_screen)
-        }
-      }
-    } by {
-      newcomer_loses_fairly(
-        loser, winner, contest, left_out, offers, turns, newcomers, was_on_screen,
-      )
-    }
-
-    if all_have_a_chance(objects, timing) {
-      prove every id in left_out {
-        0 <= rivals(id, @planner.turns) <= rivals(id, turns) - least_gain(objects)
-      } by {
-        sheds_rivals(id, contest, left_out, offers, turns, @planner.turns, newcomers)
-      }
-    }
-  }
-
-  left_out
+  ids_name_objects(frame.contest())
 }
 
-// `draw` changes just what `advance` does, so each claim on that one is true of both.
-fn Multiplexer.draw_beside(edit self, edit twin: Multiplexer, objects: [Object], shapes: [Shape]) {
-  proved require identical(self, twin)
-  claim identical(self, twin)
+// An ordinary group is never left out just for the essential objects, unless it's listed.
+internal proof fn essentials_hide_no_group(frame: Outcome, missing: Object, group: Group) {
+  spec essential = essential_among(frame.drawn(), frame.objects, frame.listed)
 
-  _ = @draw(objects, shapes).left_out().size catch _ { 0 }
-  twin.advance(objects, shapes) catch _ {}
-}
+  require frame.leaves_out(missing), missing.group == group
+  require not has_essential_part(frame.objects, group), not frame.listed.has(group)
 
-spec fn all_have_a_chance(objects: [Object], timing: Timing) -> Bool {
-  timing.writes_on(0) >= hardware.registers_per_slot * slot_count
-    and every object in objects { not object.is_essential }
-}
+  claim has_room(essential + frame.contest().parts(group), frame.shapes, frame.timing)
 
-// The number of other ids that have waited at least as long. The queue is sorted by wait, so they
-// and this one are at its front.
-spec fn rivals(id: Id, turns: Turns) -> Int {
-  (turns.queue.find_where(other => turns.waits[other] < turns.waits[id]) else max_objects) - 1
-}
-
-spec fn least_gain(objects: [Object]) -> Int {
-  if objects.all(object => object.group is none) { slot_count } else { 1 }
-}
-
-// It's marked essential, or has the group of an object that is.
-spec fn is_tied_to_essential(object: Object, objects: [Object]) -> Bool {
-  object.is_essential or any other in objects {
-    other.is_essential and other.group is not none and other.group == object.group
-  }
+  essential_are_as_listed(frame.contest(), frame.left_out, frame.listed)
 }
 
 // Those that are marked essential, or are in a group that has an essential part and isn't listed.
@@ -228,6 +34,58 @@ spec fn essential_among(drawn: [Object], objects: [Object], listed: [Group]) -> 
   )
 }
 
+// Nothing flickers if there's room for everything.
+internal proof fn nothing_flickers_needlessly(frame: Outcome) {
+  require has_room(frame.on_screen(), frame.shapes, frame.timing)
+  claim frame.left_out == []
+
+  if frame.left_out.first() is some(loser) {
+    is_among(loser, frame.on_screen(), frame.contest(), frame.left_out, frame.offers)
+  }
+}
+
+spec fn Outcome.on_screen(self) -> [Object] {
+  @objects.filter(object => object.is_on_screen(@shapes))
+}
+
+// However many ordinary objects there are, no essential one flickers if those alone have room.
+internal proof fn essentials_are_drawn(frame: Outcome, object: Object) {
+  require has_room(frame.essential(), frame.shapes, frame.timing), frame.essential().has(object)
+  claim not frame.left_out.has(object.id)
+
+  essential_are_drawn(frame.contest(), frame.left_out, frame.offers)
+}
+
+spec fn Outcome.essential(self) -> [Object] {
+  @on_screen().filter(object => is_tied_to_essential(object, @objects))
+}
+
+// It's marked essential, or has the group of an object that is.
+spec fn is_tied_to_essential(object: Object, objects: [Object]) -> Bool {
+  object.is_essential or any other in objects {
+    other.is_essential and other.group is not none and other.group == object.group
+  }
+}
+
+// However many others there are, a newcomer is drawn at once if there's room for just the objects
+// that are new, essential or waiting, with the rest of their groups.
+internal proof fn newcomers_are_drawn(frame: Outcome, id: Id) {
+  require has_room(frame.urgent(), frame.shapes, frame.timing), not frame.was_on_screen.has(id)
+  claim not frame.left_out.has(id)
+
+  if frame.left_out.has(id) {
+    newcomer_has_no_room(
+      id,
+      frame.contest(),
+      frame.left_out,
+      frame.offers,
+      frame.before,
+      frame.newcomers,
+      frame.was_on_screen,
+    )
+  }
+}
+
 spec fn urgent_of(
   objects: [Object],
   shapes: [Shape],
@@ -237,6 +95,10 @@ spec fn urgent_of(
   objects
     .filter(object => object.is_on_screen(shapes))
     .filter(object => is_tied_to_urgent(object, objects, shapes, waits, was_on_screen))
+}
+
+spec fn Outcome.urgent(self) -> [Object] {
+  urgent_of(@objects, @shapes, @before.waits, @was_on_screen)
 }
 
 // It, or a part of its group, is essential, or is on the screen and either new or waiting.
@@ -255,8 +117,56 @@ spec fn is_tied_to_urgent(
   }
 }
 
+// Of two objects on the same lines that have no group, an essential one never loses to an ordinary
+// one. If they're of one kind, neither loses to one that has been hidden for less time.
+internal proof fn singles_lose_fairly(frame: Outcome, loser: Object, winner: Object) {
+  require frame.leaves_out(loser), frame.drawn().has(winner)
+  require are_level_singles(loser, winner, frame.shapes)
+  claim if loser.is_essential == winner.is_essential {
+    frame.before.waits[loser.id] <= frame.before.waits[winner.id]
+  } else {
+    winner.is_essential
+  }
+
+  single_loses_fairly(
+    loser,
+    winner,
+    frame.contest(),
+    frame.left_out,
+    frame.offers,
+    frame.before,
+    frame.newcomers,
+  )
+}
+
 spec fn are_level_singles(one: Object, other: Object, shapes: [Shape]) -> Bool {
   one.group is none and other.group is none and rows_of(one, shapes) == rows_of(other, shapes)
+}
+
+// The same goes for two groups on the same lines that aren't too big, where a group has been hidden
+// for as long as the longest of its parts on the screen.
+internal proof fn groups_lose_fairly(
+  frame: Outcome,
+  loser: Object,
+  winner: Object,
+  lost: Group,
+  won: Group,
+) {
+  require frame.leaves_out(loser), frame.drawn().has(winner)
+  require loser.group == lost, winner.group == won, are_level_groups(frame.contest(), lost, won)
+  claim deserves_to_win(frame.contest(), won, lost, frame.before.waits)
+
+  group_loses_fairly(
+    loser,
+    winner,
+    lost,
+    won,
+    frame.contest(),
+    frame.left_out,
+    frame.offers,
+    frame.before,
+    frame.newcomers,
+  )
 }
 
 // Neither is too big, and their parts on the screen match in y and height.
@@ -275,6 +185,24 @@ spec fn deserves_to_win(contest: Contest, won: Group, lost: Group, waits: Waits)
   any longest in contest.parts(won) {
     every part in contest.parts(lost) { waits[part.id] <= waits[longest.id] }
   }
+}
+
+// Of two such objects or groups that are of one kind, a newcomer only loses to another newcomer, or
+// to one that has been hidden longer.
+internal proof fn newcomers_lose_fairly(frame: Outcome, loser: Object, winner: Object) {
+  require frame.leaves_out(loser), frame.drawn().has(winner), not frame.was_on_screen.has(loser.id)
+  claim has_a_head_start(loser, winner, frame.contest(), frame.before.waits, frame.was_on_screen)
+
+  newcomer_loses_fairly(
+    loser,
+    winner,
+    frame.contest(),
+    frame.left_out,
+    frame.offers,
+    frame.before,
+    frame.newcomers,
+    frame.was_on_screen,
+  )
 }
 
 // If the winner is the newcomer's equal, it's new too or has waited longer.
@@ -301,4 +229,38 @@ spec fn has_a_head_start(
   }
 
   true
+}
+
+// Nobody starves, however many newcomers there are. If nothing is essential and the vertical blank
+// can load every slot, each frame that an object is left out of leaves it fewer rivals, and eight
+// fewer if there are no groups. It starts with at most 63, so that can't happen 64 frames running,
+// or eight without groups.
+internal proof fn nobody_starves(frame: Outcome, loser: Id) {
+  require all_have_a_chance(frame.objects, frame.timing), frame.left_out.has(loser)
+  claim 0 <= rivals(loser, frame.after) <= rivals(loser, frame.before) - least_gain(frame.objects)
+
+  sheds_rivals(
+    loser,
+    frame.contest(),
+    frame.left_out,
+    frame.offers,
+    frame.before,
+    frame.after,
+    frame.newcomers,
+  )
+}
+
+spec fn all_have_a_chance(objects: [Object], timing: Timing) -> Bool {
+  timing.writes_on(0) >= hardware.registers_per_slot * slot_count
+    and every object in objects { not object.is_essential }
+}
+
+// The number of other ids that have waited at least as long. The queue is sorted by wait, so they
+// and this one are at its front.
+spec fn rivals(id: Id, turns: Turns) -> Int {
+  (turns.queue.find_where(other => turns.waits[other] < turns.waits[id]) else max_objects) - 1
+}
+
+spec fn least_gain(objects: [Object]) -> Int {
+  if objects.all(object => object.group is none) { slot_count } else { 1 }
 }

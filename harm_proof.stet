@@ -12,19 +12,6 @@ spec fn is_outcome(contest: Contest, left_out: [Id], offers: Offers) -> Bool {
     and has_room(drawn, contest.shapes, contest.timing)
 }
 
-proof fn no_part_is_missing(contest: Contest, left_out: [Id]) {
-  require are_valid(contest.objects, contest.shapes), contest.splits_nobody(left_out)
-  claim every missing in contest.objects {
-    every part in drawn_of(contest.objects, contest.shapes, left_out) {
-      if left_out.has(missing.id) and missing.group is some(group) and part.group == group {
-        contest.is_too_big(group)
-      }
-    }
-  }
-
-  ids_name_objects(contest)
-}
-
 // A game can tell from the frame's list which of the drawn objects counted as essential.
 proof fn essential_are_as_listed(contest: Contest, left_out: [Id], listed: [Group]) {
   spec drawn = drawn_of(contest.objects, contest.shapes, left_out)
@@ -295,12 +282,6 @@ proof fn waits_as_its_parts(part: Object, group: Group, contest: Contest, turns:
   has_the_longest_wait(contest, turns, part.id)
   prove every other in contest.parts(group) { turns.waits[other.id] <= wait } by {
     has_the_longest_wait(contest, turns, other.id)
-  }
-}
-
-spec fn are_the_newcomers(newcomers: IdSet, contest: Contest, was_on_screen: IdSet) -> Bool {
-  every id: Id {
-    newcomers.has(id) == (contest.is_on_screen(id) and not was_on_screen.has(id))
   }
 }
 

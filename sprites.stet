@@ -3,7 +3,7 @@
 
 pub module
 
-part fairness, harm, harm_proof
+part outcome, harm, harm_proof, fairness
 
 import ./console/beam
 import ./console/hardware
@@ -17,7 +17,7 @@ import ./planner/contest {
 }
 import ./planner/ids { IdSet }
 import ./planner/objects {
-  are_valid, drawn_of, has_essential_part, is_report_on, shows, takes_turns,
+  GroupSet, are_valid, drawn_of, has_essential_part, is_report_on, shows, takes_turns,
 }
 import ./planner/planner { Plan, Planner }
 import ./planner/queue { Queue, Waits, is_by_wait, place, places_match, settles_ties }
