@@ -172,121 +172,60 @@ fn Multiplexer.extra_loss(edit self, scene: Scene, one: Character, other: Charac
       }
   }
 
-  spec turns = @planner.turns
-  spec last_on_screen = @planner.on_screen
-  left_out = copy @draw(scene.objects, scene.shapes).left_out()
-  spec contest = @planner.contest(scene.objects, scene.shapes)
-  spec drawn = drawn_of(scene.objects, scene.shapes, left_out)
-  spec newcomers = @planner.on_screen.without(last_on_screen)
-  proof if are_equals(contest, one, other) {
-    every_plan_takes_room(@frame.writes(), drawn, scene.shapes, @planner.entries.timing)
-    loser_was_behind(one, other, contest, left_out, @planner.offers)
-    if were_on_screen(last_on_screen, one, other) {
-      offers_keep_the_lead(one, other, contest, @planner.offers, turns, newcomers)
-    }
-
-    // Each character's ids share one fate, so the order among them doesn't matter.
-    waits_together(one, contest, left_out, turns, @planner.turns, newcomers)
-    waits_together(other, contest, left_out, turns, @planner.turns, newcomers)
-    lead_passes(
-      one,
-      other,
-      left_out.has(one.id),
-      left_out.has(other.id),
-      turns,
-      @planner.turns,
-      newcomers,
-    )
+  outcome = @outcome(scene.objects, scene.shapes)
+  proof if outcome is some(frame) and are_equals(frame.contest(), one, other) {
+    loser_was_behind(frame, one, other)
+    if were_on_screen(frame.was_on_screen, one, other) { offers_keep_the_lead(frame, one, other) }
+    lead_passes(frame, one, other)
   }
 
-  Int(left_out.has(one.id)) - Int(left_out.has(other.id))
+  Int(@frame.left_out().has(one.id)) - Int(@frame.left_out().has(other.id))
 }
 
-proof fn loser_was_behind(
-  one: Character,
-  other: Character,
-  contest: Contest,
-  left_out: [Id],
-  offers: Offers,
-) {
-  require is_outcome(contest, left_out, offers), are_equals(contest, one, other)
-  claim if left_out.has(one.id) != left_out.has(other.id) {
-    lead(offers.queue, one, other) == Int(left_out.has(other.id))
-  }
+proof fn loser_was_behind(frame: Outcome, one: Character, other: Character) {
+  spec contest = frame.contest()
+  spec queue = frame.offers.queue
+  spec one_lost = frame.left_out.has(one.id)
+  spec other_lost = frame.left_out.has(other.id)
 
-  prove one.turn(offers.queue) == contest.turn(contest.competitor(one.id), offers.queue)
-  prove other.turn(offers.queue) == contest.turn(contest.competitor(other.id), offers.queue)
+  require are_equals(contest, one, other)
 
-  if left_out.has(one.id) and not left_out.has(other.id) {
-    could_swap(one.id, other.id, contest, left_out, offers)
-  }
+  claim if one_lost != other_lost { lead(queue, one, other) == Int(other_lost) }
 
-  if left_out.has(other.id) and not left_out.has(one.id) {
-    could_swap(other.id, one.id, contest, left_out, offers)
-  }
+  prove one.turn(queue) == contest.turn(contest.competitor(one.id), queue)
+  prove other.turn(queue) == contest.turn(contest.competitor(other.id), queue)
+  if one_lost and not other_lost { winner_outranks(frame, one.id, other.id) }
+  if other_lost and not one_lost { winner_outranks(frame, other.id, one.id) }
 }
 
 // Other newcomers don't change the order of these two.
-proof fn offers_keep_the_lead(
-  one: Character,
-  other: Character,
-  contest: Contest,
-  offers: Offers,
-  turns: Turns,
-  newcomers: IdSet,
-) {
-  require contest.is_offered_by(offers, turns, newcomers), have_no_newcomer(one, other, newcomers)
+proof fn offers_keep_the_lead(frame: Outcome, one: Character, other: Character) {
+  require have_no_newcomer(one, other, frame.newcomers)
   require one.ids.has(one.id), other.ids.has(other.id)
-  claim lead(offers.queue, one, other) == lead(turns.queue, one, other)
+  claim lead(frame.offers.queue, one, other) == lead(frame.before.queue, one, other)
 
-  has_a_first_id(one, turns.queue)
-  has_a_first_id(one, offers.queue)
-  has_a_first_id(other, turns.queue)
-  has_a_first_id(other, offers.queue)
-  keeps_order(
-    turns.queue[one.turn(turns.queue)],
-    offers.queue[other.turn(offers.queue)],
-    turns,
-    offers.queue,
-    offers.counted_waits,
-    newcomers,
-  )
-  keeps_order(
-    offers.queue[one.turn(offers.queue)],
-    turns.queue[other.turn(turns.queue)],
-    turns,
-    offers.queue,
-    offers.counted_waits,
-    newcomers,
-  )
+  has_a_first_id(one, frame.before.queue)
+  has_a_first_id(one, frame.offers.queue)
+  has_a_first_id(other, frame.before.queue)
+  has_a_first_id(other, frame.offers.queue)
+
+  queue = frame.offers.queue
+  waits = frame.offers.counted_waits
+  keeps_order(frame, queue, waits, one.first(frame.before.queue), other.first(queue))
+  keeps_order(frame, queue, waits, one.first(queue), other.first(frame.before.queue))
 }
+
+spec fn Character.first(self, queue: Queue) -> Id { queue.get(@turn(queue)) else @id }
 
 // All of a character's ids have waited one more frame, or else all were drawn.
-spec fn Character.has_waited(self, is_left_out: Bool, before: Turns, after: Turns) -> Bool {
-  @ids.has(@id) and every id: Id {
-    if @ids.has(id) {
-      after.waits[id] == if is_left_out { before.waits[id] + 1 } else { 0 }
+proof fn waits_together(frame: Outcome, character: Character) {
+  require character.is_in(frame.contest())
+  claim every id: Id {
+    if character.ids.has(id) {
+      frame.after.waits[id]
+        == if frame.left_out.has(character.id) { frame.before.waits[id] + 1 } else { 0 }
     }
   }
-}
-
-proof fn waits_together(
-  character: Character,
-  contest: Contest,
-  left_out: [Id],
-  before: Turns,
-  after: Turns,
-  newcomers: IdSet,
-) {
-  require character.is_in(contest), contest.splits_nobody(left_out)
-  require takes_turns(
-    before,
-    after,
-    newcomers,
-    drawn_of(contest.objects, contest.shapes, left_out),
-    left_out,
-  )
-  claim character.has_waited(left_out.has(character.id), before, after)
 }
 
 proof fn has_a_first_id(character: Character, queue: Queue) {
@@ -304,55 +243,37 @@ proof fn has_a_first_id(character: Character, queue: Queue) {
 
 // One that was left out alone has the lead. If both fared alike and neither is new, it stays where
 // it was.
-proof fn lead_passes(
-  one: Character,
-  other: Character,
-  one_lost: Bool,
-  other_lost: Bool,
-  before: Turns,
-  after: Turns,
-  newcomers: IdSet,
-) {
-  require settles_ties(after.queue, after.waits, before.queue, newcomers)
-  require one.has_waited(one_lost, before, after), other.has_waited(other_lost, before, after)
-  claim if one_lost != other_lost { lead(after.queue, one, other) == Int(one_lost) }
-  claim if one_lost == other_lost and have_no_newcomer(one, other, newcomers) {
-    lead(after.queue, one, other) == lead(before.queue, one, other)
+proof fn lead_passes(frame: Outcome, one: Character, other: Character) {
+  spec before = frame.before.queue
+  spec after = frame.after.queue
+  spec one_lost = frame.left_out.has(one.id)
+  spec other_lost = frame.left_out.has(other.id)
+
+  require one.is_in(frame.contest()), other.is_in(frame.contest())
+
+  claim if one_lost != other_lost { lead(after, one, other) == Int(one_lost) }
+  claim if one_lost == other_lost and have_no_newcomer(one, other, frame.newcomers) {
+    lead(after, one, other) == lead(before, one, other)
   }
 
-  places_match(after.queue)
+  // Each character's ids share one fate, so the order among them doesn't matter.
+  waits_together(frame, one)
+  waits_together(frame, other)
+  places_match(after)
 
   // Each one's first id before the frame is compared with the other's first id after it.
-  has_a_first_id(one, before.queue)
-  has_a_first_id(one, after.queue)
-  has_a_first_id(other, before.queue)
-  has_a_first_id(other, after.queue)
-  keeps_order(
-    before.queue[one.turn(before.queue)],
-    after.queue[other.turn(after.queue)],
-    before,
-    after.queue,
-    after.waits,
-    newcomers,
-  )
-  keeps_order(
-    after.queue[one.turn(after.queue)],
-    before.queue[other.turn(before.queue)],
-    before,
-    after.queue,
-    after.waits,
-    newcomers,
-  )
+  has_a_first_id(one, before)
+  has_a_first_id(one, after)
+  has_a_first_id(other, before)
+  has_a_first_id(other, after)
+  keeps_order(frame, after, frame.after.waits, one.first(before), other.first(after))
+  keeps_order(frame, after, frame.after.waits, one.first(after), other.first(before))
 }
 
-proof fn keeps_order(
-  id: Id,
-  other_id: Id,
-  before: Turns,
-  queue: Queue,
-  waits: Waits,
-  newcomers: IdSet,
-) {
+// `queue` is the frame's order of offers, or the turns after it, and is sorted by `waits`.
+proof fn keeps_order(frame: Outcome, queue: Queue, waits: Waits, id: Id, other_id: Id) {
+  spec before = frame.before
+  spec newcomers = frame.newcomers
   spec is_ahead = place(queue, id) < place(queue, other_id)
 
   require is_by_wait(queue, waits), settles_ties(queue, waits, before.queue, newcomers)

@@ -21,7 +21,7 @@ internal proof fn essentials_hide_no_group(frame: Outcome, missing: Object, grou
 
   claim has_room(essential + frame.contest().parts(group), frame.shapes, frame.timing)
 
-  essential_are_as_listed(frame.contest(), frame.left_out, frame.listed)
+  essential_are_as_listed(frame)
 }
 
 // Those that are marked essential, or are in a group that has an essential part and isn't listed.
@@ -39,9 +39,7 @@ internal proof fn nothing_flickers_needlessly(frame: Outcome) {
   require has_room(frame.on_screen(), frame.shapes, frame.timing)
   claim frame.left_out == []
 
-  if frame.left_out.first() is some(loser) {
-    is_among(loser, frame.on_screen(), frame.contest(), frame.left_out, frame.offers)
-  }
+  if frame.left_out.first() is some(loser) { has_no_room_among(frame, loser, frame.on_screen()) }
 }
 
 spec fn Outcome.on_screen(self) -> [Object] {
@@ -53,7 +51,8 @@ internal proof fn essentials_are_drawn(frame: Outcome, object: Object) {
   require has_room(frame.essential(), frame.shapes, frame.timing), frame.essential().has(object)
   claim not frame.left_out.has(object.id)
 
-  essential_are_drawn(frame.contest(), frame.left_out, frame.offers)
+  counts_as_essential(frame)
+  if frame.left_out.has(object.id) { has_no_room_among(frame, object.id, frame.essential()) }
 }
 
 spec fn Outcome.essential(self) -> [Object] {
@@ -74,46 +73,22 @@ internal proof fn newcomers_are_drawn(frame: Outcome, id: Id) {
   claim not frame.left_out.has(id)
 
   if frame.left_out.has(id) {
-    newcomer_has_no_room(
-      id,
-      frame.contest(),
-      frame.left_out,
-      frame.offers,
-      frame.before,
-      frame.newcomers,
-      frame.was_on_screen,
-    )
+    betters_are_urgent(frame, id)
+    has_no_room_among(frame, id, frame.urgent())
   }
 }
 
-spec fn urgent_of(
-  objects: [Object],
-  shapes: [Shape],
-  waits: Waits,
-  was_on_screen: IdSet,
-) -> [Object] {
-  objects
-    .filter(object => object.is_on_screen(shapes))
-    .filter(object => is_tied_to_urgent(object, objects, shapes, waits, was_on_screen))
-}
-
 spec fn Outcome.urgent(self) -> [Object] {
-  urgent_of(@objects, @shapes, @before.waits, @was_on_screen)
+  @on_screen().filter(object => @is_tied_to_urgent(object))
 }
 
 // It, or a part of its group, is essential, or is on the screen and either new or waiting.
-spec fn is_tied_to_urgent(
-  object: Object,
-  objects: [Object],
-  shapes: [Shape],
-  waits: Waits,
-  was_on_screen: IdSet,
-) -> Bool {
-  any other in objects {
+spec fn Outcome.is_tied_to_urgent(self, object: Object) -> Bool {
+  any other in @objects {
     (other == object or (other.group is not none and other.group == object.group))
       and (other.is_essential
-        or (other.is_on_screen(shapes)
-          and (waits[other.id] > 0 or not was_on_screen.has(other.id))))
+        or (other.is_on_screen(@shapes)
+          and (@before.waits[other.id] > 0 or not @was_on_screen.has(other.id))))
   }
 }
 
@@ -128,15 +103,9 @@ internal proof fn singles_lose_fairly(frame: Outcome, loser: Object, winner: Obj
     winner.is_essential
   }
 
-  single_loses_fairly(
-    loser,
-    winner,
-    frame.contest(),
-    frame.left_out,
-    frame.offers,
-    frame.before,
-    frame.newcomers,
-  )
+  is_single(loser, frame.contest(), frame.before)
+  is_single(winner, frame.contest(), frame.before)
+  winner_has_waited(frame, loser.id, winner.id)
 }
 
 spec fn are_level_singles(one: Object, other: Object, shapes: [Shape]) -> Bool {
@@ -156,17 +125,11 @@ internal proof fn groups_lose_fairly(
   require loser.group == lost, winner.group == won, are_level_groups(frame.contest(), lost, won)
   claim deserves_to_win(frame.contest(), won, lost, frame.before.waits)
 
-  group_loses_fairly(
-    loser,
-    winner,
-    lost,
-    won,
-    frame.contest(),
-    frame.left_out,
-    frame.offers,
-    frame.before,
-    frame.newcomers,
-  )
+  is_whole(loser, lost, frame.contest())
+  is_whole(winner, won, frame.contest())
+  waits_as_its_parts(loser, lost, frame.contest(), frame.before)
+  waits_as_its_parts(winner, won, frame.contest(), frame.before)
+  winner_has_waited(frame, loser.id, winner.id)
 }
 
 // Neither is too big, and their parts on the screen match in y and height.
@@ -187,48 +150,47 @@ spec fn deserves_to_win(contest: Contest, won: Group, lost: Group, waits: Waits)
   }
 }
 
-// Of two such objects or groups that are of one kind, a newcomer only loses to another newcomer, or
-// to one that has been hidden longer.
-internal proof fn newcomers_lose_fairly(frame: Outcome, loser: Object, winner: Object) {
+// Of two objects on the same lines that have no group and are of one kind, a newcomer only loses to
+// another newcomer, or to one that has been hidden longer.
+internal proof fn new_singles_lose_fairly(frame: Outcome, loser: Object, winner: Object) {
   require frame.leaves_out(loser), frame.drawn().has(winner), not frame.was_on_screen.has(loser.id)
-  claim has_a_head_start(loser, winner, frame.contest(), frame.before.waits, frame.was_on_screen)
+  require are_level_singles(loser, winner, frame.shapes), loser.is_essential == winner.is_essential
+  claim not frame.was_on_screen.has(winner.id)
+    or frame.before.waits[loser.id] < frame.before.waits[winner.id]
 
-  newcomer_loses_fairly(
-    loser,
-    winner,
-    frame.contest(),
-    frame.left_out,
-    frame.offers,
-    frame.before,
-    frame.newcomers,
-    frame.was_on_screen,
-  )
+  ids_name_objects(frame.contest())
+  is_single(loser, frame.contest(), frame.before)
+  is_single(winner, frame.contest(), frame.before)
+  winner_has_waited(frame, loser.id, winner.id)
 }
 
-// If the winner is the newcomer's equal, it's new too or has waited longer.
-spec fn has_a_head_start(
-  newcomer: Object,
+// Likewise, of two groups on the same lines that are of one kind and aren't too big, one with a
+// new part only loses to one that has a new part too, or has been hidden longer.
+internal proof fn new_groups_lose_fairly(
+  frame: Outcome,
+  loser: Object,
   winner: Object,
-  contest: Contest,
-  waits: Waits,
-  was_on_screen: IdSet,
-) -> Bool {
-  if are_level_singles(newcomer, winner, contest.shapes)
-      and newcomer.is_essential == winner.is_essential {
-    return not was_on_screen.has(winner.id) or waits[newcomer.id] < waits[winner.id]
+  lost: Group,
+  won: Group,
+) {
+  spec contest = frame.contest()
+  spec waits = frame.before.waits
+
+  require frame.leaves_out(loser), frame.drawn().has(winner), not frame.was_on_screen.has(loser.id)
+  require loser.group == lost, winner.group == won, are_level_groups(contest, lost, won)
+  require has_essential_part(frame.objects, lost) == has_essential_part(frame.objects, won)
+
+  claim any first in contest.parts(won) {
+    not frame.was_on_screen.has(first.id)
+      or every part in contest.parts(lost) { waits[part.id] < waits[first.id] }
   }
 
-  if newcomer.group is some(lost)
-      and winner.group is some(won)
-      and are_level_groups(contest, lost, won)
-      and has_essential_part(contest.objects, lost) == has_essential_part(contest.objects, won) {
-    return any first in contest.parts(won) {
-      not was_on_screen.has(first.id)
-        or every part in contest.parts(lost) { waits[part.id] < waits[first.id] }
-    }
-  }
-
-  true
+  ids_name_objects(contest)
+  is_whole(loser, lost, contest)
+  is_whole(winner, won, contest)
+  waits_as_its_parts(loser, lost, contest, frame.before)
+  waits_as_its_parts(winner, won, contest, frame.before)
+  winner_has_waited(frame, loser.id, winner.id)
 }
 
 // Nobody starves, however many newcomers there are. If nothing is essential and the vertical blank
@@ -239,15 +201,11 @@ internal proof fn nobody_starves(frame: Outcome, loser: Id) {
   require all_have_a_chance(frame.objects, frame.timing), frame.left_out.has(loser)
   claim 0 <= rivals(loser, frame.after) <= rivals(loser, frame.before) - least_gain(frame.objects)
 
-  sheds_rivals(
-    loser,
-    frame.contest(),
-    frame.left_out,
-    frame.offers,
-    frame.before,
-    frame.after,
-    frame.newcomers,
-  )
+  passes_the_drawn(frame, loser)
+  if frame.objects.first_where(object => object.id == loser) is some(object) {
+    loses_to_one(frame, object)
+    if frame.objects.all(other => other.group is none) { loses_to_eight(frame, object) }
+  }
 }
 
 spec fn all_have_a_chance(objects: [Object], timing: Timing) -> Bool {

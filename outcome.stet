@@ -62,8 +62,16 @@ fn Multiplexer.outcome(edit self, objects: [Object], shapes: [Shape]) -> ProofOn
       and frame.was_on_screen == old @planner.on_screen
       and frame.before == old @planner.turns
       and frame.after == @planner.turns
-      and frame.too_big == @planner.too_big
+      and frame.contest() == @planner.contest(objects, shapes)
   }
+
+  claim if succeeds {
+    every id: Id {
+      @planner.on_screen.has(id) == @planner.contest(objects, shapes).is_on_screen(id)
+    }
+  }
+
+  claim @planner.entries.timing == old @planner.entries.timing
 
   spec was = @planner
   left_out = copy @draw(objects, shapes).left_out()
