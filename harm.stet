@@ -42,10 +42,6 @@ internal proof fn nothing_flickers_needlessly(frame: Outcome) {
   if frame.left_out.first() is some(loser) { has_no_room_among(frame, loser, frame.on_screen()) }
 }
 
-spec fn Outcome.on_screen(self) -> [Object] {
-  @objects.filter(object => object.is_on_screen(@shapes))
-}
-
 // However many ordinary objects there are, no essential one flickers if those alone have room.
 internal proof fn essentials_are_drawn(frame: Outcome, object: Object) {
   require has_room(frame.essential(), frame.shapes, frame.timing), frame.essential().has(object)

@@ -35,6 +35,10 @@ spec fn Outcome.contest(self) -> Contest {
   Contest { objects: @objects, shapes: @shapes, timing: @timing, too_big: @too_big }
 }
 
+spec fn Outcome.on_screen(self) -> [Object] {
+  @objects.filter(object => object.is_on_screen(@shapes))
+}
+
 spec fn Outcome.drawn(self) -> [Object] { drawn_of(@objects, @shapes, @left_out) }
 
 spec fn Outcome.leaves_out(self, object: Object) -> Bool {

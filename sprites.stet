@@ -3,7 +3,8 @@
 
 pub module
 
-part outcome, harm, harm_proof, fairness
+part outcome, harm, fairness
+part proofs/crowding, proofs/matching, proofs/starving, proofs/evenness
 
 import ./console/beam
 import ./console/hardware
@@ -21,7 +22,7 @@ import ./planner/objects {
 }
 import ./planner/planner { Plan, Planner }
 import ./planner/queue { Queue, Waits, is_by_wait, place, places_match, settles_ties }
-import ./planner/room { count_in_band, count_of_some, has_room }
+import ./planner/room { count_in_band, eight_have_room, fewer_have_room, has_room }
 import ./planner/turns { Offers, Turns }
 
 pub type WriteCycles = hardware.WriteCycles

@@ -40,3 +40,24 @@ pub proof fn count_of_some<T: Exact>(some_items: [T], items: [T], test: fn(T) ->
 
   pigeonhole(some_items.filter(test), item => item, items.filter(test))
 }
+
+// Leaving objects out never takes room away.
+pub proof fn fewer_have_room(fewer: [Object], all: [Object], shapes: [Shape], timing: Timing) {
+  require has_room(all, shapes, timing), fewer.all_distinct(object => object)
+  require every object in fewer { all.has(object) }
+  claim has_room(fewer, shapes, timing)
+
+  prove every end in 0..=screen_height {
+    every first in 0..=end {
+      count_in_band(fewer, shapes, first, end) <= count_in_band(all, shapes, first, end)
+    }
+  } by {
+    count_of_some(fewer, all, object => object.top() < end and object.bottom(shapes) >= first)
+  }
+}
+
+// Any eight have room, if the vertical blank can load every slot.
+pub proof fn eight_have_room(objects: [Object], shapes: [Shape], timing: Timing) {
+  require objects.size <= slot_count, timing.writes_on(0) >= registers_per_slot * slot_count
+  claim has_room(objects, shapes, timing)
+}
