@@ -27,10 +27,7 @@ fn Multiplexer.tally(edit self, scenes: [Scene], one: Character, other: Characte
   }
 
   var tally = Tally {}
-  for at, scene in scenes {
-    invariant @planner.entries.timing == old @planner.entries.timing
-    invariant are_contests_of(tally.contests, scenes[..at], @planner.entries.timing)
-
+  for scene in scenes {
     // Either may be a newcomer in the first frame, which can move the lead though neither loses.
     invariant if are_always_equals(tally.contests, one, other) {
       (tally.extra_losses == 0 or were_on_screen(@planner.on_screen, one, other))
@@ -91,7 +88,6 @@ internal proof fn singles_are_equals(contest: Contest, one: Object, other: Objec
     Character { id: other.id, ids: IdSet.of(other.id) },
   )
 
-  ids_name_objects(contest)
   is_single(one, contest, Turns.new())
   is_single(other, contest, Turns.new())
 }

@@ -154,7 +154,6 @@ internal proof fn new_singles_lose_fairly(frame: Outcome, loser: Object, winner:
   claim not frame.was_on_screen.has(winner.id)
     or frame.before.waits[loser.id] < frame.before.waits[winner.id]
 
-  ids_name_objects(frame.contest())
   is_single(loser, frame.contest(), frame.before)
   is_single(winner, frame.contest(), frame.before)
   winner_has_waited(frame, loser.id, winner.id)

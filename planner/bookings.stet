@@ -61,6 +61,7 @@ pub simd fn Bookings.try_add(edit self, deadline: Tick, release: Tick) -> Bool {
   // The slot that it frees allows one more load, which goes after those that start before then.
   var count = 0
   for n in 0..max_objects {
+    // The list is sorted, so those are at its front.
     invariant 0 <= count <= n and every k in 0..=n { (@earliest[k] < release) == (k <= count) }
 
     count += Int(@earliest[n + 1] < release)

@@ -64,6 +64,7 @@ pub fn reordered(earlier: Queue, waits: Waits, newcomers: IdSet) -> Queue {
   // This nearly sorts it, though an id that was left out may have overtaken one that was away.
   waiting = move_to_front(edit queue, id => waits[id] > 0)
   for position in 1..waiting {
+    // The sort never swaps two ids that have the same wait.
     invariant settles_ties(queue, waits, order, IdSet {})
     invariant every k in waiting..max_objects { waits[queue[k]] == 0 }
 

@@ -37,8 +37,6 @@ proof fn starts_on_time(spans: [Span], free_at: [Int]) {
   // No load has a slot before tick 0, so they're all among the rest.
   prove every to in 0..=max_ticks {
     if due(spans, to) > 0 { registers_per_slot * due(spans, to) <= to }
-  } by {
-    time_for_the_rest(spans, 0, to)
   }
 }
 
@@ -106,10 +104,10 @@ proof fn paced_load(
   claim is_paced(writes + load, ticks, start + registers_per_slot)
 
   // Each of the four writes takes the next tick.
-  paced_one_more(writes, ticks, timing, now, load[0], start)
-  paced_one_more(writes + load[..1], ticks, timing, start + 1, load[1], start + 1)
-  paced_one_more(writes + load[..2], ticks, timing, start + 2, load[2], start + 2)
-  paced_one_more(writes + load[..3], ticks, timing, start + 3, load[3], start + 3)
+  paced_one_more(writes, ticks, timing, now, load[0], start)                        // x
+  paced_one_more(writes + load[..1], ticks, timing, start + 1, load[1], start + 1)  // shape
+  paced_one_more(writes + load[..2], ticks, timing, start + 2, load[2], start + 2)  // palette
+  paced_one_more(writes + load[..3], ticks, timing, start + 3, load[3], start + 3)  // y
 }
 
 proof fn paced_is_paid_for(writes: [Write], ticks: Ticks, timing: Timing, now: Int) {
@@ -168,7 +166,6 @@ proof fn ready_to_load(
     object_with(id, objects).id == id and entries.holds(object_with(id, objects), shapes)
   }
 
-  prove spans == entries.spans(ids)
   list_fits(entries, drawn, ids)
 }
 

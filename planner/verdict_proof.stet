@@ -111,7 +111,6 @@ proof fn losers_have_no_room(entries: Entries, drawn: IdSet, contest: Contest, o
       not has_room(offered, contest.shapes, contest.timing)
     }
   } by {
-    ids_name_objects(contest)
     if is_crowded_out(entries, loser, drawn, contest, offers) {
       has_no_room(entries, loser, shown, drawn, contest, offers)
     }

@@ -126,7 +126,6 @@ proof fn lead_passes(frame: Outcome, one: Character, other: Character) {
   // Each character's ids share one fate, so the order among them doesn't matter.
   waits_together(frame, one)
   waits_together(frame, other)
-  places_match(after)
 
   // Each one's first id before the frame is compared with the other's first id after it.
   has_a_first_id(one, before)
