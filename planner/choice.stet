@@ -34,7 +34,8 @@ pub spec fn Verdict.settles(self, contest: Contest) -> Bool {
   }
 }
 
-pub fn choose(
+// As a plain function it gets inlined in `Planner.plan`, and a frame is up to a tenth slower.
+pub simd fn choose(
   objects: [Object],
   cast: Cast,
   entries: Entries,
